@@ -1,0 +1,122 @@
+// Finds the sudden changes in a power log.
+//
+// The log is cut into plateaus wherever one reading jumps from the last. Those that are too brief
+// to be a state of the house, such as a motor's starting surge, are passed over, and a step is the
+// difference between the plateaus that remain. So slow drift is never a step.
+import ./meter { Span }
+import ./units { Second, Watts, minute }
+
+// A plateau that's briefer than this, in seconds, is a surge or part of an edge.
+const settling_time = 15
+
+// A plateau's level is measured over about this many seconds beside the step.
+const level_time = 30
+
+// `stretch` counts the gaps in the log before this step.
+pub data Step { time: Second, before: Watts, after: Watts, stretch: Size }
+
+// This is positive for a switch-on, and negative for a switch-off.
+pub fn Step.change(self) -> Int { @after - @before }
+
+// The spans from `first` up to, but not including, `end`.
+data Plateau { first: Size, end: Size }
+
+// Returns the changes of at least `min_step`, in order of time.
+pub fn find(spans: [Span], min_step: Watts) -> List<Step> {
+  var steps = List<Step>(), first = 0, stretch = 0
+  for end in 1..=spans.size {
+    if end < spans.size and spans[end - 1].end == spans[end].start { continue }
+    steps.append(find_in_stretch(spans[first..end], min_step, stretch))
+    first = end
+    stretch += 1
+  }
+
+  steps
+}
+
+fn find_in_stretch(spans: [Span], min_step: Watts, stretch: Size) -> List<Step> {
+  steady = steady_plateaus(spans, min_step)
+  var steps = List<Step>()
+  for at in 1..steady.size {
+    (left, right) = (steady[at - 1], steady[at])
+    before = final_level(spans[left.first..left.end])
+    after = initial_level(spans[right.first..right.end])
+    if (after - before).abs() < min_step { continue }
+
+    time = steepest_change(spans[left.end - 1..right.first + 1], (after - before).sign())
+    steps.push(Step { time, before, after, stretch })
+  }
+
+  steps
+}
+
+fn steady_plateaus(spans: [Span], min_step: Watts) -> List<Plateau> {
+  var plateaus = List<Plateau>(), first = 0
+  for end in 1..=spans.size {
+    if end < spans.size and not is_jump(spans, end, min_step) { continue }
+    plateaus.push(Plateau { first, end })
+    first = end
+  }
+
+  // A meter that averages over each interval shows most edges with a reading halfway up. On any
+  // other meter such a reading is rare, and means that two things were switched in turn.
+  is_averaging = 4 * plateaus.count(plateau => is_halfway(spans, plateau)) > plateaus.size
+  plateaus.filter(plateau => {
+    seconds = spans[plateau.end - 1].end - spans[plateau.first].start
+    seconds >= settling_time and not (is_averaging and is_halfway(spans, plateau))
+  })
+}
+
+// Half a step is enough, since an edge may be spread over two readings.
+fn is_jump(spans: [Span], at: Size, min_step: Watts) -> Bool {
+  size = (spans[at].watts - spans[at - 1].watts).abs()
+  2 * size >= min_step and size > 4 * jitter(spans, at)
+}
+
+// How much readings usually differ around here, as they do while a drum turns. This is 0 where
+// there are too few readings to tell jitter from steps.
+fn jitter(spans: [Span], at: Size) -> Int {
+  var differences = List<Int>()
+  for near in max(at - 15, 1)..min(at + 16, spans.size) {
+    if (spans[near].start - spans[at].start).abs() <= 3 * minute {
+      differences.push((spans[near].watts - spans[near - 1].watts).abs())
+    }
+  }
+
+  if differences.size < 10 { 0 } else { median(differences) }
+}
+
+// Whether this is a single, short reading that lies between its neighbors.
+fn is_halfway(spans: [Span], plateau: Plateau) -> Bool {
+  at = plateau.first
+  if plateau.end != at + 1 or at == 0 or at == spans.size - 1 { return false }
+  (before, here, after) = (spans[at - 1].watts, spans[at].watts, spans[at + 1].watts)
+  spans[at].seconds() <= minute and min(before, after) < here < max(before, after)
+}
+
+fn initial_level(plateau: [Span]) -> Watts {
+  count = plateau.partition_point(span => span.start < plateau[0].start + level_time)
+  median(plateau[..count].map(span => span.watts))
+}
+
+fn final_level(plateau: [Span]) -> Watts {
+  end = plateau[plateau.size - 1].end
+  first = plateau.partition_point(span => span.end <= end - level_time)
+  median(plateau[first..].map(span => span.watts))
+}
+
+// When the power moved furthest in `direction`, which is 1 or -1.
+fn steepest_change(edge: [Span], direction: Int) -> Second {
+  var best = 1
+  for at in 2..edge.size {
+    change = edge[at].watts - edge[at - 1].watts
+    if direction * change > direction * (edge[best].watts - edge[best - 1].watts) { best = at }
+  }
+
+  edge[best].start
+}
+
+fn median(take values: List<Int>) -> Int {
+  values.sort()
+  values[values.size / 2]
+}

@@ -1,0 +1,57 @@
+fn spans_of(interval: Int, readings: [Int], start: Int = 0) -> List<Span> {
+  List.filled_by(readings.size, at => Span {
+    start: start + at * interval,
+    end: start + (at + 1) * interval,
+    watts: readings[at],
+  })
+}
+
+// The time and size of each step in readings that are `interval` seconds apart.
+fn changes(interval: Int, readings: [Int]) -> List<(Int, Int)> {
+  find(spans_of(interval, readings), 30).map(step => (Int(step.time), step.change()))
+}
+
+test "a switch-on and a switch-off are found" {
+  expect changes(10, [100, 101, 2101, 2101, 99, 99]) == [(20, 2000), (40, -2002)]
+  expect changes(60, [100, 1300, 100]) == [(60, 1200), (120, -1200)]
+}
+
+test "a step is at least the smallest size" {
+  expect changes(60, [100, 100, 129, 129, 100]).is_empty()
+  expect changes(60, [100, 100, 130, 130]) == [(120, 30)]
+  expect changes(60, []).is_empty() and changes(60, [5]).is_empty()
+}
+
+test "slow drift isn't a step" {
+  expect changes(10, List.filled_by(200, at => 100 + 5 * at)).is_empty()
+}
+
+test "a motor's starting surge isn't part of its step" {
+  expect changes(10, [100, 100, 800, 190, 190, 190]) == [(20, 90)]
+  expect changes(10, [100, 100, 800, 100, 100]).is_empty()
+}
+
+test "an averaging meter's halfway readings are part of the edge" {
+  expect changes(60, [100, 100, 700, 2100, 2100, 500, 100]) == [(180, 2000), (300, -2000)]
+}
+
+test "on another meter, things that are switched a minute apart stay apart" {
+  expect changes(60, [100, 2100, 3000, 3000, 1000, 1000, 100])
+    == [(60, 2000), (120, 900), (240, -2000), (360, -900)]
+}
+
+test "a large step is found amid jitter, which isn't taken for steps" {
+  readings = List.filled_by(80, at => 300 + at / 2 % 2 * 60 + at % 2 * 30 + at / 40 * 2000)
+  expect changes(10, readings) == [(400, 1970)]
+}
+
+test "a change during a gap isn't a step" {
+  spans = spans_of(60, [100, 100]) + spans_of(60, [900, 900, 100], start: 5000)
+  expect find(spans, 30) == [Step { time: 5120, before: 900, after: 100, stretch: 1 }]
+}
+
+test "steps come in order, and each is large enough" (interval: u8, readings: List<u16>) {
+  found = changes(Int(interval) + 1, readings.map(watts => Int(watts)))
+  expect found.all(((_, change)) => change.abs() >= 30)
+  for at in 1..found.size { expect found[at - 1].0 < found[at].0 }
+}

@@ -1,0 +1,27 @@
+// The quantities that the other modules share.
+
+// Seconds since 1970. The range covers the years 0 to 9999 at any offset from UTC.
+pub type Second = Int where -63_000_000_000 <= it <= 254_000_000_000
+
+// At this power, the energy of all those years still fits in an Int.
+pub const max_watts = 10_000_000
+pub type Watts = Int where 0 <= it <= max_watts
+
+pub const minute = 60
+pub const hour = 60 * minute
+pub const day = 24 * hour
+
+// The time from `start` up to, but not including, `end`.
+pub data Period { start: Second, end: Second }
+
+pub fn Period.seconds(self) -> Int { @end - @start }
+
+// Energy is counted exactly, in joules (watt-seconds), and only rounded to be printed.
+pub fn nearest_watt_hours(joules: Int) -> Int { (joules + hour / 2).floor_div(hour) }
+
+test nearest_watt_hours {
+  0    => 0
+  1799 => 0
+  1800 => 1
+  7200 => 2
+}
