@@ -1,0 +1,134 @@
+// Pairs switch-ons with switch-offs.
+//
+// The steps are taken in order, with a list of the switch-ons that still wait for a partner, so any
+// number of appliances can overlap, in any order.
+import ./steps { Step }
+import ./units { Second, Watts, day }
+
+// Anything that stays on for longer than this is background.
+const longest_burst = day
+
+// Switch-ons that fit within this many watts of each other can't be told apart by size.
+const noise_watts = 5
+
+// One spell of power. `on` and `off` are positions in the list of steps.
+pub data Burst { on: Size, off: Size, start: Second, end: Second, watts: Watts }
+
+pub fn Burst.seconds(self) -> Int { @end - @start }
+
+// The burst runs from a rise to a later fall, with no gap in the log between them. They differ by
+// at most 20 W or 15% of the larger, and the burst's power lies between them.
+pub spec fn is_sound(burst: Burst, steps: [Step]) -> Bool {
+  if not (burst.on < burst.off < steps.size) { return false }
+  (on, off) = (steps[burst.on], steps[burst.off])
+  (rise, fall) = (on.after - on.before, off.before - off.after)
+  (smaller, larger) = (min(rise, fall), max(rise, fall))
+  smaller > 0
+    and (larger - smaller <= 20 or 100 * (larger - smaller) <= 15 * larger)
+    and smaller <= burst.watts <= larger
+    and burst.start == on.time
+    and burst.end == off.time
+    and on.stretch == off.stretch
+}
+
+pub spec fn share_no_step(a: Burst, b: Burst) -> Bool {
+  a.on != b.on and a.off != b.off and a.on != b.off and a.off != b.on
+}
+
+// Returns the bursts in the order in which they end.
+pub fn pair(steps: [Step]) -> List<Burst> {
+  claim every burst in result { is_sound(burst, steps) }
+  claim every i in 0..result.size {
+    every j in 0..i { share_no_step(result[i], result[j]) }
+  }
+
+  lowest = lowest_by_day(steps)
+  var bursts = List<Burst>(), waiting = List<Size>()
+  for at, step in steps {
+    invariant every on in waiting { on < at and steps[on].change() > 0 }
+    invariant every i in 0..waiting.size {
+      every j in 0..i { waiting[j] < waiting[i] }
+    }
+
+    invariant every burst in bursts { is_sound(burst, steps) and burst.off < at }
+    invariant every burst in bursts {
+      every on in waiting { burst.on != on }
+    }
+
+    invariant every i in 0..bursts.size {
+      every j in 0..i { share_no_step(bursts[i], bursts[j]) }
+    }
+
+    while waiting.size > 0 and is_too_old(steps[waiting[0]], step) { _ = waiting.remove(0) }
+    if step.change() > 0 {
+      waiting.push(at)
+      continue
+    }
+
+    if best_partner(steps, waiting, step) is some(place) {
+      on = waiting.remove(place)
+      watts = (steps[on].change() - step.change()) / 2
+      bursts.push(Burst { on, off: at, start: steps[on].time, end: step.time, watts })
+    }
+
+    headroom = step.after - lowest_near(lowest, step)
+    while ended_unseen(steps, waiting, headroom) is some(place) { _ = waiting.remove(place) }
+  }
+
+  bursts
+}
+
+fn is_too_old(on: Step, now: Step) -> Bool {
+  on.stretch != now.stretch or now.time - on.time > longest_burst
+}
+
+// How much a load's power may change while it's on.
+fn tolerance(watts: Int) -> Int { max(20, watts * 15 / 100) }
+
+fn mismatch(on: Step, off: Step) -> Int { (on.change() + off.change()).abs() }
+
+fn can_pair(on: Step, off: Step) -> Bool {
+  off.change() < 0
+    and not is_too_old(on, off)
+    and mismatch(on, off) <= tolerance(max(on.change(), -off.change()))
+}
+
+// Returns the place in `waiting` of the switch-on that's closest in size, or of the latest if
+// several are about as close.
+fn best_partner(steps: [Step], waiting: [Size], off: Step) -> Size? {
+  claim if result is some(place) {
+    place < waiting.size and can_pair(steps[waiting[place]], off)
+  }
+
+  candidates = waiting.filter(on => can_pair(steps[on], off))
+  least = try candidates.map(on => mismatch(steps[on], off)).min()
+  waiting.find_last_where(on => {
+    can_pair(steps[on], off) and mismatch(steps[on], off) <= least + noise_watts
+  })
+}
+
+// A switch-off is missed if it coincides with another step. Its switch-on mustn't wait for some
+// later run's, so when the waiting loads need more than the `headroom` that the meter shows above
+// its floor, this returns the place of the one that best explains the difference.
+fn ended_unseen(steps: [Step], waiting: [Size], headroom: Int) -> Size? {
+  excess = waiting.sum(on => steps[on].change()) - headroom
+  if excess <= waiting.sum(on => tolerance(steps[on].change())) { return none }
+  waiting.find_min_by(on => (steps[on].change() - excess).abs())
+}
+
+fn lowest_by_day(steps: [Step]) -> Map<Int, Int> {
+  var lowest = Map<Int, Int>()
+  for step in steps {
+    edit level = lowest.get_or_insert(step.time.floor_div(day), step.after)
+    level = min(level, min(step.before, step.after))
+  }
+
+  lowest
+}
+
+// The meter's floor: its lowest level on this step's day and the days beside it.
+fn lowest_near(lowest: Map<Int, Int>, step: Step) -> Int {
+  today = step.time.floor_div(day)
+  [today - 1, today, today + 1].filter_map(date => lowest.get(date)).min()
+    else panic("every step's day has a level")
+}
