@@ -1,5 +1,5 @@
 // Turns a meter's readings into spans of constant power.
-import ./units { Second, Watts, max_watts }
+import ./units { Period, Second, Watts, max_watts }
 import ./wall_clock { WrittenTime }
 
 // A reading holds until the next one. Where one span ends before the next starts, the log has a
@@ -7,6 +7,8 @@ import ./wall_clock { WrittenTime }
 pub data Span { start: Second, end: Second, watts: Watts } where start < end
 
 pub fn Span.seconds(self) -> Int { @end - @start }
+
+pub fn Span.period(self) -> Period { Period { start: @start, end: @end } }
 
 pub table BadReading | message: Str {
   not_a_time         | "the time should look like 2027-01-08 21:30:00"
@@ -40,6 +42,11 @@ pub fn PowerLog.add(edit self, time_cell: Str, watts_cell: Str) {
   }
 
   @latest = Reading { time, watts }
+}
+
+// From the first metered second to the last, or none if nothing was metered.
+pub fn PowerLog.period(self) -> Period? {
+  Period { start: (try @spans.first()).start, end: (try @spans.last()).end }
 }
 
 fn parse_watts(text: Str) -> Watts? {

@@ -16,6 +16,10 @@ pub data Period { start: Second, end: Second }
 
 pub fn Period.seconds(self) -> Int { @end - @start }
 
+pub fn Period.seconds_shared_with(self, other: Period) -> Size {
+  max(min(@end, other.end) - max(@start, other.start), 0)
+}
+
 // Energy is counted exactly, in joules (watt-seconds), and only rounded to be printed.
 pub fn nearest_watt_hours(joules: Int) -> Int { (joules + hour / 2).floor_div(hour) }
 

@@ -1,0 +1,52 @@
+const all_time = Period { start: 0, end: 1000 * day }
+
+fn hourly(readings: [Int]) -> List<Span> {
+  List.filled_by(readings.size, at => Span {
+    start: at * hour,
+    end: (at + 1) * hour,
+    watts: readings[at],
+  })
+}
+
+fn run_of(start: Int, end: Int, watts: Int) -> Run {
+  Run { bursts: [Burst { on: 0, off: 1, start, end, watts }] }
+}
+
+test "energy goes to the runs, then the background, and the rest is unexplained" {
+  runs = [run_of(hour, 3 * hour, 2000), run_of(2 * hour, 3 * hour, 90)]
+  expect account(hourly([100, 2100, 2190, 100, 150]), runs, all_time)
+    == Ledger { runs: [4000, 90], background: 500, unexplained: 50, metered: 4640 }
+}
+
+test "a run never takes more than the meter showed" {
+  expect account(hourly([0, 2000, 300, 0]), [run_of(hour, 3 * hour, 2000)], all_time)
+    == Ledger { runs: [2300], background: 0, unexplained: 0, metered: 2300 }
+}
+
+test "only the energy within the period is counted" {
+  period = Period { start: 90 * 60, end: 3 * hour }
+  expect account(hourly([100, 2100, 100, 100]), [run_of(hour, 2 * hour, 2000)], period)
+    == Ledger { runs: [1000], background: 150, unexplained: 0, metered: 1150 }
+}
+
+test "a power cut doesn't set the background" {
+  ledger = account(hourly(List.filled_by(24, at => if at == 5 { 0 } else { 100 })), [], all_time)
+  expect ledger.background == 2300 and ledger.unexplained == 0
+}
+
+test "the background follows a lasting change within two days" {
+  spans = hourly(List.filled_by(240, at => if at < 120 { 100 } else { 300 }))
+  expect account(spans, [], all_time).unexplained == 24 * 200
+}
+
+test "rounding doesn't pile up over many small runs" {
+  spans = List.filled_by(100, at => Span { start: at * 60, end: at * 60 + 60, watts: 30 })
+  ledger = account(spans, spans.map(span => run_of(span.start, span.end, 30)), all_time)
+  expect ledger.runs.sum() == 50 and ledger.runs.all(share => share <= 1)
+}
+
+test "the largest log can be counted" {
+  period = Period { start: -63_000_000_000, end: 254_000_000_000 }
+  spans = [Span { start: period.start, end: period.end, watts: 10_000_000 }]
+  expect account(spans, [], period).metered == 880_555_555_555_556
+}
