@@ -2,17 +2,21 @@
 import cli
 import io
 import system
+import ./diary
 import ./input { BadInput }
-import ./units
+import ./report
+import ./units { max_watts }
 
 // Works out which appliances ran, and what they used, from a home's power log.
 data Options {
   log: cli.FileOrDash,      // a CSV file with the columns time and watts, or - for standard input
+  min_step: StepSize = 30,  // the smallest change, in watts, that counts as a step
   max_gap: Interval = 15m,  // readings further apart than this have a gap between them
 }
 
 Options is cli.Cli { log as "LOG" }
 
+type StepSize = Int where 1 <= it <= max_watts
 type Interval = Duration where it >= 1s, "should be at least 1s"
 
 // Why there's no diary, in words for the user.
@@ -30,12 +34,9 @@ fn run(options: Options) -> Text {
     fail refusal_at(options.log.text(), problem)
   }
 
-  if log.spans.is_empty() {
-    fail Refusal { message: "the log needs two readings within --max-gap of each other" }
-  }
-
-  joules = log.spans.sum(span => span.watts * span.seconds())
-  "metered  {units.nearest_watt_hours(joules).with_commas()} Wh\n"
+  period = log.period()
+    else fail Refusal { message: "the log needs two readings within --max-gap of each other" }
+  report.text(diary.compile(log, period, options.min_step), log.clock)
 }
 
 fn report_error(exit_code: u8, message: Str) -> u8 {

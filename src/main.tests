@@ -7,11 +7,66 @@ fn refused(message: Str) -> CommandResult {
   CommandResult { exit_code: 1, stderr: "whatran: {message}\n" }
 }
 
+// The lines that a run printed, with one space between their words.
+fn rows(outcome: CommandResult) -> List<Text> {
+  outcome.stdout.lines().map(line => line.words().list().join(" "))
+}
+
+// The fridge stops while the kettle is on, and something is left on at the end.
+const evening = """
+  time,watts
+  2027-01-08 23:30,100
+  2027-01-08 23:40,190
+  2027-01-08 23:55,2190
+  2027-01-08 23:56,2100
+  2027-01-08 23:58,100
+  2027-01-09 00:10,1300
+  2027-01-09 00:10:30,100
+  2027-01-09 00:20,400
+  2027-01-09 00:30,400
+  2027-01-09 01:50,400
+  2027-01-09 02:00,400
+  """
+
+test "the diary lists the runs by day, and then where the energy went" with scenarios {
+  with_tool(() => {
+    expect run_command("-", input: evening) == CommandResult {
+      stdout: """
+        From Fri 2027-01-08 23:30 to Sat 2027-01-09 02:00
+
+        Fri 2027-01-08
+          23:40-23:56  16 min     90 W   24 Wh
+          23:55-23:58   3 min  2,000 W  100 Wh
+
+        Sat 2027-01-09
+          00:10-00:10  30 s  1,200 W  10 Wh
+
+        Where the energy went
+          appliances   3 runs  134 Wh   38%
+          background           117 Wh   33%
+          unexplained          100 Wh   28%
+          metered              351 Wh  100%
+
+        1 step had no partner.
+        The log has no readings for 1 h 20 min of this time.
+
+        """,
+    }
+  })
+}
+
+test "--min-step leaves out small loads, and --max-gap bridges a gap" with scenarios {
+  with_tool(() => {
+    expect rows(run_command("- --min-step 100", input: evening)).has("unexplained 124 Wh 35%")
+    expect rows(run_command("- --max-gap 2h", input: evening)).has("metered 884 Wh 100%")
+  })
+}
+
 test "columns are found by name, in a file or on standard input" with scenarios {
   log = "Volts, Watts ,Time\r\n230, 600,2027-01-08 21:00\r\n\r\n231,0,\"2027-01-08 21:10\""
   with_tool(() => {
     write_file("log.csv", log)
-    expect run_command("log.csv") == CommandResult { stdout: "metered  100 Wh\n" }
+    expect rows(run_command("log.csv")).has("metered 100 Wh 100%")
     expect run_command("-", input: log) == run_command("log.csv")
   })
 }

@@ -1,6 +1,6 @@
 // Turns a meter's readings into spans of constant power.
 import ./units { Period, Second, Watts, max_watts }
-import ./wall_clock { WrittenTime }
+import ./wall_clock { WallClock, WrittenTime }
 
 // A reading holds until the next one. Where one span ends before the next starts, the log has a
 // gap, in which nothing is known and nothing is counted.
@@ -21,12 +21,13 @@ data Reading { time: WrittenTime, watts: Watts }
 
 pub type PowerLog {
   pub readonly spans: List<Span> = [],
+  pub readonly clock: WallClock,
   max_gap: Duration,
   latest: Reading? = none,
 }
 
 // Readings that are more than `max_gap` apart have a gap between them.
-pub fn PowerLog.new(max_gap: Duration) -> PowerLog { PowerLog { max_gap } }
+pub fn PowerLog.new(max_gap: Duration) -> PowerLog { PowerLog { clock: WallClock(), max_gap } }
 
 pub fn PowerLog.add(edit self, time_cell: Str, watts_cell: Str) {
   time = WrittenTime.parse(time_cell) else fail BadReading.not_a_time
@@ -41,6 +42,7 @@ pub fn PowerLog.add(edit self, time_cell: Str, watts_cell: Str) {
     }
   }
 
+  @clock.observe(time)
   @latest = Reading { time, watts }
 }
 

@@ -15,6 +15,33 @@ pub fn WrittenTime.parse(text: Str) -> WrittenTime? {
 // A time with no offset is taken as it stands, as if it were in UTC.
 pub fn WrittenTime.second(self) -> Second { @on_clock - (@offset else 0) }
 
+// From `since` on, the clock is `offset` seconds ahead of UTC.
+data Setting { since: Second, offset: Int }
+
+// There are no settings if the log's times have no offsets.
+pub type WallClock { settings: List<Setting> = [] }
+
+pub fn WallClock.new() -> WallClock { WallClock {} }
+
+// Learns from the log's next time.
+pub fn WallClock.observe(edit self, time: WrittenTime) {
+  if time.offset is some(offset) and @settings.last()?.offset != offset {
+    @settings.push(Setting { since: time.second(), offset })
+  }
+}
+
+// What the clock showed at `time`, in seconds since it showed the start of 1970.
+pub fn WallClock.reading(self, time: Second) -> Int {
+  if @settings.is_empty() { return time }
+  later = @settings.partition_point(setting => setting.since <= time)
+  time + @settings[max(later - 1, 0)].offset
+}
+
+// `pattern` is as for strftime.
+pub fn WallClock.format(self, pattern: Str, time: Second) -> Text {
+  zone.format(pattern, Moment.from_seconds(@reading(time)))
+}
+
 fn second_of(moment: Moment) -> Second { moment.ms().floor_div(1000) }
 
 test "times are read with or without seconds and an offset" {
@@ -23,4 +50,13 @@ test "times are read with or without seconds and an offset" {
   expect WrittenTime.parse("1969-12-31T23:59:59.5Z")?.second() == -1
   expect WrittenTime.parse("2027-02-30 10:00") is none
   expect WrittenTime.parse("1800000000") is none
+}
+
+test "times are shown with the offset that the log had then" {
+  var clock = WallClock()
+  for text in ["1970-01-01 02:30+02:00", "1970-01-01 02:00+01:00", "1970-01-01 02:10+01:00"] {
+    clock.observe(WrittenTime.parse(text) else panic("that's a time"))
+  }
+
+  expect [0, 3540, 3600].map(time => clock.format("%R", time)) == ["02:00", "02:59", "02:00"]
 }

@@ -1,0 +1,93 @@
+// Writes a diary out for people to read.
+import unicode
+import ./diary { Diary, Entry }
+import ./units { Period, day, hour, minute }
+import ./wall_clock { WallClock }
+
+const date_format = "%a %F"
+
+pub fn text(diary: Diary, clock: WallClock) -> Text {
+  (start, end) = (diary.period.start, diary.period.end)
+  format = "{date_format} %R"
+  var sections: List<Text> = ["From {clock.format(format, start)} to {clock.format(format, end)}\n"]
+
+  if diary.entries.is_empty() { sections.push("No runs were found.\n") }
+  for date, entries in diary.entries.group_by(
+    entry => clock.format(date_format, entry.run.start())
+  ) {
+    sections.push(section(date, day_table(entries, clock)))
+  }
+
+  sections.push(section("Where the energy went", totals_table(diary)))
+  caveats = caveat_lines(diary)
+  if not caveats.is_empty() { sections.push(caveats) }
+  sections.join("\n")
+}
+
+fn section(title: Str, body: Str) -> Text {
+  "{title}\n" + body.lines().map(line => "  {line}\n").join("")
+}
+
+fn day_table(entries: [Entry], clock: WallClock) -> Text {
+  rows = entries.map(entry => run_row(entry, clock))
+  unicode.format_table(rows, [:left, :right, :right, :right])
+}
+
+fn run_row(entry: Entry, clock: WallClock) -> List<Text> {
+  [
+    times(entry.run.period(), clock),
+    duration(entry.run.period().seconds()),
+    "{entry.run.watts().with_commas()} W",
+    watt_hours(entry.watt_hours),
+  ]
+}
+
+// An end on a later day is marked, as in 23:30-01:00+1.
+fn times(period: Period, clock: WallClock) -> Text {
+  days = clock.reading(period.end).floor_div(day) - clock.reading(period.start).floor_div(day)
+  mark = if days > 0 { "+{days}" } else { "" }
+  "{clock.format("%R", period.start)}-{clock.format("%R", period.end)}{mark}"
+}
+
+fn totals_table(diary: Diary) -> Text {
+  var rows = List<List<Text>>()
+  appliances = diary.entries.sum(entry => entry.watt_hours)
+  rows.push(total_row("appliances", diary.entries.size.with_noun("run", "runs"), appliances, diary))
+  rows.push(total_row("background", "", diary.background, diary))
+  rows.push(total_row("unexplained", "", diary.unexplained, diary))
+  rows.push(total_row("metered", "", diary.metered, diary))
+  unicode.format_table(rows, [:left, :right, :right, :right])
+}
+
+fn total_row(name: Str, count: Str, amount: Int, diary: Diary) -> List<Text> {
+  share = amount.mul_div(100, diary.metered, :half_up).map(percent => "{percent}%")
+  [name, count, watt_hours(amount), share else ""]
+}
+
+fn caveat_lines(diary: Diary) -> Text {
+  var lines = ""
+  if diary.unpaired_steps > 0 {
+    lines.add("{diary.unpaired_steps.with_noun("step", "steps")} had no partner.\n")
+  }
+
+  if diary.unmetered_seconds > 0 {
+    lines.add("The log has no readings for {duration(diary.unmetered_seconds)} of this time.\n")
+  }
+
+  lines
+}
+
+fn watt_hours(amount: Int) -> Text { "{amount.with_commas()} Wh" }
+
+fn duration(seconds: Int) -> Text {
+  if seconds < minute { return "{seconds} s" }
+  minutes = (seconds + minute / 2) / minute
+  if minutes < 60 { "{minutes} min" } else { "{minutes / 60} h {(minutes % 60).zero_pad(2)} min" }
+}
+
+test duration {
+  59           => "59 s"
+  90           => "2 min"
+  hour - 1     => "1 h 00 min"
+  day + minute => "24 h 01 min"
+}
