@@ -1,0 +1,96 @@
+// Describes each run by its shape, and groups the runs that look alike.
+import ./runs { Run }
+import ./units { minute }
+
+// Runs share a pattern if they're within this distance of its typical shape.
+const pattern_radius = 50
+
+// A shape only describes a run's strongest load, such as its heater. A small pump is too easily
+// missed for the run's identity to depend on it.
+pub data Shape { watts: Size, bursts: Size, seconds_on: Size, seconds_overall: Size }
+
+pub fn Shape.of_run(run: Run) -> Shape {
+  strongest = run.watts()
+  main = Run { bursts: run.bursts.filter(burst => is_same_load(burst.watts, strongest)) }
+  Shape {
+    watts: main.bursts.sum(burst => burst.watts) / main.bursts.size,
+    bursts: main.bursts.size,
+    seconds_on: main.bursts.sum(burst => burst.seconds()),
+    seconds_overall: main.period().seconds(),
+  }
+}
+
+// Whether one heater or motor could have drawn both, given noise and the swing of the mains.
+pub fn is_same_load(a: Size, b: Size) -> Bool { (a - b).abs() <= 5 + min(a, b) * 7 / 100 }
+
+// 0 is a perfect likeness. 100 is about 15% more power, or three times the length. Length counts
+// for less because people choose it, as when they fill a kettle.
+pub fn distance(a: Shape, b: Shape) -> Size {
+  power = difference(a.watts, b.watts, 10, 15)
+  on = difference(a.seconds_on, b.seconds_on, minute, 200)
+  overall = difference(a.seconds_overall, b.seconds_overall, minute, 200)
+  count = difference(a.bursts, b.bursts, 1, 200)
+  power + max(max(on, overall), count)
+}
+
+// How far apart two amounts are, where 100 is `slack` plus `percent` of the smaller.
+fn difference(a: Size, b: Size, slack: Int, percent: Int) -> Size {
+  100 * (a - b).abs() / (slack + min(a, b) * percent / 100)
+}
+
+pub data Patterns {
+  typical: List<Shape>,  // for each pattern, in the order in which they first appear
+  of_run: List<Size>,    // for each run, its pattern
+}
+
+pub fn group(runs: [Run]) -> Patterns {
+  shapes = runs.map(run => Shape.of_run(run))
+  centers = find_centers(shapes)
+
+  // The centers moved as they grew, so each run now chooses again.
+  var numbers = Map<Size, Size>(), patterns = Patterns { typical: [], of_run: [] }
+  for shape in shapes {
+    nearest = centers.find_min_by(center => distance(center, shape)) else panic("there's a center")
+    if not numbers.has(nearest) {
+      numbers[nearest] = patterns.typical.size
+      patterns.typical.push(centers[nearest])
+    }
+
+    patterns.of_run.push(numbers.get(nearest) else panic("it was just numbered"))
+  }
+
+  patterns
+}
+
+// Each shape joins the nearest cluster, or starts its own if none is near.
+fn find_centers(shapes: [Shape]) -> List<Shape> {
+  var clusters = List<Cluster>()
+  for shape in shapes {
+    nearest = clusters.find_min_by(cluster => distance(cluster.mean, shape))
+    if nearest is some(at) and distance(clusters[at].mean, shape) <= pattern_radius {
+      clusters[at].add(shape)
+    } else {
+      clusters.push(Cluster { mean: shape, total: shape, count: 1 })
+    }
+  }
+
+  clusters.map(cluster => cluster.mean)
+}
+
+data Cluster { mean: Shape, total: Shape, count: Size }
+
+fn Cluster.add(edit self, shape: Shape) {
+  @count += 1
+  @total.watts += shape.watts
+  @total.bursts += shape.bursts
+  @total.seconds_on += shape.seconds_on
+  @total.seconds_overall += shape.seconds_overall
+  @mean = Shape {
+    watts: rounded_mean(@total.watts, @count),
+    bursts: rounded_mean(@total.bursts, @count),
+    seconds_on: rounded_mean(@total.seconds_on, @count),
+    seconds_overall: rounded_mean(@total.seconds_overall, @count),
+  }
+}
+
+fn rounded_mean(total: Size, count: Size) -> Size { (total + count / 2) / count }
