@@ -1,5 +1,6 @@
 // Takes a log through each stage, from steps to a diary of runs and their energy.
 import ./bursts
+import ./cycles
 import ./energy
 import ./meter { PowerLog }
 import ./runs { Run }
@@ -23,7 +24,7 @@ pub data Diary {
 pub fn compile(log: PowerLog, period: Period, min_step: Watts) -> Diary {
   all_steps = steps.find(log.spans, min_step)
   all_bursts = bursts.pair(all_steps)
-  all_runs = runs.one_for_each(all_bursts)
+  all_runs = cycles.assemble(all_bursts)
   ledger = energy.account(log.spans, all_runs, period)
 
   metered_seconds = log.spans.sum(span => period.seconds_shared_with(span.period()))

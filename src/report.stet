@@ -34,11 +34,13 @@ fn day_table(entries: [Entry], clock: WallClock) -> Text {
 }
 
 fn run_row(entry: Entry, clock: WallClock) -> List<Text> {
+  count = entry.run.bursts.size
   [
     times(entry.run.period(), clock),
     duration(entry.run.period().seconds()),
     "{entry.run.watts().with_commas()} W",
     watt_hours(entry.watt_hours),
+    if count > 1 { "{count} bursts" } else { "" },
   ]
 }
 

@@ -18,7 +18,41 @@ pub fn Run.watts(self) -> Watts {
   @bursts.map(burst => burst.watts).max() else panic("it has a burst")
 }
 
+pub spec fn times_used(runs: [Run], burst: Burst) -> Int {
+  runs.sum(run => run.bursts.count_of(burst))
+}
+
 // Returns a run for each burst, in the order in which they start.
 pub fn one_for_each(bursts: [Burst]) -> List<Run> {
+  claim every burst: Burst { times_used(result, burst) == bursts.count_of(burst) }
+
   bursts.sorted_by(burst => burst.start).map(burst => Run { bursts: [burst] })
+}
+
+// Makes one run of all those that have the same leader. A run's leader is the position of the first
+// run of its cycle, which is its own if it stays alone.
+pub fn join(runs: [Run], leaders: [Size]) -> List<Run> {
+  claim every burst: Burst { times_used(result, burst) == times_used(runs, burst) }
+
+  var cycles = List.filled(runs.size, List<Burst>())
+  for at, run in runs {
+    invariant every burst: Burst {
+      cycles.sum(cycle => cycle.count_of(burst)) == times_used(runs[..at], burst)
+    }
+
+    cycles[leaders[at]].extend(run.bursts)
+  }
+
+  var joined = List<Run>()
+  for at, cycle in cycles {
+    invariant every burst: Burst {
+      times_used(joined, burst) == cycles[..at].sum(done => done.count_of(burst))
+    }
+
+    if not cycle.is_empty() {
+      joined.push(Run { bursts: cycle.sorted_by(burst => burst.start) })
+    }
+  }
+
+  joined
 }
