@@ -1,6 +1,7 @@
 // Assembles bursts into whole cycles.
 import ./bursts { Burst }
 import ./patterns { is_same_load }
+import ./recurrence
 import ./runs { Run, times_used }
 import ./units { hour, minute }
 
@@ -16,7 +17,14 @@ pub fn assemble(bursts: [Burst]) -> List<Run> {
   claim every burst: Burst { times_used(result, burst) == bursts.count_of(burst) }
 
   singles = runs.one_for_each(bursts)
-  runs.join(singles, train_leaders(singles))
+  var assembled = runs.join(singles, train_leaders(singles))
+  loop {
+    invariant every burst: Burst { times_used(assembled, burst) == bursts.count_of(burst) }
+
+    joined = runs.join(assembled, recurrence.leaders(assembled))
+    if joined.size == assembled.size { return assembled }
+    assembled = joined
+  }
 }
 
 data Train { first: Size, last: Size, count: Size }

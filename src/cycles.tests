@@ -18,6 +18,34 @@ test "bursts that overlap aren't one load" {
   expect assembled([(0, 9, 60), (1, 9, 60), (2, 9, 60)]) == [[0], [1], [2]]
 }
 
+test "a dishwasher's two spells are one run once they've recurred" {
+  monday = [(0, 15, 2000), (30, 3, 2000), (55, 12, 2010)]
+  expect assembled(monday) == [[0], [30], [55]]
+  expect assembled(monday + [(1440, 17, 1990), (1498, 11, 2000)]) == [[0, 55], [30], [1440, 1498]]
+}
+
+test "a program may have three spells, of different lengths" {
+  days = [0, 1440, 3000].flat_map(at => [(at, 25, 2000), (at + 45, 6, 2000), (at + 80, 8, 2000)])
+  expect assembled(days) == [[0, 45, 80], [1440, 1485, 1520], [3000, 3045, 3080]]
+}
+
+test "spells stay apart if their pause varies, their power differs or they're brief" {
+  expect assembled([(0, 15, 2000), (35, 15, 2000), (1440, 15, 2000), (1520, 15, 2000)]).size == 4
+  expect assembled([(0, 15, 2000), (55, 15, 1200), (1440, 15, 2000), (1495, 15, 1200)]).size == 4
+  expect assembled([(0, 3, 2000), (40, 3, 2000), (1440, 3, 2000), (1480, 3, 2000)]).size == 4
+}
+
+test "a pause that few of a pattern's runs keep is chance" {
+  lone = List.filled_by(5, at => (3000 + 1440 * at, 15, 500))
+  expect assembled([(0, 15, 500), (55, 15, 500), (1440, 15, 500), (1495, 15, 500)] + lone).size == 9
+}
+
+test "a few hours of a fridge aren't a program" {
+  count = each(2..12)
+  period = each(30, 60, 100)
+  expect assembled(List.filled_by(count, at => (period * at, 15, 90))).size == count
+}
+
 test "a fridge that never stops has a run for each burst" {
   period = each(12, 45, 95)
   expect assembled(List.filled_by(100, at => (period * at, 6, 90))).size == 100

@@ -5,18 +5,14 @@ import ./units { minute }
 // Runs share a pattern if they're within this distance of its typical shape.
 const pattern_radius = 50
 
-// A shape only describes a run's strongest load, such as its heater. A small pump is too easily
-// missed for the run's identity to depend on it.
 pub data Shape { watts: Size, bursts: Size, seconds_on: Size, seconds_overall: Size }
 
 pub fn Shape.of_run(run: Run) -> Shape {
-  strongest = run.watts()
-  main = Run { bursts: run.bursts.filter(burst => is_same_load(burst.watts, strongest)) }
   Shape {
-    watts: main.bursts.sum(burst => burst.watts) / main.bursts.size,
-    bursts: main.bursts.size,
-    seconds_on: main.bursts.sum(burst => burst.seconds()),
-    seconds_overall: main.period().seconds(),
+    watts: run.watts(),
+    bursts: run.bursts.size,
+    seconds_on: run.bursts.sum(burst => burst.seconds()),
+    seconds_overall: run.period().seconds(),
   }
 }
 

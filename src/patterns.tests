@@ -1,7 +1,7 @@
 import ./sketches { run_of, runs_of }
 
-test "a shape describes the strongest load" {
-  dishwasher = run_of([(0, 90, 80), (10, 15, 2020), (60, 10, 1980)])
+test "a shape has both the time on and the time overall" {
+  dishwasher = run_of([(10, 15, 2020), (60, 10, 1980)])
   expect Shape.of_run(dishwasher)
     == Shape { watts: 2000, bursts: 2, seconds_on: 25 * minute, seconds_overall: 60 * minute }
 }

@@ -13,10 +13,8 @@ pub fn Run.end(self) -> Second {
 
 pub fn Run.period(self) -> Period { Period { start: @start(), end: @end() } }
 
-// The power of its strongest burst.
-pub fn Run.watts(self) -> Watts {
-  @bursts.map(burst => burst.watts).max() else panic("it has a burst")
-}
+// The mean power of its bursts, which all come from one load.
+pub fn Run.watts(self) -> Watts { @bursts.sum(burst => burst.watts) / @bursts.size }
 
 pub spec fn times_used(runs: [Run], burst: Burst) -> Int {
   runs.sum(run => run.bursts.count_of(burst))

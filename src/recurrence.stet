@@ -1,0 +1,118 @@
+// Finds the spells that belong to one program, such as a dishwasher's wash and rinse.
+//
+// They are too far apart to be joined for being close. What gives them away is that one load comes
+// back after the same pause, on one occasion after another.
+import ./patterns { Patterns, is_same_load }
+import ./runs { Run }
+import ./units { hour, minute }
+
+const longest_pause = 90 * minute
+
+// Anything briefer is more likely someone's habit with a kettle than part of a program.
+const shortest_spell = 5 * minute
+
+// A load that stays off for longer than this has finished one occasion.
+const rest = 3 * hour
+
+// Two runs of one load, by their positions, and the seconds between them.
+data Link { first: Size, second: Size, pause: Int }
+
+// Returns the leader of each run, for `runs.join`. It joins runs in twos, so a program with more
+// spells takes more calls. The runs have to be in the order in which they start.
+pub fn leaders(runs: [Run]) -> List<Size> {
+  grouping = patterns.group(runs)
+  links = links_within_occasions(runs)
+  followed = Set.of(links.map(link => link.first))
+  preceded = Set.of(links.map(link => link.second))
+
+  // A fridge keeps a regular pause too, but it has no first or last spell.
+  members = count_members(grouping, _ => true)
+  flanked = count_members(grouping, at => followed.has(at) and preceded.has(at))
+  is_endless = List.filled_by(members.size, pattern => 4 * flanked[pattern] >= 3 * members[pattern])
+
+  near = links.filter(link => link.pause <= longest_pause)
+  by_patterns = near.group_by(link => (grouping.of_run[link.first], grouping.of_run[link.second]))
+  var proposals = List<List<Link>>()
+  for (first, second), candidates in by_patterns {
+    if is_endless[first] or is_endless[second] { continue }
+    regular = with_commonest_pause(candidates)
+
+    // The pause has to account for half of each pattern's runs, or it may be chance.
+    linked = if first == second { 2 * regular.size } else { regular.size }
+    if 2 * linked >= max(members[first], members[second]) and recurs(regular, runs, followed) {
+      proposals.push(regular)
+    }
+  }
+
+  // The best attested pauses choose first, and of those the shortest.
+  proposals.sort_by(regular => (-regular.size, regular[0].pause))
+  var leader_of: List<Size> = List.filled_by(runs.size, at => at)
+  for link in without_reuse(proposals.join([])) { leader_of[link.second] = link.first }
+  leader_of
+}
+
+fn links_within_occasions(runs: [Run]) -> List<Link> {
+  var links = List<Link>()
+  for first, earlier in runs {
+    if not is_spell(earlier) { continue }
+    (end, watts) = (earlier.end(), earlier.watts())
+    for second in first + 1..runs.size {
+      later = runs[second]
+      pause = later.start() - end
+      if pause > rest { break }
+      if pause >= 0 and is_same_load(watts, later.watts()) and is_spell(later) {
+        links.push(Link { first, second, pause })
+      }
+    }
+  }
+
+  links
+}
+
+fn is_spell(run: Run) -> Bool { run.period().seconds() >= shortest_spell }
+
+// For each pattern, how many of its runs pass the test, which is given a run's position.
+fn count_members(grouping: Patterns, passes: fn(Size) -> Bool) -> List<Int> {
+  var counts = List.filled(grouping.typical.size, 0)
+  for at, pattern in grouping.of_run {
+    if passes(at) { counts[pattern] += 1 }
+  }
+
+  counts
+}
+
+// Returns the largest set of links that have about the same pause, in order of time.
+fn with_commonest_pause(links: [Link]) -> List<Link> {
+  by_pause = links.sorted_by(link => link.pause)
+  var best = (0, 0)
+  for first, shortest in by_pause {
+    limit = shortest.pause + 2 * minute + shortest.pause * 15 / 100
+    end = by_pause.partition_point(link => link.pause <= limit)
+    if end - first > best.1 - best.0 { best = (first, end) }
+  }
+
+  without_reuse(by_pause[best.0..best.1].sorted_by(link => link.first))
+}
+
+// Leaves out each link that shares a run with one that was kept before it.
+fn without_reuse(links: [Link]) -> List<Link> {
+  var kept = List<Link>(), used = Set<Size>()
+  for link in links {
+    if used.has(link.first) or used.has(link.second) { continue }
+    used.extend([link.first, link.second])
+    kept.push(link)
+  }
+
+  kept
+}
+
+// Whether the load takes a rest between the first of these links and the last.
+fn recurs(links: [Link], runs: [Run], followed: Set<Size>) -> Bool {
+  watts = runs[links[0].first].watts()
+  for at in links[0].second..links[links.size - 1].first {
+    is_last_spell = is_spell(runs[at]) and not followed.has(at)
+    if is_last_spell and is_same_load(watts, runs[at].watts()) { return true }
+  }
+
+  false
+}
