@@ -1,0 +1,51 @@
+import ./sketches { runs_of }
+
+// Each run's appliance, or -1 if it has none.
+fn names(sketches: [(Int, Int, Int)], appliances: [Examples]) -> List<Int> {
+  runs = runs_of(sketches)
+  name_runs(runs, patterns.group(runs), appliances).appliance_of.map(name => name else -1)
+}
+
+test "one example names its whole pattern, and nothing unlike it" {
+  expect names([(0, 3, 2000), (9, 3, 900), (20, 4, 2040), (30, 40, 2000)], [[0]]) == [0, -1, 0, -1]
+  expect names([(0, 3, 2000)], []) == [-1]
+}
+
+test "a pattern with no example takes the name of a close one" {
+  expect names([(0, 60, 150), (100, 150, 150), (300, 60, 165)], [[0]]) == [0, 0, 0]
+}
+
+test "a pattern halfway between two appliances stays unnamed" {
+  expect names([(0, 3, 1800), (10, 3, 2200), (20, 3, 1990)], [[0], [1]]) == [0, 1, -1]
+  expect names([(0, 3, 1800), (10, 3, 2200), (20, 3, 1950)], [[0], [1]]) == [0, 1, 0]
+}
+
+test "a pattern with examples of two appliances stays unnamed" {
+  expect names([(0, 3, 2000), (10, 3, 2000), (20, 3, 2100)], [[0], [2]]) == [-1, -1, -1]
+}
+
+test "of two runs that overlap, the one more like the example keeps the name" {
+  expect names([(0, 4, 2000), (10, 5, 2050), (12, 4, 2000), (16, 4, 2000)], [[0]]) == [0, -1, 0, 0]
+  expect names([(0, 4, 2000), (10, 4, 2000), (12, 4, 2000)], [[0]]) == [0, 0, -1]
+}
+
+test "a run only loses its name to one that overlaps it" (sketches: List<(u8, u8, u8)>) {
+  bids = sketches.sorted().map(((start, length, doubt)) => {
+    Bid { appliance: Int(doubt % 2), start, end: Int(start) + length / 8 + 1, doubt }
+  })
+
+  for at, appliance in award(bids) {
+    bid = bids[at]
+    alike = bids.filter(other => other.appliance == bid.appliance)
+    if alike.count(other => other.start < bid.end and bid.start < other.end) == 1 {
+      expect appliance == bid.appliance
+    }
+  }
+}
+
+test decide {
+  []           => :unknown
+  [101]        => :unknown
+  [100, 111]   => :named(0)
+  [50, 70, 40] => :tied([0, 2])
+}
