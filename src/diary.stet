@@ -1,19 +1,29 @@
-// Takes a log through each stage, from steps to a diary of runs and their energy.
+// Takes a log through each stage, from steps to a diary of named runs and their energy.
 import ./bursts
 import ./cycles
 import ./energy
+import ./labels { Label }
 import ./meter { PowerLog }
+import ./naming { Verdict }
+import ./patterns { Shape }
 import ./runs { Run }
 import ./steps
 import ./units { Period, Watts }
 
+// Whose run it is. Each holds a position in the diary's list of appliances or of patterns.
+pub type Owner = appliance(Size) | unnamed(Size)
+
 // `watt_hours` is what the run used within the diary's period.
-pub data Entry { run: Run, watt_hours: Int }
+pub data Entry { run: Run, owner: Owner, is_labeled: Bool, watt_hours: Int }
+
+pub data Pattern { typical: Shape, verdict: Verdict }
 
 // `background`, `unexplained` and `metered` are watt-hours.
 pub data Diary {
   period: Period,
-  entries: List<Entry>,  // in order of time
+  appliances: List<Text>,
+  patterns: List<Pattern>,
+  entries: List<Entry>,
   background: Int,
   unexplained: Int,
   metered: Int,
@@ -21,23 +31,82 @@ pub data Diary {
   unmetered_seconds: Int,
 }
 
-pub fn compile(log: PowerLog, period: Period, min_step: Watts) -> Diary {
+pub fn compile(log: PowerLog, known: [Label], period: Period, min_step: Watts) -> Diary {
+  // The shares add up to what the meter measured, to the nearest watt-hour, and none is negative.
+  claim if succeeds {
+    result.entries.sum(entry => entry.watt_hours) + result.background + result.unexplained
+        == result.metered
+      and result.metered == (energy.metered_joules(log.spans, period) + 1800) / 3600
+      and result.background >= 0
+      and result.unexplained >= 0
+      and every entry in result.entries { entry.watt_hours >= 0 }
+  }
+
   all_steps = steps.find(log.spans, min_step)
   all_bursts = bursts.pair(all_steps)
   all_runs = cycles.assemble(all_bursts)
-  ledger = energy.account(log.spans, all_runs, period)
+  grouping = patterns.group(all_runs)
+  appliances = labels.appliances(known, all_runs)
+  names = naming.name_runs(all_runs, grouping, appliances.map(appliance => appliance.examples))
+
+  labeled = Set.of(appliances.flat_map(appliance => appliance.examples))
+  var entries = List.filled_by(all_runs.size, at => Entry {
+    run: all_runs[at],
+    owner: if names.appliance_of[at] is some(name) {
+      :appliance(name)
+    } else {
+      :unnamed(grouping.of_run[at])
+    },
+    is_labeled: labeled.has(at),
+    watt_hours: 0,
+  })
+
+  // With an owner's runs side by side, the ledger's rounding doesn't pile up in its total.
+  entries.sort_by(entry => entry.owner.rank())
+  ledger = energy.account(log.spans, entries.map(entry => entry.run), period)
+  for at in 0..entries.size { entries[at].watt_hours = ledger.runs[at] }
+  entries.sort_by(entry => entry.run.start())
 
   metered_seconds = log.spans.sum(span => period.seconds_shared_with(span.period()))
   Diary {
     period,
-    entries: List.filled_by(all_runs.size, at => Entry {
-      run: all_runs[at],
-      watt_hours: ledger.runs[at],
+    appliances: appliances.map(appliance => appliance.name),
+    patterns: List.filled_by(grouping.typical.size, at => Pattern {
+      typical: grouping.typical[at],
+      verdict: names.verdicts[at],
     }),
+    entries,
     background: ledger.background,
     unexplained: ledger.unexplained,
     metered: ledger.metered,
     unpaired_steps: all_steps.size - 2 * all_bursts.size,
     unmetered_seconds: period.seconds() - metered_seconds,
   }
+}
+
+fn Owner.rank(self) -> (Int, Int) {
+  match self {
+    :appliance(at) => (0, at)
+    :unnamed(at) => (1, at)
+  }
+}
+
+pub fn Diary.name(self, owner: Owner) -> Text {
+  match owner {
+    :appliance(at) => @appliances[at]
+    :unnamed(at) => "unnamed {at + 1}"
+  }
+}
+
+pub data Total { owner: Owner, runs: Size, watt_hours: Int }
+
+// Returns each owner's total, largest first.
+pub fn totals(entries: [Entry]) -> List<Total> {
+  by_owner = entries.group_by(entry => entry.owner).map((owner, owned) => Total {
+    owner,
+    runs: owned.size,
+    watt_hours: owned.sum(entry => entry.watt_hours),
+  })
+
+  by_owner.sorted_by(total => -total.watt_hours)
 }

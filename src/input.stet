@@ -1,7 +1,10 @@
 // Reads the CSV files, a row at a time.
 import csv
 import io
-import ./meter { PowerLog }
+import unicode
+import ./labels { Label }
+import ./meter { BadReading, PowerLog }
+import ./wall_clock { WallClock, WrittenTime }
 
 pub data BadInput { line: Int, message: Text }
 
@@ -12,6 +15,19 @@ pub fn read_log(take file: io.Reader, max_gap: Duration) -> PowerLog {
   })
 
   log
+}
+
+pub fn read_labels(take file: io.Reader, clock: WallClock) -> List<Label> {
+  var found = List<Label>()
+  each_row(file, "appliance", "start", (line, name, start) => {
+    appliance = unicode.trim(name)
+    if appliance.is_empty() { fail BadInput { line, message: "the appliance has no name" } }
+    time = WrittenTime.parse(start)
+      else fail BadInput { line, message: BadReading.not_a_time.message }
+    found.push(Label { line, appliance, start: clock.second_meant_by(time) })
+  })
+
+  found
 }
 
 // Passes `handle` each row's line number, and its cells in the two named columns.

@@ -4,12 +4,14 @@ import io
 import system
 import ./diary
 import ./input { BadInput }
+import ./labels { Label, NoRun }
 import ./report
 import ./units { max_watts }
 
 // Works out which appliances ran, and what they used, from a home's power log.
 data Options {
   log: cli.FileOrDash,      // a CSV file with the columns time and watts, or - for standard input
+  labels: cli.File?,        // a CSV file of examples, with the columns appliance and start
   min_step: StepSize = 30,  // the smallest change, in watts, that counts as a step
   max_gap: Interval = 15m,  // readings further apart than this have a gap between them
 }
@@ -36,7 +38,21 @@ fn run(options: Options) -> Text {
 
   period = log.period()
     else fail Refusal { message: "the log needs two readings within --max-gap of each other" }
-  report.text(diary.compile(log, period, options.min_step), log.clock)
+
+  var known = List<Label>()
+  if options.labels is some(file) {
+    known = input.read_labels(io.reader(file.path()), log.clock) catch BadInput(problem) {
+      fail refusal_at(file.text(), problem)
+    }
+  }
+
+  compiled = diary.compile(log, known, period, options.min_step) catch NoRun { label } {
+    file = options.labels else panic("the label came from this file")
+    message = "no run starts within 10 minutes of this label for {label.appliance}"
+    fail refusal_at(file.text(), BadInput { line: label.line, message })
+  }
+
+  report.text(compiled, log.clock)
 }
 
 fn report_error(exit_code: u8, message: Str) -> u8 {

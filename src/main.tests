@@ -30,28 +30,77 @@ const evening = """
 
 test "the diary lists the runs by day, and then where the energy went" with scenarios {
   with_tool(() => {
-    expect run_command("-", input: evening) == CommandResult {
+    write_file("labels.csv", "appliance,start\nkettle,2027-01-08 23:52\nfridge,2027-01-08 23:40\n")
+    expect run_command("- --labels labels.csv", input: evening) == CommandResult {
       stdout: """
         From Fri 2027-01-08 23:30 to Sat 2027-01-09 02:00
 
         Fri 2027-01-08
-          23:40-23:56  16 min     90 W   24 Wh
-          23:55-23:58   3 min  2,000 W  100 Wh
+          23:40-23:56  fridge  16 min     90 W   24 Wh  labeled
+          23:55-23:58  kettle   3 min  2,000 W  100 Wh  labeled
 
         Sat 2027-01-09
-          00:10-00:10  30 s  1,200 W  10 Wh
+          00:10-00:10  unnamed 3  30 s  1,200 W  10 Wh
 
         Where the energy went
-          appliances   3 runs  134 Wh   38%
-          background           117 Wh   33%
-          unexplained          100 Wh   28%
-          metered              351 Wh  100%
+          kettle       1 run  100 Wh   28%
+          fridge       1 run   24 Wh    7%
+          unnamed 3    1 run   10 Wh    3%
+          background          117 Wh   33%
+          unexplained         100 Wh   28%
+          metered             351 Wh  100%
+
+        Unnamed patterns
+          unnamed 3  about 1,200 W for 30 s
 
         1 step had no partner.
         The log has no readings for 1 h 20 min of this time.
 
         """,
     }
+  })
+}
+
+// Three loads of 2 kW, of which the last two overlap.
+const kettles = """
+  time,watts
+  2027-01-08 07:00,0
+  2027-01-08 07:10,2000
+  2027-01-08 07:13,0
+  2027-01-08 07:25,2000
+  2027-01-08 07:27,4050
+  2027-01-08 07:28,2050
+  2027-01-08 07:30,0
+  2027-01-08 07:40,0
+  """
+
+test "the diary says why a pattern that fits has no name" with scenarios {
+  with_tool(() => {
+    write_file("one.csv", "appliance,start\nkettle,2027-01-08 07:10\n")
+    overlap = rows(run_command("- --labels one.csv", input: kettles))
+    expect overlap.has("07:25-07:28 kettle 3 min 2,000 W 100 Wh")
+    expect overlap.has("07:27-07:30 unnamed 1 3 min 2,050 W 103 Wh")
+    expect overlap.has(
+      "unnamed 1 about 2,017 W for 3 min fits kettle, which was running at the time"
+    )
+
+    write_file("two.csv", "appliance,start\nkettle,2027-01-08 07:10\niron,2027-01-08 07:25\n")
+    tie = rows(run_command("- --labels two.csv", input: kettles))
+    expect tie.has("unnamed 1 3 runs 303 Wh 100%")
+    expect tie.has("unnamed 1 about 2,017 W for 3 min fits kettle and iron equally well")
+  })
+}
+
+test "a bad label is refused, with its line" with scenarios {
+  (row, message) = each(
+    (" ,2027-01-08 07:10", "the appliance has no name"),
+    ("kettle,07:10", "the time should look like 2027-01-08 21:30:00"),
+    ("oven,2027-01-08 18:00", "no run starts within 10 minutes of this label for oven"),
+  )
+  with_tool(() => {
+    write_file("labels.csv", "appliance,start\n{row}\n")
+    expect run_command("- --labels labels.csv", input: kettles)
+      == refused("labels.csv: line 2: {message}")
   })
 }
 

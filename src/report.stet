@@ -1,6 +1,6 @@
 // Writes a diary out for people to read.
 import unicode
-import ./diary { Diary, Entry }
+import ./diary { Diary, Entry, Pattern, Total, totals }
 import ./units { Period, day, hour, minute }
 import ./wall_clock { WallClock }
 
@@ -15,10 +15,14 @@ pub fn text(diary: Diary, clock: WallClock) -> Text {
   for date, entries in diary.entries.group_by(
     entry => clock.format(date_format, entry.run.start())
   ) {
-    sections.push(section(date, day_table(entries, clock)))
+    sections.push(section(date, day_table(entries, diary, clock)))
   }
 
-  sections.push(section("Where the energy went", totals_table(diary)))
+  owners = totals(diary.entries)
+  sections.push(section("Where the energy went", totals_table(owners, diary)))
+  unnamed = unnamed_table(owners, diary)
+  if not unnamed.is_empty() { sections.push(section("Unnamed patterns", unnamed)) }
+
   caveats = caveat_lines(diary)
   if not caveats.is_empty() { sections.push(caveats) }
   sections.join("\n")
@@ -28,19 +32,22 @@ fn section(title: Str, body: Str) -> Text {
   "{title}\n" + body.lines().map(line => "  {line}\n").join("")
 }
 
-fn day_table(entries: [Entry], clock: WallClock) -> Text {
-  rows = entries.map(entry => run_row(entry, clock))
-  unicode.format_table(rows, [:left, :right, :right, :right])
+fn day_table(entries: [Entry], diary: Diary, clock: WallClock) -> Text {
+  rows = entries.map(entry => run_row(entry, diary, clock))
+  unicode.format_table(rows, [:left, :left, :right, :right, :right])
 }
 
-fn run_row(entry: Entry, clock: WallClock) -> List<Text> {
-  count = entry.run.bursts.size
+fn run_row(entry: Entry, diary: Diary, clock: WallClock) -> List<Text> {
+  var notes = List<Text>()
+  if entry.run.bursts.size > 1 { notes.push("{entry.run.bursts.size} bursts") }
+  if entry.is_labeled { notes.push("labeled") }
   [
     times(entry.run.period(), clock),
+    diary.name(entry.owner),
     duration(entry.run.period().seconds()),
     "{entry.run.watts().with_commas()} W",
     watt_hours(entry.watt_hours),
-    if count > 1 { "{count} bursts" } else { "" },
+    notes.join(", "),
   ]
 }
 
@@ -51,10 +58,11 @@ fn times(period: Period, clock: WallClock) -> Text {
   "{clock.format("%R", period.start)}-{clock.format("%R", period.end)}{mark}"
 }
 
-fn totals_table(diary: Diary) -> Text {
-  var rows = List<List<Text>>()
-  appliances = diary.entries.sum(entry => entry.watt_hours)
-  rows.push(total_row("appliances", diary.entries.size.with_noun("run", "runs"), appliances, diary))
+fn totals_table(owners: [Total], diary: Diary) -> Text {
+  var rows = owners.map(total => {
+    total_row(diary.name(total.owner), total.runs.with_noun("run", "runs"), total.watt_hours, diary)
+  })
+
   rows.push(total_row("background", "", diary.background, diary))
   rows.push(total_row("unexplained", "", diary.unexplained, diary))
   rows.push(total_row("metered", "", diary.metered, diary))
@@ -64,6 +72,31 @@ fn totals_table(diary: Diary) -> Text {
 fn total_row(name: Str, count: Str, amount: Int, diary: Diary) -> List<Text> {
   share = amount.mul_div(100, diary.metered, :half_up).map(percent => "{percent}%")
   [name, count, watt_hours(amount), share else ""]
+}
+
+fn unnamed_table(owners: [Total], diary: Diary) -> Text {
+  var rows = List<List<Text>>()
+  for total in owners {
+    :unnamed(at) = total.owner else continue
+    pattern = diary.patterns[at]
+    rows.push([diary.name(total.owner), description(pattern), why_unnamed(pattern, diary)])
+  }
+
+  unicode.format_table(rows, [])
+}
+
+fn description(pattern: Pattern) -> Text {
+  shape = pattern.typical
+  spells = if shape.bursts > 1 { "in {shape.bursts} bursts over" } else { "for" }
+  "about {shape.watts.with_commas()} W {spells} {duration(shape.seconds_overall)}"
+}
+
+fn why_unnamed(pattern: Pattern, diary: Diary) -> Text {
+  match pattern.verdict {
+    :unknown => ""
+    :tied(rivals) => "fits {rivals.map(at => diary.appliances[at]).join(" and ")} equally well"
+    :named(at) => "fits {diary.appliances[at]}, which was running at the time"
+  }
 }
 
 fn caveat_lines(diary: Diary) -> Text {

@@ -37,6 +37,14 @@ pub fn WallClock.reading(self, time: Second) -> Int {
   time + @settings[max(later - 1, 0)].offset
 }
 
+// The second that a person means by `time`. With no offset, it's a reading of this clock, and the
+// later one if the clock showed it twice. An offset means nothing beside a log that has none.
+pub fn WallClock.second_meant_by(self, time: WrittenTime) -> Second {
+  first = @settings.first() else return time.on_clock
+  current = @settings.last_where(setting => setting.since + setting.offset <= time.on_clock)
+  time.on_clock - (time.offset else (current?.offset else first.offset))
+}
+
 // `pattern` is as for strftime.
 pub fn WallClock.format(self, pattern: Str, time: Second) -> Text {
   zone.format(pattern, Moment.from_seconds(@reading(time)))
@@ -52,11 +60,15 @@ test "times are read with or without seconds and an offset" {
   expect WrittenTime.parse("1800000000") is none
 }
 
-test "times are shown with the offset that the log had then" {
+test "times are shown and meant with the offset that the log had then" {
   var clock = WallClock()
   for text in ["1970-01-01 02:30+02:00", "1970-01-01 02:00+01:00", "1970-01-01 02:10+01:00"] {
     clock.observe(WrittenTime.parse(text) else panic("that's a time"))
   }
 
   expect [0, 3540, 3600].map(time => clock.format("%R", time)) == ["02:00", "02:59", "02:00"]
+  expect clock.second_meant_by(WrittenTime { on_clock: 6000, offset: none }) == -1200
+  expect clock.second_meant_by(WrittenTime { on_clock: 9000, offset: none }) == 5400
+  expect clock.second_meant_by(WrittenTime { on_clock: 9000, offset: 7200 }) == 1800
+  expect WallClock().second_meant_by(WrittenTime { on_clock: 9000, offset: 7200 }) == 9000
 }

@@ -1,0 +1,19 @@
+import ./sketches { runs_of }
+
+test "a label means the run in its minute, or else the largest nearby" {
+  runs = runs_of([(100, 15, 90), (105, 3, 2000), (200, 3, 2000)])
+  expect [89, 90, 100, 101, 115, 116].map(at => labeled_run(at * minute, runs) else -1)
+    == [-1, 0, 0, 1, 1, -1]
+}
+
+test "names that differ only in case are one appliance" {
+  runs = runs_of([(0, 3, 2000), (60, 15, 90), (120, 3, 2000)])
+  labels = [
+    Label { line: 2, appliance: "Kettle", start: 0 },
+    Label { line: 3, appliance: "fridge", start: 60 * minute },
+    Label { line: 4, appliance: "kettle", start: 120 * minute },
+  ]
+  expect appliances(labels, runs)
+    == [Appliance { name: "Kettle", examples: [0, 2] }, Appliance { name: "fridge", examples: [1] }]
+  expect appliances(labels, runs[..2]) fails NoRun { label: Label { line: 4, .. } }
+}
