@@ -23,7 +23,7 @@ pub data Diary {
   period: Period,
   appliances: List<Text>,
   patterns: List<Pattern>,
-  entries: List<Entry>,
+  entries: List<Entry>,  // every run in the log, in order of time
   background: Int,
   unexplained: Int,
   metered: Int,
@@ -67,6 +67,8 @@ pub fn compile(log: PowerLog, known: [Label], period: Period, min_step: Watts) -
   for at in 0..entries.size { entries[at].watt_hours = ledger.runs[at] }
   entries.sort_by(entry => entry.run.start())
 
+  paired_steps = all_bursts.count(burst => period.has(burst.start))
+    + all_bursts.count(burst => period.has(burst.end))
   metered_seconds = log.spans.sum(span => period.seconds_shared_with(span.period()))
   Diary {
     period,
@@ -79,7 +81,7 @@ pub fn compile(log: PowerLog, known: [Label], period: Period, min_step: Watts) -
     background: ledger.background,
     unexplained: ledger.unexplained,
     metered: ledger.metered,
-    unpaired_steps: all_steps.size - 2 * all_bursts.size,
+    unpaired_steps: all_steps.count(step => period.has(step.time)) - paired_steps,
     unmetered_seconds: period.seconds() - metered_seconds,
   }
 }
@@ -96,6 +98,11 @@ pub fn Diary.name(self, owner: Owner) -> Text {
     :appliance(at) => @appliances[at]
     :unnamed(at) => "unnamed {at + 1}"
   }
+}
+
+// The entries for the runs that fall at least partly within the period.
+pub fn Diary.current_entries(self) -> List<Entry> {
+  @entries.filter(entry => @period.seconds_shared_with(entry.run.period()) > 0)
 }
 
 pub data Total { owner: Owner, runs: Size, watt_hours: Int }

@@ -5,18 +5,23 @@ import system
 import ./diary
 import ./input { BadInput }
 import ./labels { Label, NoRun }
+import ./meter { PowerLog }
 import ./report
-import ./units { max_watts }
+import ./units { Period, max_watts }
+import ./wall_clock { WrittenTime }
 
 // Works out which appliances ran, and what they used, from a home's power log.
 data Options {
   log: cli.FileOrDash,      // a CSV file with the columns time and watts, or - for standard input
   labels: cli.File?,        // a CSV file of examples, with the columns appliance and start
+  from: WrittenTime?,       // start the diary here, as in 2027-01-08 or 2027-01-08T21:30
+  to: WrittenTime?,         // end the diary here
+  last_night: Bool,         // cover only 18:00 to 08:00, ending on the log's last day
   min_step: StepSize = 30,  // the smallest change, in watts, that counts as a step
   max_gap: Interval = 15m,  // readings further apart than this have a gap between them
-}
+} where not last_night or (from is none and to is none), "--last-night can't go with --from or --to"
 
-Options is cli.Cli { log as "LOG" }
+Options is cli.Cli { log as "LOG", from as "--from TIME", to as "--to TIME" }
 
 type StepSize = Int where 1 <= it <= max_watts
 type Interval = Duration where it >= 1s, "should be at least 1s"
@@ -28,6 +33,21 @@ fn refusal_at(file_name: Str, problem: BadInput) -> Refusal {
   Refusal { message: "{file_name}: line {problem.line}: {problem.message}" }
 }
 
+// The part of the log that the diary covers. Runs and patterns are still found in all of it.
+fn chosen_period(options: Options, log: PowerLog) -> Period {
+  whole = log.period()
+    else fail Refusal { message: "the log needs two readings within --max-gap of each other" }
+
+  var wanted = if options.last_night { log.clock.night_before(whole.end - 1) } else { copy whole }
+  if options.from is some(time) { wanted.start = log.clock.second_meant_by(time) }
+  if options.to is some(time) { wanted.end = log.clock.second_meant_by(time) }
+  if wanted.seconds_shared_with(whole) == 0 {
+    fail Refusal { message: "none of the log is in the time that was asked for" }
+  }
+
+  Period { start: max(wanted.start, whole.start), end: min(wanted.end, whole.end) }
+}
+
 fn run(options: Options) -> Text {
   log = input.read_log(
     io.reader_or_stdin(options.log.path()),
@@ -36,8 +56,7 @@ fn run(options: Options) -> Text {
     fail refusal_at(options.log.text(), problem)
   }
 
-  period = log.period()
-    else fail Refusal { message: "the log needs two readings within --max-gap of each other" }
+  period = chosen_period(options, log)
 
   var known = List<Label>()
   if options.labels is some(file) {

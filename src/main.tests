@@ -104,6 +104,43 @@ test "a bad label is refused, with its line" with scenarios {
   })
 }
 
+test "--from and --to count just the energy between them" with scenarios {
+  with_tool(() => {
+    expect rows(run_command("- --from 2027-01-08T23:57 --to 2027-01-09", input: evening)) == [
+      "From Fri 2027-01-08 23:57 to Sat 2027-01-09 00:00",
+      "",
+      "Fri 2027-01-08",
+      "23:55-23:58 unnamed 2 3 min 2,000 W 33 Wh counted in part",
+      "",
+      "Where the energy went",
+      "unnamed 2 1 run 33 Wh 87%",
+      "background 5 Wh 13%",
+      "unexplained 0 Wh 0%",
+      "metered 38 Wh 100%",
+      "",
+      "Unnamed patterns",
+      "unnamed 2 about 2,000 W for 3 min",
+    ]
+    expect run_command(
+      each("- --from 2027-02-01", "- --from 2027-01-09 --to 2027-01-08"),
+      input: evening,
+    ) == refused("none of the log is in the time that was asked for")
+  })
+}
+
+test "--last-night ends on the log's last day, by the log's clock" with scenarios {
+  (last, heading) = each(
+    ("2027-01-09 21:00", "From Fri 2027-01-08 18:00 to Sat 2027-01-09 08:00"),
+    ("2027-01-10 00:00", "From Fri 2027-01-08 18:00 to Sat 2027-01-09 08:00"),
+    ("2027-01-09 06:00", "From Fri 2027-01-08 18:00 to Sat 2027-01-09 06:00"),
+  )
+  log = "time,watts\n2027-01-07 12:00-08:00,100\n{last}-08:00,100\n"
+  with_tool(() => {
+    expect rows(run_command("- --last-night --max-gap 100h", input: log))[..3]
+      == [heading, "", "No runs were found."]
+  })
+}
+
 test "--min-step leaves out small loads, and --max-gap bridges a gap" with scenarios {
   with_tool(() => {
     expect rows(run_command("- --min-step 100", input: evening)).has("unexplained 124 Wh 35%")
@@ -139,7 +176,9 @@ test "a missing file or a wrong option exits with 2" with scenarios {
   with_tool(() => {
     expect run_command("x")
       == CommandResult { exit_code: 2, stderr: "whatran: \"x\": no such file or folder\n" }
-    expect run_command("x --max-gap 0s").exit_code == 2
+    write_file("log.csv", evening)
+    wrong = each("--max-gap 0s", "--min-step 0", "--from noon", "--last-night --to 2027-01-09")
+    expect run_command("log.csv {wrong}").exit_code == 2
     expect run_command("--help").stdout.contains("usage")
   })
 }

@@ -11,14 +11,13 @@ pub fn text(diary: Diary, clock: WallClock) -> Text {
   format = "{date_format} %R"
   var sections: List<Text> = ["From {clock.format(format, start)} to {clock.format(format, end)}\n"]
 
-  if diary.entries.is_empty() { sections.push("No runs were found.\n") }
-  for date, entries in diary.entries.group_by(
-    entry => clock.format(date_format, entry.run.start())
-  ) {
-    sections.push(section(date, day_table(entries, diary, clock)))
+  entries = diary.current_entries()
+  if entries.is_empty() { sections.push("No runs were found.\n") }
+  for date, that_day in entries.group_by(entry => clock.format(date_format, entry.run.start())) {
+    sections.push(section(date, day_table(that_day, diary, clock)))
   }
 
-  owners = totals(diary.entries)
+  owners = totals(entries)
   sections.push(section("Where the energy went", totals_table(owners, diary)))
   unnamed = unnamed_table(owners, diary)
   if not unnamed.is_empty() { sections.push(section("Unnamed patterns", unnamed)) }
@@ -38,13 +37,15 @@ fn day_table(entries: [Entry], diary: Diary, clock: WallClock) -> Text {
 }
 
 fn run_row(entry: Entry, diary: Diary, clock: WallClock) -> List<Text> {
+  period = entry.run.period()
   var notes = List<Text>()
   if entry.run.bursts.size > 1 { notes.push("{entry.run.bursts.size} bursts") }
   if entry.is_labeled { notes.push("labeled") }
+  if diary.period.seconds_shared_with(period) < period.seconds() { notes.push("counted in part") }
   [
-    times(entry.run.period(), clock),
+    times(period, clock),
     diary.name(entry.owner),
-    duration(entry.run.period().seconds()),
+    duration(period.seconds()),
     "{entry.run.watts().with_commas()} W",
     watt_hours(entry.watt_hours),
     notes.join(", "),

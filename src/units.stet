@@ -16,6 +16,8 @@ pub data Period { start: Second, end: Second }
 
 pub fn Period.seconds(self) -> Int { @end - @start }
 
+pub fn Period.has(self, time: Second) -> Bool { @start <= time < @end }
+
 pub fn Period.seconds_shared_with(self, other: Period) -> Size {
   max(min(@end, other.end) - max(@start, other.start), 0)
 }

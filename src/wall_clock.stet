@@ -1,6 +1,6 @@
 // Reads times, and shows them as the clock that the log was written by would.
 import zone
-import ./units { Second }
+import ./units { Period, Second, day, hour }
 
 // A time as it was written, with its offset from UTC in seconds if it had one.
 pub data WrittenTime { on_clock: Second, offset: Int? }
@@ -10,6 +10,20 @@ pub fn WrittenTime.parse(text: Str) -> WrittenTime? {
   parsed = try zone.parse_iso8601(text)
   local = parsed.local_time()
   WrittenTime { on_clock: second_of(local.date.at(local.time)), offset: parsed.offset }
+}
+
+pub WrittenTime is FromText {
+  misfit = "should look like 2027-01-08 or 2027-01-08T21:30"
+
+  fn read(text: Str) -> WrittenTime? { WrittenTime.parse(text) }
+}
+
+pub WrittenTime is Shown {
+  fn text(self) -> Text {
+    moment = Moment.from_seconds(@second())
+    seconds = @offset else return zone.format("%FT%T", moment)
+    zone.Offset { seconds, name: "" }.format("%FT%T%:z", moment)
+  }
 }
 
 // A time with no offset is taken as it stands, as if it were in UTC.
@@ -45,6 +59,15 @@ pub fn WallClock.second_meant_by(self, time: WrittenTime) -> Second {
   time.on_clock - (time.offset else (current?.offset else first.offset))
 }
 
+// From 18:00 on the day before `time` to 08:00 on its own day.
+pub fn WallClock.night_before(self, time: Second) -> Period {
+  midnight = @reading(time).floor_div(day) * day
+  Period {
+    start: @second_meant_by(WrittenTime { on_clock: midnight - 6 * hour, offset: none }),
+    end: @second_meant_by(WrittenTime { on_clock: midnight + 8 * hour, offset: none }),
+  }
+}
+
 // `pattern` is as for strftime.
 pub fn WallClock.format(self, pattern: Str, time: Second) -> Text {
   zone.format(pattern, Moment.from_seconds(@reading(time)))
@@ -60,6 +83,11 @@ test "times are read with or without seconds and an offset" {
   expect WrittenTime.parse("1800000000") is none
 }
 
+test "a time is written as it was read" {
+  text = each("2027-01-08T21:30:05", "2027-01-08T21:30:05-03:30")
+  expect WrittenTime.parse(text)?.text() == text
+}
+
 test "times are shown and meant with the offset that the log had then" {
   var clock = WallClock()
   for text in ["1970-01-01 02:30+02:00", "1970-01-01 02:00+01:00", "1970-01-01 02:10+01:00"] {
@@ -70,5 +98,6 @@ test "times are shown and meant with the offset that the log had then" {
   expect clock.second_meant_by(WrittenTime { on_clock: 6000, offset: none }) == -1200
   expect clock.second_meant_by(WrittenTime { on_clock: 9000, offset: none }) == 5400
   expect clock.second_meant_by(WrittenTime { on_clock: 9000, offset: 7200 }) == 1800
+  expect clock.night_before(4 * hour) == Period { start: -8 * hour, end: 7 * hour }
   expect WallClock().second_meant_by(WrittenTime { on_clock: 9000, offset: 7200 }) == 9000
 }
