@@ -17,6 +17,7 @@ data Options {
   from: WrittenTime?,       // start the diary here, as in 2027-01-08 or 2027-01-08T21:30
   to: WrittenTime?,         // end the diary here
   last_night: Bool,         // cover only 18:00 to 08:00, ending on the log's last day
+  all: Bool,                // list every run, even of something that runs ten times a day
   min_step: StepSize = 30,  // the smallest change, in watts, that counts as a step
   max_gap: Interval = 15m,  // readings further apart than this have a gap between them
 } where not last_night or (from is none and to is none), "--last-night can't go with --from or --to"
@@ -71,7 +72,7 @@ fn run(options: Options) -> Text {
     fail refusal_at(file.text(), BadInput { line: label.line, message })
   }
 
-  report.text(compiled, log.clock)
+  report.text(compiled, log.clock, options.all)
 }
 
 fn report_error(exit_code: u8, message: Str) -> u8 {

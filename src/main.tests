@@ -141,6 +141,21 @@ test "--last-night ends on the log's last day, by the log's clock" with scenario
   })
 }
 
+test "ten runs in a day take one line, unless --all is given" with scenarios {
+  var log = "time,watts\n"
+  for hour in 10..20 {
+    log.add("2027-01-08 {hour}:00,0\n2027-01-08 {hour}:20,90\n2027-01-08 {hour}:40,0\n")
+  }
+
+  log.add("2027-01-08 20:00,0\n")
+  with_tool(() => {
+    expect rows(run_command("- --max-gap 1h", input: log))[3..5]
+      == ["on and off unnamed 1 10 runs 300 Wh", ""]
+    listed = rows(run_command("- --max-gap 1h --all", input: log))
+    expect listed.count(row => row.ends_with("unnamed 1 20 min 90 W 30 Wh")) == 10
+  })
+}
+
 test "--min-step leaves out small loads, and --max-gap bridges a gap" with scenarios {
   with_tool(() => {
     expect rows(run_command("- --min-step 100", input: evening)).has("unexplained 124 Wh 35%")

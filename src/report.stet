@@ -6,7 +6,11 @@ import ./wall_clock { WallClock }
 
 const date_format = "%a %F"
 
-pub fn text(diary: Diary, clock: WallClock) -> Text {
+// With this many runs in a day, something like a fridge would crowd out the rest.
+const crowd = 10
+
+// Unless `lists_all`, a crowd of runs takes one line.
+pub fn text(diary: Diary, clock: WallClock, lists_all: Bool) -> Text {
   (start, end) = (diary.period.start, diary.period.end)
   format = "{date_format} %R"
   var sections: List<Text> = ["From {clock.format(format, start)} to {clock.format(format, end)}\n"]
@@ -14,7 +18,7 @@ pub fn text(diary: Diary, clock: WallClock) -> Text {
   entries = diary.current_entries()
   if entries.is_empty() { sections.push("No runs were found.\n") }
   for date, that_day in entries.group_by(entry => clock.format(date_format, entry.run.start())) {
-    sections.push(section(date, day_table(that_day, diary, clock)))
+    sections.push(section(date, day_table(that_day, diary, clock, lists_all)))
   }
 
   owners = totals(entries)
@@ -31,8 +35,15 @@ fn section(title: Str, body: Str) -> Text {
   "{title}\n" + body.lines().map(line => "  {line}\n").join("")
 }
 
-fn day_table(entries: [Entry], diary: Diary, clock: WallClock) -> Text {
-  rows = entries.map(entry => run_row(entry, diary, clock))
+fn day_table(entries: [Entry], diary: Diary, clock: WallClock, lists_all: Bool) -> Text {
+  crowds = totals(entries).filter(total => total.runs >= crowd and not lists_all)
+  listed = entries.filter(entry => not crowds.any(total => total.owner == entry.owner))
+  var rows = listed.map(entry => run_row(entry, diary, clock))
+  for total in crowds {
+    name = diary.name(total.owner)
+    rows.push(["on and off", name, "{total.runs} runs", "", watt_hours(total.watt_hours)])
+  }
+
   unicode.format_table(rows, [:left, :left, :right, :right, :right])
 }
 
