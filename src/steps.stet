@@ -51,12 +51,15 @@ fn find_in_stretch(spans: [Span], min_step: Watts, stretch: Size) -> List<Step> 
 }
 
 fn steady_plateaus(spans: [Span], min_step: Watts) -> List<Plateau> {
+  jumps = find_jumps(spans, min_step)
   var plateaus = List<Plateau>(), first = 0
-  for end in 1..=spans.size {
-    if end < spans.size and not is_jump(spans, end, min_step) { continue }
-    plateaus.push(Plateau { first, end })
-    first = end
+  for at, jump in jumps {
+    if is_chatter(jumps, at) { continue }
+    plateaus.push(Plateau { first, end: jump.span })
+    first = jump.span
   }
+
+  plateaus.push(Plateau { first, end: spans.size })
 
   // A meter that averages over each interval shows most edges with a reading halfway up. On any
   // other meter such a reading is rare, and means that two things were switched in turn.
@@ -67,14 +70,28 @@ fn steady_plateaus(spans: [Span], min_step: Watts) -> List<Plateau> {
   })
 }
 
+// How the span at position `span` differs from the one before it.
+data Jump { span: Size, time: Second, change: Int }
+
+fn find_jumps(spans: [Span], min_step: Watts) -> List<Jump> {
+  var jumps = List<Jump>()
+  for at in 1..spans.size {
+    if not is_jump(spans, at, min_step) { continue }
+    change = spans[at].watts - spans[at - 1].watts
+    jumps.push(Jump { span: at, time: spans[at].start, change })
+  }
+
+  jumps
+}
+
 // Half a step is enough, since an edge may be spread over two readings.
 fn is_jump(spans: [Span], at: Size, min_step: Watts) -> Bool {
   size = (spans[at].watts - spans[at - 1].watts).abs()
   2 * size >= min_step and size > 4 * jitter(spans, at)
 }
 
-// How much readings usually differ around here, as they do while a drum turns. This is 0 where
-// there are too few readings to tell jitter from steps.
+// How much readings usually differ around here. This is 0 where there are too few readings to tell
+// jitter from steps.
 fn jitter(spans: [Span], at: Size) -> Int {
   var differences = List<Int>()
   for near in max(at - 15, 1)..min(at + 16, spans.size) {
@@ -84,6 +101,16 @@ fn jitter(spans: [Span], at: Size) -> Int {
   }
 
   if differences.size < 10 { 0 } else { median(differences) }
+}
+
+// Whether the power keeps going up and down around here, as when a drum stops and starts, and this
+// jump doesn't stand out from the rest.
+fn is_chatter(jumps: [Jump], at: Size) -> Bool {
+  neighbors = jumps[max(at - 15, 0)..min(at + 16, jumps.size)]
+  near = neighbors.filter(jump => (jump.time - jumps[at].time).abs() <= minute)
+  rises = near.count(jump => jump.change > 0)
+  min(rises, near.size - rises) >= 4
+    and jumps[at].change.abs() <= 3 * median(near.map(jump => jump.change.abs()))
 }
 
 // Whether this is a single, short reading that lies between its neighbors.

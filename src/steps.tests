@@ -45,6 +45,17 @@ test "a large step is found amid jitter, which isn't taken for steps" {
   expect changes(10, readings) == [(400, 1970)]
 }
 
+test "a heater is found while a drum stops and starts every few seconds" {
+  drum = List.filled_by(600, at => if at % 17 < 12 { 300 } else { 100 })
+  readings = List.filled_by(600, at => drum[at] + if 207 <= at < 411 { 1900 } else { 0 })
+  expect changes(1, readings) == [(207, 1900), (411, -1900)]
+}
+
+test "a soft start is one step" {
+  readings = List.filled_by(100, at => 100 + (at - 40).clamp(0, 10) * 150)
+  expect changes(1, readings) == [(41, 1500)]
+}
+
 test "a change during a gap isn't a step" {
   spans = spans_of(60, [100, 100]) + spans_of(60, [900, 900, 100], start: 5000)
   expect find(spans, 30) == [Step { time: 5120, before: 900, after: 100, stretch: 1 }]
