@@ -29,6 +29,14 @@ test "a program may have three spells, of different lengths" {
   expect assembled(days) == [[0, 45, 80], [1440, 1485, 1520], [3000, 3045, 3080]]
 }
 
+test "a known program is recognized when a spell looks like another appliance" {
+  washes = List.filled_by(4, at => (600 + 1440 * at, 24, 1900))
+  dishes = [0, 1440].flat_map(at => [(at, 13, 2000), (at + 53, 10, 2000)])
+  cold_day = [(2880, 20, 1960), (2940, 11, 1960)]
+  expect assembled(washes + dishes + cold_day).filter(starts => starts.size > 1)
+    == [[0, 53], [1440, 1493], [2880, 2940]]
+}
+
 test "spells stay apart if their pause varies, their power differs or they're brief" {
   expect assembled([(0, 15, 2000), (35, 15, 2000), (1440, 15, 2000), (1520, 15, 2000)]).size == 4
   expect assembled([(0, 15, 2000), (55, 15, 1200), (1440, 15, 2000), (1495, 15, 1200)]).size == 4

@@ -16,6 +16,10 @@ pub fn Shape.of_run(run: Run) -> Shape {
   }
 }
 
+pub fn Shape.seconds_paused(self) -> Int { @seconds_overall - @seconds_on }
+
+pub fn Shape.is_like(self, other: Shape) -> Bool { distance(self, other) <= pattern_radius }
+
 // Whether one heater or motor could have drawn both, given noise and the swing of the mains.
 pub fn is_same_load(a: Size, b: Size) -> Bool { (a - b).abs() <= 5 + min(a, b) * 7 / 100 }
 
@@ -63,7 +67,7 @@ fn find_centers(shapes: [Shape]) -> List<Shape> {
   var clusters = List<Cluster>()
   for shape in shapes {
     nearest = clusters.find_min_by(cluster => distance(cluster.mean, shape))
-    if nearest is some(at) and distance(clusters[at].mean, shape) <= pattern_radius {
+    if nearest is some(at) and shape.is_like(clusters[at].mean) {
       clusters[at].add(shape)
     } else {
       clusters.push(Cluster { mean: shape, total: shape, count: 1 })

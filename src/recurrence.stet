@@ -2,7 +2,7 @@
 //
 // They are too far apart to be joined for being close. What gives them away is that one load comes
 // back after the same pause, on one occasion after another.
-import ./patterns { Patterns, is_same_load }
+import ./patterns { Patterns, Shape, is_same_load }
 import ./runs { Run }
 import ./units { hour, minute }
 
@@ -44,8 +44,14 @@ pub fn leaders(runs: [Run]) -> List<Size> {
     }
   }
 
+  var programs = List<Shape>()
+  for pattern, shape in grouping.typical {
+    if shape.bursts > 1 and members[pattern] > 1 { programs.push(shape) }
+  }
+
   // The best attested pauses choose first, and of those the shortest.
   proposals.sort_by(regular => (-regular.size, regular[0].pause))
+  proposals.push(near.filter(link => completes_known_program(link, runs, programs)))
   var leader_of: List<Size> = List.filled_by(runs.size, at => at)
   for link in without_reuse(proposals.join([])) { leader_of[link.second] = link.first }
   leader_of
@@ -81,12 +87,27 @@ fn count_members(grouping: Patterns, passes: fn(Size) -> Bool) -> List<Int> {
   counts
 }
 
+// How far apart the shortest and longest sightings of one pause may be.
+fn pause_spread(pause: Int) -> Int { 2 * minute + pause * 15 / 100 }
+
+// Once a program has been found, it's recognized even in spells that were grouped with another
+// appliance's, where they're too few to make a case of their own.
+fn completes_known_program(link: Link, runs: [Run], programs: [Shape]) -> Bool {
+  joined = Shape.of_run(Run { bursts: runs[link.first].bursts + runs[link.second].bursts })
+  programs.any(program => {
+    drift = (joined.seconds_paused() - program.seconds_paused()).abs()
+    joined.bursts == program.bursts
+      and joined.is_like(program)
+      and 2 * drift <= pause_spread(program.seconds_paused())
+  })
+}
+
 // Returns the largest set of links that have about the same pause, in order of time.
 fn with_commonest_pause(links: [Link]) -> List<Link> {
   by_pause = links.sorted_by(link => link.pause)
   var best = (0, 0)
   for first, shortest in by_pause {
-    limit = shortest.pause + 2 * minute + shortest.pause * 15 / 100
+    limit = shortest.pause + pause_spread(shortest.pause)
     end = by_pause.partition_point(link => link.pause <= limit)
     if end - first > best.1 - best.0 { best = (first, end) }
   }
