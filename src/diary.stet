@@ -14,15 +14,13 @@ import ./units { Period, Watts }
 pub type Owner = appliance(Size) | unnamed(Size)
 
 // `watt_hours` is what the run used within the diary's period.
-pub data Entry { run: Run, owner: Owner, is_labeled: Bool, watt_hours: Int }
-
-pub data Pattern { typical: Shape, verdict: Verdict }
+pub data Entry { run: Run, owner: Owner, verdict: Verdict, is_labeled: Bool, watt_hours: Int }
 
 // `background`, `unexplained` and `metered` are watt-hours.
 pub data Diary {
   period: Period,
   appliances: List<Text>,
-  patterns: List<Pattern>,
+  patterns: List<Shape>,
   entries: List<Entry>,  // every run in the log, in order of time
   background: Int,
   unexplained: Int,
@@ -57,6 +55,7 @@ pub fn compile(log: PowerLog, known: [Label], period: Period, min_step: Watts) -
     } else {
       :unnamed(grouping.of_run[at])
     },
+    verdict: names.verdicts[at],
     is_labeled: labeled.has(at),
     watt_hours: 0,
   })
@@ -73,10 +72,7 @@ pub fn compile(log: PowerLog, known: [Label], period: Period, min_step: Watts) -
   Diary {
     period,
     appliances: appliances.map(appliance => appliance.name),
-    patterns: List.filled_by(grouping.typical.size, at => Pattern {
-      typical: grouping.typical[at],
-      verdict: names.verdicts[at],
-    }),
+    patterns: grouping.typical,
     entries,
     background: ledger.background,
     unexplained: ledger.unexplained,

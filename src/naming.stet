@@ -17,20 +17,20 @@ pub type Verdict =
   | tied(List<Size>)  // the appliances that fit equally well
   | unknown
 
-pub data Names {
-  verdicts: List<Verdict>,    // for each pattern
-  appliance_of: List<Size?>,  // for each run
-}
+// Each list has an entry for each run. A run with a name in its verdict still has no appliance if
+// that was running at the time.
+pub data Names { verdicts: List<Verdict>, appliance_of: List<Size?> }
 
 // `appliances` has each one's examples. The runs have to be in the order in which they start.
 pub fn name_runs(runs: [Run], grouping: Patterns, appliances: [Examples]) -> Names {
   require grouping.of_run.size == runs.size
   claim result.appliance_of.size == runs.size
 
-  // A run only gets a name that fits its pattern clearly better than every other.
+  // A run only gets a name that fits both it and its pattern clearly better than every other.
   claim every i in 0..runs.size {
     if result.appliance_of[i] is some(appliance) {
       wins(distances_to_pattern(grouping.of_run[i], grouping, runs, appliances), appliance)
+        and leads(distances_to_run(runs[i], runs, appliances), appliance)
     }
   }
 
@@ -43,11 +43,11 @@ pub fn name_runs(runs: [Run], grouping: Patterns, appliances: [Examples]) -> Nam
     }
   }
 
-  verdicts = List.filled_by(grouping.typical.size, pattern => {
+  by_pattern = List.filled_by(grouping.typical.size, pattern => {
     decide(distances_to_pattern(pattern, grouping, runs, appliances))
   })
 
-  var bids = List<Bid>()
+  var verdicts = List<Verdict>(), bids = List<Bid>()
   for at, run in runs {
     invariant bids.size == at
     invariant every i in 0..at {
@@ -57,16 +57,25 @@ pub fn name_runs(runs: [Run], grouping: Patterns, appliances: [Examples]) -> Nam
 
     invariant every i in 0..at {
       if bids[i].appliance is some(appliance) {
-        grouping.of_run[i] < verdicts.size and verdicts[grouping.of_run[i]] == :named(appliance)
+        grouping.of_run[i] < by_pattern.size
+          and by_pattern[grouping.of_run[i]] == :named(appliance)
+          and leads(distances_to_run(runs[i], runs, appliances), appliance)
       }
     }
 
+    distances = distances_to_run(run, runs, appliances)
+    var verdict = by_pattern[grouping.of_run[at]]
+
+    // A run at the edge of its pattern may be just as like another appliance.
+    if verdict is :named(appliance) { verdict = confirm(distances, appliance) }
+
     var bid = Bid { appliance: none, start: run.start(), end: run.end(), doubt: 0 }
-    if verdicts[grouping.of_run[at]] is :named(appliance) {
+    if verdict is :named(appliance) {
       bid.appliance = appliance
-      bid.doubt = distance_to_shape(appliances[appliance], Shape.of_run(run), runs)
+      bid.doubt = distances[appliance]
     }
 
+    verdicts.push(verdict)
     bids.push(bid)
   }
 
@@ -92,21 +101,35 @@ fn decide(distances: [Size]) -> Verdict {
 
   best = distances.find_min_by(distance => distance) else return :unknown
   if distances[best] > farthest_fit { return :unknown }
+  confirm(distances, best)
+}
+
+// Names the `favorite`, unless another appliance is about as close or closer.
+fn confirm(distances: [Size], favorite: Size) -> Verdict {
+  require favorite < distances.size
+  claim (result is :named(_)) == leads(distances, favorite)
+  claim if result is :named(chosen) { chosen == favorite }
 
   var close = List<Size>()
   for appliance, distance in distances {
-    if distance <= distances[best] + tie_margin { close.push(appliance) }
+    if distance <= distances[favorite] + tie_margin { close.push(appliance) }
   }
 
-  if close.all(appliance => appliance == best) { :named(best) } else { :tied(close) }
+  if close.all(appliance => appliance == favorite) { :named(favorite) } else { :tied(close) }
 }
 
 spec fn wins(distances: [Size], appliance: Int) -> Bool {
-  0 <= appliance < distances.size
-    and distances[appliance] <= 100
-    and every other in 0..distances.size {
-      other == appliance or distances[other] > distances[appliance] + 10
-    }
+  leads(distances, appliance) and distances[appliance] <= 100
+}
+
+spec fn leads(distances: [Size], appliance: Int) -> Bool {
+  0 <= appliance < distances.size and every other in 0..distances.size {
+    other == appliance or distances[other] > distances[appliance] + 10
+  }
+}
+
+fn distances_to_run(run: Run, runs: [Run], appliances: [Examples]) -> List<Size> {
+  appliances.map(examples => distance_to_shape(examples, Shape.of_run(run), runs))
 }
 
 // A pattern that holds one of an appliance's examples fits it perfectly, so one that holds examples

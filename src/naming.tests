@@ -20,6 +20,11 @@ test "a pattern halfway between two appliances stays unnamed" {
   expect names([(0, 3, 1800), (10, 3, 2200), (20, 3, 1950)], [[0], [1]]) == [0, 1, 0]
 }
 
+test "a run halfway between two appliances stays unnamed, even if it's grouped with one" {
+  expect names([(0, 3, 2000), (10, 3, 2200), (20, 3, 2100), (30, 3, 2010)], [[0], [1]])
+    == [0, 1, -1, 0]
+}
+
 test "a pattern with examples of two appliances stays unnamed" {
   expect names([(0, 3, 2000), (10, 3, 2000), (20, 3, 2100)], [[0], [2]]) == [-1, -1, -1]
 }

@@ -1,6 +1,8 @@
 // Writes a diary out for people to read.
 import unicode
-import ./diary { Diary, Entry, Pattern, Total, totals }
+import ./diary { Diary, Entry, Owner, Total, totals }
+import ./naming { Verdict }
+import ./patterns { Shape }
 import ./units { Period, day, hour, minute }
 import ./wall_clock { WallClock }
 
@@ -23,7 +25,7 @@ pub fn text(diary: Diary, clock: WallClock, lists_all: Bool) -> Text {
 
   owners = totals(entries)
   sections.push(section("Where the energy went", totals_table(owners, diary)))
-  unnamed = unnamed_table(owners, diary)
+  unnamed = unnamed_table(owners, entries, diary)
   if not unnamed.is_empty() { sections.push(section("Unnamed patterns", unnamed)) }
 
   caveats = caveat_lines(diary)
@@ -86,26 +88,32 @@ fn total_row(name: Str, count: Str, amount: Int, diary: Diary) -> List<Text> {
   [name, count, watt_hours(amount), share else ""]
 }
 
-fn unnamed_table(owners: [Total], diary: Diary) -> Text {
+fn unnamed_table(owners: [Total], entries: [Entry], diary: Diary) -> Text {
+  var reasons = Map<Owner, Set<Text>>()
+  for entry in entries {
+    edit known = reasons.get_or_insert(entry.owner, Set())
+    if why_unnamed(entry.verdict, diary) is some(reason) { known.add(reason) }
+  }
+
   var rows = List<List<Text>>()
   for total in owners {
     :unnamed(at) = total.owner else continue
-    pattern = diary.patterns[at]
-    rows.push([diary.name(total.owner), description(pattern), why_unnamed(pattern, diary)])
+    why = reasons.get(total.owner) else panic("an owner has a run")
+    rows.push([diary.name(total.owner), description(diary.patterns[at]), why.keys().join("; ")])
   }
 
   unicode.format_table(rows, [])
 }
 
-fn description(pattern: Pattern) -> Text {
-  shape = pattern.typical
+fn description(shape: Shape) -> Text {
   spells = if shape.bursts > 1 { "in {shape.bursts} bursts over" } else { "for" }
   "about {shape.watts.with_commas()} W {spells} {duration(shape.seconds_overall)}"
 }
 
-fn why_unnamed(pattern: Pattern, diary: Diary) -> Text {
-  match pattern.verdict {
-    :unknown => ""
+// What kept a run with this verdict from having a name, if an appliance did fit it.
+fn why_unnamed(verdict: Verdict, diary: Diary) -> Text? {
+  match verdict {
+    :unknown => none
     :tied(rivals) => "fits {rivals.map(at => diary.appliances[at]).join(" and ")} equally well"
     :named(at) => "fits {diary.appliances[at]}, which was running at the time"
   }
