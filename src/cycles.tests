@@ -37,6 +37,13 @@ test "a known program is recognized when a spell looks like another appliance" {
     == [[0, 53], [1440, 1493], [2880, 2940]]
 }
 
+test "a program is found although a busier appliance looks like its first spell" {
+  washes = List.filled_by(5, at => (600 + 1440 * at, 22, 1950))
+  dishes = [0, 1440, 2880].flat_map(at => [(at, 20, 2000), (at + 60, 7, 2000)])
+  expect assembled(washes + dishes).filter(starts => starts.size > 1)
+    == [[0, 60], [1440, 1500], [2880, 2940]]
+}
+
 test "spells stay apart if their pause varies, their power differs or they're brief" {
   expect assembled([(0, 15, 2000), (35, 15, 2000), (1440, 15, 2000), (1520, 15, 2000)]).size == 4
   expect assembled([(0, 15, 2000), (55, 15, 1200), (1440, 15, 2000), (1495, 15, 1200)]).size == 4

@@ -1,4 +1,5 @@
 // These tests run the real main on a simulated machine.
+import time
 import server/scenarios { CommandResult, run_command, write_file }
 
 fn with_tool(scene: fn()) { scenarios.run(main, autostart: false, scene) }
@@ -195,5 +196,60 @@ test "a missing file or a wrong option exits with 2" with scenarios {
     wrong = each("--max-gap 0s", "--min-step 0", "--from noon", "--last-night --to 2027-01-09")
     expect run_command("log.csv {wrong}").exit_code == 2
     expect run_command("--help").stdout.contains("usage")
+  })
+}
+
+// Few sizes and lengths, so that generated steps often pair up, and sometimes fall in a gap.
+table Load | watts: Int {
+  lamp     | 37
+  fridge   | 95
+  kettle   | 2000
+  heater   | 2050
+}
+
+table Wait | seconds: Int {
+  moment   | 7
+  short    | 101
+  long     | 780
+  gap      | 901
+}
+
+// The watt-hours in a printed row.
+fn amount_in(row: Str) -> Int? {
+  (before, some(_)) = row.cut_text(" Wh") else return none
+  (try before.words().last()).replace(",", "").to_int()
+}
+
+test "what's printed adds up to the meter, for any log" (switches: List<(Load, Wait, u8)>)
+    with scenarios {
+  var log = "time,watts\n{time.format(Moment.epoch())},60\n", now = 60, joules = 3600
+  var on = Set<Load>()
+  for (load, wait, noise) in switches {
+    if on.has(load) { _ = on.swap_remove(load) } else { on.add(load) }
+    watts = on.keys().sum(running => running.watts) + noise / 4
+    log.add("{time.format(Moment.from_seconds(now))},{watts}\n")
+    now += wait.seconds
+    if wait is not :gap { joules += watts * wait.seconds }
+  }
+
+  log.add("{time.format(Moment.from_seconds(now))},0\n")
+  with_tool(() => {
+    printed = rows(run_command(each("-", "- --all"), input: log))
+    middle = printed.find_where(row => row == "Where the energy went") else panic("no totals")
+    runs = printed[..middle].filter_map(row => amount_in(row))
+    totals = printed[middle..].filter_map(row => amount_in(row))
+    expect totals.last() == (joules + 1800) / 3600
+    expect totals[..totals.size - 1].sum() == totals.last()
+    expect runs.sum() == totals[..totals.size - 3].sum()
+  })
+}
+
+test "a damaged log gets a diary or a refusal" (position: u16, new_byte: u8?) with scenarios {
+  var log = copy evening.bytes
+  at = Int(position) % log.size
+  if new_byte is some(byte) { log[at] = byte } else { log.truncate(at) }
+  with_tool(() => {
+    outcome = run_command("-", input: log)
+    expect outcome.exit_code == if outcome.stdout.is_empty() { 1 } else { 0 }
   })
 }

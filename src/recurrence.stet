@@ -36,12 +36,9 @@ pub fn leaders(runs: [Run]) -> List<Size> {
   for (first, second), candidates in by_patterns {
     if is_endless[first] or is_endless[second] { continue }
     regular = with_commonest_pause(candidates)
-
-    // The pause has to account for half of each pattern's runs, or it may be chance.
     linked = if first == second { 2 * regular.size } else { regular.size }
-    if 2 * linked >= max(members[first], members[second]) and recurs(regular, runs, followed) {
-      proposals.push(regular)
-    }
+    is_usual = is_more_than_chance(regular.size, linked, members[first], members[second])
+    if is_usual and recurs(regular, runs, followed) { proposals.push(regular) }
   }
 
   var programs = List<Shape>()
@@ -85,6 +82,13 @@ fn count_members(grouping: Patterns, passes: fn(Size) -> Bool) -> List<Int> {
   }
 
   counts
+}
+
+// A pause has to account for half of the runs of both patterns. After three sightings one is
+// enough, since the other may also hold the runs of a different appliance.
+fn is_more_than_chance(sightings: Int, linked: Int, first_runs: Int, second_runs: Int) -> Bool {
+  2 * linked
+    >= if sightings >= 3 { min(first_runs, second_runs) } else { max(first_runs, second_runs) }
 }
 
 // How far apart the shortest and longest sightings of one pause may be.
