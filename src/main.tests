@@ -142,7 +142,7 @@ test "--last-night ends on the log's last day, by the log's clock" with scenario
   })
 }
 
-test "ten runs in a day take one line, unless --all is given" with scenarios {
+test "ten runs a day take one line for each date, unless --all is given" with scenarios {
   var log = "time,watts\n"
   for hour in 10..20 {
     log.add("2027-01-08 {hour}:00,0\n2027-01-08 {hour}:20,90\n2027-01-08 {hour}:40,0\n")
@@ -152,6 +152,13 @@ test "ten runs in a day take one line, unless --all is given" with scenarios {
   with_tool(() => {
     expect rows(run_command("- --max-gap 1h", input: log))[3..5]
       == ["on and off unnamed 1 10 runs 300 Wh", ""]
+    overnight = log.replace("08 19:", "09 00:").replace("08 20:", "09 01:")
+    expect rows(run_command("- --max-gap 6h", input: overnight))[3..7] == [
+      "on and off unnamed 1 9 runs 270 Wh",
+      "",
+      "Sat 2027-01-09",
+      "on and off unnamed 1 1 run 30 Wh",
+    ]
     listed = rows(run_command("- --max-gap 1h --all", input: log))
     expect listed.count(row => row.ends_with("unnamed 1 20 min 90 W 30 Wh")) == 10
   })

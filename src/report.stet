@@ -8,22 +8,24 @@ import ./wall_clock { WallClock }
 
 const date_format = "%a %F"
 
-// With this many runs in a day, something like a fridge would crowd out the rest.
+// With this many runs a day, something like a fridge would crowd out the rest.
 const crowd = 10
 
-// Unless `lists_all`, a crowd of runs takes one line.
+// Unless `lists_all`, a crowd of runs takes one line a day.
 pub fn text(diary: Diary, clock: WallClock, lists_all: Bool) -> Text {
   (start, end) = (diary.period.start, diary.period.end)
   format = "{date_format} %R"
   var sections: List<Text> = ["From {clock.format(format, start)} to {clock.format(format, end)}\n"]
 
   entries = diary.current_entries()
+  owners = totals(entries)
+  crowds =
+    owners.filter(total => is_crowd(total, diary) and not lists_all).map(total => total.owner)
   if entries.is_empty() { sections.push("No runs were found.\n") }
   for date, that_day in entries.group_by(entry => clock.format(date_format, entry.run.start())) {
-    sections.push(section(date, day_table(that_day, diary, clock, lists_all)))
+    sections.push(section(date, day_table(that_day, diary, clock, crowds)))
   }
 
-  owners = totals(entries)
   sections.push(section("Where the energy went", totals_table(owners, diary)))
   unnamed = unnamed_table(owners, entries, diary)
   if not unnamed.is_empty() { sections.push(section("Unnamed patterns", unnamed)) }
@@ -33,17 +35,21 @@ pub fn text(diary: Diary, clock: WallClock, lists_all: Bool) -> Text {
   sections.join("\n")
 }
 
+fn is_crowd(total: Total, diary: Diary) -> Bool {
+  metered_seconds = diary.period.seconds() - diary.unmetered_seconds
+  total.runs * day >= crowd * max(metered_seconds, day)
+}
+
 fn section(title: Str, body: Str) -> Text {
   "{title}\n" + body.lines().map(line => "  {line}\n").join("")
 }
 
-fn day_table(entries: [Entry], diary: Diary, clock: WallClock, lists_all: Bool) -> Text {
-  crowds = totals(entries).filter(total => total.runs >= crowd and not lists_all)
-  listed = entries.filter(entry => not crowds.any(total => total.owner == entry.owner))
+fn day_table(entries: [Entry], diary: Diary, clock: WallClock, crowds: [Owner]) -> Text {
+  listed = entries.filter(entry => not crowds.has(entry.owner))
   var rows = listed.map(entry => run_row(entry, diary, clock))
-  for total in crowds {
-    name = diary.name(total.owner)
-    rows.push(["on and off", name, "{total.runs} runs", "", watt_hours(total.watt_hours)])
+  for total in totals(entries.filter(entry => crowds.has(entry.owner))) {
+    count = total.runs.with_noun("run", "runs")
+    rows.push(["on and off", diary.name(total.owner), count, "", watt_hours(total.watt_hours)])
   }
 
   unicode.format_table(rows, [:left, :left, :right, :right, :right])
