@@ -55,6 +55,13 @@ test "a pause that few of a pattern's runs keep is chance" {
   expect assembled([(0, 15, 500), (55, 15, 500), (1440, 15, 500), (1495, 15, 500)] + lone).size == 9
 }
 
+test "a fridge isn't taken for a known program that resembles two of its runs" {
+  fridge = List.filled_by(60, at => (45 * at, 15, 90))
+  program = [3000, 4440].flat_map(at => [(at, 32, 94), (at + 62, 6, 94)])
+  expect assembled(fridge + program).filter(starts => starts.size > 1)
+    == [[3000, 3062], [4440, 4502]]
+}
+
 test "a few hours of a fridge aren't a program" {
   count = each(2..12)
   period = each(30, 60, 100)

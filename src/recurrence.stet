@@ -30,11 +30,15 @@ pub fn leaders(runs: [Run]) -> List<Size> {
   flanked = count_members(grouping, at => followed.has(at) and preceded.has(at))
   is_endless = List.filled_by(members.size, pattern => 4 * flanked[pattern] >= 3 * members[pattern])
 
-  near = links.filter(link => link.pause <= longest_pause)
+  near = links.filter(link => {
+    link.pause <= longest_pause
+      and not is_endless[grouping.of_run[link.first]]
+      and not is_endless[grouping.of_run[link.second]]
+  })
+
   by_patterns = near.group_by(link => (grouping.of_run[link.first], grouping.of_run[link.second]))
   var proposals = List<List<Link>>()
   for (first, second), candidates in by_patterns {
-    if is_endless[first] or is_endless[second] { continue }
     regular = with_commonest_pause(candidates)
     linked = if first == second { 2 * regular.size } else { regular.size }
     is_usual = is_more_than_chance(regular.size, linked, members[first], members[second])
