@@ -6,7 +6,7 @@ import ./labels { Label }
 import ./meter { PowerLog }
 import ./naming { Verdict }
 import ./patterns { Shape }
-import ./runs { Run }
+import ./runs { Run, is_over_before }
 import ./steps
 import ./units { Period, Watts }
 
@@ -38,6 +38,13 @@ pub fn compile(log: PowerLog, known: [Label], period: Period, min_step: Watts) -
       and result.background >= 0
       and result.unexplained >= 0
       and every entry in result.entries { entry.watt_hours >= 0 }
+  }
+
+  // One appliance never runs twice at the same time.
+  claim if succeeds {
+    every a in result.entries {
+      every b in result.entries { not is_double_booked(a, b) }
+    }
   }
 
   all_steps = steps.find(log.spans, min_step)
@@ -80,6 +87,14 @@ pub fn compile(log: PowerLog, known: [Label], period: Period, min_step: Watts) -
     unpaired_steps: all_steps.count(step => period.has(step.time)) - paired_steps,
     unmetered_seconds: period.seconds() - metered_seconds,
   }
+}
+
+spec fn is_double_booked(a: Entry, b: Entry) -> Bool {
+  a.owner is :appliance(_)
+    and a.owner == b.owner
+    and a.run != b.run
+    and not is_over_before(a.run, b.run)
+    and not is_over_before(b.run, a.run)
 }
 
 fn Owner.rank(self) -> (Int, Int) {

@@ -1,6 +1,6 @@
 // Names patterns from labeled examples, and runs from their patterns.
 import ./patterns { Patterns, Shape }
-import ./runs { Run }
+import ./runs { Run, is_over_before }
 import ./units { Second }
 
 // An appliance fits a pattern if one of its examples is within this distance.
@@ -38,7 +38,7 @@ pub fn name_runs(runs: [Run], grouping: Patterns, appliances: [Examples]) -> Nam
   claim every i in 0..runs.size {
     every j in 0..i {
       if result.appliance_of[i] is not none and result.appliance_of[i] == result.appliance_of[j] {
-        every early in runs[j].bursts { early.end <= runs[i].start() }
+        is_over_before(runs[j], runs[i])
       }
     }
   }

@@ -16,6 +16,10 @@ pub fn Run.period(self) -> Period { Period { start: @start(), end: @end() } }
 // The mean power of its bursts, which all come from one load.
 pub fn Run.watts(self) -> Watts { @bursts.sum(burst => burst.watts) / @bursts.size }
 
+pub spec fn is_over_before(earlier: Run, later: Run) -> Bool {
+  every burst in earlier.bursts { burst.end <= later.bursts[0].start }
+}
+
 pub spec fn times_used(runs: [Run], burst: Burst) -> Int {
   runs.sum(run => run.bursts.count_of(burst))
 }
