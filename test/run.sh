@@ -18,9 +18,16 @@ expect_text() {
   grep -qF -- "$2" "$1" || { echo "expected '$2' in $1, but got: $(cat "$1")"; exit 1; }
 }
 
-printf 'time,watts\n2027-01-08 21:00,600\n2027-01-08 21:10,0\n' > log.csv
-expect_exit 0 "$PROGRAM" log.csv
-expect_text out '100 Wh'
+# This is the example in README.md.
+examples=$(dirname "$0")/../examples
+expect_exit 0 "$PROGRAM" "$examples/power.csv" --labels "$examples/labels.csv" --last-night
+diff "$examples/last-night.txt" out
+
+expect_exit 0 "$PROGRAM" - --labels "$examples/labels.csv" --last-night < "$examples/power.csv"
+diff "$examples/last-night.txt" out
+
+expect_exit 1 "$PROGRAM" "$examples/labels.csv"
+expect_text err 'line 1: the header should name the columns time and watts'
 
 expect_exit 2 "$PROGRAM" missing
 expect_text err 'no such file or folder'
