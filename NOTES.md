@@ -4,6 +4,10 @@
 - SPEC.md gives no file formats. I chose CSV for both the log and the labeled examples.
 - Is a run that has no name appliance energy, or unexplained? I count it as an appliance's, on a
   line of its own, so that "unexplained" is only what no run accounts for.
+- Should a run that someone labeled keep its name when its pattern is a tie? I leave it unnamed,
+  with the rest of its pattern, and the diary says which appliances tied.
+- Should a cycle include loads of other sizes, such as a pump? I join only repeats of one load,
+  since appliances on timers would otherwise be merged.
 
 ## Rules that must always hold
 1. The watt-hours printed for appliances, background and unexplained add up to the metered total.
@@ -12,3 +16,38 @@
 4. A switch-on is only paired with a later switch-off of similar size.
 5. One appliance never runs twice at the same time.
 6. A pattern that fits two appliances equally well stays unnamed.
+
+## Other rules
+The log
+- A reading holds until the next. Watts are rounded to whole ones, and fractions of a second are
+  dropped. Of two readings in one second, the later holds.
+- Negative power, as from solar panels, is refused. So is more than 10 MW, whose energy might
+  overflow.
+- Times can't go backward, and either all have offsets or none does. They're shown as the log wrote
+  them. A label or an option with no offset means the log's clock, and the later of a repeated hour.
+
+Runs
+- A level has to last 15 seconds to count, so a motor's starting surge is unexplained.
+- A rise and a fall pair up if they're within 15% or 20 W. The closest in size wins, and the latest
+  of those within 5 W of it. A burst can't span a gap or last more than a day.
+- A run that's under way when the log starts or ends is unexplained, or background.
+- Three or more bursts within about 7% in power, and at most 10 minutes apart, are one run, unless
+  they go on for more than 12 hours.
+- Spells of one load that last at least 5 minutes are one run if the same pause, of up to 90
+  minutes, recurs between them on separate occasions. A fridge's endless spells aren't joined.
+
+Names
+- A label means the run that starts in its minute, or else the one with the most energy that starts
+  within 10 minutes. A label with no such run is refused. Names that differ in case are the same.
+- An appliance fits a pattern that's within about 15% of an example's power, or three times its
+  length. Two fit equally well if the difference is worth about 1.5% in power, or less.
+- Of two overlapping runs that fit one appliance, the one more like its examples keeps the name, or
+  the earlier if they're equal.
+- Unnamed patterns are numbered in order of first appearance in the whole log.
+
+Energy
+- A burst uses the mean of its two steps, but never more than the meter showed.
+- A day's background is the level that the rest of the power is at or below for a tenth of the time,
+  over that day (in UTC) and the 12 hours on either side.
+- Rounding is carried from run to run, so two equal runs may differ by 1 Wh.
+- A run is listed on the day that it starts. Only its energy within the diary's period is counted.
