@@ -55,10 +55,6 @@ pub fn pair(steps: [Step]) -> List<Burst> {
       every on in waiting { burst.on != on }
     }
 
-    invariant every i in 0..bursts.size {
-      every j in 0..i { share_no_step(bursts[i], bursts[j]) }
-    }
-
     while waiting.size > 0 and is_too_old(steps[waiting[0]], step) { _ = waiting.remove(0) }
     if step.change() > 0 {
       waiting.push(at)

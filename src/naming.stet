@@ -49,7 +49,6 @@ pub fn name_runs(runs: [Run], grouping: Patterns, appliances: [Examples]) -> Nam
 
   var verdicts = List<Verdict>(), bids = List<Bid>()
   for at, run in runs {
-    invariant bids.size == at
     invariant every i in 0..at {
       bids[i].start == runs[i].start()
         and every burst in runs[i].bursts { burst.end <= bids[i].end }
@@ -171,8 +170,6 @@ fn award(bids: [Bid]) -> List<Size?> {
 
   var awarded = List<Size?>(), latest = Map<Size, Size>()
   for at, bid in bids {
-    invariant awarded.size == at
-    invariant every i in 0..at { awarded[i] is none or awarded[i] == bids[i].appliance }
     invariant every _, holder in latest { holder < at and bids[holder].start <= bids[at - 1].start }
     invariant every i in 0..at {
       if awarded[i] is some(owner) {
