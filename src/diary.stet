@@ -34,7 +34,7 @@ pub fn compile(log: PowerLog, known: [Label], period: Period, min_step: Watts) -
   claim if succeeds {
     result.entries.sum(entry => entry.watt_hours) + result.background + result.unexplained
         == result.metered
-      and result.metered == (energy.metered_joules(log.spans, period) + 1800) / 3600
+      and result.metered == (log.joules_within(period) + 1800) / 3600
       and result.background >= 0
       and result.unexplained >= 0
       and every entry in result.entries { entry.watt_hours >= 0 }

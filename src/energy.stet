@@ -3,7 +3,7 @@
 // Each burst takes its power from what the meter showed, the background takes its level from the
 // rest, and what's left is unexplained. Nothing can take more than is there.
 import ./bursts { Burst }
-import ./meter { Span }
+import ./meter { Span, metered_joules }
 import ./runs { Run }
 import ./units { Period, Watts, day, hour, nearest_watt_hours }
 
@@ -16,10 +16,6 @@ pub type Ledger {
 }
   claim @runs.sum() + @background + @unexplained == @metered
   claim @background >= 0 and @unexplained >= 0 and every share in @runs { share >= 0 }
-
-pub spec fn metered_joules(spans: [Span], period: Period) -> Int {
-  spans.sum(span => span.watts * max(min(span.end, period.end) - max(span.start, period.start), 0))
-}
 
 // The power that nothing has taken from a span yet, and how long the span is within the period.
 data Remainder { watts: Watts, seconds: Size }

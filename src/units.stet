@@ -22,6 +22,11 @@ pub fn Period.seconds_shared_with(self, other: Period) -> Size {
   max(min(@end, other.end) - max(@start, other.start), 0)
 }
 
+// How much of the time from `start` to `end` is within the period.
+pub spec fn seconds_within(period: Period, start: Int, end: Int) -> Int {
+  max(min(end, period.end) - max(start, period.start), 0)
+}
+
 // Energy is counted exactly, in joules (watt-seconds), and only rounded to be printed.
 pub fn nearest_watt_hours(joules: Int) -> Int { (joules + hour / 2).floor_div(hour) }
 

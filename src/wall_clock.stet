@@ -29,6 +29,11 @@ pub WrittenTime is Shown {
 // A time with no offset is taken as it stands, as if it were in UTC.
 pub fn WrittenTime.second(self) -> Second { @on_clock - (@offset else 0) }
 
+// The same for claims, which need a value even for an offset that no time could be written with.
+pub spec fn WrittenTime.in_utc(self) -> Int {
+  if @offset is some(ahead) { @on_clock - ahead } else { @on_clock }
+}
+
 // From `since` on, the clock is `offset` seconds ahead of UTC.
 data Setting { since: Second, offset: Int }
 
