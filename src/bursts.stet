@@ -2,7 +2,7 @@
 //
 // The steps are taken in order, with a list of the switch-ons that still wait for a partner, so any
 // number of appliances can overlap, in any order.
-import ./steps { Step }
+import ./steps { Step, are_in_time_order }
 import ./units { Second, Watts, day }
 
 // Anything that stays on for longer than this is background.
@@ -16,8 +16,8 @@ pub data Burst { on: Size, off: Size, start: Second, end: Second, watts: Watts }
 
 pub fn Burst.seconds(self) -> Int { @end - @start }
 
-// The burst runs from a rise to a later fall, with no gap in the log between them. They differ by
-// at most 20 W or 15% of the larger, and the burst's power lies between them.
+// The burst runs from a rise to a fall that's up to a day later, in the same stretch of the log.
+// They differ by at most 20 W or 15% of the larger, and the burst's power lies between them.
 pub spec fn is_sound(burst: Burst, steps: [Step]) -> Bool {
   if not (burst.on < burst.off < steps.size) { return false }
   (on, off) = (steps[burst.on], steps[burst.off])
@@ -28,6 +28,7 @@ pub spec fn is_sound(burst: Burst, steps: [Step]) -> Bool {
     and smaller <= burst.watts <= larger
     and burst.start == on.time
     and burst.end == off.time
+    and 0 < burst.end - burst.start <= 24 * 3600
     and on.stretch == off.stretch
 }
 
@@ -37,6 +38,7 @@ pub spec fn share_no_step(a: Burst, b: Burst) -> Bool {
 
 // Returns the bursts in the order in which they end.
 pub fn pair(steps: [Step]) -> List<Burst> {
+  proved require are_in_time_order(steps)
   claim every burst in result { is_sound(burst, steps) }
   claim every i in 0..result.size {
     every j in 0..i { share_no_step(result[i], result[j]) }

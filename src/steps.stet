@@ -3,7 +3,7 @@
 // The log is cut into plateaus wherever one reading jumps from the last. Those that are too brief
 // to be a state of the house, such as a motor's starting surge, are passed over, and a step is the
 // difference between the plateaus that remain. So slow drift is never a step.
-import ./meter { Span }
+import ./meter { Span, are_in_order }
 import ./units { Second, Watts, minute }
 
 // A plateau that's briefer than this, in seconds, is a surge or part of an edge.
@@ -21,10 +21,57 @@ pub fn Step.change(self) -> Int { @after - @before }
 // The spans from `first` up to, but not including, `end`.
 data Plateau { first: Size, end: Size }
 
+pub spec fn are_in_time_order(steps: [Step]) -> Bool {
+  every i in 0..steps.size {
+    every j in 0..i { steps[j].time < steps[i].time }
+  }
+}
+
+pub spec fn is_at_reading(time: Int, spans: [Span]) -> Bool {
+  any span in spans { span.start == time }
+}
+
+// Whether each span that starts after `start`, and no later than `end`, directly follows another.
+pub spec fn has_no_gap(spans: [Span], start: Int, end: Int) -> Bool {
+  every at in 1..spans.size {
+    if start < spans[at].start <= end { spans[at - 1].end == spans[at].start }
+  }
+}
+
 // Returns the changes of at least `min_step`, in order of time.
 pub fn find(spans: [Span], min_step: Watts) -> List<Step> {
+  proved require are_in_order(spans)
+  claim are_in_time_order(result)
+  claim every step in result {
+    step.change().abs() >= min_step and is_at_reading(step.time, spans)
+  }
+
+  // Two steps of one stretch have no gap between them.
+  claim every a in result {
+    every b in result {
+      if a.stretch == b.stretch { has_no_gap(spans, a.time, b.time) }
+    }
+  }
+
   var steps = List<Step>(), first = 0, stretch = 0
-  for end in 1..=spans.size {
+  for end in 1..spans.size + 1 {
+    invariant first < end or first == spans.size
+    invariant every at in first + 1..min(end, spans.size) { spans[at - 1].end == spans[at].start }
+    invariant are_in_time_order(steps)
+    invariant every step in steps {
+      first > 0 and step.time <= spans[first - 1].start and step.stretch < stretch
+    }
+
+    invariant every step in steps {
+      step.change().abs() >= min_step and is_at_reading(step.time, spans)
+    }
+
+    invariant every a in steps {
+      every b in steps {
+        if a.stretch == b.stretch { has_no_gap(spans, a.time, b.time) }
+      }
+    }
+
     if end < spans.size and spans[end - 1].end == spans[end].start { continue }
     steps.append(find_in_stretch(spans[first..end], min_step, stretch))
     first = end
@@ -35,9 +82,23 @@ pub fn find(spans: [Span], min_step: Watts) -> List<Step> {
 }
 
 fn find_in_stretch(spans: [Span], min_step: Watts, stretch: Size) -> List<Step> {
+  proved require are_in_order(spans)
+  claim are_in_time_order(result)
+  claim every step in result {
+    step.change().abs() >= min_step and is_at_reading(step.time, spans) and step.stretch == stretch
+  }
+
   steady = steady_plateaus(spans, min_step)
   var steps = List<Step>()
   for at in 1..steady.size {
+    invariant are_in_time_order(steps)
+    invariant every step in steps { step.time <= spans[steady[at - 1].first].start }
+    invariant every step in steps {
+      step.change().abs() >= min_step
+        and is_at_reading(step.time, spans)
+        and step.stretch == stretch
+    }
+
     (left, right) = (steady[at - 1], steady[at])
     before = final_level(spans[left.first..left.end])
     after = initial_level(spans[right.first..right.end])
@@ -51,6 +112,11 @@ fn find_in_stretch(spans: [Span], min_step: Watts, stretch: Size) -> List<Step> 
 }
 
 fn steady_plateaus(spans: [Span], min_step: Watts) -> List<Plateau> {
+  claim every plateau in result { plateau.first < plateau.end <= spans.size }
+  claim every i in 0..result.size {
+    every j in 0..i { result[j].end <= result[i].first }
+  }
+
   jumps = find_jumps(spans, min_step)
   var plateaus = List<Plateau>(), first = 0
   for at, jump in jumps {
@@ -74,6 +140,11 @@ fn steady_plateaus(spans: [Span], min_step: Watts) -> List<Plateau> {
 data Jump { span: Size, time: Second, change: Int }
 
 fn find_jumps(spans: [Span], min_step: Watts) -> List<Jump> {
+  claim every jump in result { 0 < jump.span < spans.size }
+  claim every i in 0..result.size {
+    every j in 0..i { result[j].span < result[i].span }
+  }
+
   var jumps = List<Jump>()
   for at in 1..spans.size {
     if not is_jump(spans, at, min_step) { continue }
@@ -134,8 +205,12 @@ fn final_level(plateau: [Span]) -> Watts {
 
 // When the power moved furthest in `direction`, which is 1 or -1.
 fn steepest_change(edge: [Span], direction: Int) -> Second {
+  claim any at in 1..edge.size { result == edge[at].start }
+
   var best = 1
   for at in 2..edge.size {
+    invariant best >= 1
+
     change = edge[at].watts - edge[at - 1].watts
     if direction * change > direction * (edge[best].watts - edge[best - 1].watts) { best = at }
   }
