@@ -2,7 +2,7 @@
 import ./bursts { Burst }
 import ./patterns { is_same_load }
 import ./recurrence
-import ./runs { Run, times_used }
+import ./runs { Run, are_orderly, can_lead, is_over_before, times_used }
 import ./units { hour, minute }
 
 // A train is one load that a thermostat switches on and off, as in an oven or an iron. One that
@@ -13,12 +13,17 @@ const fewest_train_bursts = 3
 
 // Returns the runs in the order in which they start.
 pub fn assemble(bursts: [Burst]) -> List<Run> {
+  proved require every burst in bursts { burst.start < burst.end }
+  claim are_orderly(result)
+
   // No burst is lost, invented or put in two runs.
   claim every burst: Burst { times_used(result, burst) == bursts.count_of(burst) }
 
   singles = runs.one_for_each(bursts)
   var assembled = runs.join(singles, train_leaders(singles))
   loop {
+    invariant are_orderly(assembled)
+
     joined = runs.join(assembled, recurrence.leaders(assembled))
     if joined.size == assembled.size { return assembled }
     assembled = joined
@@ -29,8 +34,28 @@ data Train { first: Size, last: Size, count: Size }
 
 // Returns the leader of each single burst, for `runs.join`.
 fn train_leaders(singles: [Run]) -> List<Size> {
+  proved require are_orderly(singles)
+  claim can_lead(result, singles)
+
   var trains = List<Train>(), train_of = List<Size>(), open = List<Size>()
   for at, single in singles {
+    invariant train_of.size == at
+    invariant every id, train in trains {
+      train.first < at and train.last < at and train_of[train.first] == id
+    }
+
+    invariant every i, id in train_of {
+      id < trains.size
+        and trains[id].first <= i
+        and (i == trains[id].last or is_over_before(singles[i], singles[trains[id].last]))
+    }
+
+    invariant every i in 0..at {
+      every j in 0..i {
+        if train_of[j] == train_of[i] { is_over_before(singles[j], singles[i]) }
+      }
+    }
+
     open.retain(id => single.start() - singles[trains[id].last].end() <= longest_train_pause)
     best = open
       .filter(id => can_follow(singles[trains[id].last], single))

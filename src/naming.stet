@@ -1,6 +1,6 @@
 // Names patterns from labeled examples, and runs from their patterns.
 import ./patterns { Patterns, Shape }
-import ./runs { Run, is_over_before }
+import ./runs { Run, are_orderly, is_over_before }
 import ./units { Second }
 
 // An appliance fits a pattern if one of its examples is within this distance.
@@ -24,6 +24,7 @@ pub data Names { verdicts: List<Verdict>, appliance_of: List<Size?> }
 // `appliances` has each one's examples. The runs have to be in the order in which they start.
 pub fn name_runs(runs: [Run], grouping: Patterns, appliances: [Examples]) -> Names {
   require grouping.of_run.size == runs.size
+  proved require are_orderly(runs)
   claim result.appliance_of.size == runs.size
 
   // A run only gets a name that fits both it and its pattern clearly better than every other.
@@ -156,7 +157,7 @@ data Bid { appliance: Size?, start: Second, end: Second, doubt: Size }
 // Returns the appliance that each run gets, if any. Of two that overlap and want the same
 // appliance, the one in more doubt goes without. The bids have to be in order of their starts.
 fn award(bids: [Bid]) -> List<Size?> {
-  require every i in 0..bids.size {
+  proved require every i in 0..bids.size {
     every j in 0..i { bids[j].start <= bids[i].start }
   }
 

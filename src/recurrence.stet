@@ -3,7 +3,7 @@
 // They are too far apart to be joined for being close. What gives them away is that one load comes
 // back after the same pause, on one occasion after another.
 import ./patterns { Patterns, Shape, is_same_load }
-import ./runs { Run }
+import ./runs { Run, can_lead, is_over_before }
 import ./units { hour, minute }
 
 const longest_pause = 90 * minute
@@ -17,9 +17,17 @@ const rest = 3 * hour
 // Two runs of one load, by their positions, and the seconds between them.
 data Link { first: Size, second: Size, pause: Int }
 
+spec fn go_forward(links: [Link], runs: [Run]) -> Bool {
+  every link in links {
+    link.first < link.second < runs.size and is_over_before(runs[link.first], runs[link.second])
+  }
+}
+
 // Returns the leader of each run, for `runs.join`. It joins runs in twos, so a program with more
 // spells takes more calls. The runs have to be in the order in which they start.
 pub fn leaders(runs: [Run]) -> List<Size> {
+  claim can_lead(result, runs)
+
   grouping = patterns.group(runs)
   links = links_within_occasions(runs)
   followed = Set.of(links.map(link => link.first))
@@ -39,6 +47,8 @@ pub fn leaders(runs: [Run]) -> List<Size> {
   by_patterns = near.group_by(link => (grouping.of_run[link.first], grouping.of_run[link.second]))
   var proposals = List<List<Link>>()
   for (first, second), candidates in by_patterns {
+    invariant every proposal in proposals { go_forward(proposal, runs) }
+
     regular = with_commonest_pause(candidates)
     linked = if first == second { 2 * regular.size } else { regular.size }
     is_usual = is_more_than_chance(regular.size, linked, members[first], members[second])
@@ -53,12 +63,42 @@ pub fn leaders(runs: [Run]) -> List<Size> {
   // The best attested pauses choose first, and of those the shortest.
   proposals.sort_by(regular => (-regular.size, regular[0].pause))
   proposals.push(near.filter(link => completes_known_program(link, runs, programs)))
+  prove every proposal in proposals { go_forward(proposal, runs) }
+  leaders_of(without_reuse(proposals.flat_map(proposal => proposal)), runs)
+}
+
+fn leaders_of(links: [Link], runs: [Run]) -> List<Size> {
+  proved require go_forward(links, runs) and share_no_run(links)
+  claim can_lead(result, runs)
+
   var leader_of: List<Size> = List.filled_by(runs.size, at => at)
-  for link in without_reuse(proposals.join([])) { leader_of[link.second] = link.first }
+  for done, link in links {
+    invariant can_lead(leader_of, runs)
+    invariant every at in 0..runs.size {
+      leader_of[at] == at
+        or any k in 0..done { links[k].second == at and links[k].first == leader_of[at] }
+    }
+
+    leader_of[link.second] = link.first
+  }
+
   leader_of
 }
 
+spec fn share_no_run(links: [Link]) -> Bool {
+  every i in 0..links.size {
+    every j in 0..i {
+      links[i].first != links[j].first
+        and links[i].first != links[j].second
+        and links[i].second != links[j].first
+        and links[i].second != links[j].second
+    }
+  }
+}
+
 fn links_within_occasions(runs: [Run]) -> List<Link> {
+  claim go_forward(result, runs)
+
   var links = List<Link>()
   for first, earlier in runs {
     if not is_spell(earlier) { continue }
@@ -112,6 +152,8 @@ fn completes_known_program(link: Link, runs: [Run], programs: [Shape]) -> Bool {
 
 // Returns the largest set of links that have about the same pause, in order of time.
 fn with_commonest_pause(links: [Link]) -> List<Link> {
+  claim every link in result { links.has(link) }
+
   by_pause = links.sorted_by(link => link.pause)
   var best = (0, 0)
   for first, shortest in by_pause {
@@ -125,8 +167,12 @@ fn with_commonest_pause(links: [Link]) -> List<Link> {
 
 // Leaves out each link that shares a run with one that was kept before it.
 fn without_reuse(links: [Link]) -> List<Link> {
+  claim share_no_run(result) and every link in result { links.has(link) }
+
   var kept = List<Link>(), used = Set<Size>()
   for link in links {
+    invariant every earlier in kept { used.has(earlier.first) and used.has(earlier.second) }
+
     if used.has(link.first) or used.has(link.second) { continue }
     used.extend([link.first, link.second])
     kept.push(link)

@@ -8,6 +8,9 @@ pub data Run { bursts: List<Burst> } where bursts.size > 0
 pub fn Run.start(self) -> Second { @bursts[0].start }
 
 pub fn Run.end(self) -> Second {
+  claim every burst in @bursts { burst.end <= result }
+  claim any burst in @bursts { burst.end == result }
+
   @bursts.map(burst => burst.end).max() else panic("it has a burst")
 }
 
@@ -20,26 +23,68 @@ pub spec fn is_over_before(earlier: Run, later: Run) -> Bool {
   every burst in earlier.bursts { burst.end <= later.bursts[0].start }
 }
 
+// Each burst ends after it starts, and before the next one does.
+pub spec fn take_turns(bursts: [Burst]) -> Bool {
+  every i in 0..bursts.size {
+    bursts[i].start < bursts[i].end and every j in 0..i { bursts[j].end <= bursts[i].start }
+  }
+}
+
+// The runs are in the order in which they start, and none overlaps itself.
+pub spec fn are_orderly(runs: [Run]) -> Bool {
+  every i in 0..runs.size {
+    take_turns(runs[i].bursts)
+      and every j in 0..i { runs[j].bursts[0].start <= runs[i].bursts[0].start }
+  }
+}
+
+// A run's leader is the position of the first run of its cycle, which is its own if it stays alone.
+// The runs of one cycle don't overlap.
+pub spec fn can_lead(leaders: [Size], runs: [Run]) -> Bool {
+  leaders.size == runs.size and every i in 0..runs.size {
+    leaders[i] <= i and leaders[leaders[i]] == leaders[i] and every j in 0..i {
+      if leaders[j] == leaders[i] { is_over_before(runs[j], runs[i]) }
+    }
+  }
+}
+
 pub spec fn times_used(runs: [Run], burst: Burst) -> Int {
   runs.sum(run => run.bursts.count_of(burst))
 }
 
 // Returns a run for each burst, in the order in which they start.
 pub fn one_for_each(bursts: [Burst]) -> List<Run> {
+  proved require every burst in bursts { burst.start < burst.end }
+  claim are_orderly(result)
   claim every burst: Burst { times_used(result, burst) == bursts.count_of(burst) }
 
   bursts.sorted_by(burst => burst.start).map(burst => Run { bursts: [burst] })
 }
 
-// Makes one run of all those that have the same leader. A run's leader is the position of the first
-// run of its cycle, which is its own if it stays alone.
+// Makes one run of all those that have the same leader.
 pub fn join(runs: [Run], leaders: [Size]) -> List<Run> {
+  proved require are_orderly(runs) and can_lead(leaders, runs)
+  claim are_orderly(result)
   claim every burst: Burst { times_used(result, burst) == times_used(runs, burst) }
 
   var cycles = List.filled(runs.size, List<Burst>())
   for at, run in runs {
     invariant every burst: Burst {
       cycles.sum(cycle => cycle.count_of(burst)) == times_used(runs[..at], burst)
+    }
+
+    invariant cycles.size == runs.size
+    invariant every cycle in cycles { take_turns(cycle) }
+    invariant every leader, cycle in cycles {
+      if leader < at and leaders[leader] == leader {
+        cycle.size > 0 and cycle[0] == runs[leader].bursts[0]
+      } else {
+        cycle.is_empty()
+      }
+    }
+
+    invariant every later in at..runs.size {
+      every burst in cycles[leaders[later]] { burst.end <= runs[later].bursts[0].start }
     }
 
     cycles[leaders[at]].extend(run.bursts)
@@ -51,9 +96,12 @@ pub fn join(runs: [Run], leaders: [Size]) -> List<Run> {
       times_used(joined, burst) == cycles[..at].sum(done => done.count_of(burst))
     }
 
-    if not cycle.is_empty() {
-      joined.push(Run { bursts: cycle.sorted_by(burst => burst.start) })
+    invariant are_orderly(joined)
+    invariant every run in joined {
+      at > 0 and run.bursts[0].start <= runs[at - 1].bursts[0].start
     }
+
+    if not cycle.is_empty() { joined.push(Run { bursts: cycle }) }
   }
 
   joined
