@@ -36,6 +36,11 @@ pub spec fn share_no_step(a: Burst, b: Burst) -> Bool {
   a.on != b.on and a.off != b.off and a.on != b.off and a.off != b.on
 }
 
+// How many of the bursts start or end at `time`.
+pub spec fn switches_at(bursts: [Burst], time: Int) -> Int {
+  bursts.count(burst => burst.start == time or burst.end == time)
+}
+
 // Returns the bursts in the order in which they end.
 pub fn pair(steps: [Step]) -> List<Burst> {
   proved require are_in_time_order(steps)
@@ -43,6 +48,8 @@ pub fn pair(steps: [Step]) -> List<Burst> {
   claim every i in 0..result.size {
     every j in 0..i { share_no_step(result[i], result[j]) }
   }
+
+  claim every time: Second { switches_at(result, time) <= 1 }
 
   lowest = lowest_by_day(steps)
   var bursts = List<Burst>(), waiting = List<Size>()

@@ -1,14 +1,14 @@
 // Takes a log through each stage, from steps to a diary of named runs and their energy.
-import ./bursts
+import ./bursts { is_sound }
 import ./cycles
-import ./energy
+import ./energy { Ledger }
 import ./labels { Label }
-import ./meter { PowerLog }
+import ./meter { PowerLog, Span }
 import ./naming { Verdict }
 import ./patterns { Shape }
-import ./runs { Run, is_over_before }
-import ./steps
-import ./units { Period, Watts }
+import ./runs { Run, are_orderly, times_switched }
+import ./steps { has_no_gap }
+import ./units { Period, Second, Watts }
 
 // Whose run it is. Each holds a position in the diary's list of appliances or of patterns.
 pub type Owner = appliance(Size) | unnamed(Size)
@@ -40,16 +40,38 @@ pub fn compile(log: PowerLog, known: [Label], period: Period, min_step: Watts) -
       and every entry in result.entries { entry.watt_hours >= 0 }
   }
 
-  // One appliance never runs twice at the same time.
+  // The diary lists each run that was found, once, in order of time.
   claim if succeeds {
-    every a in result.entries {
-      every b in result.entries { not is_double_booked(a, b) }
+    result.runs() == cycles.assemble(bursts.pair(steps.find(log.spans, min_step)))
+  }
+
+  // Each burst is a rise and a later fall of similar size, with no gap in the log between them.
+  claim if succeeds {
+    every entry in result.entries {
+      every burst in entry.run.bursts {
+        is_sound(burst, steps.find(log.spans, min_step))
+          and has_no_gap(log.spans, burst.start, burst.end)
+      }
+    }
+  }
+
+  // Each step is used at most once, so no two bursts start or end at the same second.
+  claim if succeeds {
+    every time: Second { times_switched(result.runs(), time) <= 1 }
+  }
+
+  // One appliance never runs twice at the same time, in two entries or within one.
+  claim if succeeds { are_orderly(result.runs()) }
+  claim if succeeds {
+    every i in 0..result.entries.size {
+      every j in 0..i { not is_double_booked(result.entries[j], result.entries[i]) }
     }
   }
 
   all_steps = steps.find(log.spans, min_step)
   all_bursts = bursts.pair(all_steps)
   all_runs = cycles.assemble(all_bursts)
+  proof runs.have_same_bursts(all_runs, all_bursts)
   grouping = patterns.group(all_runs)
   appliances = labels.appliances(known, all_runs)
   names = naming.name_runs(all_runs, grouping, appliances.map(appliance => appliance.examples))
@@ -67,11 +89,7 @@ pub fn compile(log: PowerLog, known: [Label], period: Period, min_step: Watts) -
     watt_hours: 0,
   })
 
-  // With an owner's runs side by side, the ledger's rounding doesn't pile up in its total.
-  entries.sort_by(entry => entry.owner.rank())
-  ledger = energy.account(log.spans, entries.map(entry => entry.run), period)
-  for at in 0..entries.size { entries[at].watt_hours = ledger.runs[at] }
-  entries.sort_by(entry => entry.run.start())
+  ledger = charge(edit entries, log.spans, period)
 
   paired_steps = all_bursts.count(burst => period.has(burst.start))
     + all_bursts.count(burst => period.has(burst.end))
@@ -89,12 +107,43 @@ pub fn compile(log: PowerLog, known: [Label], period: Period, min_step: Watts) -
   }
 }
 
-spec fn is_double_booked(a: Entry, b: Entry) -> Bool {
-  a.owner is :appliance(_)
-    and a.owner == b.owner
-    and a.run != b.run
-    and not is_over_before(a.run, b.run)
-    and not is_over_before(b.run, a.run)
+spec fn Diary.runs(self) -> [Run] { @entries.map(entry => entry.run) }
+
+// Whether one appliance has both entries, and the earlier isn't over when the later starts.
+spec fn is_double_booked(earlier: Entry, later: Entry) -> Bool {
+  earlier.owner is :appliance(_) and earlier.owner == later.owner and any a in earlier.run.bursts {
+    any b in later.run.bursts { b.start < a.end }
+  }
+}
+
+// Fills in each entry's watt-hours.
+fn charge(edit entries: List<Entry>, spans: [Span], period: Period) -> Ledger {
+  proved require every entry in entries { entry.watt_hours == 0 }
+  claim entries.size == (old entries).size
+  claim every at, entry in entries {
+    entry == Entry { ..(old entries)[at], watt_hours: entry.watt_hours } and entry.watt_hours >= 0
+  }
+
+  claim entries.sum(entry => entry.watt_hours) == result.runs.sum()
+  claim result.metered == (meter.metered_joules(spans, period) + 1800) / 3600
+
+  // With an owner's runs side by side, the ledger's rounding doesn't pile up in its total.
+  turns = List.filled_by(entries.size, at => at).sorted_by(at => entries[at].owner.rank())
+  ledger = energy.account(spans, turns.map(at => entries[at].run), period)
+  prove turns.all_distinct(at => at)
+  for turn, at in turns {
+    invariant entries.size == (old entries).size
+    invariant every i, entry in entries {
+      entry == Entry { ..(old entries)[i], watt_hours: entry.watt_hours } and entry.watt_hours >= 0
+    }
+
+    invariant every later in turn..turns.size { entries[turns[later]].watt_hours == 0 }
+    invariant entries.sum(entry => entry.watt_hours) == ledger.runs[..turn].sum()
+
+    entries[at].watt_hours = ledger.runs[turn]
+  }
+
+  ledger
 }
 
 fn Owner.rank(self) -> (Int, Int) {

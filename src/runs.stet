@@ -1,5 +1,5 @@
 // A run is one use of an appliance: a single burst, or a whole cycle of them.
-import ./bursts { Burst }
+import ./bursts { Burst, switches_at }
 import ./units { Period, Second, Watts }
 
 // The bursts are in the order in which they start.
@@ -50,6 +50,37 @@ pub spec fn can_lead(leaders: [Size], runs: [Run]) -> Bool {
 
 pub spec fn times_used(runs: [Run], burst: Burst) -> Int {
   runs.sum(run => run.bursts.count_of(burst))
+}
+
+// How many bursts, in all of the runs, start or end at `time`.
+pub spec fn times_switched(runs: [Run], time: Int) -> Int {
+  runs.sum(run => switches_at(run.bursts, time))
+}
+
+// Runs that have each burst as often as a list does have just that list's bursts.
+pub proof fn have_same_bursts(runs: [Run], bursts: [Burst]) {
+  require every burst: Burst { times_used(runs, burst) == bursts.count_of(burst) }
+  claim every run in runs {
+    every burst in run.bursts { bursts.has(burst) }
+  }
+
+  claim every time: Second { times_switched(runs, time) == switches_at(bursts, time) }
+
+  all = runs.flat_map(run => run.bursts)
+  flattening_keeps_counts(runs)
+  prove is_permutation(all, bursts)
+}
+
+proof fn flattening_keeps_counts(runs: [Run]) {
+  claim every burst: Burst {
+    runs.flat_map(run => run.bursts).count_of(burst) == times_used(runs, burst)
+  }
+
+  claim every time: Second {
+    switches_at(runs.flat_map(run => run.bursts), time) == times_switched(runs, time)
+  }
+
+  if runs.size > 0 { flattening_keeps_counts(runs[..runs.size - 1]) }
 }
 
 // Returns a run for each burst, in the order in which they start.
