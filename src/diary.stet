@@ -1,13 +1,13 @@
 // Takes a log through each stage, from steps to a diary of named runs and their energy.
 import ./bursts { is_sound }
 import ./cycles
-import ./energy { Ledger }
+import ./energy { Ledger, is_fair_share, is_metered }
 import ./labels { Label }
-import ./meter { PowerLog, Span }
+import ./meter { PowerLog, Span, are_in_order }
 import ./naming { Verdict }
 import ./patterns { Shape }
 import ./runs { Run, are_orderly, times_switched }
-import ./steps { has_no_gap }
+import ./steps
 import ./units { Period, Second, Watts }
 
 // Whose run it is. Each holds a position in the diary's list of appliances or of patterns.
@@ -40,6 +40,13 @@ pub fn compile(log: PowerLog, known: [Label], period: Period, min_step: Watts) -
       and every entry in result.entries { entry.watt_hours >= 0 }
   }
 
+  // Each run's share is its own.
+  claim if succeeds {
+    every entry in result.entries {
+      is_fair_share(entry.watt_hours, entry.run, result.runs(), log.spans, period)
+    }
+  }
+
   // The diary lists each run that was found, once, in order of time.
   claim if succeeds {
     result.runs() == cycles.assemble(bursts.pair(steps.find(log.spans, min_step)))
@@ -49,8 +56,7 @@ pub fn compile(log: PowerLog, known: [Label], period: Period, min_step: Watts) -
   claim if succeeds {
     every entry in result.entries {
       every burst in entry.run.bursts {
-        is_sound(burst, steps.find(log.spans, min_step))
-          and has_no_gap(log.spans, burst.start, burst.end)
+        is_sound(burst, steps.find(log.spans, min_step)) and is_metered(burst, log.spans)
       }
     }
   }
@@ -119,6 +125,16 @@ spec fn is_double_booked(earlier: Entry, later: Entry) -> Bool {
 // Fills in each entry's watt-hours.
 fn charge(edit entries: List<Entry>, spans: [Span], period: Period) -> Ledger {
   proved require every entry in entries { entry.watt_hours == 0 }
+  proved require are_in_order(spans)
+  proved require every entry in entries {
+    every burst in entry.run.bursts { is_metered(burst, spans) }
+  }
+
+  spec all_runs = (old entries).map(entry => entry.run)
+  claim every entry in entries {
+    is_fair_share(entry.watt_hours, entry.run, all_runs, spans, period)
+  }
+
   claim entries.size == (old entries).size
   claim every at, entry in entries {
     entry == Entry { ..(old entries)[at], watt_hours: entry.watt_hours } and entry.watt_hours >= 0
@@ -131,10 +147,23 @@ fn charge(edit entries: List<Entry>, spans: [Span], period: Period) -> Ledger {
   turns = List.filled_by(entries.size, at => at).sorted_by(at => entries[at].owner.rank())
   ledger = energy.account(spans, turns.map(at => entries[at].run), period)
   prove turns.all_distinct(at => at)
+  prove is_permutation(turns, range_list(0, entries.size))
+  proof permutation_map(turns, range_list(0, entries.size), at => entries[at].run)
+  prove range_list(0, entries.size).map(at => entries[at].run) == all_runs
+  proof energy.fairness_ignores_order(turns.map(at => entries[at].run), all_runs, spans, period)
+  prove every turn, at in turns {
+    is_fair_share(ledger.runs[turn], all_runs[at], all_runs, spans, period)
+  }
+
+  prove every at in 0..entries.size { turns.has(at) }
   for turn, at in turns {
     invariant entries.size == (old entries).size
     invariant every i, entry in entries {
       entry == Entry { ..(old entries)[i], watt_hours: entry.watt_hours } and entry.watt_hours >= 0
+    }
+
+    invariant every earlier in 0..turn {
+      entries[turns[earlier]].watt_hours == ledger.runs[earlier]
     }
 
     invariant every later in turn..turns.size { entries[turns[later]].watt_hours == 0 }

@@ -2,10 +2,13 @@
 //
 // Each burst takes its power from what the meter showed, the background takes its level from the
 // rest, and what's left is unexplained. Nothing can take more than is there.
+part proofs/energy
+
 import ./bursts { Burst }
-import ./meter { Span, metered_joules }
+import ./meter { Span, are_in_order, metered_joules }
 import ./runs { Run }
-import ./units { Period, Watts, day, hour, nearest_watt_hours }
+import ./steps { has_no_gap, is_at_reading }
+import ./units { Period, Watts, day, hour, nearest_watt_hours, seconds_within }
 
 // All of these are watt-hours. `runs` has an entry for each run.
 pub type Ledger {
@@ -17,8 +20,72 @@ pub type Ledger {
   claim @runs.sum() + @background + @unexplained == @metered
   claim @background >= 0 and @unexplained >= 0 and every share in @runs { share >= 0 }
 
+// A run gets what its bursts drew within the period, to within a watt-hour, and never more than the
+// meter showed while they were on. It only gets less where the meter showed less than all of the
+// `runs` drew together, and then by no more than the difference.
+pub spec fn is_fair_share(
+  watt_hours: Int,
+  run: Run,
+  runs: [Run],
+  spans: [Span],
+  period: Period,
+) -> Bool {
+  drawn = joules_drawn(run.bursts, period)
+  least = drawn - shortfall(run.bursts, runs, spans, period)
+  most = min(drawn, joules_shown(run.bursts, spans, period))
+  least - 3600 < 3600 * watt_hours < most + 3600
+}
+
+spec fn joules_drawn(bursts: [Burst], period: Period) -> Int {
+  bursts.sum(burst => burst.watts * seconds_within(period, burst.start, burst.end))
+}
+
+spec fn joules_shown(bursts: [Burst], spans: [Span], period: Period) -> Int {
+  spans.sum(
+    span => min(watts_during(bursts, span), span.watts)
+      * seconds_within(period, span.start, span.end)
+  )
+}
+
+spec fn shortfall(bursts: [Burst], runs: [Run], spans: [Span], period: Period) -> Int {
+  spans.sum(span => {
+    missing = max(demand(runs, span) - span.watts, 0)
+    min(watts_during(bursts, span), missing) * seconds_within(period, span.start, span.end)
+  })
+}
+
+// The power that the runs draw together during a span.
+spec fn demand(runs: [Run], span: Span) -> Int {
+  claim result >= 0
+
+  runs.sum(run => watts_during(run.bursts, span))
+}
+
+spec fn watts_during(bursts: [Burst], span: Span) -> Int {
+  claim result >= 0
+
+  bursts.sum(burst => watts_of(burst, span))
+}
+
+spec fn watts_of(burst: Burst, span: Span) -> Int {
+  if burst.start <= span.start and span.end <= burst.end { burst.watts } else { 0 }
+}
+
+// The burst lasts from one reading to a later one, with no gap between them.
+pub spec fn is_metered(burst: Burst, spans: [Span]) -> Bool {
+  burst.start < burst.end
+    and is_at_reading(burst.start, spans)
+    and is_at_reading(burst.end, spans)
+    and has_no_gap(spans, burst.start, burst.end)
+}
+
 // The power that nothing has taken from a span yet, and how long the span is within the period.
 data Remainder { watts: Watts, seconds: Size }
+
+// Whether this is what remains when up to `watts` is taken from `had`.
+spec fn Remainder.is_less(self, had: Remainder, watts: Int) -> Bool {
+  @watts == max(had.watts - watts, 0) and @seconds == had.seconds
+}
 
 spec fn joules_in(remainders: [Remainder]) -> Int {
   remainders.sum(remainder => remainder.watts * remainder.seconds)
@@ -27,7 +94,13 @@ spec fn joules_in(remainders: [Remainder]) -> Int {
 // Accounts for the energy within `period`. Rounding is carried from each run to the next, so runs
 // that are next to each other in the list have a total that's right to within a watt-hour.
 pub fn account(spans: [Span], runs: [Run], period: Period) -> Ledger {
+  proved require are_in_order(spans)
+  proved require every run in runs {
+    every burst in run.bursts { is_metered(burst, spans) }
+  }
+
   claim result.runs.size == runs.size
+  claim every at, run in runs { is_fair_share(result.runs[at], run, runs, spans, period) }
   claim result.metered == (metered_joules(spans, period) + 1800) / 3600
 
   var remainders = spans.map(span => Remainder {
@@ -40,8 +113,21 @@ pub fn account(spans: [Span], runs: [Run], period: Period) -> Ledger {
     invariant remainders.size == spans.size and shares.size == at
     invariant taken >= 0 and taken + joules_in(remainders) == metered_joules(spans, period)
     invariant shares.sum() == (taken + 1800) / 3600 and every share in shares { share >= 0 }
+    invariant every k, span in spans {
+      remainders[k].watts == watts_left(runs[..at], span)
+        and remainders[k].seconds == seconds_within(period, span.start, span.end)
+    }
 
+    invariant every i in 0..at { is_fair_share(shares[i], runs[i], runs, spans, period) }
+
+    spec before = remainders
     joules = take_bursts(edit remainders, spans, run.bursts)
+    prove every k, span in spans { remainders[k].watts == watts_left(runs[..at + 1], span) }
+    prove joules == joules_taken(runs[..at], run.bursts, spans, period) by {
+      loss_is_taken(before, remainders, runs[..at], run.bursts, spans, period)
+    }
+
+    proof taking_is_fair(runs, at, spans, period)
     shares.push(rounded_share(taken, joules))
     taken += joules
   }
@@ -65,6 +151,9 @@ fn rounded_share(joules_before: Int, joules: Int) -> Int {
 fn take_power(edit remainders: List<Remainder>, at: Size, watts: Watts) -> Int {
   claim result >= 0 and result + joules_in(remainders) == joules_in(old remainders)
   claim remainders.size == (old remainders).size
+  claim every k, had in old remainders {
+    remainders[k].is_less(had, if k == at { watts } else { 0 })
+  }
 
   share = min(watts, remainders[at].watts)
   remainders[at].watts -= share
@@ -72,12 +161,33 @@ fn take_power(edit remainders: List<Remainder>, at: Size, watts: Watts) -> Int {
 }
 
 fn take_bursts(edit remainders: List<Remainder>, spans: [Span], bursts: [Burst]) -> Int {
+  proved require remainders.size == spans.size and are_in_order(spans)
+  proved require every burst in bursts { is_metered(burst, spans) }
   claim result >= 0 and result + joules_in(remainders) == joules_in(old remainders)
   claim remainders.size == (old remainders).size
+  claim every k, had in old remainders {
+    remainders[k].is_less(had, watts_during(bursts, spans[k]))
+  }
 
   var joules = 0
-  for burst in bursts {
-    for at in first_from(spans, burst.start)..first_from(spans, burst.end) {
+  for done, burst in bursts {
+    invariant remainders.size == spans.size
+    invariant every k, had in old remainders {
+      remainders[k].is_less(had, watts_during(bursts[..done], spans[k]))
+    }
+
+    spec before = remainders
+    (first, end) = (first_from(spans, burst.start), first_from(spans, burst.end))
+    prove every k, span in spans {
+      watts_of(burst, span) == if first <= k < end { burst.watts } else { 0 }
+    }
+
+    for at in first..end {
+      invariant remainders.size == spans.size
+      invariant every k, had in before {
+        remainders[k].is_less(had, if first <= k < at { burst.watts } else { 0 })
+      }
+
       joules += take_power(edit remainders, at, burst.watts)
     }
   }
@@ -132,4 +242,11 @@ fn resting_level(remainders: [Remainder], spans: [Span]) -> Watts {
 }
 
 // The position of the first span that starts at `time` or later.
-fn first_from(spans: [Span], time: Int) -> Size { spans.partition_point(span => span.start < time) }
+fn first_from(spans: [Span], time: Int) -> Size {
+  claim result <= spans.size
+  claim if are_in_order(spans) {
+    every k, span in spans { (k < result) == (span.start < time) }
+  }
+
+  spans.partition_point(span => span.start < time)
+}
