@@ -40,6 +40,15 @@ pub fn compile(log: PowerLog, known: [Label], period: Period, min_step: Watts) -
       and every entry in result.entries { entry.watt_hours >= 0 }
   }
 
+  // They still do without the runs that are left out for being outside the period.
+  claim if succeeds {
+    result.period == period
+      and result.current_entries().sum(entry => entry.watt_hours)
+          + result.background
+          + result.unexplained
+        == result.metered
+  }
+
   // Each run's share is its own.
   claim if succeeds {
     every entry in result.entries {
@@ -96,6 +105,10 @@ pub fn compile(log: PowerLog, known: [Label], period: Period, min_step: Watts) -
   })
 
   ledger = charge(edit entries, log.spans, period)
+
+  prove every entry in entries {
+    entry.watt_hours == 0 or period.seconds_shared_with(entry.run.period()) > 0
+  }
 
   paired_steps = all_bursts.count(burst => period.has(burst.start))
     + all_bursts.count(burst => period.has(burst.end))
@@ -198,7 +211,17 @@ pub data Total { owner: Owner, runs: Size, watt_hours: Int }
 
 // Returns each owner's total, largest first.
 pub fn totals(entries: [Entry]) -> List<Total> {
-  by_owner = entries.group_by(entry => entry.owner).map((owner, owned) => Total {
+  claim result.sum(total => total.watt_hours) == entries.sum(entry => entry.watt_hours)
+  claim result.all_distinct(total => total.owner)
+  claim every total in result {
+    total.runs == entries.count(entry => entry.owner == total.owner)
+      and total.watt_hours
+        == entries.filter(entry => entry.owner == total.owner).sum(entry => entry.watt_hours)
+  }
+
+  groups = entries.group_by(entry => entry.owner)
+  proof sum_by_groups(entries, entry => entry.owner, groups, entry => entry.watt_hours)
+  by_owner = groups.map((owner, owned) => Total {
     owner,
     runs: owned.size,
     watt_hours: owned.sum(entry => entry.watt_hours),
