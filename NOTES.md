@@ -16,6 +16,7 @@
 4. A switch-on is only paired with a later switch-off of similar size.
 5. One appliance never runs twice at the same time.
 6. A pattern that fits two appliances equally well stays unnamed.
+7. The order of the rows in the labels file changes nothing in the diary.
 
 ## Other rules
 The log
@@ -38,7 +39,8 @@ Runs
 
 Names
 - A label means the run that starts in its minute, or else the one with the most energy that starts
-  within 10 minutes. A label with no such run is refused. Names that differ in case are the same.
+  within 10 minutes. A label with no such run is refused. Names that differ in case are the same,
+  and are spelled as in the label with the earliest time.
 - An appliance fits a pattern that's within about 15% of an example's power, or three times its
   length. Two fit equally well if the difference is worth about 1.5% in power, or less.
 - Of two overlapping runs that fit one appliance, the one more like its examples keeps the name, or
@@ -47,6 +49,8 @@ Names
 
 Energy
 - A burst uses the mean of its two steps, but never more than the meter showed.
+- Where the meter showed less than overlapping runs drew together, the appliance with the earliest
+  label takes its share first, and unnamed runs come last.
 - A day's background is the level that the rest of the power is at or below for a tenth of the time,
   over that day (in UTC) and the 12 hours on either side.
 - Rounding is carried from run to run, so two equal runs may differ by 1 Wh.

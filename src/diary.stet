@@ -126,6 +126,23 @@ pub fn compile(log: PowerLog, known: [Label], period: Period, min_step: Watts) -
   }
 }
 
+// The order of the labels decides nothing in the diary.
+pub proof fn order_of_labels_is_ignored(
+  log: PowerLog,
+  a: [Label],
+  b: [Label],
+  period: Period,
+  min_step: Watts,
+) {
+  require labels.say_the_same(a, b)
+  claim if compile(log, a, period, min_step) returns first
+      and compile(log, b, period, min_step) returns second {
+    first == second
+  }
+
+  labels.order_is_ignored(a, b, cycles.assemble(bursts.pair(steps.find(log.spans, min_step))))
+}
+
 spec fn Diary.runs(self) -> [Run] { @entries.map(entry => entry.run) }
 
 // Whether one appliance has both entries, and the earlier isn't over when the later starts.

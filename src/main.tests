@@ -92,6 +92,24 @@ test "the diary says why a pattern that fits has no name" with scenarios {
   })
 }
 
+test "the order of the labels doesn't decide who gets energy that two runs want" with scenarios {
+  // The power sags by 300 W while both are on, so the meter shows less than their steps add up to.
+  var log = "time,watts\n2027-01-08 07:00,0\n2027-01-08 07:10,2000\n"
+  for at in 0..=30 { log.add("2027-01-08 07:{20 + at},{2300 - 10 * at}\n") }
+  for reading in ["08:05,2000", "08:20,1700", "08:30,0", "08:40,0"] {
+    log.add("2027-01-08 {reading}\n")
+  }
+
+  (heater, pump) = ("heater,2027-01-08 07:10", "pump,2027-01-08 07:20")
+  with_tool(() => {
+    write_file("labels.csv", "appliance,start\n" + each("{heater}\n{pump}\n", "{pump}\n{heater}\n"))
+    expect rows(run_command("- --labels labels.csv", input: log))[3..5] == [
+      "07:10-08:30 heater 1 h 20 min 1,850 W 2,442 Wh labeled",
+      "07:20-08:20 pump 1 h 00 min 300 W 207 Wh labeled",
+    ]
+  })
+}
+
 test "a bad label is refused, with its line" with scenarios {
   (row, message) = each(
     (" ,2027-01-08 07:10", "the appliance has no name"),
