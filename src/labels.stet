@@ -17,6 +17,11 @@ pub data NoRun { label: Label }
 // Returns the appliances in the order of their earliest labels, and spelled as they are there.
 pub fn appliances(labels: [Label], runs: [Run]) -> List<Appliance> {
   claim if succeeds { result == from_sightings(sightings(labels), runs) }
+  claim if succeeds {
+    every appliance in result {
+      every example in appliance.examples { example < runs.size }
+    }
+  }
 
   for label in labels {
     if labeled_run(label.start, runs) is none { fail NoRun { label } }
@@ -67,6 +72,8 @@ pub proof fn order_is_ignored(a: [Label], b: [Label], runs: [Run]) {
 // A time that's copied from the diary names the minute in which its run starts. One from memory is
 // rougher, and is more likely to mean a large load than the fridge that happened to start nearer.
 fn labeled_run(time: Second, runs: [Run]) -> Size? {
+  claim if result is some(at) { at < runs.size }
+
   first = runs.partition_point(run => run.start() < time - reach)
   end = runs.partition_point(run => run.start() <= time + reach)
   best = try runs[first..end].find_max_by(run => {

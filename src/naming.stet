@@ -1,6 +1,6 @@
 // Names patterns from labeled examples, and runs from their patterns.
-import ./patterns { Patterns, Shape }
-import ./runs { Run, are_orderly, is_over_before }
+import ./patterns { Patterns, Shape, unlikeness }
+import ./runs { Run, are_orderly, is_over_before, overlap }
 import ./units { Second }
 
 // An appliance fits a pattern if one of its examples is within this distance.
@@ -21,17 +21,86 @@ pub type Verdict =
 // that was running at the time.
 pub data Names { verdicts: List<Verdict>, appliance_of: List<Size?> }
 
+// Whether the run at position `at` should have this appliance's name. One of the appliance's
+// examples has to fit the run's pattern, and fit it clearly better than any other appliance's
+// example does. Likewise, one has to be clearly the most like the run itself.
+pub spec fn deserves(appliance: Int, at: Int, grouping: Patterns, appliances: [Examples]) -> Bool {
+  is_best_for_pattern(appliance, grouping.of_run[at], grouping, appliances)
+    and is_best_for_run(appliance, at, grouping, appliances)
+}
+
+spec fn is_best_for_pattern(
+  appliance: Int,
+  pattern: Int,
+  grouping: Patterns,
+  appliances: [Examples],
+) -> Bool {
+  0 <= appliance < appliances.size and any own in appliances[appliance] {
+    pattern_score(own, pattern, grouping) <= 100 and every rival, examples in appliances {
+      rival == appliance or every theirs in examples {
+        pattern_score(theirs, pattern, grouping) > pattern_score(own, pattern, grouping) + 10
+      }
+    }
+  }
+}
+
+spec fn is_best_for_run(
+  appliance: Int,
+  at: Int,
+  grouping: Patterns,
+  appliances: [Examples],
+) -> Bool {
+  0 <= appliance < appliances.size and any own in appliances[appliance] {
+    every rival, examples in appliances {
+      rival == appliance or every theirs in examples {
+        run_score(theirs, at, grouping) > run_score(own, at, grouping) + 10
+      }
+    }
+  }
+}
+
+pub spec fn are_below(count: Int, appliances: [Examples]) -> Bool {
+  every examples in appliances {
+    every example in examples { example < count }
+  }
+}
+
+spec fn pattern_score(example: Int, pattern: Int, grouping: Patterns) -> Int {
+  if grouping.of_run[example] == pattern {
+    0
+  } else {
+    unlikeness(grouping.typical[pattern], grouping.shapes[example])
+  }
+}
+
+spec fn run_score(example: Int, at: Int, grouping: Patterns) -> Int {
+  unlikeness(grouping.shapes[at], grouping.shapes[example])
+}
+
 // `appliances` has each one's examples. The runs have to be in the order in which they start.
 pub fn name_runs(runs: [Run], grouping: Patterns, appliances: [Examples]) -> Names {
-  require grouping.of_run.size == runs.size
-  proved require are_orderly(runs)
-  claim result.appliance_of.size == runs.size
+  proved require are_orderly(runs) and grouping.covers(runs.size)
+  proved require are_below(runs.size, appliances)
 
-  // A run only gets a name that fits both it and its pattern clearly better than every other.
+  claim result.appliance_of.size == runs.size and result.verdicts.size == runs.size
+
+  // A run's verdict names the appliance that deserves it, if there's one, and no other.
   claim every i in 0..runs.size {
-    if result.appliance_of[i] is some(appliance) {
-      wins(distances_to_pattern(grouping.of_run[i], grouping, runs, appliances), appliance)
-        and leads(distances_to_run(runs[i], runs, appliances), appliance)
+    every appliance: Size {
+      (result.verdicts[i] == :named(appliance)) == deserves(appliance, i, grouping, appliances)
+    }
+  }
+
+  // It only gets that name, and only goes without if it overlaps another run with the same verdict.
+  claim every i in 0..runs.size {
+    if result.appliance_of[i] is some(appliance) { result.verdicts[i] == :named(appliance) }
+  }
+
+  claim every i in 0..runs.size {
+    if result.verdicts[i] is :named(_) and result.appliance_of[i] is none {
+      any j in 0..runs.size {
+        j != i and result.verdicts[j] == result.verdicts[i] and overlap(runs[i], runs[j])
+      }
     }
   }
 
@@ -45,7 +114,7 @@ pub fn name_runs(runs: [Run], grouping: Patterns, appliances: [Examples]) -> Nam
   }
 
   by_pattern = List.filled_by(grouping.typical.size, pattern => {
-    decide(distances_to_pattern(pattern, grouping, runs, appliances))
+    decide(distances_to_pattern(pattern, grouping, appliances))
   })
 
   var verdicts = List<Verdict>(), bids = List<Bid>()
@@ -56,18 +125,29 @@ pub fn name_runs(runs: [Run], grouping: Patterns, appliances: [Examples]) -> Nam
     }
 
     invariant every i in 0..at {
-      if bids[i].appliance is some(appliance) {
-        grouping.of_run[i] < by_pattern.size
-          and by_pattern[grouping.of_run[i]] == :named(appliance)
-          and leads(distances_to_run(runs[i], runs, appliances), appliance)
+      any burst in runs[i].bursts { burst.end == bids[i].end }
+    }
+
+    invariant every i in 0..at {
+      bids[i].appliance == if verdicts[i] is :named(appliance) { some(appliance) } else { none }
+    }
+
+    invariant every i in 0..at {
+      every appliance: Size {
+        (verdicts[i] == :named(appliance)) == deserves(appliance, i, grouping, appliances)
       }
     }
 
-    distances = distances_to_run(run, runs, appliances)
+    distances = distances_to_run(at, grouping, appliances)
     var verdict = by_pattern[grouping.of_run[at]]
 
     // A run at the edge of its pattern may be just as like another appliance.
     if verdict is :named(appliance) { verdict = confirm(distances, appliance) }
+
+    prove every appliance: Size {
+      (verdict is :named(chosen) and chosen == appliance)
+        == deserves(appliance, at, grouping, appliances)
+    }
 
     var bid = Bid { appliance: none, start: run.start(), end: run.end(), doubt: 0 }
     if verdict is :named(appliance) {
@@ -128,31 +208,72 @@ spec fn leads(distances: [Size], appliance: Int) -> Bool {
   }
 }
 
-fn distances_to_run(run: Run, runs: [Run], appliances: [Examples]) -> List<Size> {
-  appliances.map(examples => distance_to_shape(examples, Shape.of_run(run), runs))
+fn distances_to_run(at: Size, grouping: Patterns, appliances: [Examples]) -> List<Size> {
+  proved require at < grouping.shapes.size and are_below(grouping.shapes.size, appliances)
+  claim every appliance: Size {
+    leads(result, appliance) == is_best_for_run(appliance, at, grouping, appliances)
+  }
+
+  distances =
+    appliances.map(examples => distance_to_shape(examples, grouping.shapes[at], grouping.shapes))
+  prove every a, examples in appliances {
+    every run in examples { distances[a] <= run_score(run, at, grouping) }
+  }
+
+  prove every a, examples in appliances {
+    any run in examples { distances[a] == run_score(run, at, grouping) }
+  }
+
+  distances
 }
 
 // A pattern that holds one of an appliance's examples fits it perfectly, so one that holds examples
 // of two appliances is a tie.
-fn distances_to_pattern(
-  pattern: Size,
-  grouping: Patterns,
-  runs: [Run],
-  appliances: [Examples],
-) -> List<Size> {
-  appliances.map(examples => {
+fn distances_to_pattern(pattern: Size, grouping: Patterns, appliances: [Examples]) -> List<Size> {
+  proved require pattern < grouping.typical.size
+    and grouping.covers(grouping.shapes.size)
+    and are_below(grouping.shapes.size, appliances)
+  claim every appliance: Size {
+    wins(result, appliance) == is_best_for_pattern(appliance, pattern, grouping, appliances)
+  }
+
+  distances = appliances.map(examples => {
     if examples.any(run => grouping.of_run[run] == pattern) { return 0 }
-    distance_to_shape(examples, grouping.typical[pattern], runs)
+    distance_to_shape(examples, grouping.typical[pattern], grouping.shapes)
   })
+
+  prove every a, examples in appliances {
+    every run in examples { distances[a] <= pattern_score(run, pattern, grouping) }
+  }
+
+  prove every a, examples in appliances {
+    any run in examples { distances[a] == pattern_score(run, pattern, grouping) }
+  }
+
+  distances
 }
 
-fn distance_to_shape(examples: Examples, shape: Shape, runs: [Run]) -> Size {
-  examples.map(run => patterns.distance(shape, Shape.of_run(runs[run]))).min()
-    else panic("there's an example")
+fn distance_to_shape(examples: Examples, shape: Shape, shapes: [Shape]) -> Size {
+  claim every run in examples {
+    run < shapes.size and result <= unlikeness(shape, shapes[run])
+  }
+
+  claim any run in examples { result == unlikeness(shape, shapes[run]) }
+
+  examples.map(run => patterns.distance(shape, shapes[run])).min() else panic("there's an example")
 }
 
 // A run's claim to be an appliance's. A lower `doubt` is a better claim.
 data Bid { appliance: Size?, start: Second, end: Second, doubt: Size }
+
+spec fn has_rival(bids: [Bid], at: Int) -> Bool {
+  any other, rival in bids {
+    other != at
+      and rival.appliance == bids[at].appliance
+      and rival.start < bids[at].end
+      and bids[at].start < rival.end
+  }
+}
 
 // Returns the appliance that each run gets, if any. Of two that overlap and want the same
 // appliance, the one in more doubt goes without. The bids have to be in order of their starts.
@@ -161,7 +282,9 @@ fn award(bids: [Bid]) -> List<Size?> {
     every j in 0..i { bids[j].start <= bids[i].start }
   }
 
+  proved require every bid in bids { bid.start < bid.end }
   claim result.size == bids.size
+  claim every i in 0..bids.size { result[i] == bids[i].appliance or has_rival(bids, i) }
   claim every i in 0..bids.size { result[i] is none or result[i] == bids[i].appliance }
   claim every i in 0..bids.size {
     every j in 0..i {
@@ -171,6 +294,8 @@ fn award(bids: [Bid]) -> List<Size?> {
 
   var awarded = List<Size?>(), latest = Map<Size, Size>()
   for at, bid in bids {
+    invariant every owner, holder in latest { holder < at and bids[holder].appliance == owner }
+    invariant every i in 0..at { awarded[i] == bids[i].appliance or has_rival(bids, i) }
     invariant every _, holder in latest { holder < at and bids[holder].start <= bids[at - 1].start }
     invariant every i in 0..at {
       if awarded[i] is some(owner) {

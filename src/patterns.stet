@@ -26,11 +26,38 @@ pub fn is_same_load(a: Size, b: Size) -> Bool { (a - b).abs() <= 5 + min(a, b) *
 // 0 is a perfect likeness. 100 is about 15% more power, or three times the length. Length counts
 // for less because people choose it, as when they fill a kettle.
 pub fn distance(a: Shape, b: Shape) -> Size {
+  claim result == unlikeness(a, b)
+
   power = difference(a.watts, b.watts, 10, 15)
   on = difference(a.seconds_on, b.seconds_on, minute, 200)
   overall = difference(a.seconds_overall, b.seconds_overall, minute, 200)
   count = difference(a.bursts, b.bursts, 1, 200)
   power + max(max(on, overall), count)
+}
+
+// The score that the claims about names judge by.
+pub spec fn unlikeness(a: Shape, b: Shape) -> Int {
+  opaque
+
+  claim result >= 0 and (a != b or result == 0)
+
+  // Shapes that differ by more than about 15% in power never score 100 or less.
+  claim if result <= 100 {
+    100 * (a.watts - b.watts).abs() < 1010 + 16 * min(a.watts, b.watts)
+  }
+
+  on = hundredths(a.seconds_on, b.seconds_on, 60 + 2 * min(a.seconds_on, b.seconds_on))
+  overall = hundredths(
+    a.seconds_overall,
+    b.seconds_overall,
+    60 + 2 * min(a.seconds_overall, b.seconds_overall),
+  )
+  count = hundredths(a.bursts, b.bursts, 1 + 2 * min(a.bursts, b.bursts))
+  hundredths(a.watts, b.watts, 10 + 15 * min(a.watts, b.watts) / 100) + max(on, max(overall, count))
+}
+
+spec fn hundredths(a: Int, b: Int, unit: Int) -> Int {
+  100 * (max(a, b) - min(a, b)) / max(unit, 1)
 }
 
 // How far apart two amounts are, where 100 is `slack` plus `percent` of the smaller.
@@ -41,15 +68,30 @@ fn difference(a: Size, b: Size, slack: Int, percent: Int) -> Size {
 pub data Patterns {
   typical: List<Shape>,  // for each pattern, in the order in which they first appear
   of_run: List<Size>,    // for each run, its pattern
+  shapes: List<Shape>,   // for each run, its own shape
+}
+
+// Whether it gives each of this many runs a shape and a pattern.
+pub spec fn Patterns.covers(self, count: Int) -> Bool {
+  @of_run.size == count
+    and @shapes.size == count
+    and every pattern in @of_run { pattern < @typical.size }
 }
 
 pub fn group(runs: [Run]) -> Patterns {
+  claim result.covers(runs.size)
+  claim every at, run in runs { result.shapes[at] == Shape.of_run(run) }
+
   shapes = runs.map(run => Shape.of_run(run))
   centers = find_centers(shapes)
 
   // The centers moved as they grew, so each run now chooses again.
-  var numbers = Map<Size, Size>(), patterns = Patterns { typical: [], of_run: [] }
-  for shape in shapes {
+  var numbers = Map<Size, Size>(), patterns = Patterns { typical: [], of_run: [], shapes }
+  for at, shape in shapes {
+    invariant patterns.shapes == shapes and patterns.of_run.size == at
+    invariant every _, number in numbers { number < patterns.typical.size }
+    invariant every pattern in patterns.of_run { pattern < patterns.typical.size }
+
     nearest = centers.find_min_by(center => distance(center, shape)) else panic("there's a center")
     if not numbers.has(nearest) {
       numbers[nearest] = patterns.typical.size

@@ -23,6 +23,10 @@ pub spec fn is_over_before(earlier: Run, later: Run) -> Bool {
   every burst in earlier.bursts { burst.end <= later.bursts[0].start }
 }
 
+pub spec fn overlap(a: Run, b: Run) -> Bool {
+  not is_over_before(a, b) and not is_over_before(b, a)
+}
+
 // Each burst ends after it starts, and before the next one does.
 pub spec fn take_turns(bursts: [Burst]) -> Bool {
   every i in 0..bursts.size {
