@@ -1,12 +1,13 @@
 // Takes a log through each stage, from steps to a diary of named runs and their energy.
+import unicode
 import ./bursts { is_sound }
 import ./cycles
 import ./energy { Ledger, is_fair_share, is_metered }
-import ./labels { Label }
+import ./labels { Appliance, Label }
 import ./meter { PowerLog, Span, are_in_order }
-import ./naming { Verdict }
-import ./patterns { Shape }
-import ./runs { Run, are_orderly, times_switched }
+import ./naming { Verdict, deserves }
+import ./patterns { Patterns }
+import ./runs { Run, are_orderly, overlap, times_switched }
 import ./steps
 import ./units { Period, Second, Watts }
 
@@ -19,8 +20,8 @@ pub data Entry { run: Run, owner: Owner, verdict: Verdict, is_labeled: Bool, wat
 // `background`, `unexplained` and `metered` are watt-hours.
 pub data Diary {
   period: Period,
-  appliances: List<Text>,
-  patterns: List<Shape>,
+  appliances: List<Appliance>,
+  patterns: Patterns,
   entries: List<Entry>,  // every run in the log, in order of time
   background: Int,
   unexplained: Int,
@@ -83,6 +84,31 @@ pub fn compile(log: PowerLog, known: [Label], period: Period, min_step: Watts) -
     }
   }
 
+  // Its appliances are those of the labels, and its patterns those of its runs.
+  claim if succeeds {
+    result.appliances == labels.appliances(known, result.runs())
+      and result.patterns == patterns.group(result.runs())
+  }
+
+  // A run has an appliance's name only if that fits clearly best, so a tie stays unnamed.
+  claim if succeeds {
+    every at in 0..result.entries.size { result.is_rightly_named(at) }
+  }
+
+  // Whatever the scores, no run in a labeled run's pattern has a name other than the label's. So a
+  // pattern with examples of two appliances stays unnamed.
+  claim if succeeds {
+    every label in known {
+      labels.labeled_run(label.start, result.runs()) is some(example)
+        and every at, entry in result.entries {
+          if entry.owner is :appliance(named)
+              and result.patterns.of_run[at] == result.patterns.of_run[example] {
+            unicode.name_key(result.appliances[named].name) == unicode.name_key(label.appliance)
+          }
+        }
+    }
+  }
+
   all_steps = steps.find(log.spans, min_step)
   all_bursts = bursts.pair(all_steps)
   all_runs = cycles.assemble(all_bursts)
@@ -115,8 +141,8 @@ pub fn compile(log: PowerLog, known: [Label], period: Period, min_step: Watts) -
   metered_seconds = log.spans.sum(span => period.seconds_shared_with(span.period()))
   Diary {
     period,
-    appliances: appliances.map(appliance => appliance.name),
-    patterns: grouping.typical,
+    appliances,
+    patterns: grouping,
     entries,
     background: ledger.background,
     unexplained: ledger.unexplained,
@@ -144,6 +170,22 @@ pub proof fn order_of_labels_is_ignored(
 }
 
 spec fn Diary.runs(self) -> [Run] { @entries.map(entry => entry.run) }
+
+// A named run deserves its name. An unnamed one is listed under its own pattern, and either
+// deserves no name or overlaps another run that deserves the same.
+spec fn Diary.is_rightly_named(self, at: Int) -> Bool {
+  examples = @appliances.map(appliance => appliance.examples)
+  match @entries[at].owner {
+    :appliance(named) => deserves(named, at, @patterns, examples)
+    :unnamed(pattern) => pattern == @patterns.of_run[at] and every named: Size {
+      not deserves(named, at, @patterns, examples) or any other, rival in @entries {
+        other != at
+          and deserves(named, other, @patterns, examples)
+          and overlap(@entries[at].run, rival.run)
+      }
+    }
+  }
+}
 
 // Whether one appliance has both entries, and the earlier isn't over when the later starts.
 spec fn is_double_booked(earlier: Entry, later: Entry) -> Bool {
@@ -214,7 +256,7 @@ fn Owner.rank(self) -> (Int, Int) {
 
 pub fn Diary.name(self, owner: Owner) -> Text {
   match owner {
-    :appliance(at) => @appliances[at]
+    :appliance(at) => @appliances[at].name
     :unnamed(at) => "unnamed {at + 1}"
   }
 }

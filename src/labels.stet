@@ -1,7 +1,7 @@
 // Finds the runs that a person's labels point to.
 import unicode
 import ./naming { Examples }
-import ./runs { Run }
+import ./runs { Run, are_orderly }
 import ./units { Second, minute }
 
 // How far off a remembered time may be.
@@ -16,15 +16,44 @@ pub data NoRun { label: Label }
 
 // Returns the appliances in the order of their earliest labels, and spelled as they are there.
 pub fn appliances(labels: [Label], runs: [Run]) -> List<Appliance> {
+  claim succeeds == every label in labels { labeled_run(label.start, runs) is not none }
   claim if succeeds { result == from_sightings(sightings(labels), runs) }
+
+  // No two appliances have the same name.
+  claim if succeeds {
+    result.all_distinct(appliance => unicode.name_key(appliance.name))
+  }
+
+  // Each label's run is an example of the appliance that it names, and there are no other examples.
+  claim if succeeds {
+    every label in labels {
+      any appliance in result {
+        any example in appliance.examples {
+          unicode.name_key(appliance.name) == unicode.name_key(label.appliance)
+            and labeled_run(label.start, runs) == example
+        }
+      }
+    }
+  }
+
   claim if succeeds {
     every appliance in result {
-      every example in appliance.examples { example < runs.size }
+      every example in appliance.examples {
+        example < runs.size and any label in labels {
+          unicode.name_key(appliance.name) == unicode.name_key(label.appliance)
+            and labeled_run(label.start, runs) == example
+        }
+      }
     }
   }
 
   for label in labels {
     if labeled_run(label.start, runs) is none { fail NoRun { label } }
+  }
+
+  prove every label in labels { sightings(labels).has((label.start, label.appliance)) }
+  prove every sighting in sightings(labels) {
+    any label in labels { sighting == (label.start, label.appliance) }
   }
 
   from_sightings(sightings(labels), runs)
@@ -40,12 +69,59 @@ fn sightings(labels: [Label]) -> List<(Second, Text)> {
 }
 
 fn from_sightings(seen: [(Second, Text)], runs: [Run]) -> List<Appliance> {
-  seen.group_by(((_, name)) => unicode.name_key(name)).map((_, alike) => Appliance {
-    name: alike[0].1,
-    examples: alike.map(
-      ((start, _)) => labeled_run(start, runs) else panic("each label has a run")
-    ),
-  })
+  claim result.all_distinct(appliance => unicode.name_key(appliance.name))
+  claim every (start, name) in seen {
+    any appliance in result {
+      unicode.name_key(appliance.name) == unicode.name_key(name)
+        and any example in appliance.examples { labeled_run(start, runs) == example }
+    }
+  }
+
+  claim every appliance in result {
+    every example in appliance.examples {
+      any (start, name) in seen {
+        unicode.name_key(appliance.name) == unicode.name_key(name)
+          and labeled_run(start, runs) == example
+      }
+    }
+  }
+
+  var found = List<Appliance>(), places = Map<Text, Size>()
+  for done, (start, name) in seen {
+    invariant every key, place in places {
+      place < found.size and unicode.name_key(found[place].name) == key
+    }
+
+    invariant every place, appliance in found {
+      places.get(unicode.name_key(appliance.name)) == place
+    }
+
+    invariant every (time, spelling) in seen[..done] {
+      places.get(unicode.name_key(spelling)) is some(place)
+        and labeled_run(time, runs) is some(example)
+        and found[place].examples.has(example)
+    }
+
+    invariant every appliance in found {
+      every example in appliance.examples {
+        any (time, spelling) in seen {
+          unicode.name_key(appliance.name) == unicode.name_key(spelling)
+            and labeled_run(time, runs) == example
+        }
+      }
+    }
+
+    example = labeled_run(start, runs) else panic("each label has a run")
+    key = unicode.name_key(name)
+    if places.get(key) is some(place) {
+      found[place].examples.push(example)
+    } else {
+      places[key] = found.size
+      found.push(Appliance { name, examples: [example] })
+    }
+  }
+
+  found
 }
 
 // The same labels, in any order and on any lines.
@@ -71,8 +147,17 @@ pub proof fn order_is_ignored(a: [Label], b: [Label], runs: [Run]) {
 
 // A time that's copied from the diary names the minute in which its run starts. One from memory is
 // rougher, and is more likely to mean a large load than the fridge that happened to start nearer.
-fn labeled_run(time: Second, runs: [Run]) -> Size? {
+pub fn labeled_run(time: Second, runs: [Run]) -> Size? {
   claim if result is some(at) { at < runs.size }
+
+  // It's a run that starts within ten minutes, and one is found if there is one.
+  claim if are_orderly(runs) {
+    if result is some(at) {
+      (runs[at].start() - time).abs() <= 600
+    } else {
+      every run in runs { (run.start() - time).abs() > 600 }
+    }
+  }
 
   first = runs.partition_point(run => run.start() < time - reach)
   end = runs.partition_point(run => run.start() <= time + reach)

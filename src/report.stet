@@ -105,7 +105,11 @@ fn unnamed_table(owners: [Total], entries: [Entry], diary: Diary) -> Text {
   for total in owners {
     :unnamed(at) = total.owner else continue
     why = reasons.get(total.owner) else panic("an owner has a run")
-    rows.push([diary.name(total.owner), description(diary.patterns[at]), why.keys().join("; ")])
+    rows.push([
+      diary.name(total.owner),
+      description(diary.patterns.typical[at]),
+      why.keys().join("; "),
+    ])
   }
 
   unicode.format_table(rows, [])
@@ -120,8 +124,8 @@ fn description(shape: Shape) -> Text {
 fn why_unnamed(verdict: Verdict, diary: Diary) -> Text? {
   match verdict {
     :unknown => none
-    :tied(rivals) => "fits {rivals.map(at => diary.appliances[at]).join(" and ")} equally well"
-    :named(at) => "fits {diary.appliances[at]}, which was running at the time"
+    :tied(rivals) => "fits {rivals.map(at => diary.appliances[at].name).join(" and ")} equally well"
+    :named(at) => "fits {diary.appliances[at].name}, which was running at the time"
   }
 }
 
