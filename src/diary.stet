@@ -132,6 +132,17 @@ pub fn compile(log: PowerLog, known: [Label], period: Period, min_step: Watts) -
 
   ledger = charge(edit entries, log.spans, period)
 
+  // This step keeps the proof about labeled patterns short.
+  prove every owner, appliance in appliances {
+    every example in appliance.examples {
+      every at, entry in entries {
+        if entry.owner is :appliance(named) and grouping.of_run[at] == grouping.of_run[example] {
+          named == owner
+        }
+      }
+    }
+  }
+
   prove every entry in entries {
     entry.watt_hours == 0 or period.seconds_shared_with(entry.run.period()) > 0
   }

@@ -71,12 +71,12 @@ spec fn watts_of(burst: Burst, span: Span) -> Int {
   if burst.start <= span.start and span.end <= burst.end { burst.watts } else { 0 }
 }
 
-// The burst lasts from one reading to a later one, with no gap between them.
+// The burst ends after it starts, and whole spans cover it with no gap.
 pub spec fn is_metered(burst: Burst, spans: [Span]) -> Bool {
   burst.start < burst.end
     and is_at_reading(burst.start, spans)
-    and is_at_reading(burst.end, spans)
-    and has_no_gap(spans, burst.start, burst.end)
+    and spans.any(span => span.end == burst.end)
+    and has_no_gap(spans, burst.start, burst.end - 1)
 }
 
 // The power that nothing has taken from a span yet, and how long the span is within the period.
