@@ -29,6 +29,11 @@ test "of two switch-ons of about one size, the later is paired first" {
   expect pairs([2000, 2003, -2000, -2003]) == [(1, 2), (0, 3)]
 }
 
+test "the closest in size wins, unless a later one is within 5 W of being as close" {
+  expect pairs([2000, 2005, -2000]) == [(1, 2)]
+  expect pairs([2000, 2006, -2000]) == [(0, 2)]
+}
+
 test "sizes may differ by 15%, or by 20 W" {
   expect pairs([2000, -1700]) == [(0, 1)] and pairs([2000, -1699]).is_empty()
   expect pairs([40, -60]) == [(0, 1)] and pairs([40, -61]).is_empty()

@@ -14,6 +14,17 @@ test "a long pause ends a train, and two bursts aren't one" {
   expect assembled([(0, 2, 900), (5, 2, 900), (18, 2, 900)]) == [[0], [5], [18]]
 }
 
+test "a train's bursts are within about 7% in power" {
+  expect assembled([(0, 2, 1000), (5, 2, 1075), (10, 2, 1000)]) == [[0, 5, 10]]
+  expect assembled([(0, 2, 1000), (5, 2, 1076), (10, 2, 1000)]) == [[0], [5], [10]]
+}
+
+test "a train lasts at most 12 hours" {
+  train = List.filled_by(72, at => (10 * at, 2, 900))
+  expect assembled(train + [(718, 2, 900)]).size == 1
+  expect assembled(train + [(718, 3, 900)]).size == 73
+}
+
 test "bursts that overlap aren't one load" {
   expect assembled([(0, 9, 60), (1, 9, 60), (2, 9, 60)]) == [[0], [1], [2]]
 }
@@ -48,6 +59,17 @@ test "spells stay apart if their pause varies, their power differs or they're br
   expect assembled([(0, 15, 2000), (35, 15, 2000), (1440, 15, 2000), (1520, 15, 2000)]).size == 4
   expect assembled([(0, 15, 2000), (55, 15, 1200), (1440, 15, 2000), (1495, 15, 1200)]).size == 4
   expect assembled([(0, 3, 2000), (40, 3, 2000), (1440, 3, 2000), (1480, 3, 2000)]).size == 4
+}
+
+// Two spells of 2 kW on each of two days.
+fn twice_a_day(minutes: Int, pause: Int) -> List<(Int, Int, Int)> {
+  [0, 1440].flat_map(at => [(at, minutes, 2000), (at + minutes + pause, minutes, 2000)])
+}
+
+test "a program's spells last at least 5 minutes, and are up to 90 minutes apart" {
+  expect assembled(twice_a_day(5, 90)) == [[0, 95], [1440, 1535]]
+  expect assembled(twice_a_day(4, 90)).size == 4
+  expect assembled(twice_a_day(5, 91)).size == 4
 }
 
 test "a pause that few of a pattern's runs keep is chance" {

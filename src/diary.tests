@@ -1,4 +1,6 @@
+import time
 import ./house { House, standby_watts }
+import ./units { minute }
 
 fn is_within(percent: Int, found: Int, truth: Int) -> Bool {
   100 * (found - truth).abs() <= percent * truth
@@ -24,4 +26,45 @@ test "a week in a busy home is rebuilt from one label for each appliance" {
     owned = diary.entries.filter(entry => diary.name(entry.owner) == appliance)
     expect is_within(20, 3600 * owned.sum(entry => entry.watt_hours), all.sum(use => use.joules))
   }
+}
+
+// Readings as (minute, watts).
+fn log_of(readings: [(Int, Int)]) -> PowerLog {
+  var log = PowerLog(1h)
+  for (at, watts) in readings {
+    log.add(time.format(Moment.from_seconds(at * minute)), "{watts}")
+  }
+
+  log
+}
+
+fn whole_diary(log: PowerLog, known: [Label]) -> Diary {
+  compile(log, known, log.period() else panic("it has readings"), 30)
+}
+
+test "rounding doesn't favor one of two loads that take turns" {
+  // The runs use 1.5 Wh and 7.5 Wh, so in order of time the first would always be rounded up.
+  var readings: List<(Int, Int)> = [(0, 0)]
+  for round in 0..20 {
+    at = 10 + 40 * round
+    readings.extend([(at, 90), (at + 1, 0), (at + 20, 450), (at + 21, 0)])
+  }
+
+  diary = whole_diary(log_of(readings + [(810, 0)]), [])
+  expect totals(diary.entries).map(total => total.watt_hours) == [150, 30]
+}
+
+test "where the meter shows too little, a named run takes its share before an unnamed one" {
+  // The power sags by 300 W while a heater and a pump are both on.
+  sag = List.filled_by(31, at => (20 + at, 2300 - 10 * at))
+  log = log_of([(0, 0), (10, 2000)] + sag + [(65, 2000), (80, 1700), (90, 0), (100, 0)])
+  pump = Label { line: 2, appliance: "pump", start: 20 * minute }
+  expect whole_diary(log, []).entries.map(entry => entry.watt_hours) == [2442, 207]
+  expect whole_diary(log, [pump]).entries.map(entry => entry.watt_hours) == [2349, 300]
+}
+
+test "only the gaps within the period are reported" {
+  log = log_of([(0, 50), (30, 50), (130, 50), (160, 50), (300, 50), (310, 50)])
+  expect compile(log, [], Period { start: 100 * minute, end: 150 * minute }, 30).unmetered_seconds
+    == 30 * minute
 }

@@ -34,6 +34,18 @@ test "a power cut doesn't set the background" {
   expect ledger.background == 2300 and ledger.unexplained == 0
 }
 
+test "the background is the level that the power is at or below for a tenth of the time" {
+  (quiet_hours, level) = each((1, 300), (2, 100))
+  spans = hourly(List.filled_by(20, at => if at < quiet_hours { 100 } else { 300 }))
+  expect account(spans, [], Period { start: 19 * hour, end: 20 * hour }).background == level
+}
+
+test "a day's background also looks at the 12 hours after it" {
+  (quiet_from, level) = each((32, 100), (33, 300))
+  spans = hourly(List.filled_by(48, at => if at < quiet_from { 300 } else { 100 }))
+  expect account(spans, [], Period { start: 0, end: hour }).background == level
+}
+
 test "the background follows a lasting change within two days" {
   spans = hourly(List.filled_by(240, at => if at < 120 { 100 } else { 300 }))
   expect account(spans, [], all_time).unexplained == 24 * 200

@@ -6,6 +6,11 @@ test "a label means the run in its minute, or else the largest nearby" {
     == [-1, 0, 0, 1, 1, -1]
 }
 
+test "a label's minute ends before the next, and largest means in energy" {
+  expect labeled_run(0, runs_of([(1, 3, 900), (5, 3, 2000)])) == 1
+  expect labeled_run(0, runs_of([(2, 3, 2000), (5, 60, 200)])) == 1
+}
+
 test "names that differ only in case are one appliance" {
   runs = runs_of([(0, 3, 2000), (60, 15, 90), (120, 3, 2000)])
   labels = [

@@ -31,6 +31,11 @@ test "a motor's starting surge isn't part of its step" {
   expect changes(10, [100, 100, 800, 100, 100]).is_empty()
 }
 
+test "a level has to last 15 seconds" {
+  expect changes(15, [100, 100, 800, 100, 100]) == [(30, 700), (45, -700)]
+  expect changes(14, [100, 100, 800, 100, 100]).is_empty()
+}
+
 test "an averaging meter's halfway readings are part of the edge" {
   expect changes(60, [100, 100, 700, 2100, 2100, 500, 100]) == [(180, 2000), (300, -2000)]
 }
