@@ -160,6 +160,43 @@ test "--last-night ends on the log's last day, by the log's clock" with scenario
   })
 }
 
+test "the diary starts no earlier than the log" with scenarios {
+  with_tool(() => {
+    expect run_command("- --from 2027-01-01", input: evening) == run_command("-", input: evening)
+  })
+}
+
+test "a label with no offset means the log's clock" with scenarios {
+  log = kettles.replace(",", "-08:00,").replace("time-08:00", "time")
+  with_tool(() => {
+    write_file("labels.csv", "appliance,start\nkettle,2027-01-08 {each("07:10", "15:10Z")}\n")
+    expect rows(run_command("- --labels labels.csv", input: log))[3]
+      == "07:10-07:13 kettle 3 min 2,000 W 100 Wh labeled"
+  })
+}
+
+test "a cycle of two bursts is described as one, and may end after midnight" with scenarios {
+  var log = "time,watts\n2027-01-07 23:00,0\n"
+  for (night, morning) in [("2027-01-07", "2027-01-08"), ("2027-01-08", "2027-01-09")] {
+    log.add("{night} 23:15,2000\n{night} 23:30,0\n{morning} 00:10,2000\n{morning} 00:25,0\n")
+  }
+
+  log.add("2027-01-09 01:00,0\n")
+  with_tool(() => {
+    printed = rows(run_command("- --max-gap 24h", input: log))
+    expect printed[3] == "23:15-00:25+1 unnamed 1 1 h 10 min 2,000 W 1,000 Wh 2 bursts"
+    expect printed.has("unnamed 1 about 2,000 W in 2 bursts over 1 h 10 min")
+  })
+}
+
+test "a log with no energy has no percentages" with scenarios {
+  with_tool(() => {
+    expect rows(
+      run_command("-", input: "time,watts\n2027-01-08 21:00,0\n2027-01-08 21:10,0\n")
+    )[5..] == ["background 0 Wh", "unexplained 0 Wh", "metered 0 Wh"]
+  })
+}
+
 test "ten runs a day take one line for each date, unless --all is given" with scenarios {
   var log = "time,watts\n"
   for hour in 10..20 {
@@ -200,7 +237,7 @@ test "columns are found by name, in a file or on standard input" with scenarios 
 
 test "a bad log is refused, with its line" with scenarios {
   with_tool(() => {
-    expect run_command("-", input: "when,watts\n")
+    expect run_command("-", input: each("when,watts\n", "time,time,watts\n", "time,watts,watts\n"))
       == refused("-: line 1: the header should name the columns time and watts, once each")
     expect run_command("-", input: "time,watts\n\n2027-01-08 21:00,-5\n")
       == refused("-: line 3: the watts should be a number from 0 to 10,000,000")
@@ -268,6 +305,61 @@ test "what's printed adds up to the meter, for any log" (switches: List<(Load, W
     expect runs.sum() == totals[..totals.size - 3].sum()
   })
 }
+
+type Name = kettle | iron | fridge
+
+test "with any labels and period, each printed total is that of its own rows" (
+  switches: List<(Load, Wait)>,
+  picks: List<(u8, Name)>,
+  from: u8,
+  minutes: u8,
+) with scenarios {
+  // The lamp runs once, well before anything else, so there's always a run to label.
+  var readings: List<(Int, Int)> = [(0, 60), (60, 97), (120, 60)], now = 600, on = Set<Load>()
+  for (load, wait) in switches {
+    if on.has(load) { _ = on.swap_remove(load) } else { on.add(load) }
+    readings.push((now, 60 + on.keys().sum(running => running.watts)))
+    now += wait.seconds
+  }
+
+  readings.push((now, 0))
+  var log = PowerLog(1h), log_file = "time,watts\n", labels_file = "appliance,start\n"
+  for (second, watts) in readings {
+    log.add(time_at(second), "{watts}")
+    log_file.add("{time_at(second)},{watts}\n")
+  }
+
+  entries = diary.compile(log, [], Period { start: 0, end: now }, 30).entries
+  for (pick, name) in picks {
+    labels_file.add("{name},{time_at(entries[Int(pick) % entries.size].run.start())}\n")
+  }
+
+  start = 30 * Int(from) % now
+  end = start + 1 + 60 * Int(minutes)
+  joules = List
+    .filled_by(readings.size - 1, at => {
+      readings[at].1 * max(min(readings[at + 1].0, end) - max(readings[at].0, start), 0)
+    })
+    .sum()
+
+  with_tool(() => {
+    write_file("labels.csv", labels_file)
+    options = "--labels labels.csv --max-gap 1h --from {time_at(start)} --to {time_at(end)}"
+    printed = rows(run_command("- {options} {each("", "--all")}", input: log_file))
+    middle = printed.find_where(row => row == "Where the energy went") else panic("no totals")
+    totals = printed[middle..].filter(row => amount_in(row) is not none)
+    amounts = totals.filter_map(row => amount_in(row))
+    expect amounts.last() == (joules + 1800) / 3600
+    expect amounts[..amounts.size - 1].sum() == amounts.last()
+    for total in totals[..totals.size - 3] {
+      name = total.words().list()[..if total.starts_with("unnamed") { 2 } else { 1 }].join(" ")
+      own = printed[..middle].filter(row => row.contains(" {name} "))
+      expect own.filter_map(row => amount_in(row)).sum() == amount_in(total)
+    }
+  })
+}
+
+fn time_at(second: Int) -> Text { time.format(Moment.from_seconds(second)) }
 
 test "a damaged log gets a diary or a refusal" (position: u16, new_byte: u8?) with scenarios {
   var log = copy evening.bytes

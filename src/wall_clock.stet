@@ -101,6 +101,7 @@ test "times are shown and meant with the offset that the log had then" {
 
   expect [0, 3540, 3600].map(time => clock.format("%R", time)) == ["02:00", "02:59", "02:00"]
   expect clock.second_meant_by(WrittenTime { on_clock: 6000, offset: none }) == -1200
+  expect clock.second_meant_by(WrittenTime { on_clock: 7200, offset: none }) == 3600
   expect clock.second_meant_by(WrittenTime { on_clock: 9000, offset: none }) == 5400
   expect clock.second_meant_by(WrittenTime { on_clock: 9000, offset: 7200 }) == 1800
   expect clock.night_before(4 * hour) == Period { start: -8 * hour, end: 7 * hour }

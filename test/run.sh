@@ -32,5 +32,11 @@ expect_text err 'line 1: the header should name the columns time and watts'
 expect_exit 2 "$PROGRAM" missing
 expect_text err 'no such file or folder'
 
+# Not every system has a device that's always full.
+if [ -w /dev/full ]; then
+  expect_exit 3 sh -c '"$0" "$1" > /dev/full' "$PROGRAM" "$examples/power.csv"
+  expect_text err 'the output is incomplete'
+fi
+
 expect_exit 0 "$PROGRAM" --help
 expect_text out usage
