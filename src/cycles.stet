@@ -22,8 +22,6 @@ pub fn assemble(bursts: [Burst]) -> List<Run> {
   singles = runs.one_for_each(bursts)
   var assembled = runs.join(singles, train_leaders(singles))
   loop {
-    invariant are_orderly(assembled)
-
     joined = runs.join(assembled, recurrence.leaders(assembled))
     if joined.size == assembled.size { return assembled }
     assembled = joined

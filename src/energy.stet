@@ -171,19 +171,19 @@ fn take_bursts(edit remainders: List<Remainder>, spans: [Span], bursts: [Burst])
 
   var joules = 0
   for done, burst in bursts {
-    invariant remainders.size == spans.size
     invariant every k, had in old remainders {
       remainders[k].is_less(had, watts_during(bursts[..done], spans[k]))
     }
 
     spec before = remainders
     (first, end) = (first_from(spans, burst.start), first_from(spans, burst.end))
+
+    // No span straddles either end of the burst, so these are just the spans that it covers.
     prove every k, span in spans {
       watts_of(burst, span) == if first <= k < end { burst.watts } else { 0 }
     }
 
     for at in first..end {
-      invariant remainders.size == spans.size
       invariant every k, had in before {
         remainders[k].is_less(had, if first <= k < at { burst.watts } else { 0 })
       }

@@ -142,6 +142,8 @@ pub proof fn order_is_ignored(a: [Label], b: [Label], runs: [Run]) {
   prove is_permutation(first, second)
   prove is_permutation(sightings(a), sightings(b))
   permutation_sorted(sightings(a), sightings(b), (x, y) => x < y)
+
+  // Nothing after the sort sees the labels themselves.
   prove sightings(a) == sightings(b)
 }
 

@@ -144,11 +144,6 @@ pub fn name_runs(runs: [Run], grouping: Patterns, appliances: [Examples]) -> Nam
     // A run at the edge of its pattern may be just as like another appliance.
     if verdict is :named(appliance) { verdict = confirm(distances, appliance) }
 
-    prove every appliance: Size {
-      (verdict is :named(chosen) and chosen == appliance)
-        == deserves(appliance, at, grouping, appliances)
-    }
-
     var bid = Bid { appliance: none, start: run.start(), end: run.end(), doubt: 0 }
     if verdict is :named(appliance) {
       bid.appliance = appliance
@@ -220,10 +215,6 @@ fn distances_to_run(at: Size, grouping: Patterns, appliances: [Examples]) -> Lis
     every run in examples { distances[a] <= run_score(run, at, grouping) }
   }
 
-  prove every a, examples in appliances {
-    any run in examples { distances[a] == run_score(run, at, grouping) }
-  }
-
   distances
 }
 
@@ -237,20 +228,10 @@ fn distances_to_pattern(pattern: Size, grouping: Patterns, appliances: [Examples
     wins(result, appliance) == is_best_for_pattern(appliance, pattern, grouping, appliances)
   }
 
-  distances = appliances.map(examples => {
+  appliances.map(examples => {
     if examples.any(run => grouping.of_run[run] == pattern) { return 0 }
     distance_to_shape(examples, grouping.typical[pattern], grouping.shapes)
   })
-
-  prove every a, examples in appliances {
-    every run in examples { distances[a] <= pattern_score(run, pattern, grouping) }
-  }
-
-  prove every a, examples in appliances {
-    any run in examples { distances[a] == pattern_score(run, pattern, grouping) }
-  }
-
-  distances
 }
 
 fn distance_to_shape(examples: Examples, shape: Shape, shapes: [Shape]) -> Size {
@@ -295,8 +276,6 @@ fn award(bids: [Bid]) -> List<Size?> {
   var awarded = List<Size?>(), latest = Map<Size, Size>()
   for at, bid in bids {
     invariant every owner, holder in latest { holder < at and bids[holder].appliance == owner }
-    invariant every i in 0..at { awarded[i] == bids[i].appliance or has_rival(bids, i) }
-    invariant every _, holder in latest { holder < at and bids[holder].start <= bids[at - 1].start }
     invariant every i in 0..at {
       if awarded[i] is some(owner) {
         latest.get(owner) is some(holder) and (i == holder or bids[i].end <= bids[holder].start)

@@ -87,10 +87,8 @@ pub fn group(runs: [Run]) -> Patterns {
 
   // The centers moved as they grew, so each run now chooses again.
   var numbers = Map<Size, Size>(), patterns = Patterns { typical: [], of_run: [], shapes }
-  for at, shape in shapes {
-    invariant patterns.shapes == shapes and patterns.of_run.size == at
+  for shape in shapes {
     invariant every _, number in numbers { number < patterns.typical.size }
-    invariant every pattern in patterns.of_run { pattern < patterns.typical.size }
 
     nearest = centers.find_min_by(center => distance(center, shape)) else panic("there's a center")
     if not numbers.has(nearest) {

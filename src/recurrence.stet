@@ -73,7 +73,6 @@ fn leaders_of(links: [Link], runs: [Run]) -> List<Size> {
 
   var leader_of: List<Size> = List.filled_by(runs.size, at => at)
   for done, link in links {
-    invariant can_lead(leader_of, runs)
     invariant every at in 0..runs.size {
       leader_of[at] == at
         or any k in 0..done { links[k].second == at and links[k].first == leader_of[at] }

@@ -108,7 +108,6 @@ pub fn join(runs: [Run], leaders: [Size]) -> List<Run> {
       cycles.sum(cycle => cycle.count_of(burst)) == times_used(runs[..at], burst)
     }
 
-    invariant cycles.size == runs.size
     invariant every cycle in cycles { take_turns(cycle) }
     invariant every leader, cycle in cycles {
       if leader < at and leaders[leader] == leader {

@@ -55,21 +55,9 @@ pub fn find(spans: [Span], min_step: Watts) -> List<Step> {
 
   var steps = List<Step>(), first = 0, stretch = 0
   for end in 1..spans.size + 1 {
-    invariant first < end or first == spans.size
     invariant every at in first + 1..min(end, spans.size) { spans[at - 1].end == spans[at].start }
-    invariant are_in_time_order(steps)
     invariant every step in steps {
       first > 0 and step.time <= spans[first - 1].start and step.stretch < stretch
-    }
-
-    invariant every step in steps {
-      step.change().abs() >= min_step and is_at_reading(step.time, spans)
-    }
-
-    invariant every a in steps {
-      every b in steps {
-        if a.stretch == b.stretch { has_no_gap(spans, a.time, b.time) }
-      }
     }
 
     if end < spans.size and spans[end - 1].end == spans[end].start { continue }
@@ -93,11 +81,6 @@ fn find_in_stretch(spans: [Span], min_step: Watts, stretch: Size) -> List<Step> 
   for at in 1..steady.size {
     invariant are_in_time_order(steps)
     invariant every step in steps { step.time <= spans[steady[at - 1].first].start }
-    invariant every step in steps {
-      step.change().abs() >= min_step
-        and is_at_reading(step.time, spans)
-        and step.stretch == stretch
-    }
 
     (left, right) = (steady[at - 1], steady[at])
     before = final_level(spans[left.first..left.end])

@@ -10,6 +10,7 @@ spec fn joules_taken(before: [Run], bursts: [Burst], spans: [Span], period: Peri
 
 spec fn watts_left(runs: [Run], span: Span) -> Int { max(span.watts - demand(runs, span), 0) }
 
+// Whatever its turn, what a run takes is within the bounds of a fair share.
 proof fn taking_is_fair(runs: [Run], at: Int, spans: [Span], period: Period) {
   require 0 <= at < runs.size and are_in_order(spans)
   require every burst in runs[at].bursts { is_metered(burst, spans) }
@@ -20,15 +21,13 @@ proof fn taking_is_fair(runs: [Run], at: Int, spans: [Span], period: Period) {
   claim taken <= joules_drawn(bursts, period) and taken <= joules_shown(bursts, spans, period)
 
   spans_cover_bursts(bursts, spans, period)
-  prove every span in spans {
-    watts_during(bursts, span) >= 0 and demand(runs[..at], span) >= 0
-  }
 
   prove every span in spans {
     demand(runs[..at], span) + watts_during(bursts, span) <= demand(runs, span)
   }
 }
 
+// Counting the energy of some bursts span by span gives their power times their length.
 proof fn spans_cover_bursts(bursts: [Burst], spans: [Span], period: Period) {
   require are_in_order(spans) and every burst in bursts { is_metered(burst, spans) }
   claim joules_drawn(bursts, period)
@@ -52,6 +51,7 @@ proof fn spans_cover_burst(burst: Burst, spans: [Span], period: Period, count: I
   if count > 0 { spans_cover_burst(burst, spans, period, count - 1) }
 }
 
+// What the remainders lose to a run is what the run takes.
 proof fn loss_is_taken(
   had: [Remainder],
   left: [Remainder],
@@ -83,10 +83,5 @@ pub proof fn fairness_ignores_order(a: [Run], b: [Run], spans: [Span], period: P
       is_fair_share(watt_hours, run, a, spans, period)
         == is_fair_share(watt_hours, run, b, spans, period)
     }
-  }
-
-  prove every span in spans { demand(a, span) == demand(b, span) }
-  prove every run: Run {
-    shortfall(run.bursts, a, spans, period) == shortfall(run.bursts, b, spans, period)
   }
 }
