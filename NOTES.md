@@ -8,6 +8,10 @@
   with the rest of its pattern, and the diary says which appliances tied.
 - Should a cycle include loads of other sizes, such as a pump? I join only repeats of one load,
   since appliances on timers would otherwise be merged.
+- Who goes short where the meter showed less than overlapping runs drew together? I serve them in
+  turn (see Energy), so adding a label can move watt-hours between two such runs.
+- Should a label be refused if its name is one that the diary uses, such as "background" or
+  "unnamed 1"? I accept it, so two different things can be printed under that name.
 
 ## Rules that must always hold
 1. The watt-hours printed for appliances, background and unexplained add up to the metered total.
@@ -16,7 +20,8 @@
 4. A switch-on is only paired with a later switch-off of similar size.
 5. One appliance never runs twice at the same time.
 6. A pattern that fits two appliances equally well stays unnamed.
-7. The order of the rows in the labels file changes nothing in the diary.
+7. A run is never charged for more than its own bursts drew, apart from rounding.
+8. The order of the rows in the labels file changes nothing in the diary.
 
 ## Other rules
 The log

@@ -83,21 +83,43 @@ ten-second readings takes about a second and 130 MB.
   load that varies smoothly is unexplained.
 
 ## What's proved, and what's tested
-Proved, for any log that gets a diary:
-- The watt-hours of the runs, the background and the unexplained rest add up exactly to the metered
-  total, and none is negative. That total is the readings' energy, to the nearest watt-hour.
-- Pairing uses each step at most once, and only pairs a rise with a later fall of similar size.
-  Assembling cycles puts each burst in exactly one run.
-- Two different runs with the same appliance's name never overlap.
-- The naming stage only gives a run a name whose score, for both the run and its pattern, is clearly
-  better than every other appliance's. So a tie stays unnamed. The scores are only tested.
+These are proved of the finished diary, before it's printed, for any log and labels that get one:
+- **It adds up.** The watt-hours of the listed runs, the background and the unexplained rest add up
+  exactly to the metered total, and none is negative. Each appliance's total is the sum of its
+  runs. How the rest is split between background and unexplained is only tested.
+- **The metered total is the readings' energy** in the diary's period, to the nearest watt-hour,
+  where each reading holds until the next unless there's a gap. The stretches of constant power
+  that are made from the readings are in order and never overlap. This starts from each row's time
+  and watts as they were parsed.
+- **A run's energy is its own.** To within a watt-hour, it's what its bursts drew in the period, and
+  no more than the meter showed while they were on. It's only less where the meter showed less than
+  the runs drew together, and by no more than that. Which of them goes short is only tested.
+- **Each step is used at most once.** Steps are in order of time. A burst goes from a rise to a fall
+  of similar size that's later by at most a day, with no gap in the log between them. Each burst
+  that pairing makes is in exactly one run. That pairing finds the pairs it should is only tested.
+- **One appliance never runs twice at once.** No run is listed twice, two runs with the same
+  appliance's name never overlap, and nor do the bursts of one run. Runs of one unnamed pattern may.
+- **A tie stays unnamed.** A run only has a name if that appliance's examples fit its pattern, and
+  fit both the pattern and the run clearly better than any other's. It then does have the name,
+  unless it overlaps another such run. Which of those two keeps it is only tested. The scores are
+  proved to follow the formula in src/patterns.stet, but measuring a run's power and length,
+  grouping runs into patterns and whether that formula suits real appliances are only tested.
+- **A label is never contradicted.** Whatever the scores, no run in a labeled run's pattern has
+  another appliance's name. So a pattern with examples of two appliances stays unnamed. A label's
+  run starts within ten minutes of it, and which of several it means is only tested.
+- **The order of the labels decides nothing.** Any two orders that get a diary get the same one.
 
-Only tested: reading the files, printing the diary and its totals for each appliance, and whether
-the steps, pairs, cycles, names and background level are the true ones. On six simulated weeks of
-noisy ten-second readings, at least 98% of the named runs are right, and each appliance's energy is
-within 20%. It hasn't been tried on a real meter's log. Indexes and arithmetic that aren't proved
-safe are checked at run time.
+Only tested: reading the files and parsing times and numbers, choosing the period, printing the
+diary with its notes and counts, and whether the steps, pairs, cycles, names and background level
+are the true ones. On six simulated weeks of noisy ten-second readings, at least 98% of the named
+runs are right, and each appliance's energy is within 20%. It hasn't been tried on a real meter's
+log.
+
+It isn't proved that the program always finishes with a diary. Indexes and arithmetic that aren't
+proved safe are checked at run time, and stop it if they fail. None of the rules above is left to a
+check at run time.
 
 ## The code
 src/diary.stet takes a log through the stages: steps, bursts, cycles (with recurrence), patterns,
 labels, naming and energy. src/report.stet prints the result. NOTES.md has the finer rules.
+Most of what's proved is claimed at the top of `compile`, in src/diary.stet.
