@@ -226,6 +226,35 @@ test "--min-step leaves out small loads, and --max-gap bridges a gap" with scena
   })
 }
 
+test "with a reading for each change, a hob's half-minute bursts are all found" with scenarios {
+  var log = "time,watts\n{time_at(0)},100\n"
+  for at in 0..10 {
+    log.add("{time_at(600 + 60 * at)},1600\n{time_at(630 + 60 * at)},100\n")
+  }
+
+  log.add("{time_at(1800)},100\n")
+  with_tool(() => {
+    expect rows(run_command("-", input: log))[3]
+      == "00:10-00:19 unnamed 1 10 min 1,500 W 125 Wh 10 bursts"
+  })
+}
+
+test "with a reading for each change, loads that start 40 seconds apart stay apart" with scenarios {
+  log = """
+    time,watts
+    2027-01-08 07:00:00,100
+    2027-01-08 07:10:00,2100
+    2027-01-08 07:10:40,3000
+    2027-01-08 07:13:20,2100
+    2027-01-08 07:14:00,100
+    2027-01-08 07:20:00,100
+    """
+  with_tool(() => {
+    expect rows(run_command("-", input: log))[3..5]
+      == ["07:10-07:14 unnamed 1 4 min 2,000 W 133 Wh", "07:10-07:13 unnamed 2 3 min 900 W 40 Wh"]
+  })
+}
+
 test "columns are found by name, in a file or on standard input" with scenarios {
   log = "Volts, Watts ,Time\r\n230, 600,2027-01-08 21:00\r\n\r\n231,0,\"2027-01-08 21:10\""
   with_tool(() => {
