@@ -71,3 +71,30 @@ test "steps come in order, and each is large enough" (interval: u8, readings: Li
   expect found.all(((_, change)) => change.abs() >= 30)
   for at in 1..found.size { expect found[at - 1].0 < found[at].0 }
 }
+
+table Load | watts: Int {
+  lamp     | 37
+  toaster  | 900
+  hob      | 1500
+  kettle   | 2000
+}
+
+// Any shorter, and enough changes in a row would be a drum's chatter.
+type Hold = Int where 20 <= it <= 120
+
+test "with a reading for each change, each change is a step" (switches: List<(Load, Hold)>) {
+  var spans = spans_of(600, [100], start: -600)
+  var expected = List<(Int, Int)>(), on = Set<Load>(), now = 0, watts = 100
+  for (load, seconds) in switches {
+    change = if on.has(load) { -load.watts } else { load.watts }
+    if on.has(load) { _ = on.swap_remove(load) } else { on.add(load) }
+    watts += change
+    spans.push(Span { start: now, end: now + seconds, watts })
+    expected.push((now, change))
+    now += seconds
+  }
+
+  // The home is quiet for most of the time, and the meter then logs every ten minutes.
+  spans.append(spans_of(600, List.filled(switches.size, watts), start: now))
+  expect find(spans, 30).map(step => (Int(step.time), step.change())) == expected
+}
