@@ -34,6 +34,8 @@ The log
 
 Runs
 - A level has to last 15 seconds to count, so a motor's starting surge is unexplained.
+- A reading that comes within two thirds of that day's usual interval is taken to have been logged
+  for a change. The level that it ends, if that lasted 15 seconds, isn't jitter or half of an edge.
 - A rise and a fall pair up if they're within 15% or 20 W. The closest in size wins, and the latest
   of those within 5 W of it. A burst can't span a gap or last more than a day.
 - A run that's under way when the log starts or ends is unexplained, or background.

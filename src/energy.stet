@@ -8,7 +8,7 @@ import ./bursts { Burst }
 import ./meter { Span, are_in_order, metered_joules }
 import ./runs { Run }
 import ./steps { has_no_gap, is_at_reading }
-import ./units { Period, Watts, day, hour, nearest_watt_hours, seconds_within }
+import ./units { Period, Watts, day, hour, lowest_for_share, nearest_watt_hours, seconds_within }
 
 // All of these are watt-hours. `runs` has an entry for each run.
 pub type Ledger {
@@ -226,19 +226,12 @@ fn background_by_day(remainders: [Remainder], spans: [Span]) -> Map<Int, Watts> 
 // The level that the remaining power is at or below for a tenth of the time. The very lowest would
 // be set by one power cut.
 fn resting_level(remainders: [Remainder], spans: [Span]) -> Watts {
-  var seconds_at = Map<Watts, Int>()
+  var seconds_at = Map<Int, Int>()
   for at, span in spans {
     seconds_at.get_or_insert(remainders[at].watts, 0) += span.seconds()
   }
 
-  total = spans.sum(span => span.seconds())
-  var seconds = 0
-  for level in seconds_at.entry_list().sorted_by(entry => entry.key) {
-    seconds += level.value
-    if 10 * seconds >= total { return level.key }
-  }
-
-  panic("the levels cover all of the time")
+  lowest_for_share(seconds_at, 10) else panic("the day has a span")
 }
 
 // The position of the first span that starts at `time` or later.

@@ -4,7 +4,7 @@
 // to be a state of the house, such as a motor's starting surge, are passed over, and a step is the
 // difference between the plateaus that remain. So slow drift is never a step.
 import ./meter { Span, are_in_order }
-import ./units { Second, Watts, minute }
+import ./units { Second, Watts, day, lowest_for_share, minute }
 
 // A plateau that's briefer than this, in seconds, is a surge or part of an edge.
 const settling_time = 15
@@ -20,6 +20,31 @@ pub fn Step.change(self) -> Int { @after - @before }
 
 // The spans from `first` up to, but not including, `end`.
 data Plateau { first: Size, end: Size }
+
+// The usual seconds between readings on each day, since a meter's settings may change. It's the
+// median by time, because a meter that logs each change has most readings in its busiest minutes.
+type Pace { interval_by_day: Map<Int, Int> }
+
+fn Pace.new(spans: [Span]) -> Pace {
+  var interval_by_day = Map<Int, Int>()
+  for that_day in spans.chunks_by(span => span.start.floor_div(day)) {
+    var seconds_at = Map<Int, Int>()
+    for span in that_day {
+      seconds_at.get_or_insert(span.seconds(), 0) += span.seconds()
+    }
+
+    interval = lowest_for_share(seconds_at, 2) else panic("the day has a span")
+    interval_by_day[that_day[0].start.floor_div(day)] = interval
+  }
+
+  Pace { interval_by_day }
+}
+
+// Whether the next reading came so early that a change, and not the meter's clock, set it off.
+fn Pace.is_cut_short(self, span: Span) -> Bool {
+  interval = @interval_by_day.get(span.start.floor_div(day)) else panic("it's from this log")
+  3 * span.seconds() <= 2 * interval
+}
 
 pub spec fn are_in_time_order(steps: [Step]) -> Bool {
   every i in 0..steps.size {
@@ -53,6 +78,7 @@ pub fn find(spans: [Span], min_step: Watts) -> List<Step> {
     }
   }
 
+  pace = Pace(spans)
   var steps = List<Step>(), first = 0, stretch = 0
   for end in 1..spans.size + 1 {
     invariant every at in first + 1..min(end, spans.size) { spans[at - 1].end == spans[at].start }
@@ -61,7 +87,7 @@ pub fn find(spans: [Span], min_step: Watts) -> List<Step> {
     }
 
     if end < spans.size and spans[end - 1].end == spans[end].start { continue }
-    steps.append(find_in_stretch(spans[first..end], min_step, stretch))
+    steps.append(find_in_stretch(spans[first..end], min_step, pace, stretch))
     first = end
     stretch += 1
   }
@@ -69,14 +95,14 @@ pub fn find(spans: [Span], min_step: Watts) -> List<Step> {
   steps
 }
 
-fn find_in_stretch(spans: [Span], min_step: Watts, stretch: Size) -> List<Step> {
+fn find_in_stretch(spans: [Span], min_step: Watts, pace: Pace, stretch: Size) -> List<Step> {
   proved require are_in_order(spans)
   claim are_in_time_order(result)
   claim every step in result {
     step.change().abs() >= min_step and is_at_reading(step.time, spans) and step.stretch == stretch
   }
 
-  steady = steady_plateaus(spans, min_step)
+  steady = steady_plateaus(spans, min_step, pace)
   var steps = List<Step>()
   for at in 1..steady.size {
     invariant are_in_time_order(steps)
@@ -94,13 +120,13 @@ fn find_in_stretch(spans: [Span], min_step: Watts, stretch: Size) -> List<Step> 
   steps
 }
 
-fn steady_plateaus(spans: [Span], min_step: Watts) -> List<Plateau> {
+fn steady_plateaus(spans: [Span], min_step: Watts, pace: Pace) -> List<Plateau> {
   claim every plateau in result { plateau.first < plateau.end <= spans.size }
   claim every i in 0..result.size {
     every j in 0..i { result[j].end <= result[i].first }
   }
 
-  jumps = find_jumps(spans, min_step)
+  jumps = find_jumps(spans, min_step, pace)
   var plateaus = List<Plateau>(), first = 0
   for at, jump in jumps {
     if is_chatter(jumps, at) { continue }
@@ -112,17 +138,17 @@ fn steady_plateaus(spans: [Span], min_step: Watts) -> List<Plateau> {
 
   // A meter that averages over each interval shows most edges with a reading halfway up. On any
   // other meter such a reading is rare, and means that two things were switched in turn.
-  is_averaging = 4 * plateaus.count(plateau => is_halfway(spans, plateau)) > plateaus.size
+  is_averaging = 4 * plateaus.count(plateau => is_halfway(spans, plateau, pace)) > plateaus.size
   plateaus.filter(plateau => {
     seconds = spans[plateau.end - 1].end - spans[plateau.first].start
-    seconds >= settling_time and not (is_averaging and is_halfway(spans, plateau))
+    seconds >= settling_time and not (is_averaging and is_halfway(spans, plateau, pace))
   })
 }
 
 // How the span at position `span` differs from the one before it.
 data Jump { span: Size, time: Second, change: Int }
 
-fn find_jumps(spans: [Span], min_step: Watts) -> List<Jump> {
+fn find_jumps(spans: [Span], min_step: Watts, pace: Pace) -> List<Jump> {
   claim every jump in result { 0 < jump.span < spans.size }
   claim every i in 0..result.size {
     every j in 0..i { result[j].span < result[i].span }
@@ -130,7 +156,7 @@ fn find_jumps(spans: [Span], min_step: Watts) -> List<Jump> {
 
   var jumps = List<Jump>()
   for at in 1..spans.size {
-    if not is_jump(spans, at, min_step) { continue }
+    if not is_jump(spans, at, min_step, pace) { continue }
     change = spans[at].watts - spans[at - 1].watts
     jumps.push(Jump { span: at, time: spans[at].start, change })
   }
@@ -139,22 +165,28 @@ fn find_jumps(spans: [Span], min_step: Watts) -> List<Jump> {
 }
 
 // Half a step is enough, since an edge may be spread over two readings.
-fn is_jump(spans: [Span], at: Size, min_step: Watts) -> Bool {
+fn is_jump(spans: [Span], at: Size, min_step: Watts, pace: Pace) -> Bool {
   size = (spans[at].watts - spans[at - 1].watts).abs()
-  2 * size >= min_step and size > 4 * jitter(spans, at)
+  2 * size >= min_step and size > 4 * jitter(spans, at, pace)
 }
 
 // How much readings usually differ around here. This is 0 where there are too few readings to tell
 // jitter from steps.
-fn jitter(spans: [Span], at: Size) -> Int {
+fn jitter(spans: [Span], at: Size, pace: Pace) -> Int {
   var differences = List<Int>()
   for near in max(at - 15, 1)..min(at + 16, spans.size) {
-    if (spans[near].start - spans[at].start).abs() <= 3 * minute {
-      differences.push((spans[near].watts - spans[near - 1].watts).abs())
-    }
+    if (spans[near].start - spans[at].start).abs() > 3 * minute { continue }
+    (before, after) = (spans[near - 1], spans[near])
+    is_still = held_still(before, pace) or held_still(after, pace)
+    differences.push(if is_still { 0 } else { (after.watts - before.watts).abs() })
   }
 
   if differences.size < 10 { 0 } else { median(differences) }
+}
+
+// A meter that logs each change shows that the power is still by logging nothing for a while.
+fn held_still(span: Span, pace: Pace) -> Bool {
+  span.seconds() >= settling_time and pace.is_cut_short(span)
 }
 
 // Whether the power keeps going up and down around here, as when a drum stops and starts, and this
@@ -167,12 +199,14 @@ fn is_chatter(jumps: [Jump], at: Size) -> Bool {
     and jumps[at].change.abs() <= 3 * median(near.map(jump => jump.change.abs()))
 }
 
-// Whether this is a single, short reading that lies between its neighbors.
-fn is_halfway(spans: [Span], plateau: Plateau) -> Bool {
+// Whether this is a single, short reading on the meter's clock that lies between its neighbors.
+fn is_halfway(spans: [Span], plateau: Plateau, pace: Pace) -> Bool {
   at = plateau.first
   if plateau.end != at + 1 or at == 0 or at == spans.size - 1 { return false }
   (before, here, after) = (spans[at - 1].watts, spans[at].watts, spans[at + 1].watts)
-  spans[at].seconds() <= minute and min(before, after) < here < max(before, after)
+  spans[at].seconds() <= minute
+    and not pace.is_cut_short(spans[at])
+    and min(before, after) < here < max(before, after)
 }
 
 fn initial_level(plateau: [Span]) -> Watts {

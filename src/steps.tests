@@ -72,6 +72,26 @@ test "steps come in order, and each is large enough" (interval: u8, readings: Li
   for at in 1..found.size { expect found[at - 1].0 < found[at].0 }
 }
 
+test "a reading is set off by a change if it comes within two thirds of the usual interval" {
+  (seconds, count) = each((40, 2), (41, 1))
+  middle = spans_of(seconds, [1000], start: 180)
+  spans = spans_of(60, [100, 100, 100]) + middle + spans_of(60, [2500, 2500], start: 180 + seconds)
+  expect find(spans, 30).size == count
+}
+
+test "jitter is still no step in a log of changes, or among half-minute readings" {
+  (interval, quiet_spans) = each((10, 5), (30, 0))
+  quiet = spans_of(600, List.filled(quiet_spans, 300), start: -600 * quiet_spans)
+  jittery = spans_of(interval, List.filled_by(80, at => 300 + at / 2 % 2 * 60 + at % 2 * 30))
+  expect find(quiet + jittery, 30).filter(step => 180 < step.time < 80 * interval - 180).is_empty()
+}
+
+test "a meter whose interval was changed isn't taken to log each change" {
+  slow = spans_of(900, List.filled(96, 100), start: -day)
+  averaged = spans_of(60, [100, 100, 700, 2100, 2100, 500, 100])
+  expect find(slow + averaged, 30).map(step => step.change()) == [2000, -2000]
+}
+
 table Load | watts: Int {
   lamp     | 37
   toaster  | 900

@@ -27,6 +27,19 @@ pub spec fn seconds_within(period: Period, start: Int, end: Int) -> Int {
   max(min(end, period.end) - max(start, period.start), 0)
 }
 
+// `seconds_at` has how long each value held. Returns the lowest that, with those below it, held for
+// one part in `parts` of the time, or none if there are no values.
+pub fn lowest_for_share(seconds_at: Map<Int, Int>, parts: Int) -> Int? {
+  total = seconds_at.values().sum()
+  var seconds = 0
+  for entry in seconds_at.entry_list().sorted_by(entry => entry.key) {
+    seconds += entry.value
+    if parts * seconds >= total { return entry.key }
+  }
+
+  none
+}
+
 // Energy is counted exactly, in joules (watt-seconds), and only rounded to be printed.
 pub fn nearest_watt_hours(joules: Int) -> Int { (joules + hour / 2).floor_div(hour) }
 
