@@ -40,6 +40,13 @@ test "an averaging meter's halfway readings are part of the edge" {
   expect changes(60, [100, 100, 700, 2100, 2100, 500, 100]) == [(180, 2000), (300, -2000)]
 }
 
+test "a halfway reading is still part of the edge if the next is logged a second late" {
+  var spans = spans_of(60, [100, 100, 700, 2100, 2100, 500, 100])
+  spans[2].end += 1
+  spans[3].start += 1
+  expect find(spans, 30).map(step => step.change()) == [2000, -2000]
+}
+
 test "on another meter, things that are switched a minute apart stay apart" {
   expect changes(60, [100, 2100, 3000, 3000, 1000, 1000, 100])
     == [(60, 2000), (120, 900), (240, -2000), (360, -900)]
