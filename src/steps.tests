@@ -125,3 +125,31 @@ test "with a reading for each change, each change is a step" (switches: List<(Lo
   spans.append(spans_of(600, List.filled(switches.size, watts), start: now))
   expect find(spans, 30).map(step => (Int(step.time), step.change())) == expected
 }
+
+type Percent = Int where 10 <= it <= 90
+type Lateness = Int where 0 <= it <= 3
+
+test "an averaging meter's edges are whole steps, even if its readings are logged a little late" (
+  edges: List<(Percent, Lateness, Lateness)>,
+) {
+  interval = each(10, 20, 30, 60)
+
+  // A heater is switched in one reading out of six. Each reading is (its lateness, its watts).
+  var readings = List.filled(5, (0, 100)), expected = List<Int>(), level = 100
+  for (percent, late, next_late) in edges {
+    change = if level == 100 { 2000 } else { -2000 }
+    readings.push((late, level + change * percent / 100))
+    level += change
+    readings.push((next_late, level))
+    readings.grow_by(4, (0, level))
+    expected.push(change)
+  }
+
+  spans = List.filled_by(readings.size - 1, at => Span {
+    start: at * interval + readings[at].0,
+    end: (at + 1) * interval + readings[at + 1].0,
+    watts: readings[at].1,
+  })
+
+  expect find(spans, 30).map(step => step.change()) == expected
+}
