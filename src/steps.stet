@@ -12,6 +12,9 @@ const settling_time = 15
 // A plateau's level is measured over about this many seconds beside the step.
 const level_time = 30
 
+// An edge's halfway reading lasts at most this many seconds: a minute, with room to be logged late.
+const longest_halfway = 75
+
 // `stretch` counts the gaps in the log before this step.
 pub data Step { time: Second, before: Watts, after: Watts, stretch: Size }
 
@@ -204,7 +207,7 @@ fn is_halfway(spans: [Span], plateau: Plateau, pace: Pace) -> Bool {
   at = plateau.first
   if plateau.end != at + 1 or at == 0 or at == spans.size - 1 { return false }
   (before, here, after) = (spans[at - 1].watts, spans[at].watts, spans[at + 1].watts)
-  spans[at].seconds() <= minute
+  spans[at].seconds() <= longest_halfway
     and not pace.is_cut_short(spans[at])
     and min(before, after) < here < max(before, after)
 }

@@ -47,6 +47,11 @@ test "a halfway reading is still part of the edge if the next is logged a second
   expect find(spans, 30).map(step => step.change()) == [2000, -2000]
 }
 
+test "a halfway reading lasts at most 75 seconds" {
+  (interval, count) = each((75, 2), (76, 4))
+  expect changes(interval, [100, 100, 700, 2100, 2100, 500, 100]).size == count
+}
+
 test "on another meter, things that are switched a minute apart stay apart" {
   expect changes(60, [100, 2100, 3000, 3000, 1000, 1000, 100])
     == [(60, 2000), (120, 900), (240, -2000), (360, -900)]
