@@ -34,6 +34,15 @@ test "of two runs that overlap, the one more like the example keeps the name" {
   expect names([(0, 4, 2000), (10, 4, 2000), (12, 4, 2000)], [[0]]) == [0, 0, -1]
 }
 
+test "a run keeps its name if the one that overlaps it has lost its own" {
+  expect names([(0, 60, 2000), (240, 60, 2060), (290, 60, 2030), (340, 60, 2000)], [[0]])
+    == [0, 0, -1, 0]
+}
+
+test "a labeled run doesn't lose its name to an earlier one that's just like it" {
+  expect names([(0, 60, 2000), (30, 60, 2000)], [[1]]) == [-1, 0]
+}
+
 test "a run only loses its name to one that overlaps it" (sketches: List<(u8, u8, u8)>) {
   bids = sketches.sorted().map(((start, length, doubt)) => {
     Bid { appliance: Int(doubt % 2), start, end: Int(start) + length / 8 + 1, doubt }
