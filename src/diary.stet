@@ -183,16 +183,16 @@ pub proof fn order_of_labels_is_ignored(
 spec fn Diary.runs(self) -> [Run] { @entries.map(entry => entry.run) }
 
 // A named run deserves its name. An unnamed one is listed under its own pattern, and either
-// deserves no name or overlaps another run that deserves the same.
+// deserves no name or overlaps a run that has it. A labeled run only gives way to a labeled one.
 spec fn Diary.is_rightly_named(self, at: Int) -> Bool {
   examples = @appliances.map(appliance => appliance.examples)
   match @entries[at].owner {
     :appliance(named) => deserves(named, at, @patterns, examples)
     :unnamed(pattern) => pattern == @patterns.of_run[at] and every named: Size {
       not deserves(named, at, @patterns, examples) or any other, rival in @entries {
-        other != at
-          and deserves(named, other, @patterns, examples)
+        rival.owner == :appliance(named)
           and overlap(@entries[at].run, rival.run)
+          and (examples[named].has(other) or not examples[named].has(at))
       }
     }
   }
