@@ -52,8 +52,8 @@ Names
   and are spelled as in the label with the earliest time.
 - An appliance fits a pattern that's within about 15% of an example's power, or three times its
   length. Two fit equally well if the difference is worth about 1.5% in power, or less.
-- Of two overlapping runs that fit one appliance, the one more like its examples keeps the name, or
-  the earlier if they're equal.
+- Overlapping runs that fit one appliance take its name in turn, unless it's already running: first
+  those that are labeled, then those most like its examples, and of equals the earlier.
 - Unnamed patterns are numbered in order of first appearance in the whole log.
 
 Energy

@@ -91,15 +91,17 @@ pub fn name_runs(runs: [Run], grouping: Patterns, appliances: [Examples]) -> Nam
     }
   }
 
-  // It only gets that name, and only goes without if it overlaps another run with the same verdict.
+  // It only gets that name, and only goes without if it overlaps a run that has it.
   claim every i in 0..runs.size {
     if result.appliance_of[i] is some(appliance) { result.verdicts[i] == :named(appliance) }
   }
 
   claim every i in 0..runs.size {
-    if result.verdicts[i] is :named(_) and result.appliance_of[i] is none {
+    if result.verdicts[i] is :named(appliance) and result.appliance_of[i] is none {
       any j in 0..runs.size {
-        j != i and result.verdicts[j] == result.verdicts[i] and overlap(runs[i], runs[j])
+        result.appliance_of[j] == appliance
+          and overlap(runs[i], runs[j])
+          and (appliances[appliance].has(j) or not appliances[appliance].has(i))
       }
     }
   }
@@ -133,6 +135,10 @@ pub fn name_runs(runs: [Run], grouping: Patterns, appliances: [Examples]) -> Nam
     }
 
     invariant every i in 0..at {
+      if verdicts[i] is :named(appliance) { (bids[i].doubt == 0) == appliances[appliance].has(i) }
+    }
+
+    invariant every i in 0..at {
       every appliance: Size {
         (verdicts[i] == :named(appliance)) == deserves(appliance, i, grouping, appliances)
       }
@@ -147,7 +153,7 @@ pub fn name_runs(runs: [Run], grouping: Patterns, appliances: [Examples]) -> Nam
     var bid = Bid { appliance: none, start: run.start(), end: run.end(), doubt: 0 }
     if verdict is :named(appliance) {
       bid.appliance = appliance
-      bid.doubt = distances[appliance]
+      if not appliances[appliance].has(at) { bid.doubt = 1 + distances[appliance] }
     }
 
     verdicts.push(verdict)
@@ -244,60 +250,84 @@ fn distance_to_shape(examples: Examples, shape: Shape, shapes: [Shape]) -> Size 
   examples.map(run => patterns.distance(shape, shapes[run])).min() else panic("there's an example")
 }
 
-// A run's claim to be an appliance's. A lower `doubt` is a better claim.
+// A run's claim to be an appliance's. A lower `doubt` is a better claim, and a labeled run has
+// none.
 data Bid { appliance: Size?, start: Second, end: Second, doubt: Size }
 
-spec fn has_rival(bids: [Bid], at: Int) -> Bool {
+fn Bid.overlaps(self, other: Bid) -> Bool { other.start < @end and @start < other.end }
+
+// Whether the appliance went to an overlapping run that's in no more doubt.
+spec fn is_outbid(bid: Bid, bids: [Bid], awarded: [Size?]) -> Bool {
   any other, rival in bids {
-    other != at
-      and rival.appliance == bids[at].appliance
-      and rival.start < bids[at].end
-      and bids[at].start < rival.end
+    awarded[other] == bid.appliance and bid.overlaps(rival) and rival.doubt <= bid.doubt
   }
 }
 
-// Returns the appliance that each run gets, if any. Of two that overlap and want the same
-// appliance, the one in more doubt goes without. The bids have to be in order of their starts.
+// Returns the appliance that each run gets, if any. The runs in least doubt choose first, and of
+// those the earliest, so a run never gives way to one that then has to give way too.
 fn award(bids: [Bid]) -> List<Size?> {
-  proved require every i in 0..bids.size {
-    every j in 0..i { bids[j].start <= bids[i].start }
+  proved require are_by_start(bids)
+  claim result.size == bids.size
+  claim every i, bid in bids {
+    result[i] == bid.appliance or (result[i] is none and is_outbid(bid, bids, result))
   }
 
-  proved require every bid in bids { bid.start < bid.end }
-  claim result.size == bids.size
-  claim every i in 0..bids.size { result[i] == bids[i].appliance or has_rival(bids, i) }
-  claim every i in 0..bids.size { result[i] is none or result[i] == bids[i].appliance }
   claim every i in 0..bids.size {
     every j in 0..i {
-      if result[i] is not none and result[i] == result[j] { bids[j].end <= bids[i].start }
+      if result[i] is not none and result[i] == result[j] { not bids[i].overlaps(bids[j]) }
     }
   }
 
-  var awarded = List<Size?>(), latest = Map<Size, Size>()
-  for at, bid in bids {
-    invariant every owner, holder in latest { holder < at and bids[holder].appliance == owner }
-    invariant every i in 0..at {
-      if awarded[i] is some(owner) {
-        latest.get(owner) is some(holder) and (i == holder or bids[i].end <= bids[holder].start)
-      }
+  longest = bids.map(bid => bid.end - bid.start).max() else 0
+  turns = List.filled_by(bids.size, at => at).sorted_by(at => bids[at].doubt)
+  prove every at in 0..bids.size { turns.has(at) }
+  var awarded: List<Size?> = List.filled(bids.size, none)
+  for turn, at in turns {
+    invariant awarded.size == bids.size
+    invariant every i, bid in bids {
+      awarded[i] is none
+        or (awarded[i] == bid.appliance
+          and every later in turn..turns.size { bid.doubt <= bids[turns[later]].doubt })
     }
 
-    invariant every i in 0..at {
+    invariant every earlier in 0..turn {
+      awarded[turns[earlier]] == bids[turns[earlier]].appliance
+        or is_outbid(bids[turns[earlier]], bids, awarded)
+    }
+
+    invariant every i in 0..bids.size {
       every j in 0..i {
-        if awarded[i] is not none and awarded[i] == awarded[j] { bids[j].end <= bids[i].start }
+        if awarded[i] is not none and awarded[i] == awarded[j] { not bids[i].overlaps(bids[j]) }
       }
     }
 
-    awarded.push(none)
-    appliance = bid.appliance else continue
-    if latest.get(appliance) is some(rival) and bids[rival].end > bid.start {
-      if bids[rival].doubt <= bid.doubt { continue }
-      awarded[rival] = none
+    bid = bids[at]
+    if bid.appliance is not none and not is_taken(bid, bids, awarded, longest) {
+      awarded[at] = bid.appliance
     }
-
-    awarded[at] = appliance
-    latest[appliance] = at
   }
 
   awarded
+}
+
+spec fn are_by_start(bids: [Bid]) -> Bool {
+  every i in 0..bids.size {
+    every j in 0..i { bids[j].start <= bids[i].start }
+  }
+}
+
+// Whether the bid's appliance has gone to a run that overlaps it.
+fn is_taken(bid: Bid, bids: [Bid], awarded: [Size?], longest: Int) -> Bool {
+  proved require are_by_start(bids) and awarded.size == bids.size
+  proved require every other in bids { other.end - other.start <= longest }
+  claim result
+    == any other, rival in bids { awarded[other] == bid.appliance and bid.overlaps(rival) }
+
+  first = bids.partition_point(other => other.start + longest <= bid.start)
+  end = bids.partition_point(other => other.start < bid.end)
+  for other in first..end {
+    if awarded[other] == bid.appliance and bid.overlaps(bids[other]) { return true }
+  }
+
+  false
 }
