@@ -175,6 +175,24 @@ test "a label with no offset means the log's clock" with scenarios {
   })
 }
 
+test "a label that has seconds means the run that starts then, and not a larger one"
+    with scenarios {
+  log = """
+    time,watts
+    2027-01-08 07:00:00,0
+    2027-01-08 07:10:20,90
+    2027-01-08 07:11:10,2090
+    2027-01-08 07:14:10,90
+    2027-01-08 07:25:20,0
+    2027-01-08 07:30:00,0
+    """
+  with_tool(() => {
+    write_file("labels.csv", "appliance,start\nfridge,2027-01-08 07:10:{each(20, 25)}\n")
+    expect rows(run_command("- --labels labels.csv", input: log))[3]
+      == "07:10-07:25 fridge 15 min 90 W 23 Wh labeled"
+  })
+}
+
 test "a cycle of two bursts is described as one, and may end after midnight" with scenarios {
   var log = "time,watts\n2027-01-07 23:00,0\n"
   for (night, morning) in [("2027-01-07", "2027-01-08"), ("2027-01-08", "2027-01-09")] {
