@@ -161,6 +161,20 @@ pub fn labeled_run(time: Second, runs: [Run]) -> Size? {
     }
   }
 
+  // If a run starts in the label's minute, so does the label's run. For a label that has seconds,
+  // its run is at least as near as that one.
+  claim if are_orderly(runs) and result is some(at) {
+    every run in runs {
+      if run.start().floor_div(60) == time.floor_div(60) {
+        if time.floor_mod(60) == 0 {
+          runs[at].start().floor_div(60) == time.floor_div(60)
+        } else {
+          (runs[at].start() - time).abs() <= (run.start() - time).abs()
+        }
+      }
+    }
+  }
+
   first = runs.partition_point(run => run.start() < time - reach)
   end = runs.partition_point(run => run.start() <= time + reach)
   best = try runs[first..end].find_max_by(run => {
