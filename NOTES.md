@@ -47,9 +47,10 @@ Runs
   minutes, recurs between them on separate occasions. A fridge's endless spells aren't joined.
 
 Names
-- A label means the run that starts in its minute, or else the one with the most energy that starts
-  within 10 minutes. A label with no such run is refused. Names that differ in case are the same,
-  and are spelled as in the label with the earliest time.
+- A label means the run that starts in its minute, and the one with the most energy if several do.
+  If its seconds aren't 00, it means the nearest that starts less than a minute away. Failing that,
+  it's the one with the most energy that starts within 10 minutes. With no such run, it's refused.
+- Names that differ in case are the same, and are spelled as in the label with the earliest time.
 - An appliance fits a pattern that's within about 15% of an example's power, or three times its
   length. Two fit equally well if the difference is worth about 1.5% in power, or less.
 - Overlapping runs that fit one appliance take its name in turn, unless it's already running: first

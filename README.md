@@ -54,7 +54,8 @@ time,watts
 
 Run it once with no labels. Then, for each pattern that you recognize, copy one run's start into a
 second CSV file, and pass that with `--labels`. A time from memory may be ten minutes off. Add more
-rows for an appliance if some of its runs stay unnamed.
+rows for an appliance if some of its runs stay unnamed. If two runs start in one minute, a label
+means the larger, unless you give the other's seconds from the log.
 
 ```
 appliance,start

@@ -178,8 +178,15 @@ pub fn labeled_run(time: Second, runs: [Run]) -> Size? {
   first = runs.partition_point(run => run.start() < time - reach)
   end = runs.partition_point(run => run.start() <= time + reach)
   best = try runs[first..end].find_max_by(run => {
-    (time <= run.start() < time + minute, run.bursts.sum(burst => burst.watts * burst.seconds()))
+    (nearness(time, run.start()), run.bursts.sum(burst => burst.watts * burst.seconds()))
   })
 
   first + best
+}
+
+// How well a label's time picks out a run's start, or 0 if it doesn't. A time with no seconds fits
+// all of its minute alike. One with seconds fits best at that second, and less for a minute around.
+fn nearness(time: Second, start: Second) -> Int {
+  if time.floor_mod(minute) != 0 { return max(minute - (start - time).abs(), 0) }
+  if time <= start < time + minute { 1 } else { 0 }
 }

@@ -11,6 +11,12 @@ test "a label's minute ends before the next, and largest means in energy" {
   expect labeled_run(0, runs_of([(2, 3, 2000), (5, 60, 200)])) == 1
 }
 
+test "a label that has seconds means the nearest run, if that's less than a minute away" {
+  runs = runs_of([(10, 15, 90), (11, 3, 900), (15, 3, 2000)])
+  expect [539, 541, 629, 631, 719, 721].map(time => labeled_run(time, runs) else -1)
+    == [2, 0, 0, 1, 1, 2]
+}
+
 test "names that differ only in case are one appliance" {
   runs = runs_of([(0, 3, 2000), (60, 15, 90), (120, 3, 2000)])
   labels = [
