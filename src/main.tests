@@ -123,6 +123,31 @@ test "a bad label is refused, with its line" with scenarios {
   })
 }
 
+// A fridge starts just after midnight, and a kettle in the morning.
+const small_hours = """
+  time,watts
+  2027-01-08 00:00,0
+  2027-01-08 00:02,90
+  2027-01-08 00:17,0
+  2027-01-08 00:20,0
+  2027-01-08 07:00,0
+  2027-01-08 07:10,2000
+  2027-01-08 07:13,0
+  2027-01-08 07:20,0
+  """
+
+fn labeled_with(labels: Str) -> CommandResult {
+  write_file("labels.csv", "appliance,start\n{labels}\n")
+  run_command("- --labels labels.csv", input: small_hours)
+}
+
+test "a label with just a date isn't taken to mean midnight" with scenarios {
+  with_tool(() => {
+    expect labeled_with("kettle,2027-01-08")
+      == refused("labels.csv: line 2: the time should look like 2027-01-08 21:30:00")
+  })
+}
+
 test "--from and --to count just the energy between them" with scenarios {
   with_tool(() => {
     expect rows(run_command("- --from 2027-01-08T23:57 --to 2027-01-09", input: evening)) == [
