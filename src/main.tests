@@ -148,6 +148,25 @@ test "a label with just a date isn't taken to mean midnight" with scenarios {
   })
 }
 
+test "however its date is written, a label is accepted just if it has a time of day"
+    with scenarios {
+  (date, midnights) = each(
+    ("2027-01-08", [" 00:00", "T00:00:00"]),
+    ("2027-008", [" 00", "t00:00Z"]),
+    ("2027-W01-5", [" 00:00 +01:00", "T00"]),
+    ("20270108", ["T0000", "t000000Z"]),
+    ("2027008", ["T00", "T0000"]),
+    ("2027W015", ["T00", "T0000"]),
+  )
+  with_tool(() => {
+    expect labeled_with("fridge,{date}").exit_code == 1
+    for midnight in midnights {
+      expect rows(labeled_with("fridge,{date}{midnight}"))[3]
+        == "00:02-00:17 fridge 15 min 90 W 23 Wh labeled"
+    }
+  })
+}
+
 test "--from and --to count just the energy between them" with scenarios {
   with_tool(() => {
     expect rows(run_command("- --from 2027-01-08T23:57 --to 2027-01-09", input: evening)) == [
