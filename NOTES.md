@@ -31,6 +31,8 @@ The log
   overflow.
 - Times can't go backward, and either all have offsets or none does. They're shown as the log wrote
   them. A label or an option with no offset means the log's clock, and the later of a repeated hour.
+  Its offset is ignored if the log has none.
+- A date alone means the midnight at its start, even for `--to`. In a label, it's refused.
 
 Runs
 - A level has to last 15 seconds to count, so a motor's starting surge is unexplained.

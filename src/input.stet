@@ -22,7 +22,7 @@ pub fn read_labels(take file: io.Reader, clock: WallClock) -> List<Label> {
   each_row(file, "appliance", "start", (line, name, start) => {
     appliance = unicode.trim(name)
     if appliance.is_empty() { fail BadInput { line, message: "the appliance has no name" } }
-    time = WrittenTime.parse(start)
+    time = WrittenTime.parse_with_time_of_day(start)
       else fail BadInput { line, message: BadReading.not_a_time.message }
     found.push(Label { line, appliance, start: clock.second_meant_by(time) })
   })

@@ -12,6 +12,12 @@ pub fn WrittenTime.parse(text: Str) -> WrittenTime? {
   WrittenTime { on_clock: second_of(local.date.at(local.time)), offset: parsed.offset }
 }
 
+// The same, but a date alone isn't taken to mean midnight.
+pub fn WrittenTime.parse_with_time_of_day(text: Str) -> WrittenTime? {
+  if not text.bytes.any(byte => byte is 'T' | 't' | ' ') { return none }
+  WrittenTime.parse(text)
+}
+
 pub WrittenTime is FromText {
   misfit = "should look like 2027-01-08 or 2027-01-08T21:30"
 
