@@ -167,6 +167,20 @@ test "however its date is written, a label is accepted just if it has a time of 
   })
 }
 
+test "a label can't take the name of an unnamed pattern" with scenarios {
+  with_tool(() => {
+    expect labeled_with("unnamed 1,2027-01-08 07:10")
+      == refused("labels.csv: line 2: the diary uses the name unnamed 1 itself, so choose another")
+  })
+}
+
+test "a mark that isn't printed doesn't make a second appliance" with scenarios {
+  with_tool(() => {
+    expect rows(labeled_with("pump,2027-01-08 00:02\npump\u{200E},2027-01-08 07:10"))
+      .has("pump 2 runs 123 Wh 100%")
+  })
+}
+
 test "--from and --to count just the energy between them" with scenarios {
   with_tool(() => {
     expect rows(run_command("- --from 2027-01-08T23:57 --to 2027-01-09", input: evening)) == [
