@@ -181,6 +181,30 @@ test "a mark that isn't printed doesn't make a second appliance" with scenarios 
   })
 }
 
+// The first cell of each line of the totals.
+fn names_in_totals(outcome: CommandResult) -> List<Text> {
+  (_, rest) = outcome.stdout.cut_text("Where the energy went\n")
+  table_text = (rest else panic("no totals")).cut_text("\n\n").0
+  table_text.lines().map(line => "{line[2..].cut_text("  ").0}")
+}
+
+test "no label makes two lines of the totals look alike, or leaves one blank" with scenarios {
+  (has_fridge, mark) = (each(false, true), each("", "\u{200F}", "\u{A0}\u{61C}"))
+  others = if has_fridge { "fridge,2027-01-08 00:02\n" } else { "" }
+  with_tool(() => {
+    // The names come from the diary itself, so any line that's added to it is tried too.
+    for taken in names_in_totals(labeled_with(others)) + [""] {
+      for name in [taken, taken.upper_ascii()] {
+        outcome = labeled_with("{others}{name}{mark},2027-01-08 07:10")
+        if outcome.exit_code == 1 and taken != "fridge" { continue }
+        names = names_in_totals(outcome)
+        expect Set.of(names.map(shown => shown.lower_ascii())).size == names.size
+          and not names.has("")
+      }
+    }
+  })
+}
+
 test "--from and --to count just the energy between them" with scenarios {
   with_tool(() => {
     expect rows(run_command("- --from 2027-01-08T23:57 --to 2027-01-09", input: evening)) == [
