@@ -10,8 +10,6 @@
   since appliances on timers would otherwise be merged.
 - Who goes short where the meter showed less than overlapping runs drew together? I serve them in
   turn (see Energy), so adding a label can move watt-hours between two such runs.
-- Should a label be refused if its name is one that the diary uses, such as "background" or
-  "unnamed 1"? I accept it, so two different things can be printed under that name.
 
 ## Rules that must always hold
 1. The watt-hours printed for appliances, background and unexplained add up to the metered total.
@@ -52,7 +50,9 @@ Names
 - A label means the run that starts in its minute, and the one with the most energy if several do.
   If its seconds aren't 00, it means the nearest that starts less than a minute away. Failing that,
   it's the one with the most energy that starts within 10 minutes. With no such run, it's refused.
-- Names that differ in case are the same, and are spelled as in the label with the earliest time.
+- Names that differ in case or in direction marks are the same, and are spelled as in the label with
+  the earliest time.
+- A label is refused if its name is "background", "unexplained", "metered" or like "unnamed 1".
 - An appliance fits a pattern that's within about 15% of an example's power, or three times its
   length. Two fit equally well if the difference is worth about 1.5% in power, or less.
 - Overlapping runs that fit one appliance take its name in turn, unless it's already running: first

@@ -1,9 +1,9 @@
 // Reads the CSV files, a row at a time.
 import csv
 import io
-import unicode
 import ./labels { Label }
 import ./meter { BadReading, PowerLog }
+import ./report
 import ./wall_clock { WallClock, WrittenTime }
 
 pub data BadInput { line: Int, message: Text }
@@ -20,8 +20,15 @@ pub fn read_log(take file: io.Reader, max_gap: Duration) -> PowerLog {
 pub fn read_labels(take file: io.Reader, clock: WallClock) -> List<Label> {
   var found = List<Label>()
   each_row(file, "appliance", "start", (line, name, start) => {
-    appliance = unicode.trim(name)
+    appliance = report.as_printed(name)
     if appliance.is_empty() { fail BadInput { line, message: "the appliance has no name" } }
+    if report.is_own_name(appliance) {
+      fail BadInput {
+        line,
+        message: "the diary uses the name {appliance} itself, so choose another",
+      }
+    }
+
     time = WrittenTime.parse_with_time_of_day(start)
       else fail BadInput { line, message: BadReading.not_a_time.message }
     found.push(Label { line, appliance, start: clock.second_meant_by(time) })

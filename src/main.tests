@@ -174,6 +174,13 @@ test "a label can't take the name of an unnamed pattern" with scenarios {
   })
 }
 
+test "a name that only contains one of the diary's own is accepted" with scenarios {
+  name = each("background heater", "unnamed", "unnamed pump")
+  with_tool(() => {
+    expect rows(labeled_with("{name},2027-01-08 07:10")).has("{name} 1 run 100 Wh 81%")
+  })
+}
+
 test "a mark that isn't printed doesn't make a second appliance" with scenarios {
   with_tool(() => {
     expect rows(labeled_with("pump,2027-01-08 00:02\npump\u{200E},2027-01-08 07:10"))

@@ -89,6 +89,16 @@ fn totals_table(owners: [Total], diary: Diary) -> Text {
   unicode.format_table(rows, [:left, :right, :right, :right])
 }
 
+// Whether the totals may have a line of this name that isn't a labeled appliance's.
+pub fn is_own_name(name: Str) -> Bool {
+  key = unicode.name_key(name)
+  if key.strip_prefix("unnamed ") is some(number) { return number.to_u64() is not none }
+  key == "background" or key == "unexplained" or key == "metered"
+}
+
+// A name as a table shows it, which is without any marks for the direction of its text.
+pub fn as_printed(name: Str) -> Text { unicode.trim(unicode.format_table([[name]], [])) }
+
 fn total_row(name: Str, count: Str, amount: Int, diary: Diary) -> List<Text> {
   share = amount.mul_div(100, diary.metered, :half_up).map(percent => "{percent}%")
   [name, count, watt_hours(amount), share else ""]
