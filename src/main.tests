@@ -92,6 +92,23 @@ test "the diary says why a pattern that fits has no name" with scenarios {
   })
 }
 
+test "the diary doesn't call it a tie when a run is clearly more like another appliance"
+    with scenarios {
+  // The last run is grouped with the kettle's, but it's 7% from that example and 2% from the
+  // iron's.
+  var log = "time,watts\n{time_at(0)},0\n"
+  for at, watts in [1940, 2240, 2000, 2240, 2000, 2120, 2080] {
+    log.add("{time_at(3600 * at + 600)},{watts}\n{time_at(3600 * at + 780)},0\n")
+  }
+
+  log.add("{time_at(7 * 3600)},0\n")
+  with_tool(() => {
+    write_file("labels.csv", "appliance,start\nkettle,1970-01-01 00:10\niron,1970-01-01 05:10\n")
+    expect rows(run_command("- --labels labels.csv --max-gap 1h", input: log)).last()
+      == "unnamed 1 about 2,005 W for 3 min fits kettle, but has a run that's more like iron"
+  })
+}
+
 test "the order of the labels doesn't decide who gets energy that two runs want" with scenarios {
   // The power sags by 300 W while both are on, so the meter shows less than their steps add up to.
   var log = "time,watts\n2027-01-08 07:00,0\n2027-01-08 07:10,2000\n"
