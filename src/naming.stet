@@ -191,6 +191,13 @@ fn confirm(distances: [Size], favorite: Size) -> Verdict {
   claim (result is :named(_)) == leads(distances, favorite)
   claim if result is :named(chosen) { chosen == favorite }
 
+  // It's only called a tie among appliances that no other clearly beats.
+  claim if result is :tied(rivals) {
+    every rival in rivals {
+      rival < distances.size and every distance in distances { distances[rival] <= distance + 10 }
+    }
+  }
+
   var close = List<Size>()
   for appliance, distance in distances {
     if distance <= distances[favorite] + tie_margin { close.push(appliance) }
