@@ -55,6 +55,7 @@ Names
 - A label is refused if its name is "background", "unexplained", "metered" or like "unnamed 1".
 - An appliance fits a pattern that's within about 15% of an example's power, or three times its
   length. Two fit equally well if the difference is worth about 1.5% in power, or less.
+- A run stays unnamed if its pattern fits one appliance and the run itself is more like another.
 - Overlapping runs that fit one appliance take its name in turn, unless it's already running: first
   those that are labeled, then those most like its examples, and of equals the earlier.
 - Unnamed patterns are numbered in order of first appearance in the whole log.

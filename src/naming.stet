@@ -13,8 +13,9 @@ const tie_margin = 10
 pub type Examples = List<Size> where it.size > 0
 
 pub type Verdict =
-  | named(Size)       // the appliance
-  | tied(List<Size>)  // the appliances that fit equally well
+  | named(Size)                                 // the appliance
+  | tied(List<Size>)                            // the appliances that fit equally well
+  | disputed(for_pattern: Size, for_run: Size)  // its pattern fits one best, and the run another
   | unknown
 
 // Each list has an entry for each run. A run with a name in its verdict still has no appliance if
@@ -198,9 +199,16 @@ fn confirm(distances: [Size], favorite: Size) -> Verdict {
     }
   }
 
+  best = distances.find_min_by(distance => distance) else panic("the favorite has a distance")
+  if distances[favorite] > distances[best] + tie_margin { return :disputed(favorite, best) }
+
   var close = List<Size>()
   for appliance, distance in distances {
-    if distance <= distances[favorite] + tie_margin { close.push(appliance) }
+    invariant every other in 0..appliance {
+      close.has(other) or distances[other] > distances[best] + 10
+    }
+
+    if distance <= distances[best] + tie_margin { close.push(appliance) }
   }
 
   if close.all(appliance => appliance == favorite) { :named(favorite) } else { :tied(close) }

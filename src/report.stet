@@ -135,6 +135,10 @@ fn why_unnamed(verdict: Verdict, diary: Diary) -> Text? {
   match verdict {
     :unknown => none
     :tied(rivals) => "fits {rivals.map(at => diary.appliances[at].name).join(" and ")} equally well"
+    :disputed(for_pattern, for_run) => {
+      (usual, closer) = (diary.appliances[for_pattern].name, diary.appliances[for_run].name)
+      "fits {usual}, but has a run that's more like {closer}"
+    }
     :named(at) => "fits {diary.appliances[at].name}, which was running at the time"
   }
 }
