@@ -253,6 +253,15 @@ test "--from and --to count just the energy between them" with scenarios {
   })
 }
 
+test "a time that's wholly in a gap is refused, like one outside the log" with scenarios {
+  with_tool(() => {
+    expect run_command("- --from 2027-01-09T00:30 --to 2027-01-09T01:50", input: evening)
+      == refused("none of the log is in the time that was asked for")
+    expect rows(run_command("- --from 2027-01-09T00:30 --to 2027-01-09T01:53", input: evening))
+      .has("metered 20 Wh 100%")
+  })
+}
+
 test "--last-night ends on the log's last day, by the log's clock" with scenarios {
   (last, heading) = each(
     ("2027-01-09 21:00", "From Fri 2027-01-08 18:00 to Sat 2027-01-09 08:00"),
