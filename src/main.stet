@@ -36,6 +36,11 @@ fn refusal_at(file_name: Str, problem: BadInput) -> Refusal {
 
 // The part of the log that the diary covers. Runs and patterns are still found in all of it.
 fn chosen_period(options: Options, log: PowerLog) -> Period {
+  // There's never a diary of a time in which nothing was metered.
+  claim if succeeds {
+    any span in log.spans { result.seconds_shared_with(span.period()) > 0 }
+  }
+
   whole = log.period()
     else fail Refusal { message: "the log needs two readings within --max-gap of each other" }
 
