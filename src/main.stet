@@ -47,7 +47,7 @@ fn chosen_period(options: Options, log: PowerLog) -> Period {
   var wanted = if options.last_night { log.clock.night_before(whole.end - 1) } else { copy whole }
   if options.from is some(time) { wanted.start = log.clock.second_meant_by(time) }
   if options.to is some(time) { wanted.end = log.clock.second_meant_by(time) }
-  if wanted.seconds_shared_with(whole) == 0 {
+  if not log.spans.any(span => wanted.seconds_shared_with(span.period()) > 0) {
     fail Refusal { message: "none of the log is in the time that was asked for" }
   }
 
