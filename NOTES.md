@@ -10,6 +10,13 @@
   since appliances on timers would otherwise be merged.
 - Who goes short where the meter showed less than overlapping runs drew together? I serve them in
   turn (see Energy), so adding a label can move watt-hours between two such runs.
+- Should a label be refused if no run starts in its minute? I allow ten minutes for a time from
+  memory. So if the oven's run was missed, its label can land on the fridge, and name all its runs.
+- May two runs of one unnamed pattern overlap? I allow it, since they may be two appliances.
+- Should a run be able to take energy from the background? It can where the meter showed less than
+  it drew, as when a hob that switches every minute is one long burst in half-minute readings.
+- Should a gap count as a rest between occasions? It does, so in a log of only a few hours each day,
+  a fridge's spells are joined into one run a day.
 
 ## Rules that must always hold
 1. The watt-hours printed for appliances, background and unexplained add up to the metered total.

@@ -44,7 +44,7 @@ Unnamed patterns
 ## Using it
 The log is a CSV file, or `-` for standard input. Other columns are ignored, and a time may have an
 offset such as `+01:00`. Readings about ten seconds apart work best, and so does a log that has a
-reading for each change.
+reading for each change. If such a log can be silent for over 15 minutes, raise `--max-gap`.
 
 ```
 time,watts
@@ -80,6 +80,8 @@ ten-second readings takes about a second and 130 MB.
   has run twice, and the labeled runs have to be in the same log.
 - Two things that switch at the same moment make one step, so one or both runs end up unexplained.
   That happens most to small loads that stay on for hours, and far more with one-minute readings.
+- A load that switches at every reading or two looks like noise. Its bursts may be missed, along
+  with whatever else switches meanwhile, or be taken for one long burst.
 - A cycle is the bursts of one load. A washer's motor is a separate pattern from its heater, and a
   load that varies smoothly is unexplained.
 
@@ -102,19 +104,21 @@ These are proved of the finished diary, before it's printed, for any log and lab
   appliance's name never overlap, and nor do the bursts of one run. Runs of one unnamed pattern may.
 - **A tie stays unnamed.** A run only has a name if that appliance's examples fit its pattern, and
   fit both the pattern and the run clearly better than any other's. It then does have the name,
-  unless it overlaps another such run. Which of those two keeps it is only tested. The scores are
-  proved to follow the formula in src/patterns.stet, but measuring a run's power and length,
-  grouping runs into patterns and whether that formula suits real appliances are only tested.
+  unless it overlaps a run that has it, and a labeled run only gives way to another labeled one.
+  Otherwise, which of two keeps it is only tested. The scores are proved to follow the formula in
+  src/patterns.stet, but measuring a run's power and length, grouping runs into patterns and whether
+  that formula suits real appliances are only tested.
 - **A label is never contradicted.** Whatever the scores, no run in a labeled run's pattern has
   another appliance's name. So a pattern with examples of two appliances stays unnamed. A label's
-  run starts within ten minutes of it, and which of several it means is only tested.
+  run starts within ten minutes of it. If a run starts in the label's own minute, the label means
+  such a run, or with seconds, one that's at least as near. The rest of that choice is only tested.
 - **The order of the labels decides nothing.** Any two orders that get a diary get the same one.
 
 Only tested: reading the files and parsing times and numbers, choosing the period, printing the
-diary with its notes and counts, and whether the steps, pairs, cycles, names and background level
-are the true ones. On six simulated weeks of noisy ten-second readings, at least 98% of the named
-runs are right, and each appliance's energy is within 20%. It hasn't been tried on a real meter's
-log.
+diary with its notes and counts, that no two things are printed under one name, and whether the
+steps, pairs, cycles, names and background level are the true ones. On six simulated weeks of noisy
+ten-second readings, at least 98% of the named runs are right, and each appliance's energy is within
+20%. It hasn't been tried on a real meter's log.
 
 It isn't proved that the program always finishes with a diary. Indexes and arithmetic that aren't
 proved safe are checked at run time, and stop it if they fail. None of the rules above is left to a
