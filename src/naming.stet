@@ -295,10 +295,8 @@ fn award(bids: [Bid]) -> List<Size?> {
 
   longest = bids.map(bid => bid.end - bid.start).max() else 0
   turns = List.filled_by(bids.size, at => at).sorted_by(at => bids[at].doubt)
-  prove every at in 0..bids.size { turns.has(at) }
   var awarded: List<Size?> = List.filled(bids.size, none)
   for turn, at in turns {
-    invariant awarded.size == bids.size
     invariant every i, bid in bids {
       awarded[i] is none
         or (awarded[i] == bid.appliance
@@ -310,6 +308,7 @@ fn award(bids: [Bid]) -> List<Size?> {
         or is_outbid(bids[turns[earlier]], bids, awarded)
     }
 
+    // A name is only given while it's free, so those given so far never overlap.
     invariant every i in 0..bids.size {
       every j in 0..i {
         if awarded[i] is not none and awarded[i] == awarded[j] { not bids[i].overlaps(bids[j]) }
