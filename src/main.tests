@@ -1,6 +1,7 @@
 // These tests run the real main on a simulated machine.
 import time
 import server/scenarios { CommandResult, run_command, write_file }
+import ./units { day, hour, minute }
 
 fn with_tool(scene: fn()) { scenarios.run(main, autostart: false, scene) }
 
@@ -153,9 +154,89 @@ const small_hours = """
   2027-01-08 07:20,0
   """
 
-fn labeled_with(labels: Str) -> CommandResult {
+fn labeled_with(labels: Str, log: Str = small_hours) -> CommandResult {
   write_file("labels.csv", "appliance,start\n{labels}\n")
-  run_command("- --labels labels.csv", input: small_hours)
+  run_command("- --labels labels.csv", input: log)
+}
+
+// A kettle starts at 07:10:20, and a toaster at 07:15:30.
+const breakfast = """
+  time,watts
+  2027-01-04 07:00:00,120
+  2027-01-04 07:10:00,120
+  2027-01-04 07:10:20,2120
+  2027-01-04 07:13:20,120
+  2027-01-04 07:15:30,1020
+  2027-01-04 07:17:30,120
+  2027-01-04 07:20:00,120
+  2027-01-04 07:30:00,120
+  2027-01-04 07:40:00,120
+  2027-01-04 07:50:00,120
+  2027-01-04 08:00:00,120
+  """
+
+// Midnight at the start of Monday 2027-01-04.
+const monday = 20_822 * day
+
+// A log of the same `hours` on each of some days, with a reading every five minutes. `watts_at` is
+// given the time of day.
+fn daily_log(days: Int, hours: Period, watts_at: fn(Int) -> Int) -> Text {
+  var log = "time,watts\n"
+  for date in 0..days {
+    for second in hours.start..=hours.end by 5 * minute {
+      log.add("{time_at(monday + date * day + second)},{watts_at(second)}\n")
+    }
+  }
+
+  log
+}
+
+// From 00:10 until 06:00, a fridge runs for 15 minutes in every 45.
+fn with_fridge(second: Int) -> Int {
+  is_on = second < 6 * hour and 10 * minute <= second % (45 * minute) < 25 * minute
+  if is_on { 180 } else { 80 }
+}
+
+test "a label that's a little off doesn't name a larger run nearby" with scenarios {
+  with_tool(() => {
+    outcome = labeled_with("toaster,2027-01-04 {each("07:16", "07:16:30")}", breakfast)
+    expect outcome.exit_code == 1 and outcome.stdout == ""
+  })
+}
+
+test "a label whose run was missed doesn't name the only run that's near" with scenarios {
+  log = daily_log(1, Period { start: 0, end: 7 * hour }, with_fridge)
+  with_tool(() => {
+    outcome = labeled_with("oven,2027-01-04 01:02", log)
+    expect outcome.exit_code == 1 and outcome.stdout == ""
+  })
+}
+
+test "a label in a run's minute, or with seconds and less than a minute off, names it"
+    with scenarios {
+  with_tool(() => {
+    expect labeled_with("toaster,2027-01-04 {each("07:15", "07:16:29")}", breakfast)
+      == CommandResult {
+        stdout: """
+          From Mon 2027-01-04 07:00 to Mon 2027-01-04 08:00
+
+          Mon 2027-01-04
+            07:10-07:13  unnamed 1  3 min  2,000 W  100 Wh
+            07:15-07:17  toaster    2 min    900 W   30 Wh  labeled
+
+          Where the energy went
+            unnamed 1    1 run  100 Wh   40%
+            toaster      1 run   30 Wh   12%
+            background          120 Wh   48%
+            unexplained           0 Wh    0%
+            metered             250 Wh  100%
+
+          Unnamed patterns
+            unnamed 1  about 2,000 W for 3 min
+
+          """,
+      }
+  })
 }
 
 test "a label with just a date isn't taken to mean midnight" with scenarios {
@@ -332,8 +413,8 @@ test "a log with no energy has no percentages" with scenarios {
 
 test "ten runs a day take one line for each date, unless --all is given" with scenarios {
   var log = "time,watts\n"
-  for hour in 10..20 {
-    log.add("2027-01-08 {hour}:00,0\n2027-01-08 {hour}:20,90\n2027-01-08 {hour}:40,0\n")
+  for at in 10..20 {
+    log.add("2027-01-08 {at}:00,0\n2027-01-08 {at}:20,90\n2027-01-08 {at}:40,0\n")
   }
 
   log.add("2027-01-08 20:00,0\n")
