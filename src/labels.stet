@@ -152,6 +152,9 @@ pub proof fn order_is_ignored(a: [Label], b: [Label], runs: [Run]) {
 pub fn labeled_run(time: Second, runs: [Run]) -> Size? {
   claim if result is some(at) { at < runs.size }
 
+  // A label never names a run that starts a minute or more from its time.
+  claim if result is some(at) { (runs[at].start() - time).abs() < 60 }
+
   // It's a run that starts within ten minutes, and one is found if there is one.
   claim if are_orderly(runs) {
     if result is some(at) {
