@@ -10,8 +10,6 @@
   since appliances on timers would otherwise be merged.
 - Who goes short where the meter showed less than overlapping runs drew together? I serve them in
   turn (see Energy), so adding a label can move watt-hours between two such runs.
-- Should a label be refused if no run starts in its minute? I allow ten minutes for a time from
-  memory. So if the oven's run was missed, its label can land on the fridge, and name all its runs.
 - May two runs of one unnamed pattern overlap? I allow it, since they may be two appliances.
 - Should a run be able to take energy from the background? It can where the meter showed less than
   it drew, as when a hob that switches every minute is one long burst in half-minute readings.
@@ -27,6 +25,7 @@
 6. A pattern that fits two appliances equally well stays unnamed.
 7. A run is never charged for more than its own bursts drew, apart from rounding.
 8. The order of the rows in the labels file changes nothing in the diary.
+9. A label never names a run that starts a minute or more from the time that was written.
 
 ## Other rules
 The log
@@ -55,8 +54,8 @@ Runs
 
 Names
 - A label means the run that starts in its minute, and the one with the most energy if several do.
-  If its seconds aren't 00, it means the nearest that starts less than a minute away. Failing that,
-  it's the one with the most energy that starts within 10 minutes. With no such run, it's refused.
+  If its seconds aren't 00, it means the nearest that starts less than a minute away. Any other
+  label is refused, even if only one run is near.
 - Names that differ in case or in direction marks are the same, and are spelled as in the label with
   the earliest time.
 - A label is refused if its name is "background", "unexplained", "metered" or like "unnamed 1".

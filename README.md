@@ -53,14 +53,15 @@ time,watts
 ```
 
 Run it once with no labels. Then, for each pattern that you recognize, copy one run's start into a
-second CSV file, and pass that with `--labels`. A time from memory may be ten minutes off. Add more
-rows for an appliance if some of its runs stay unnamed. If two runs start in one minute, a label
-means the larger, unless you give the other's seconds from the log.
+second CSV file, and pass that with `--labels`. Add more rows for an appliance if some of its runs
+stay unnamed. A label means the run that starts in its minute, and the one with the most energy if
+several do. If its seconds aren't 00, it means the nearest run that starts less than a minute away.
+Any other label is refused.
 
 ```
 appliance,start
 kettle,2027-01-06 16:03
-dishwasher,2027-01-06 22:30
+dishwasher,2027-01-06 22:27
 ```
 
 | Option | What it does |
@@ -78,6 +79,8 @@ ten-second readings takes about a second and 130 MB.
 ## What it can't see
 - Give it several days, even to ask about one night. A dishwasher's spells are only joined once it
   has run twice, and the labeled runs have to be in the same log.
+- A label is believed whenever some run starts in its minute, even if that's the fridge. So check
+  the line marked "labeled", with `--all` if its appliance is only shown as "on and off".
 - Two things that switch at the same moment make one step, so one or both runs end up unexplained.
   That happens most to small loads that stay on for hours, and far more with one-minute readings.
 - A load that switches at every reading or two looks like noise. Its bursts may be missed, along
@@ -109,9 +112,10 @@ These are proved of the finished diary, before it's printed, for any log and lab
   src/patterns.stet, but measuring a run's power and length, grouping runs into patterns and whether
   that formula suits real appliances are only tested.
 - **A label is never contradicted.** Whatever the scores, no run in a labeled run's pattern has
-  another appliance's name. So a pattern with examples of two appliances stays unnamed. A label's
-  run starts within ten minutes of it. If a run starts in the label's own minute, the label means
-  such a run, or with seconds, one that's at least as near. The rest of that choice is only tested.
+  another appliance's name. So a pattern with examples of two appliances stays unnamed.
+- **A label's run starts less than a minute from it.** It starts in the label's minute, or if the
+  label's seconds aren't 00, it's the nearest. A label with no such run is refused. Choosing by
+  energy among several is only tested, and so is reading the label's time by the log's clock.
 - **The order of the labels decides nothing.** Any two orders that get a diary get the same one.
 
 Only tested: reading the files and parsing times and numbers, choosing the period, printing the

@@ -4,10 +4,7 @@ import ./naming { Examples }
 import ./runs { Run, are_orderly }
 import ./units { Second, minute }
 
-// How far off a remembered time may be.
-const reach = 10 * minute
-
-// Says that an appliance was switched on at about this time. `line` is for messages.
+// Says that an appliance was switched on at this time. `line` is for messages.
 pub data Label { line: Int, appliance: Text, start: Second }
 
 pub data Appliance { name: Text, examples: Examples }
@@ -147,44 +144,43 @@ pub proof fn order_is_ignored(a: [Label], b: [Label], runs: [Run]) {
   prove sightings(a) == sightings(b)
 }
 
-// A time that's copied from the diary names the minute in which its run starts. One from memory is
-// rougher, and is more likely to mean a large load than the fridge that happened to start nearer.
+// A time that's copied from the diary names the minute in which its run starts. The log can't say
+// what a rougher one means, so that has no run.
 pub fn labeled_run(time: Second, runs: [Run]) -> Size? {
   claim if result is some(at) { at < runs.size }
 
   // A label never names a run that starts a minute or more from its time.
   claim if result is some(at) { (runs[at].start() - time).abs() < 60 }
 
-  // It's a run that starts within ten minutes, and one is found if there is one.
-  claim if are_orderly(runs) {
-    if result is some(at) {
-      (runs[at].start() - time).abs() <= 600
-    } else {
-      every run in runs { (run.start() - time).abs() > 600 }
-    }
+  // It's a run that the label can mean, and one is found if there is one.
+  claim if result is some(at) { can_mean(time, runs[at].start()) }
+  claim if are_orderly(runs) and result is none {
+    every run in runs { not can_mean(time, run.start()) }
   }
 
-  // If a run starts in the label's minute, so does the label's run. For a label that has seconds,
-  // its run is at least as near as that one.
-  claim if are_orderly(runs) and result is some(at) {
+  // For a label that has seconds, it's the nearest.
+  claim if are_orderly(runs) and result is some(at) and time.floor_mod(60) != 0 {
     every run in runs {
-      if run.start().floor_div(60) == time.floor_div(60) {
-        if time.floor_mod(60) == 0 {
-          runs[at].start().floor_div(60) == time.floor_div(60)
-        } else {
-          (runs[at].start() - time).abs() <= (run.start() - time).abs()
-        }
-      }
+      (runs[at].start() - time).abs() <= (run.start() - time).abs()
     }
   }
 
-  first = runs.partition_point(run => run.start() < time - reach)
-  end = runs.partition_point(run => run.start() <= time + reach)
+  first = runs.partition_point(run => run.start() < time - minute)
+  end = runs.partition_point(run => run.start() <= time + minute)
   best = try runs[first..end].find_max_by(run => {
     (nearness(time, run.start()), run.bursts.sum(burst => burst.watts * burst.seconds()))
   })
 
-  first + best
+  if nearness(time, runs[first + best].start()) > 0 { first + best } else { none }
+}
+
+// The run starts in the label's minute, or if the label has seconds, less than a minute away.
+spec fn can_mean(time: Int, start: Int) -> Bool {
+  if time.floor_mod(60) == 0 {
+    start.floor_div(60) == time.floor_div(60)
+  } else {
+    (start - time).abs() < 60
+  }
 }
 
 // How well a label's time picks out a run's start, or 0 if it doesn't. A time with no seconds fits

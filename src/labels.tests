@@ -1,20 +1,29 @@
+import ./bursts { Burst }
 import ./sketches { runs_of }
 
-test "a label means the run in its minute, or else the largest nearby" {
+// A run of three minutes for each (first second, watts).
+fn runs_at(sketches: [(Int, Int)]) -> List<Run> {
+  sketches.map(((start, watts)) => {
+    Run { bursts: [Burst { on: 0, off: 1, start, end: start + 3 * minute, watts }] }
+  })
+}
+
+test "a label means the run in its minute, and no other nearby" {
   runs = runs_of([(100, 15, 90), (105, 3, 2000), (200, 3, 2000)])
-  expect [89, 90, 100, 101, 115, 116].map(at => labeled_run(at * minute, runs) else -1)
-    == [-1, 0, 0, 1, 1, -1]
+  expect [89, 90, 99, 100, 101, 105, 115, 116].map(at => labeled_run(at * minute, runs) else -1)
+    == [-1, -1, -1, 0, -1, 1, -1, -1]
 }
 
 test "a label's minute ends before the next, and largest means in energy" {
-  expect labeled_run(0, runs_of([(1, 3, 900), (5, 3, 2000)])) == 1
-  expect labeled_run(0, runs_of([(2, 3, 2000), (5, 60, 200)])) == 1
+  expect labeled_run(0, runs_at([(-1, 2000), (59, 900), (60, 2000)])) == 1
+  expect labeled_run(0, runs_at([(0, 900), (59, 2000)])) == 1
+  expect labeled_run(0, runs_of([(0, 3, 2000), (0, 60, 200)])) == 1
 }
 
 test "a label that has seconds means the nearest run, if that's less than a minute away" {
   runs = runs_of([(10, 15, 90), (11, 3, 900), (15, 3, 2000)])
   expect [539, 541, 629, 631, 719, 721].map(time => labeled_run(time, runs) else -1)
-    == [2, 0, 0, 1, 1, 2]
+    == [-1, 0, 0, 1, 1, -1]
 }
 
 test "names that differ only in case are one appliance" {

@@ -73,7 +73,7 @@ fn run(options: Options) -> Text {
 
   compiled = diary.compile(log, known, period, options.min_step) catch NoRun { label } {
     file = options.labels else panic("the label came from this file")
-    message = "no run starts within 10 minutes of this label for {label.appliance}"
+    message = "no run starts at the time of this label for {label.appliance}"
     fail refusal_at(file.text(), BadInput { line: label.line, message })
   }
 

@@ -32,7 +32,7 @@ const evening = """
 
 test "the diary lists the runs by day, and then where the energy went" with scenarios {
   with_tool(() => {
-    write_file("labels.csv", "appliance,start\nkettle,2027-01-08 23:52\nfridge,2027-01-08 23:40\n")
+    write_file("labels.csv", "appliance,start\nkettle,2027-01-08 23:55\nfridge,2027-01-08 23:40\n")
     expect run_command("- --labels labels.csv", input: evening) == CommandResult {
       stdout: """
         From Fri 2027-01-08 23:30 to Sat 2027-01-09 02:00
@@ -132,7 +132,7 @@ test "a bad label is refused, with its line" with scenarios {
   (row, message) = each(
     (" ,2027-01-08 07:10", "the appliance has no name"),
     ("kettle,07:10", "the time should look like 2027-01-08 21:30:00"),
-    ("oven,2027-01-08 18:00", "no run starts within 10 minutes of this label for oven"),
+    ("oven,2027-01-08 18:00", "no run starts at the time of this label for oven"),
   )
   with_tool(() => {
     write_file("labels.csv", "appliance,start\n{row}\n")
@@ -256,11 +256,12 @@ test "however its date is written, a label is accepted just if it has a time of 
     ("2027008", ["T00", "T0000"]),
     ("2027W015", ["T00", "T0000"]),
   )
+  log = small_hours.replace("00:02,", "00:00:30,").replace("00:17,", "00:15:30,")
   with_tool(() => {
-    expect labeled_with("fridge,{date}").exit_code == 1
+    expect labeled_with("fridge,{date}", log).exit_code == 1
     for midnight in midnights {
-      expect rows(labeled_with("fridge,{date}{midnight}"))[3]
-        == "00:02-00:17 fridge 15 min 90 W 23 Wh labeled"
+      expect rows(labeled_with("fridge,{date}{midnight}", log))[3]
+        == "00:00-00:15 fridge 15 min 90 W 23 Wh labeled"
     }
   })
 }

@@ -18,7 +18,7 @@ awk 'BEGIN {
   print "2027-01-01 00:00:00,100"
 }' > year.csv
 
-printf 'appliance,start\nfridge,2026-01-01 00:10\ndishwasher,2026-06-01 21:00\n' > labels.csv
+printf 'appliance,start\nfridge,2026-01-01 00:10\ndishwasher,2026-06-01 21:05\n' > labels.csv
 "$PROGRAM" year.csv --labels labels.csv > out
 sed -n '/^Where the energy went/,$p' out > totals
 
