@@ -56,6 +56,8 @@ Names
 - A label means the run that starts in its minute, and the one with the most energy if several do.
   If its seconds aren't 00, it means the nearest that starts less than a minute away. Any other
   label is refused, even if only one run is near.
+- Every label that has no run is reported at once, in the order of the lines. Any other mistake in
+  the file is reported first, and alone.
 - Names that differ in case or in direction marks are the same, and are spelled as in the label with
   the earliest time.
 - A label is refused if its name is "background", "unexplained", "metered" or like "unnamed 1".

@@ -9,7 +9,8 @@ pub data Label { line: Int, appliance: Text, start: Second }
 
 pub data Appliance { name: Text, examples: Examples }
 
-pub data NoRun { label: Label }
+// The labels that have no run, in the order in which they were given.
+pub data NoRun { labels: List<Label> }
 
 // Returns the appliances in the order of their earliest labels, and spelled as they are there.
 pub fn appliances(labels: [Label], runs: [Run]) -> List<Appliance> {
@@ -44,9 +45,8 @@ pub fn appliances(labels: [Label], runs: [Run]) -> List<Appliance> {
     }
   }
 
-  for label in labels {
-    if labeled_run(label.start, runs) is none { fail NoRun { label } }
-  }
+  unmatched = labels.filter(label => labeled_run(label.start, runs) is none)
+  if not unmatched.is_empty() { fail NoRun { labels: unmatched } }
 
   prove every label in labels { sightings(labels).has((label.start, label.appliance)) }
   prove every sighting in sightings(labels) {

@@ -36,5 +36,5 @@ test "names that differ only in case are one appliance" {
   expect appliances(labels, runs)
     == [Appliance { name: "Kettle", examples: [0, 2] }, Appliance { name: "fridge", examples: [1] }]
   expect appliances(labels.reversed(), runs) == appliances(labels, runs)
-  expect appliances(labels, runs[..2]) fails NoRun { label: Label { line: 4, .. } }
+  expect appliances(labels, runs[..2]) fails NoRun { labels: [Label { line: 4, .. }] }
 }

@@ -30,8 +30,16 @@ type Interval = Duration where it >= 1s, "should be at least 1s"
 // Why there's no diary, in words for the user.
 data Refusal { message: Text }
 
+// Several reasons, which are reported together.
+data Refusals { all: List<Refusal> }
+
 fn refusal_at(file_name: Str, problem: BadInput) -> Refusal {
   Refusal { message: "{file_name}: line {problem.line}: {problem.message}" }
+}
+
+fn refusal_of_label(file_name: Str, label: Label) -> Refusal {
+  message = "no run starts at the time of this label for {label.appliance}"
+  refusal_at(file_name, BadInput { line: label.line, message })
 }
 
 // The part of the log that the diary covers. Runs and patterns are still found in all of it.
@@ -71,10 +79,9 @@ fn run(options: Options) -> Text {
     }
   }
 
-  compiled = diary.compile(log, known, period, options.min_step) catch NoRun { label } {
-    file = options.labels else panic("the label came from this file")
-    message = "no run starts at the time of this label for {label.appliance}"
-    fail refusal_at(file.text(), BadInput { line: label.line, message })
+  compiled = diary.compile(log, known, period, options.min_step) catch NoRun(no_run) {
+    file = options.labels else panic("the labels came from this file")
+    fail Refusals { all: no_run.labels.map(label => refusal_of_label(file.text(), label)) }
   }
 
   report.text(compiled, log.clock, options.all)
@@ -84,11 +91,17 @@ fn report_error(exit_code: u8, message: Str) -> u8 {
   io.report(exit_code, "whatran: {system.unquoted_line(message)}")
 }
 
+fn report_refusals(refusals: [Refusal]) -> u8 {
+  for refusal in refusals { _ = report_error(1, refusal.message) }
+  1
+}
+
 fn main() -> u8 {
   options = cli.read<Options>("whatran") catch e { return cli.report(e) }
   output = run(options) catch e {
     return match e {
-      Refusal(refusal) => report_error(1, refusal.message)
+      Refusal(refusal) => report_refusals([refusal])
+      Refusals(refusals) => report_refusals(refusals.all)
       io.Error(reason) => report_error(2, "{reason}")
     }
   }

@@ -212,6 +212,23 @@ test "a label whose run was missed doesn't name the only run that's near" with s
   })
 }
 
+test "every label that has no run is reported, in the order of the lines" with scenarios {
+  labels = "oven,2027-01-04 07:45\ntoaster,2027-01-04 07:15\nkettle,2027-01-04 07:09"
+  with_tool(() => {
+    expect labeled_with(labels, breakfast) == CommandResult {
+      exit_code: 1,
+      stderr: """
+        whatran: labels.csv: line 2: no run starts at the time of this label for oven
+        whatran: labels.csv: line 4: no run starts at the time of this label for kettle
+
+        """,
+    }
+
+    expect labeled_with("{labels}\niron,noon", breakfast)
+      == refused("labels.csv: line 5: the time should look like 2027-01-08 21:30:00")
+  })
+}
+
 test "a label in a run's minute, or with seconds and less than a minute off, names it"
     with scenarios {
   with_tool(() => {
