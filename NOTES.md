@@ -26,6 +26,7 @@
 7. A run is never charged for more than its own bursts drew, apart from rounding.
 8. The order of the rows in the labels file changes nothing in the diary.
 9. A label never names a run that starts a minute or more from the time that was written.
+10. A time that's offered for a label, pasted in as it's printed, means the run it was offered for.
 
 ## Other rules
 The log
@@ -58,6 +59,10 @@ Names
   label is refused, even if only one run is near.
 - Every label that has no run is reported at once, in the order of the lines. Any other mistake in
   the file is reported first, and alone.
+- A refused label is offered each run that starts within 10 minutes of it, in order of time, even
+  outside the diary's period. The time has an offset if the log's times do.
+- A run is offered at its start, unless that's on the minute and would mean a larger run. Then the
+  time is a second later, and the line says so.
 - Names that differ in case or in direction marks are the same, and are spelled as in the label with
   the earliest time.
 - A label is refused if its name is "background", "unexplained", "metered" or like "unnamed 1".

@@ -56,12 +56,19 @@ Run it once with no labels. Then, for each pattern that you recognize, copy one 
 second CSV file, and pass that with `--labels`. Add more rows for an appliance if some of its runs
 stay unnamed. A label means the run that starts in its minute, and the one with the most energy if
 several do. If its seconds aren't 00, it means the nearest run that starts less than a minute away.
-Any other label is refused.
+Any other label is refused, and the message offers the runs that start within ten minutes of it.
+Paste one of those times into the label, as it's printed, to mean that run.
 
 ```
 appliance,start
 kettle,2027-01-06 16:03
 dishwasher,2027-01-06 22:27
+```
+
+```
+whatran: labels.csv: line 2: no run starts at the time of this label for toaster. Runs that start within 10 minutes:
+  2027-01-04 07:10:20  2,000 W  3 min
+  2027-01-04 07:15:30    900 W  2 min
 ```
 
 | Option | What it does |
@@ -116,6 +123,9 @@ These are proved of the finished diary, before it's printed, for any log and lab
 - **A label's run starts less than a minute from it.** It starts in the label's minute, or if the
   label's seconds aren't 00, it's the nearest. A label with no such run is refused. Choosing by
   energy among several is only tested, and so is reading the label's time by the log's clock.
+- **Every label that has no run is reported,** in order, with just the runs that start within ten
+  minutes of it. That each offered time means its own run is checked on every call, and the program
+  would stop rather than offer one that didn't. Printing it and reading it back are only tested.
 - **The order of the labels decides nothing.** Any two orders that get a diary get the same one.
 
 Only tested: reading the files and parsing times and numbers, choosing the period, printing the
@@ -125,8 +135,8 @@ ten-second readings, at least 98% of the named runs are right, and each applianc
 20%. It hasn't been tried on a real meter's log.
 
 It isn't proved that the program always finishes with a diary. Indexes and arithmetic that aren't
-proved safe are checked at run time, and stop it if they fail. None of the rules above is left to a
-check at run time.
+proved safe are checked at run time, and stop it if they fail. Of the rules above, only the one
+about offered times is left to a check at run time.
 
 ## The code
 src/diary.stet takes a log through the stages: steps, bursts, cycles (with recurrence), patterns,

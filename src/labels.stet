@@ -4,18 +4,33 @@ import ./naming { Examples }
 import ./runs { Run, are_orderly }
 import ./units { Second, minute }
 
+// A label that has no run is offered those that start within this long of it.
+pub const reach = 10 * minute
+
 // Says that an appliance was switched on at this time. `line` is for messages.
 pub data Label { line: Int, appliance: Text, start: Second }
 
 pub data Appliance { name: Text, examples: Examples }
 
+// A run that a label may have meant, and a time that does mean it.
+pub data Offer { time: Second, run: Run }
+
+pub data Miss { label: Label, offers: List<Offer> }
+
 // The labels that have no run, in the order in which they were given.
-pub data NoRun { labels: List<Label> }
+pub data NoRun { misses: List<Miss> }
 
 // Returns the appliances in the order of their earliest labels, and spelled as they are there.
 pub fn appliances(labels: [Label], runs: [Run]) -> List<Appliance> {
   claim succeeds == every label in labels { labeled_run(label.start, runs) is not none }
   claim if succeeds { result == from_sightings(sightings(labels), runs) }
+
+  // Each label that has no run is reported, in order, with the runs near it.
+  claim if fails NoRun(no_run) {
+    no_run.misses.map(miss => miss.label)
+        == labels.filter(label => labeled_run(label.start, runs) is none)
+      and every miss in no_run.misses { miss.offers == offers_near(miss.label.start, runs) }
+  }
 
   // No two appliances have the same name.
   claim if succeeds {
@@ -46,7 +61,8 @@ pub fn appliances(labels: [Label], runs: [Run]) -> List<Appliance> {
   }
 
   unmatched = labels.filter(label => labeled_run(label.start, runs) is none)
-  if not unmatched.is_empty() { fail NoRun { labels: unmatched } }
+  misses = unmatched.map(label => Miss { label, offers: offers_near(label.start, runs) })
+  if not misses.is_empty() { fail NoRun { misses } }
 
   prove every label in labels { sightings(labels).has((label.start, label.appliance)) }
   prove every sighting in sightings(labels) {
@@ -165,8 +181,7 @@ pub fn labeled_run(time: Second, runs: [Run]) -> Size? {
     }
   }
 
-  first = runs.partition_point(run => run.start() < time - minute)
-  end = runs.partition_point(run => run.start() <= time + minute)
+  (first, end) = starting_near(time, minute, runs)
   best = try runs[first..end].find_max_by(run => {
     (nearness(time, run.start()), run.bursts.sum(burst => burst.watts * burst.seconds()))
   })
@@ -188,4 +203,40 @@ spec fn can_mean(time: Int, start: Int) -> Bool {
 fn nearness(time: Second, start: Second) -> Int {
   if time.floor_mod(minute) != 0 { return max(minute - (start - time).abs(), 0) }
   if time <= start < time + minute { 1 } else { 0 }
+}
+
+// The first position of the runs that start within `seconds` of `time`, and the one after the last.
+fn starting_near(time: Second, seconds: Size, runs: [Run]) -> (Size, Size) {
+  first = runs.partition_point(run => run.start() < time - seconds)
+  end = runs.partition_point(run => run.start() <= time + seconds)
+  (first, end)
+}
+
+fn offers_near(time: Second, runs: [Run]) -> List<Offer> {
+  // Each time that's offered means the very run that it's offered for.
+  claim every offer in result {
+    labeled_run(offer.time, runs) is some(at) and runs[at] == offer.run
+  }
+
+  // They're just the runs that start within ten minutes.
+  claim if are_orderly(runs) {
+    every run in runs {
+      result.any(offer => offer.run == run) == ((run.start() - time).abs() <= 600)
+    }
+  }
+
+  (first, end) = starting_near(time, reach, runs)
+  List.filled_by(end - first, at => {
+    Offer { time: time_that_means(first + at, runs), run: runs[first + at] }
+  })
+}
+
+// This is the run's start, unless that's on the minute and would mean a larger run in that minute.
+// Then it's a second later.
+fn time_that_means(at: Size, runs: [Run]) -> Second {
+  claim labeled_run(result, runs) == at
+
+  start = runs[at].start()
+  [start, start + 1].first_where(time => labeled_run(time, runs) == at)
+    else panic("a level lasts 15 seconds, so no other run starts this near")
 }

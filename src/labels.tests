@@ -36,5 +36,13 @@ test "names that differ only in case are one appliance" {
   expect appliances(labels, runs)
     == [Appliance { name: "Kettle", examples: [0, 2] }, Appliance { name: "fridge", examples: [1] }]
   expect appliances(labels.reversed(), runs) == appliances(labels, runs)
-  expect appliances(labels, runs[..2]) fails NoRun { labels: [Label { line: 4, .. }] }
+  expect appliances(labels, runs[..2]) fails NoRun {
+    misses: [Miss { label: Label { line: 4, .. }, .. }],
+  }
+}
+
+test "the runs that start within ten minutes either way are offered, in order of time" {
+  runs = runs_at([(-601, 90), (-586, 2000), (100, 90), (599, 900), (614, 90)])
+  expect offers_near(-1, runs).map(offer => offer.time) == [-601, -586, 100, 599]
+  expect offers_near(13, runs).map(offer => offer.time) == [-586, 100, 599]
 }

@@ -4,11 +4,11 @@ import io
 import system
 import ./diary
 import ./input { BadInput }
-import ./labels { Label, NoRun }
+import ./labels { Label, Miss, NoRun }
 import ./meter { PowerLog }
 import ./report
-import ./units { Period, max_watts }
-import ./wall_clock { WrittenTime }
+import ./units { Period, max_watts, minute }
+import ./wall_clock { WallClock, WrittenTime }
 
 // Works out which appliances ran, and what they used, from a home's power log.
 data Options {
@@ -27,8 +27,8 @@ Options is cli.Cli { log as "LOG", from as "--from TIME", to as "--to TIME" }
 type StepSize = Int where 1 <= it <= max_watts
 type Interval = Duration where it >= 1s, "should be at least 1s"
 
-// Why there's no diary, in words for the user.
-data Refusal { message: Text }
+// Why there's no diary, in words for the user. Any lines of `details` go below the message.
+data Refusal { message: Text, details: Text = "" }
 
 // Several reasons, which are reported together.
 data Refusals { all: List<Refusal> }
@@ -37,9 +37,18 @@ fn refusal_at(file_name: Str, problem: BadInput) -> Refusal {
   Refusal { message: "{file_name}: line {problem.line}: {problem.message}" }
 }
 
-fn refusal_of_label(file_name: Str, label: Label) -> Refusal {
-  message = "no run starts at the time of this label for {label.appliance}"
-  refusal_at(file_name, BadInput { line: label.line, message })
+fn refusal_of_label(file_name: Str, miss: Miss, clock: WallClock) -> Refusal {
+  (name, nearby) = (miss.label.appliance, "within {labels.reach / minute} minutes")
+  message = if miss.offers.is_empty() {
+    "no run starts {nearby} of this label for {name}"
+  } else {
+    "no run starts at the time of this label for {name}. Runs that start {nearby}:"
+  }
+
+  Refusal {
+    ..refusal_at(file_name, BadInput { line: miss.label.line, message }),
+    details: report.offers_table(miss.offers, clock),
+  }
 }
 
 // The part of the log that the diary covers. Runs and patterns are still found in all of it.
@@ -81,7 +90,7 @@ fn run(options: Options) -> Text {
 
   compiled = diary.compile(log, known, period, options.min_step) catch NoRun(no_run) {
     file = options.labels else panic("the labels came from this file")
-    fail Refusals { all: no_run.labels.map(label => refusal_of_label(file.text(), label)) }
+    fail Refusals { all: no_run.misses.map(miss => refusal_of_label(file.text(), miss, log.clock)) }
   }
 
   report.text(compiled, log.clock, options.all)
@@ -92,7 +101,11 @@ fn report_error(exit_code: u8, message: Str) -> u8 {
 }
 
 fn report_refusals(refusals: [Refusal]) -> u8 {
-  for refusal in refusals { _ = report_error(1, refusal.message) }
+  for refusal in refusals {
+    _ = report_error(1, refusal.message)
+    for line in refusal.details.lines() { io.print_error("  {line}") }
+  }
+
   1
 }
 

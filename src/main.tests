@@ -132,7 +132,7 @@ test "a bad label is refused, with its line" with scenarios {
   (row, message) = each(
     (" ,2027-01-08 07:10", "the appliance has no name"),
     ("kettle,07:10", "the time should look like 2027-01-08 21:30:00"),
-    ("oven,2027-01-08 18:00", "no run starts at the time of this label for oven"),
+    ("oven,2027-01-08 18:00", "no run starts within 10 minutes of this label for oven"),
   )
   with_tool(() => {
     write_file("labels.csv", "appliance,start\n{row}\n")
@@ -184,7 +184,8 @@ fn daily_log(days: Int, hours: Period, watts_at: fn(Int) -> Int) -> Text {
   var log = "time,watts\n"
   for date in 0..days {
     for second in hours.start..=hours.end by 5 * minute {
-      log.add("{time_at(monday + date * day + second)},{watts_at(second)}\n")
+      written = WrittenTime { on_clock: monday + date * day + second, offset: none }
+      log.add("{written},{watts_at(second)}\n")
     }
   }
 
@@ -197,10 +198,16 @@ fn with_fridge(second: Int) -> Int {
   if is_on { 180 } else { 80 }
 }
 
+// The first cell of each line that offers a run.
+fn offered_times(outcome: CommandResult) -> List<Text> {
+  outcome.stderr.lines().filter_map(line => "{(try line.strip_prefix("  ")).cut_text("  ").0}")
+}
+
 test "a label that's a little off doesn't name a larger run nearby" with scenarios {
   with_tool(() => {
     outcome = labeled_with("toaster,2027-01-04 {each("07:16", "07:16:30")}", breakfast)
     expect outcome.exit_code == 1 and outcome.stdout == ""
+    expect offered_times(outcome) == ["2027-01-04 07:10:20", "2027-01-04 07:15:30"]
   })
 }
 
@@ -209,6 +216,7 @@ test "a label whose run was missed doesn't name the only run that's near" with s
   with_tool(() => {
     outcome = labeled_with("oven,2027-01-04 01:02", log)
     expect outcome.exit_code == 1 and outcome.stdout == ""
+    expect offered_times(outcome) == ["2027-01-04 00:55:00"]
   })
 }
 
@@ -218,14 +226,59 @@ test "every label that has no run is reported, in the order of the lines" with s
     expect labeled_with(labels, breakfast) == CommandResult {
       exit_code: 1,
       stderr: """
-        whatran: labels.csv: line 2: no run starts at the time of this label for oven
-        whatran: labels.csv: line 4: no run starts at the time of this label for kettle
+        whatran: labels.csv: line 2: no run starts within 10 minutes of this label for oven
+        whatran: labels.csv: line 4: no run starts at the time of this label for kettle. Runs that start within 10 minutes:
+          2027-01-04 07:10:20  2,000 W  3 min
+          2027-01-04 07:15:30    900 W  2 min
 
         """,
     }
 
     expect labeled_with("{labels}\niron,noon", breakfast)
       == refused("labels.csv: line 5: the time should look like 2027-01-08 21:30:00")
+  })
+}
+
+test "a run that starts on the minute, before a larger one, is offered a second late"
+    with scenarios {
+  log = """
+    time,watts
+    2027-01-08 07:00:00,0
+    2027-01-08 07:10:00,90
+    2027-01-08 07:10:15,2090
+    2027-01-08 07:13:15,90
+    2027-01-08 07:25:00,0
+    2027-01-08 07:30:00,0
+    """
+  with_tool(() => {
+    expect labeled_with("fridge,2027-01-08 07:12", log).stderr.lines()[1..] == [
+      "  2027-01-08 07:10:01     90 W  15 min  starts at 07:10:00, but that would mean a larger run",
+      "  2027-01-08 07:10:15  2,000 W   3 min",
+    ]
+    expect rows(labeled_with("fridge,2027-01-08 07:10:01", log))
+      .has("07:10-07:25 fridge 15 min 90 W 23 Wh labeled")
+    expect rows(labeled_with("kettle,2027-01-08 07:10:00", log))
+      .has("07:10-07:13 kettle 3 min 2,000 W 100 Wh labeled")
+  })
+}
+
+test "an offer has the log's offset, which tells apart the two passes of a repeated hour"
+    with scenarios {
+  log = """
+    time,watts
+    2027-10-31 02:50:00+02:00,0
+    2027-10-31 02:55:00+02:00,2000
+    2027-10-31 02:58:00+02:00,0
+    2027-10-31 02:00:00+01:00,0
+    2027-10-31 02:04:00+01:00,900
+    2027-10-31 02:06:00+01:00,0
+    2027-10-31 02:10:00+01:00,0
+    """
+  with_tool(() => {
+    expect offered_times(labeled_with("kettle,2027-10-31 02:01", log))
+      == ["2027-10-31 02:55:00+02:00", "2027-10-31 02:04:00+01:00"]
+    expect rows(labeled_with("kettle,2027-10-31 02:55:00+02:00", log))
+      .has("02:55-02:58 kettle 3 min 2,000 W 100 Wh labeled")
   })
 }
 
@@ -616,6 +669,61 @@ test "with any labels and period, each printed total is that of its own rows" (
       name = total.words().list()[..if total.starts_with("unnamed") { 2 } else { 1 }].join(" ")
       own = printed[..middle].filter(row => row.contains(" {name} "))
       expect own.filter_map(row => amount_in(row)).sum() == amount_in(total)
+    }
+  })
+}
+
+// The seconds that a clock is ahead of UTC, before and after it's changed.
+table ClockChange | before: Int? | after: Int? {
+  no_offsets      | none         | none
+  back            | 7200         | 3600
+  forward         | -12600       | -9000
+}
+
+// The clock is changed at 00:05 in UTC.
+fn ClockChange.write(self, second: Int) -> Text {
+  offset = if second < 5 * minute { @before } else { @after }
+  WrittenTime { on_clock: second + (offset else 0), offset }.text()
+}
+
+// With these, runs often start on the minute, and as near to each other as they can.
+table Beat | seconds: Int {
+  tick     | 1
+  quarter  | 15
+  half     | 30
+  whole    | 60
+}
+
+type Beats = List<(Load, Beat)> where it.size <= 20
+
+test "each time that's offered, pasted into the label, marks the run that it was offered for" (
+  switches: Beats,
+  change: ClockChange,
+) with scenarios {
+  var log = "time,watts\n{change.write(0)},60\n", now = 4 * minute, on = Set<Load>()
+  for (load, beat) in switches {
+    if on.has(load) { _ = on.swap_remove(load) } else { on.add(load) }
+    log.add("{change.write(now)},{60 + on.keys().sum(running => running.watts)}\n")
+    now += beat.seconds
+  }
+
+  // Whatever is still on is switched off, a load at a time.
+  for load in on.keys() {
+    _ = on.swap_remove(load)
+    now += minute
+    log.add("{change.write(now)},{60 + on.keys().sum(running => running.watts)}\n")
+  }
+
+  log.add("{change.write(now + minute)},60\n")
+  with_tool(() => {
+    refusal = labeled_with("pump,{change.write(3 * minute)}", log)
+    for at, pasted in offered_times(refusal) {
+      write_file("labels.csv", "appliance,start\npump,{pasted}\n")
+      printed = rows(run_command("- --labels labels.csv --all", input: log))
+
+      // Every run before it was offered too, so this is its place among the diary's runs.
+      runs = printed.filter(row => row.contains(" W ") and row.contains(" Wh"))
+      expect runs.find_where(row => row.ends_with("labeled")) == at
     }
   })
 }

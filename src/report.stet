@@ -1,6 +1,7 @@
 // Writes a diary out for people to read.
 import unicode
 import ./diary { Diary, Entry, Owner, Total, totals }
+import ./labels { Offer }
 import ./naming { Verdict }
 import ./patterns { Shape }
 import ./units { Period, day, hour, minute }
@@ -65,7 +66,7 @@ fn run_row(entry: Entry, diary: Diary, clock: WallClock) -> List<Text> {
     times(period, clock),
     diary.name(entry.owner),
     duration(period.seconds()),
-    "{entry.run.watts().with_commas()} W",
+    watts(entry.run.watts()),
     watt_hours(entry.watt_hours),
     notes.join(", "),
   ]
@@ -127,7 +128,7 @@ fn unnamed_table(owners: [Total], entries: [Entry], diary: Diary) -> Text {
 
 fn description(shape: Shape) -> Text {
   spells = if shape.bursts > 1 { "in {shape.bursts} bursts over" } else { "for" }
-  "about {shape.watts.with_commas()} W {spells} {duration(shape.seconds_overall)}"
+  "about {watts(shape.watts)} {spells} {duration(shape.seconds_overall)}"
 }
 
 // What kept a run with this verdict from having a name, if an appliance did fit it.
@@ -155,6 +156,25 @@ fn caveat_lines(diary: Diary) -> Text {
 
   lines
 }
+
+// A line for each offer, which begins with the time to paste into a label.
+pub fn offers_table(offers: [Offer], clock: WallClock) -> Text {
+  rows = offers.map(offer => offer_row(offer, clock))
+  unicode.format_table(rows, [:left, :right, :right])
+}
+
+fn offer_row(offer: Offer, clock: WallClock) -> List<Text> {
+  period = offer.run.period()
+  note = "starts at {clock.format("%T", period.start)}, but that would mean a larger run"
+  [
+    clock.in_full(offer.time),
+    watts(offer.run.watts()),
+    duration(period.seconds()),
+    if offer.time == period.start { "" } else { note },
+  ]
+}
+
+fn watts(amount: Int) -> Text { "{amount.with_commas()} W" }
 
 fn watt_hours(amount: Int) -> Text { "{amount.with_commas()} Wh" }
 

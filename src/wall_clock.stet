@@ -56,10 +56,12 @@ pub fn WallClock.observe(edit self, time: WrittenTime) {
 }
 
 // What the clock showed at `time`, in seconds since it showed the start of 1970.
-pub fn WallClock.reading(self, time: Second) -> Int {
-  if @settings.is_empty() { return time }
+pub fn WallClock.reading(self, time: Second) -> Int { time + (@offset_at(time) else 0) }
+
+fn WallClock.offset_at(self, time: Second) -> Int? {
+  if @settings.is_empty() { return none }
   later = @settings.partition_point(setting => setting.since <= time)
-  time + @settings[max(later - 1, 0)].offset
+  @settings[max(later - 1, 0)].offset
 }
 
 // The second that a person means by `time`. With no offset, it's a reading of this clock, and the
@@ -84,6 +86,13 @@ pub fn WallClock.format(self, pattern: Str, time: Second) -> Text {
   zone.format(pattern, Moment.from_seconds(@reading(time)))
 }
 
+// Writes `time` so that it's read back as the same second, even in an hour that the clock repeats.
+pub fn WallClock.in_full(self, time: Second) -> Text {
+  shown = @format("%F %T", time)
+  seconds = @offset_at(time) else return shown
+  shown + zone.Offset { seconds, name: "" }.format("%:z", Moment.epoch())
+}
+
 fn second_of(moment: Moment) -> Second { moment.ms().floor_div(1000) }
 
 test "times are read with or without seconds and an offset" {
@@ -97,6 +106,14 @@ test "times are read with or without seconds and an offset" {
 test "a time is written as it was read" {
   text = each("2027-01-08T21:30:05", "2027-01-08T21:30:05-03:30")
   expect WrittenTime.parse(text)?.text() == text
+}
+
+test "a time is written in full as the log wrote it, even at the calendar's ends" {
+  text = each("2027-01-08 21:30:05", "0000-01-01 00:10:00+01:00", "9999-12-31 23:50:00-03:30")
+  time = WrittenTime.parse(text) else panic("that's a time")
+  var clock = WallClock()
+  clock.observe(time)
+  expect clock.in_full(time.second()) == text
 }
 
 test "times are shown and meant with the offset that the log had then" {
