@@ -282,6 +282,41 @@ test "an offer has the log's offset, which tells apart the two passes of a repea
   })
 }
 
+// The clocks go forward while the log is silent. A toaster starts at 06:30, and a kettle at 07:30.
+const spring_morning = """
+  time,watts
+  2027-03-28 01:40:00+01:00,0
+  2027-03-28 01:50:00+01:00,0
+  2027-03-28 06:30:20+02:00,900
+  2027-03-28 06:32:20+02:00,0
+  2027-03-28 07:30:10+02:00,2000
+  2027-03-28 07:33:10+02:00,0
+  2027-03-28 07:40:00+02:00,0
+  """
+
+test "a label just before the first reading of summer time doesn't name a run an hour later"
+    with scenarios {
+  with_tool(() => {
+    write_file("labels.csv", "appliance,start\ntoaster,2027-03-28 06:30\n")
+    expect rows(run_command("- --labels labels.csv --max-gap 6h", input: spring_morning))[3]
+      == "06:30-06:32 toaster 2 min 900 W 30 Wh labeled"
+  })
+}
+
+test "a label in the hour that the clocks skip doesn't name a run an hour later" with scenarios {
+  log = """
+    time,watts
+    2027-03-28 01:50+01:00,0
+    2027-03-28 03:00+02:00,0
+    2027-03-28 03:10+02:00,2000
+    2027-03-28 03:13+02:00,0
+    2027-03-28 03:20+02:00,0
+    """
+  with_tool(() => {
+    expect labeled_with("kettle,2027-03-28 02:10", log).exit_code == 1
+  })
+}
+
 test "a label in a run's minute, or with seconds and less than a minute off, names it"
     with scenarios {
   with_tool(() => {
