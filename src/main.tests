@@ -721,6 +721,33 @@ fn ClockChange.write(self, second: Int) -> Text {
   WrittenTime { on_clock: second + (offset else 0), offset }.text()
 }
 
+test "however the clocks change, a label marks a run just if the diary shows one in its minute"
+    with scenarios {
+  // A run starts every ten minutes, apart from a silence in which the clock is changed.
+  (change, silence) = (each(ClockChange.all), each(0, 30, 90) * minute)
+  var log = "time,watts\n{change.write(-80 * minute)},0\n"
+  for start in -70 * minute + 20..3 * hour by 10 * minute {
+    if 5 * minute <= start < 5 * minute + silence { continue }
+    watts = 1000 + start.floor_mod(20 * minute)  // Two loads take turns, so they make no cycle.
+    log.add("{change.write(start)},{watts}\n{change.write(start + 30)},0\n")
+  }
+
+  log.add("{change.write(3 * hour)},0\n")
+  with_tool(() => {
+    command = "- --all --max-gap 2h"
+    shown = rows(run_command(command, input: log))
+    for second in -20 * minute..3 * hour by 10 * minute {
+      written = WrittenTime { on_clock: second + (change.before else 0), offset: none }.text()
+      write_file("labels.csv", "appliance,start\npump,{written}\n")
+      marked = rows(run_command("{command} --labels labels.csv", input: log))
+        .filter(row => row.ends_with("labeled"))
+      start = "{written[11..16]}-"
+      expect marked.all(row => row.starts_with(start))
+      expect marked.size == if shown.any(row => row.starts_with(start)) { 1 } else { 0 }
+    }
+  })
+}
+
 // With these, runs often start on the minute, and as near to each other as they can.
 table Beat | seconds: Int {
   tick     | 1
