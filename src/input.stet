@@ -31,7 +31,8 @@ pub fn read_labels(take file: io.Reader, clock: WallClock) -> List<Label> {
 
     time = WrittenTime.parse_with_time_of_day(start)
       else fail BadInput { line, message: BadReading.not_a_time.message }
-    found.push(Label { line, appliance, start: clock.second_meant_by(time) })
+    (second, same_offset) = clock.locate(time)
+    found.push(Label { line, appliance, start: second, same_offset })
   })
 
   found

@@ -2,13 +2,14 @@
 import unicode
 import ./naming { Examples }
 import ./runs { Run, are_orderly }
-import ./units { Second, minute }
+import ./units { Period, Second, minute }
 
 // A label that has no run is offered those that start within this long of it.
 pub const reach = 10 * minute
 
-// Says that an appliance was switched on at this time. `line` is for messages.
-pub data Label { line: Int, appliance: Text, start: Second }
+// Says that an appliance was switched on at this time. `line` is for messages. If the time took its
+// offset from the log, `same_offset` is the part of the log that has that offset.
+pub data Label { line: Int, appliance: Text, start: Second, same_offset: Period? = none }
 
 pub data Appliance { name: Text, examples: Examples }
 
@@ -22,13 +23,12 @@ pub data NoRun { misses: List<Miss> }
 
 // Returns the appliances in the order of their earliest labels, and spelled as they are there.
 pub fn appliances(labels: [Label], runs: [Run]) -> List<Appliance> {
-  claim succeeds == every label in labels { labeled_run(label.start, runs) is not none }
+  claim succeeds == every label in labels { label.has_run(runs) }
   claim if succeeds { result == from_sightings(sightings(labels), runs) }
 
   // Each label that has no run is reported, in order, with the runs near it.
   claim if fails NoRun(no_run) {
-    no_run.misses.map(miss => miss.label)
-        == labels.filter(label => labeled_run(label.start, runs) is none)
+    no_run.misses.map(miss => miss.label) == labels.filter(label => not label.has_run(runs))
       and every miss in no_run.misses { miss.offers == offers_near(miss.label.start, runs) }
   }
 
@@ -60,7 +60,7 @@ pub fn appliances(labels: [Label], runs: [Run]) -> List<Appliance> {
     }
   }
 
-  unmatched = labels.filter(label => labeled_run(label.start, runs) is none)
+  unmatched = labels.filter(label => not label.has_run(runs))
   misses = unmatched.map(label => Miss { label, offers: offers_near(label.start, runs) })
   if not misses.is_empty() { fail NoRun { misses } }
 
@@ -70,6 +70,15 @@ pub fn appliances(labels: [Label], runs: [Run]) -> List<Appliance> {
   }
 
   from_sightings(sightings(labels), runs)
+}
+
+// A run across a change of the clocks doesn't count, since the diary shows it at another time.
+fn Label.has_run(self, runs: [Run]) -> Bool {
+  claim if @same_offset is none { result == (labeled_run(@start, runs) is not none) }
+
+  at = labeled_run(@start, runs) else return false
+  period = @same_offset else return true
+  period.has(runs[at].start())
 }
 
 // What a label says, without where it was written: a time, and an appliance.

@@ -40,8 +40,8 @@ pub spec fn WrittenTime.in_utc(self) -> Int {
   if @offset is some(ahead) { @on_clock - ahead } else { @on_clock }
 }
 
-// From `since` on, the clock is `offset` seconds ahead of UTC.
-data Setting { since: Second, offset: Int }
+// From `since` on, the clock is `offset` seconds ahead of UTC. It was last seen so at `last_seen`.
+data Setting { since: Second, last_seen: Second, offset: Int }
 
 // There are no settings if the log's times have no offsets.
 pub type WallClock { settings: List<Setting> = [] }
@@ -50,8 +50,11 @@ pub fn WallClock.new() -> WallClock { WallClock {} }
 
 // Learns from the log's next time.
 pub fn WallClock.observe(edit self, time: WrittenTime) {
-  if time.offset is some(offset) and @settings.last()?.offset != offset {
-    @settings.push(Setting { since: time.second(), offset })
+  offset = time.offset else return
+  if @settings.last()?.offset == offset {
+    @settings[@settings.size - 1].last_seen = time.second()
+  } else {
+    @settings.push(Setting { since: time.second(), last_seen: time.second(), offset })
   }
 }
 
@@ -70,6 +73,23 @@ pub fn WallClock.second_meant_by(self, time: WrittenTime) -> Second {
   first = @settings.first() else return time.on_clock
   current = @settings.last_where(setting => setting.since + setting.offset <= time.on_clock)
   time.on_clock - (time.offset else (current?.offset else first.offset))
+}
+
+// The second that a label means by `time`. If its offset had to come from this clock, it also
+// returns the period in which the log has that offset, since the clock read otherwise outside it.
+pub fn WallClock.locate(self, time: WrittenTime) -> (Second, Period?) {
+  if time.offset is not none or @settings.is_empty() { return (@second_meant_by(time), none) }
+  at = @settings.find_last_where(setting => setting.since + setting.offset <= time.on_clock) else 0
+  var setting = @settings[at]
+
+  // The clock was changed somewhere between two readings, so a time there goes with the nearer.
+  if @settings.get(at + 1) is some(next) {
+    after_last = time.on_clock - (setting.last_seen + setting.offset)
+    before_next = next.since + next.offset - time.on_clock
+    if before_next < after_last { setting = next }
+  }
+
+  (time.on_clock - setting.offset, Period { start: setting.since, end: setting.last_seen + 1 })
 }
 
 // From 18:00 on the day before `time` to 08:00 on its own day.
