@@ -509,6 +509,71 @@ test "a cycle of two bursts is described as one, and may end after midnight" wit
   })
 }
 
+test "in a log of a few hours a day, a fridge's spells stay separate runs" with scenarios {
+  log = daily_log(3, Period { start: 0, end: 4 * hour + 30 * minute }, with_fridge)
+  spells = [
+    "00:10-00:25", "00:55-01:10", "01:40-01:55", "02:25-02:40", "03:10-03:25", "03:55-04:10",
+  ]
+  each_day = spells.map(times => "  {times}  unnamed 1  15 min  100 W  25 Wh\n").join("")
+  with_tool(() => {
+    expect run_command("- --all", input: log) == CommandResult {
+      stdout: """
+        From Mon 2027-01-04 00:00 to Wed 2027-01-06 04:30
+
+        Mon 2027-01-04
+        {each_day}
+        Tue 2027-01-05
+        {each_day}
+        Wed 2027-01-06
+        {each_day}
+        Where the energy went
+          unnamed 1    18 runs    450 Wh   29%
+          background            1,080 Wh   71%
+          unexplained               0 Wh    0%
+          metered               1,530 Wh  100%
+
+        Unnamed patterns
+          unnamed 1  about 100 W for 15 min
+
+        The log has no readings for 39 h 00 min of this time.
+
+        """,
+    }
+  })
+}
+
+test "in a log of whole evenings, a dishwasher is one run each evening" with scenarios {
+  log = daily_log(3, Period { start: 17 * hour, end: 23 * hour }, second => {
+    if (second - 19 * hour).floor_div(minute) is 0..=14 | 55..=69 { 2100 } else { 100 }
+  })
+
+  with_tool(() => {
+    expect labeled_with("dishwasher,2027-01-04 19:00", log) == CommandResult {
+      stdout: """
+        From Mon 2027-01-04 17:00 to Wed 2027-01-06 23:00
+
+        Mon 2027-01-04
+          19:00-20:10  dishwasher  1 h 10 min  2,000 W  1,000 Wh  2 bursts, labeled
+
+        Tue 2027-01-05
+          19:00-20:10  dishwasher  1 h 10 min  2,000 W  1,000 Wh  2 bursts
+
+        Wed 2027-01-06
+          19:00-20:10  dishwasher  1 h 10 min  2,000 W  1,000 Wh  2 bursts
+
+        Where the energy went
+          dishwasher   3 runs  3,000 Wh   63%
+          background           1,800 Wh   38%
+          unexplained              0 Wh    0%
+          metered              4,800 Wh  100%
+
+        The log has no readings for 36 h 00 min of this time.
+
+        """,
+    }
+  })
+}
+
 test "a log with no energy has no percentages" with scenarios {
   with_tool(() => {
     expect rows(
