@@ -68,3 +68,52 @@ test "only the gaps within the period are reported" {
   expect compile(log, [], Period { start: 100 * minute, end: 150 * minute }, 30).unmetered_seconds
     == 30 * minute
 }
+
+fn bursts_in_each_run(readings: [(Int, Int)]) -> List<Int> {
+  whole_diary(log_of(readings), []).entries.map(entry => entry.run.bursts.size)
+}
+
+// A part of a day: a spell of 15 minutes and then a pause, or a gap in the log.
+type Piece = spell_and_short_pause | spell_and_long_pause | quiet_hour | gap
+type Pieces = List<Piece> where it.size <= 30
+
+fn readings_of(pieces: [Piece], gap_minutes: Int) -> List<(Int, Int)> {
+  var readings: List<(Int, Int)> = [(0, 80)], now = 5
+  for piece in pieces {
+    (on, off) = match piece {
+      :spell_and_short_pause => (15, 30)
+      :spell_and_long_pause => (15, 80)
+      :quiet_hour => (0, 60)
+      :gap => (0, 10)
+    }
+
+    if piece is :gap { now += gap_minutes }
+    for at in 0..on + off by 5 {
+      readings.push((now + at, if at < on { 180 } else { 80 }))
+    }
+
+    now += on + off
+  }
+
+  readings
+}
+
+test "a gap that's longer than any pause joins the same spells, however long it is" (
+  pieces: Pieces,
+) {
+  // Three such days give any pause the chance to recur.
+  days = (pieces + [Piece.gap]) + (pieces + [Piece.gap]) + pieces
+  expect bursts_in_each_run(readings_of(days, 95)) == bursts_in_each_run(readings_of(days, 1200))
+}
+
+test "a fridge's spells stay apart, whichever hours of each day are logged" {
+  (period, hours, days) = (each(30, 45, 70, 85), each(3, 5, 11, 20), each(2, 3, 5))
+  var readings = List<(Int, Int)>()
+  for at in 0..days * 1440 by 5 {
+    if at % 1440 <= hours * 60 {
+      readings.push((at, if at % period < 15 { 180 } else { 80 }))
+    }
+  }
+
+  expect bursts_in_each_run(readings).max() == 1
+}
