@@ -13,8 +13,6 @@
 - May two runs of one unnamed pattern overlap? I allow it, since they may be two appliances.
 - Should a run be able to take energy from the background? It can where the meter showed less than
   it drew, as when a hob that switches every minute is one long burst in half-minute readings.
-- Should a gap count as a rest between occasions? It does, so in a log of only a few hours each day,
-  a fridge's spells are joined into one run a day.
 
 ## Rules that must always hold
 1. The watt-hours printed for appliances, background and unexplained add up to the metered total.
@@ -27,6 +25,7 @@
 8. The order of the rows in the labels file changes nothing in the diary.
 9. A label never names a run that starts a minute or more from the time that was written.
 10. A time that's offered for a label, pasted in as it's printed, means the run it was offered for.
+11. A gap in the log never counts as time that an appliance was seen to rest.
 
 ## Other rules
 The log
@@ -54,6 +53,8 @@ Runs
   they go on for more than 12 hours.
 - Spells of one load that last at least 5 minutes are one run if the same pause, of up to 90
   minutes, recurs between them on separate occasions. A fridge's endless spells aren't joined.
+- Occasions are separated by a rest of over 3 hours. Only time that has readings counts toward it,
+  and the time on both sides of a gap adds up. A pause within a run is measured by the clock.
 
 Names
 - A label means the run that starts in its minute, and the one with the most energy if several do.

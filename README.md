@@ -86,6 +86,8 @@ ten-second readings takes about a second and 130 MB.
 ## What it can't see
 - Give it several days, even to ask about one night. A dishwasher's spells are only joined once it
   has run twice, and the labeled runs have to be in the same log.
+- Only time that has readings counts as a rest between two uses of an appliance. So in a log of very
+  few hours a day, a real cycle's spells may stay apart.
 - A label is believed whenever some run starts in its minute, even if that's the fridge. So check
   the line marked "labeled", with `--all` if its appliance is only shown as "on and off".
 - Two things that switch at the same moment make one step, so one or both runs end up unexplained.
@@ -110,6 +112,8 @@ These are proved of the finished diary, before it's printed, for any log and lab
 - **Each step is used at most once.** Steps are in order of time. A burst goes from a rise to a fall
   of similar size that's later by at most a day, with no gap in the log between them. Each burst
   that pairing makes is in exactly one run. That pairing finds the pairs it should is only tested.
+- **A gap is never a rest.** Two spells of one load are on one occasion just if at most three hours
+  of the time between them have readings. Which spells are then joined into a run is only tested.
 - **One appliance never runs twice at once.** No run is listed twice, two runs with the same
   appliance's name never overlap, and nor do the bursts of one run. Runs of one unnamed pattern may.
 - **A tie stays unnamed.** A run only has a name if that appliance's examples fit its pattern, and

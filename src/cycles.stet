@@ -1,5 +1,6 @@
 // Assembles bursts into whole cycles.
 import ./bursts { Burst }
+import ./coverage { Coverage }
 import ./patterns { is_same_load }
 import ./recurrence
 import ./runs { Run, are_orderly, can_lead, is_over_before, times_used }
@@ -12,7 +13,7 @@ const longest_train_pause = 10 * minute
 const fewest_train_bursts = 3
 
 // Returns the runs in the order in which they start.
-pub fn assemble(bursts: [Burst]) -> List<Run> {
+pub fn assemble(bursts: [Burst], coverage: Coverage) -> List<Run> {
   proved require every burst in bursts { burst.start < burst.end }
   claim are_orderly(result)
 
@@ -22,7 +23,7 @@ pub fn assemble(bursts: [Burst]) -> List<Run> {
   singles = runs.one_for_each(bursts)
   var assembled = runs.join(singles, train_leaders(singles))
   loop {
-    joined = runs.join(assembled, recurrence.leaders(assembled))
+    joined = runs.join(assembled, recurrence.leaders(assembled, coverage))
     if joined.size == assembled.size { return assembled }
     assembled = joined
   }

@@ -1,8 +1,11 @@
+import ./meter { Span }
 import ./sketches { bursts_of }
 
-// The starting minutes of each run's bursts.
-fn assembled(sketches: [(Int, Int, Int)]) -> List<List<Int>> {
-  assemble(bursts_of(sketches)).map(run => run.bursts.map(burst => burst.start / minute))
+// The starting minutes of each run's bursts. The log covers each (first minute, last minute).
+fn assembled(sketches: [(Int, Int, Int)], logged: [(Int, Int)] = [(0, 10_000)]) -> List<List<Int>> {
+  spans = logged.map(((start, end)) => Span { start: start * minute, end: end * minute, watts: 0 })
+  assemble(bursts_of(sketches), Coverage(spans))
+    .map(run => run.bursts.map(burst => burst.start / minute))
 }
 
 test "an oven's bursts are one run, without the kettle among them" {
@@ -70,6 +73,18 @@ test "a program's spells last at least 5 minutes, and are up to 90 minutes apart
   expect assembled(twice_a_day(5, 90)) == [[0, 95], [1440, 1535]]
   expect assembled(twice_a_day(4, 90)).size == 4
   expect assembled(twice_a_day(5, 91)).size == 4
+}
+
+test "a rest takes over three hours that have readings, which add up across gaps" {
+  // The first day's spells end at minute 70, and the second day's start at 1440.
+  spells = twice_a_day(15, 40)
+  expect assembled(spells, [(0, 130), (600, 660), (1379, 1600)]) == [[0, 55], [1440, 1495]]
+  expect assembled(spells, [(0, 130), (600, 660), (1380, 1600)]).size == 4
+}
+
+test "a pause is measured by the clock, so a gap neither shortens it nor breaks a program" {
+  expect assembled(twice_a_day(15, 40), [(0, 20), (50, 1600)]) == [[0, 55], [1440, 1495]]
+  expect assembled(twice_a_day(15, 100), [(0, 20), (90, 1460), (1530, 1600)]).size == 4
 }
 
 test "a pause that few of a pattern's runs keep is chance" {

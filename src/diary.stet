@@ -1,6 +1,7 @@
 // Takes a log through each stage, from steps to a diary of named runs and their energy.
 import unicode
 import ./bursts { is_sound }
+import ./coverage { Coverage }
 import ./cycles
 import ./energy { Ledger, is_fair_share, is_metered }
 import ./labels { Appliance, Label }
@@ -59,7 +60,8 @@ pub fn compile(log: PowerLog, known: [Label], period: Period, min_step: Watts) -
 
   // The diary lists each run that was found, once, in order of time.
   claim if succeeds {
-    result.runs() == cycles.assemble(bursts.pair(steps.find(log.spans, min_step)))
+    result.runs()
+      == cycles.assemble(bursts.pair(steps.find(log.spans, min_step)), Coverage(log.spans))
   }
 
   // Each burst is a rise and a later fall of similar size, with no gap in the log between them.
@@ -111,7 +113,7 @@ pub fn compile(log: PowerLog, known: [Label], period: Period, min_step: Watts) -
 
   all_steps = steps.find(log.spans, min_step)
   all_bursts = bursts.pair(all_steps)
-  all_runs = cycles.assemble(all_bursts)
+  all_runs = cycles.assemble(all_bursts, Coverage(log.spans))
   proof runs.have_same_bursts(all_runs, all_bursts)
   grouping = patterns.group(all_runs)
   appliances = labels.appliances(known, all_runs)
@@ -177,7 +179,11 @@ pub proof fn order_of_labels_is_ignored(
     first == second
   }
 
-  labels.order_is_ignored(a, b, cycles.assemble(bursts.pair(steps.find(log.spans, min_step))))
+  labels.order_is_ignored(
+    a,
+    b,
+    cycles.assemble(bursts.pair(steps.find(log.spans, min_step)), Coverage(log.spans)),
+  )
 }
 
 spec fn Diary.runs(self) -> [Run] { @entries.map(entry => entry.run) }

@@ -2,8 +2,9 @@
 //
 // They are too far apart to be joined for being close. What gives them away is that one load comes
 // back after the same pause, on one occasion after another.
+import ./coverage { Coverage, never_runs_backward }
 import ./patterns { Patterns, Shape, is_same_load }
-import ./runs { Run, can_lead, is_over_before }
+import ./runs { Run, are_orderly, can_lead, is_over_before }
 import ./units { hour, minute }
 
 const longest_pause = 90 * minute
@@ -11,10 +12,11 @@ const longest_pause = 90 * minute
 // Anything briefer is more likely someone's habit with a kettle than part of a program.
 const shortest_spell = 5 * minute
 
-// A load that stays off for longer than this has finished one occasion.
+// A load that's seen to stay off for longer than this has finished one occasion. Nobody knows what
+// ran in a gap, so only time that has readings counts.
 const rest = 3 * hour
 
-// Two runs of one load, by their positions, and the seconds between them.
+// Two runs of one load, by their positions, and the seconds between them, with any gaps.
 data Link { first: Size, second: Size, pause: Int }
 
 spec fn go_forward(links: [Link], runs: [Run]) -> Bool {
@@ -25,11 +27,11 @@ spec fn go_forward(links: [Link], runs: [Run]) -> Bool {
 
 // Returns the leader of each run, for `runs.join`. It joins runs in twos, so a program with more
 // spells takes more calls. The runs have to be in the order in which they start.
-pub fn leaders(runs: [Run]) -> List<Size> {
+pub fn leaders(runs: [Run], coverage: Coverage) -> List<Size> {
   claim can_lead(result, runs)
 
   grouping = patterns.group(runs)
-  links = links_within_occasions(runs)
+  links = links_within_occasions(runs, coverage)
   followed = Set.of(links.map(link => link.first))
   preceded = Set.of(links.map(link => link.second))
 
@@ -95,17 +97,38 @@ spec fn share_no_run(links: [Link]) -> Bool {
   }
 }
 
-fn links_within_occasions(runs: [Run]) -> List<Link> {
+fn links_within_occasions(runs: [Run], coverage: Coverage) -> List<Link> {
   claim go_forward(result, runs)
 
+  // Just the spells of one occasion are linked, so a gap never passes for a rest.
+  claim every link in result {
+    share_occasion(runs[link.first], runs[link.second], coverage)
+  }
+
+  claim if are_orderly(runs) {
+    every first in 0..runs.size { has_links(result, first, runs.size, runs, coverage) }
+  }
+
+  proof never_runs_backward(coverage)
   var links = List<Link>()
   for first, earlier in runs {
+    invariant if are_orderly(runs) {
+      every done in 0..first { has_links(links, done, runs.size, runs, coverage) }
+    }
+
     if not is_spell(earlier) { continue }
     (end, watts) = (earlier.end(), earlier.watts())
+    rested_at = coverage.seconds_before(end) + rest
     for second in first + 1..runs.size {
+      invariant if are_orderly(runs) {
+        every done in 0..first { has_links(links, done, runs.size, runs, coverage) }
+      }
+
+      invariant has_links(links, first, second, runs, coverage)
+
       later = runs[second]
+      if coverage.seconds_before(later.start()) > rested_at { break }
       pause = later.start() - end
-      if pause > rest { break }
       if pause >= 0 and is_same_load(watts, later.watts()) and is_spell(later) {
         links.push(Link { first, second, pause })
       }
@@ -113,6 +136,24 @@ fn links_within_occasions(runs: [Run]) -> List<Link> {
   }
 
   links
+}
+
+// They're spells of one load, and at most three hours of the time between them have readings.
+spec fn share_occasion(earlier: Run, later: Run, coverage: Coverage) -> Bool {
+  is_spell(earlier)
+    and is_spell(later)
+    and is_same_load(earlier.watts(), later.watts())
+    and earlier.end() <= later.start()
+    and coverage.read_before(later.start()) - coverage.read_before(earlier.end()) <= 3 * 3600
+}
+
+// The run at `first` is linked to each later one of its occasion, before the position `end`.
+spec fn has_links(links: [Link], first: Int, end: Int, runs: [Run], coverage: Coverage) -> Bool {
+  every second in first + 1..end {
+    if share_occasion(runs[first], runs[second], coverage) {
+      any link in links { link.first == first and link.second == second }
+    }
+  }
 }
 
 fn is_spell(run: Run) -> Bool { run.period().seconds() >= shortest_spell }
