@@ -1,18 +1,7 @@
 # Notes
 
 ## Open questions
-- SPEC.md gives no file formats. I chose CSV for both the log and the labeled examples.
-- Is a run that has no name appliance energy, or unexplained? I count it as an appliance's, on a
-  line of its own, so that "unexplained" is only what no run accounts for.
-- Should a run that someone labeled keep its name when its pattern is a tie? I leave it unnamed,
-  with the rest of its pattern, and the diary says which appliances tied.
-- Should a cycle include loads of other sizes, such as a pump? I join only repeats of one load,
-  since appliances on timers would otherwise be merged.
-- Who goes short where the meter showed less than overlapping runs drew together? I serve them in
-  turn (see Energy), so adding a label can move watt-hours between two such runs.
-- May two runs of one unnamed pattern overlap? I allow it, since they may be two appliances.
-- Should a run be able to take energy from the background? It can where the meter showed less than
-  it drew, as when a hob that switches every minute is one long burst in half-minute readings.
+None.
 
 ## Rules that must always hold
 1. The watt-hours printed for appliances, background and unexplained add up to the metered total.
@@ -29,6 +18,7 @@
 
 ## Other rules
 The log
+- The log and the labels are CSV.
 - A reading holds until the next. Watts are rounded to whole ones, and fractions of a second are
   dropped. Of two readings in one second, the later holds.
 - Negative power, as from solar panels, is refused. So is more than 10 MW, whose energy might
@@ -53,6 +43,7 @@ Runs
   they go on for more than 12 hours.
 - Spells of one load that last at least 5 minutes are one run if the same pause, of up to 90
   minutes, recurs between them on separate occasions. A fridge's endless spells aren't joined.
+- A cycle joins only repeats of one load, and not loads of other sizes, such as a pump.
 - Occasions are separated by a rest of over 3 hours. Only time that has readings counts toward it,
   and the time on both sides of a gap adds up. A pause within a run is measured by the clock.
 
@@ -71,15 +62,20 @@ Names
 - A label is refused if its name is "background", "unexplained", "metered" or like "unnamed 1".
 - An appliance fits a pattern that's within about 15% of an example's power, or three times its
   length. Two fit equally well if the difference is worth about 1.5% in power, or less.
+- A labeled run in a tied pattern stays unnamed, and the diary says which appliances tied.
 - A run stays unnamed if its pattern fits one appliance and the run itself is more like another.
 - Overlapping runs that fit one appliance take its name in turn, unless it's already running: first
   those that are labeled, then those most like its examples, and of equals the earlier.
+- Two runs of one unnamed pattern may overlap, since they may be two appliances.
 - Unnamed patterns are numbered in order of first appearance in the whole log.
 
 Energy
+- An unnamed run's energy is an appliance's, on a line of its own, and isn't unexplained.
 - A burst uses the mean of its two steps, but never more than the meter showed.
-- Where the meter showed less than overlapping runs drew together, the appliance with the earliest
-  label takes its share first, and unnamed runs come last.
+- Where the meter showed less than overlapping runs drew together, they're served in turn. The
+  appliance with the earliest label takes its share first, and unnamed runs come last. So adding a
+  label can move watt-hours between two such runs.
+- A run may take energy from the background, where the meter showed less than it drew.
 - A day's background is the level that the rest of the power is at or below for a tenth of the time,
   over that day (in UTC) and the 12 hours on either side.
 - Rounding is carried from run to run, so two equal runs may differ by 1 Wh.

@@ -94,6 +94,8 @@ ten-second readings takes about a second and 130 MB.
   That happens most to small loads that stay on for hours, and far more with one-minute readings.
 - A load that switches at every reading or two looks like noise. Its bursts may be missed, along
   with whatever else switches meanwhile, or be taken for one long burst.
+- A load that switches about as often as the meter reads may be overcharged, since a run may take
+  energy from the background.
 - A cycle is the bursts of one load. A washer's motor is a separate pattern from its heater, and a
   load that varies smoothly is unexplained.
 
