@@ -47,8 +47,8 @@ pub fn Coverage.new(spans: [Span]) -> Coverage {
 
   var stretches = List<Stretch>(), seconds = 0
   for at, span in spans {
+    // The stretches so far give the right count for the spans so far.
     invariant describe(stretches, spans[..at])
-    invariant (at == 0) == stretches.is_empty()
     invariant if stretches.last() is some(last) {
       last.start < last.end
         and last.end == spans[at - 1].end

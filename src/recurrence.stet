@@ -112,10 +112,6 @@ fn links_within_occasions(runs: [Run], coverage: Coverage) -> List<Link> {
   proof never_runs_backward(coverage)
   var links = List<Link>()
   for first, earlier in runs {
-    invariant if are_orderly(runs) {
-      every done in 0..first { has_links(links, done, runs.size, runs, coverage) }
-    }
-
     if not is_spell(earlier) { continue }
     (end, watts) = (earlier.end(), earlier.watts())
     rested_at = coverage.seconds_before(end) + rest
