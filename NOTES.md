@@ -26,8 +26,8 @@ The log
 - Times can't go backward, and either all have offsets or none does. They're shown as the log wrote
   them. A label or an option with no offset means the log's clock, and the later of a repeated hour.
   Its offset is ignored if the log has none.
-- Where the offset changes between two readings, a label between them takes the nearer one's. A label
-  with no offset never means a run across such a change, so one in a skipped hour is refused.
+- Where the offset changes between two readings, a label between them takes the nearer one's. A
+  label with no offset never means a run across such a change, so one in a skipped hour is refused.
 - A date alone means the midnight at its start, even for `--to`. In a label, it's refused.
 
 Runs

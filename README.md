@@ -56,14 +56,15 @@ Run it once with no labels. Then, for each pattern that you recognize, copy one 
 second CSV file, and pass that with `--labels`. Add more rows for an appliance if some of its runs
 stay unnamed. A label means the run that starts in its minute, and the one with the most energy if
 several do. If its seconds aren't 00, it means the nearest run that starts less than a minute away.
-Any other label is refused, and the message offers the runs that start within ten minutes of it.
-Paste one of those times into the label, as it's printed, to mean that run.
 
 ```
 appliance,start
 kettle,2027-01-06 16:03
 dishwasher,2027-01-06 22:27
 ```
+
+Any other label is refused, and the message offers the runs that start within ten minutes of it.
+Paste one of those times into the label, as it's printed, to mean that run.
 
 ```
 whatran: labels.csv: line 2: no run starts at the time of this label for toaster. Runs that start within 10 minutes:
@@ -87,7 +88,8 @@ ten-second readings takes about a second and 130 MB.
 - Give it several days, even to ask about one night. A dishwasher's spells are only joined once it
   has run twice, and the labeled runs have to be in the same log.
 - Only time that has readings counts as a rest between two uses of an appliance. So in a log of very
-  few hours a day, a real cycle's spells may stay apart.
+  few hours a day, a real cycle's spells may stay apart. Bursts that are at most 10 minutes apart
+  need no rest to be joined, so in such a log a fridge that cycles that fast is one run a day.
 - A label is believed whenever some run starts in its minute, even if that's the fridge. So check
   the line marked "labeled", with `--all` if its appliance is only shown as "on and off".
 - Two things that switch at the same moment make one step, so one or both runs end up unexplained.
@@ -114,8 +116,6 @@ These are proved of the finished diary, before it's printed, for any log and lab
 - **Each step is used at most once.** Steps are in order of time. A burst goes from a rise to a fall
   of similar size that's later by at most a day, with no gap in the log between them. Each burst
   that pairing makes is in exactly one run. That pairing finds the pairs it should is only tested.
-- **A gap is never a rest.** Two spells of one load are on one occasion just if at most three hours
-  of the time between them have readings. Which spells are then joined into a run is only tested.
 - **One appliance never runs twice at once.** No run is listed twice, two runs with the same
   appliance's name never overlap, and nor do the bursts of one run. Runs of one unnamed pattern may.
 - **A tie stays unnamed.** A run only has a name if that appliance's examples fit its pattern, and
@@ -129,10 +129,14 @@ These are proved of the finished diary, before it's printed, for any log and lab
 - **A label's run starts less than a minute from it.** It starts in the label's minute, or if the
   label's seconds aren't 00, it's the nearest. A label with no such run is refused. Choosing by
   energy among several is only tested, and so is reading the label's time by the log's clock.
+- **The order of the labels decides nothing.** Any two orders that get a diary get the same one.
+
+These are proved of one stage, and what the later stages do with its answer is only tested:
 - **Every label that has no run is reported,** in order, with just the runs that start within ten
   minutes of it. That each offered time means its own run is checked on every call, and the program
   would stop rather than offer one that didn't. Printing it and reading it back are only tested.
-- **The order of the labels decides nothing.** Any two orders that get a diary get the same one.
+- **A gap is never a rest.** Two spells of one load are on one occasion just if at most three hours
+  of the time between them have readings. Which spells are then joined into a run is only tested.
 
 Only tested: reading the files and parsing times and numbers, choosing the period, printing the
 diary with its notes and counts, that no two things are printed under one name, and whether the
@@ -145,6 +149,6 @@ proved safe are checked at run time, and stop it if they fail. Of the rules abov
 about offered times is left to a check at run time.
 
 ## The code
-src/diary.stet takes a log through the stages: steps, bursts, cycles (with recurrence), patterns,
-labels, naming and energy. src/report.stet prints the result. NOTES.md has the finer rules.
-Most of what's proved is claimed at the top of `compile`, in src/diary.stet.
+src/diary.stet takes a log through the stages: steps, bursts, cycles (with recurrence and coverage),
+patterns, labels, naming and energy. src/report.stet prints the result. NOTES.md has the finer
+rules. Most of what's proved is claimed at the top of `compile`, in src/diary.stet.
