@@ -1,7 +1,9 @@
 # Notes
 
 ## Open questions
-None.
+- A pause that matches a remembered one of nearly a day may itself be over 86,400 seconds, which a
+  row can't hold. Should the file allow it? For now, `--learn` refuses such a run with exit code 1,
+  since writing it, shortening it or skipping it would each break rule 12.
 
 ## Rules that must always hold
 1. The watt-hours printed for appliances, background and unexplained add up to the metered total.
@@ -9,12 +11,15 @@ None.
 3. Each step in the power is used at most once.
 4. A switch-on is only paired with a later switch-off of similar size.
 5. One appliance never runs twice at the same time.
-6. A pattern that fits two appliances equally well stays unnamed.
+6. A pattern that fits two appliances equally well stays unnamed, wherever their examples came from.
 7. A run is never charged for more than its own bursts drew, apart from rounding.
-8. The order of the rows in the labels file changes nothing in the diary.
+8. The order of the rows, in the labels or the remembered examples, changes nothing in the diary.
 9. A label never names a run that starts a minute or more from the time that was written.
 10. A time that's offered for a label, pasted in as it's printed, means the run it was offered for.
 11. A gap in the log never counts as time that an appliance was seen to rest.
+12. Learning never loses or alters an example, and `--known` accepts every file that `--learn` leaves.
+13. A remembered example never overrules a label.
+14. Without `--learn`, or if anything is refused, the file of remembered examples isn't changed.
 
 ## Other rules
 The log
@@ -69,12 +74,38 @@ Names
 - Two runs of one unnamed pattern may overlap, since they may be two appliances.
 - Unnamed patterns are numbered in order of first appearance in the whole log.
 
+Remembered examples
+- The header is `appliance,watts,seconds`, in that order and in lower case. Spaces around a cell and
+  blank lines are ignored, and an empty file has no examples. Numbers are plain digits.
+- Names follow the labels' rules. One that's in both files is spelled as it's labeled. Of several
+  remembered spellings, the first by character code is used, so "Kettle" comes before "kettle".
+- Appliances that are only remembered come after the labeled ones, in order of name whatever its
+  case, when energy is shared out or a tie is listed.
+- A remembered example is no run. It fits a pattern by its power and lengths, while a label fits its
+  own run's pattern perfectly. So they tie if the remembered one fits about perfectly too.
+- After the log's own joining, runs of one burst are joined if they match an example of several.
+  Each is within 7% of its watts and half to twice as long as its burst, each pause is within 2
+  minutes plus 10% of its pause, and the log has no gap among them. Other runs may come between.
+- Bursts that overlap never match, however short the example's pause is (rule 5).
+- Of matches that compete, the first to start wins, then the one with the most bursts, then the one
+  whose bursts start earliest. Labels and offered times mean the runs after this joining.
+- A joined run is named like any other, so it may be tied, or take another example's name.
+
+Learning
+- Each label's run is added, even one that's tied or outside the diary's period, under the name as
+  the diary spells it. New rows go at the end, in order of the runs' starts and then of name.
+- An example isn't added if the file, or an earlier new row, has the same name, watts and lengths.
+- New rows end as the file's first line does, in LF or CR LF. A file with no header is given one.
+- The diary is made from the examples that the file had before. The file is saved before the diary
+  is printed, so it has the new rows even if the output is then lost.
+- Commands that learn into one file at the same time take turns.
+
 Energy
 - An unnamed run's energy is an appliance's, on a line of its own, and isn't unexplained.
 - A burst uses the mean of its two steps, but never more than the meter showed.
 - Where the meter showed less than overlapping runs drew together, they're served in turn. The
-  appliance with the earliest label takes its share first, and unnamed runs come last. So adding a
-  label can move watt-hours between two such runs.
+  appliance with the earliest label takes its share first, those that are only remembered follow the
+  labeled ones, and unnamed runs come last. So adding a label can move watt-hours between two runs.
 - A run may take energy from the background, where the meter showed less than it drew.
 - A day's background is the level that the rest of the power is at or below for a tenth of the time,
   over that day (in UTC) and the 12 hours on either side.
