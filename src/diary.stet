@@ -119,7 +119,7 @@ pub fn compile(log: PowerLog, known: [Label], period: Period, min_step: Watts) -
   appliances = labels.appliances(known, all_runs)
   names = naming.name_runs(all_runs, grouping, appliances.map(appliance => appliance.examples))
 
-  labeled = Set.of(appliances.flat_map(appliance => appliance.examples))
+  examples = Set.of(appliances.flat_map(appliance => appliance.examples))
   var entries = List.filled_by(all_runs.size, at => Entry {
     run: all_runs[at],
     owner: if names.appliance_of[at] is some(name) {
@@ -128,7 +128,7 @@ pub fn compile(log: PowerLog, known: [Label], period: Period, min_step: Watts) -
       :unnamed(grouping.of_run[at])
     },
     verdict: names.verdicts[at],
-    is_labeled: labeled.has(at),
+    is_labeled: examples.has(:labeled(at)),
     watt_hours: 0,
   })
 
@@ -138,7 +138,9 @@ pub fn compile(log: PowerLog, known: [Label], period: Period, min_step: Watts) -
   prove every owner, appliance in appliances {
     every example in appliance.examples {
       every at, entry in entries {
-        if entry.owner is :appliance(named) and grouping.of_run[at] == grouping.of_run[example] {
+        if example is :labeled(run)
+            and entry.owner is :appliance(named)
+            and grouping.of_run[at] == grouping.of_run[run] {
           named == owner
         }
       }
@@ -198,7 +200,7 @@ spec fn Diary.is_rightly_named(self, at: Int) -> Bool {
       not deserves(named, at, @patterns, examples) or any other, rival in @entries {
         rival.owner == :appliance(named)
           and overlap(@entries[at].run, rival.run)
-          and (examples[named].has(other) or not examples[named].has(at))
+          and (examples[named].has(:labeled(other)) or not examples[named].has(:labeled(at)))
       }
     }
   }

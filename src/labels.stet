@@ -1,6 +1,6 @@
 // Finds the runs that a person's labels point to.
 import unicode
-import ./naming { Examples }
+import ./naming { Example, Examples }
 import ./runs { Run, are_orderly }
 import ./units { Period, Second, minute }
 
@@ -43,7 +43,7 @@ pub fn appliances(labels: [Label], runs: [Run]) -> List<Appliance> {
       any appliance in result {
         any example in appliance.examples {
           unicode.name_key(appliance.name) == unicode.name_key(label.appliance)
-            and labeled_run(label.start, runs) == example
+            and is_run_at(label.start, example, runs)
         }
       }
     }
@@ -52,9 +52,9 @@ pub fn appliances(labels: [Label], runs: [Run]) -> List<Appliance> {
   claim if succeeds {
     every appliance in result {
       every example in appliance.examples {
-        example < runs.size and any label in labels {
+        example.is_below(runs.size) and any label in labels {
           unicode.name_key(appliance.name) == unicode.name_key(label.appliance)
-            and labeled_run(label.start, runs) == example
+            and is_run_at(label.start, example, runs)
         }
       }
     }
@@ -70,6 +70,11 @@ pub fn appliances(labels: [Label], runs: [Run]) -> List<Appliance> {
   }
 
   from_sightings(sightings(labels), runs)
+}
+
+// Whether the example is the run that a label with this time means.
+spec fn is_run_at(time: Second, example: Example, runs: [Run]) -> Bool {
+  example is :labeled(run) and labeled_run(time, runs) == run
 }
 
 // A run across a change of the clocks doesn't count, since the diary shows it at another time.
@@ -95,7 +100,7 @@ fn from_sightings(seen: [(Second, Text)], runs: [Run]) -> List<Appliance> {
   claim every (start, name) in seen {
     any appliance in result {
       unicode.name_key(appliance.name) == unicode.name_key(name)
-        and any example in appliance.examples { labeled_run(start, runs) == example }
+        and any example in appliance.examples { is_run_at(start, example, runs) }
     }
   }
 
@@ -103,7 +108,7 @@ fn from_sightings(seen: [(Second, Text)], runs: [Run]) -> List<Appliance> {
     every example in appliance.examples {
       any (start, name) in seen {
         unicode.name_key(appliance.name) == unicode.name_key(name)
-          and labeled_run(start, runs) == example
+          and is_run_at(start, example, runs)
       }
     }
   }
@@ -120,20 +125,20 @@ fn from_sightings(seen: [(Second, Text)], runs: [Run]) -> List<Appliance> {
 
     invariant every (time, spelling) in seen[..done] {
       places.get(unicode.name_key(spelling)) is some(place)
-        and labeled_run(time, runs) is some(example)
-        and found[place].examples.has(example)
+        and labeled_run(time, runs) is some(run)
+        and found[place].examples.has(:labeled(run))
     }
 
     invariant every appliance in found {
       every example in appliance.examples {
         any (time, spelling) in seen {
           unicode.name_key(appliance.name) == unicode.name_key(spelling)
-            and labeled_run(time, runs) == example
+            and is_run_at(time, example, runs)
         }
       }
     }
 
-    example = labeled_run(start, runs) else panic("each label has a run")
+    example = Example.labeled(labeled_run(start, runs) else panic("each label has a run"))
     key = unicode.name_key(name)
     if places.get(key) is some(place) {
       found[place].examples.push(example)

@@ -33,8 +33,10 @@ test "names that differ only in case are one appliance" {
     Label { line: 3, appliance: "fridge", start: 60 * minute },
     Label { line: 4, appliance: "kettle", start: 120 * minute },
   ]
-  expect appliances(labels, runs)
-    == [Appliance { name: "Kettle", examples: [0, 2] }, Appliance { name: "fridge", examples: [1] }]
+  expect appliances(labels, runs) == [
+    Appliance { name: "Kettle", examples: [:labeled(0), :labeled(2)] },
+    Appliance { name: "fridge", examples: [:labeled(1)] },
+  ]
   expect appliances(labels.reversed(), runs) == appliances(labels, runs)
   expect appliances(labels, runs[..2]) fails NoRun {
     misses: [Miss { label: Label { line: 4, .. }, .. }],

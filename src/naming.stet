@@ -1,4 +1,4 @@
-// Names patterns from labeled examples, and runs from their patterns.
+// Names patterns from examples, and runs from their patterns.
 import ./patterns { Patterns, Shape, unlikeness }
 import ./runs { Run, are_orderly, is_over_before, overlap }
 import ./units { Second }
@@ -9,8 +9,12 @@ const farthest_fit = 100
 // Distances that differ by no more than this are equally good. It's about 1.5% in power.
 const tie_margin = 10
 
-// The positions of the runs that someone has labeled as one appliance.
-pub type Examples = List<Size> where it.size > 0
+pub type Example =
+  | labeled(Size)      // the position of a run in this log
+  | remembered(Shape)  // all that's known of a run in some other log
+
+// What one appliance is known to look like.
+pub type Examples = List<Example> where it.size > 0
 
 pub type Verdict =
   | named(Size)                                 // the appliance
@@ -62,20 +66,31 @@ spec fn is_best_for_run(
 
 pub spec fn are_below(count: Int, appliances: [Examples]) -> Bool {
   every examples in appliances {
-    every example in examples { example < count }
+    every example in examples { example.is_below(count) }
   }
 }
 
-spec fn pattern_score(example: Int, pattern: Int, grouping: Patterns) -> Int {
-  if grouping.of_run[example] == pattern {
+pub spec fn Example.is_below(self, count: Int) -> Bool {
+  if self is :labeled(run) { run < count } else { true }
+}
+
+spec fn pattern_score(example: Example, pattern: Int, grouping: Patterns) -> Int {
+  if example is :labeled(run) and grouping.of_run[run] == pattern {
     0
   } else {
-    unlikeness(grouping.typical[pattern], grouping.shapes[example])
+    score(example, grouping.typical[pattern], grouping.shapes)
   }
 }
 
-spec fn run_score(example: Int, at: Int, grouping: Patterns) -> Int {
-  unlikeness(grouping.shapes[at], grouping.shapes[example])
+spec fn run_score(example: Example, at: Int, grouping: Patterns) -> Int {
+  score(example, grouping.shapes[at], grouping.shapes)
+}
+
+spec fn score(example: Example, shape: Shape, shapes: [Shape]) -> Int {
+  match example {
+    :labeled(run) => unlikeness(shape, shapes[run])
+    :remembered(own) => unlikeness(shape, own)
+  }
 }
 
 // `appliances` has each one's examples. The runs have to be in the order in which they start.
@@ -102,7 +117,7 @@ pub fn name_runs(runs: [Run], grouping: Patterns, appliances: [Examples]) -> Nam
       any j in 0..runs.size {
         result.appliance_of[j] == appliance
           and overlap(runs[i], runs[j])
-          and (appliances[appliance].has(j) or not appliances[appliance].has(i))
+          and (appliances[appliance].has(:labeled(j)) or not appliances[appliance].has(:labeled(i)))
       }
     }
   }
@@ -136,7 +151,9 @@ pub fn name_runs(runs: [Run], grouping: Patterns, appliances: [Examples]) -> Nam
     }
 
     invariant every i in 0..at {
-      if verdicts[i] is :named(appliance) { (bids[i].doubt == 0) == appliances[appliance].has(i) }
+      if verdicts[i] is :named(appliance) {
+        (bids[i].doubt == 0) == appliances[appliance].has(:labeled(i))
+      }
     }
 
     invariant every i in 0..at {
@@ -154,7 +171,7 @@ pub fn name_runs(runs: [Run], grouping: Patterns, appliances: [Examples]) -> Nam
     var bid = Bid { appliance: none, start: run.start(), end: run.end(), doubt: 0 }
     if verdict is :named(appliance) {
       bid.appliance = appliance
-      if not appliances[appliance].has(at) { bid.doubt = 1 + distances[appliance] }
+      if not appliances[appliance].has(:labeled(at)) { bid.doubt = 1 + distances[appliance] }
     }
 
     verdicts.push(verdict)
@@ -233,14 +250,14 @@ fn distances_to_run(at: Size, grouping: Patterns, appliances: [Examples]) -> Lis
   distances =
     appliances.map(examples => distance_to_shape(examples, grouping.shapes[at], grouping.shapes))
   prove every a, examples in appliances {
-    every run in examples { distances[a] <= run_score(run, at, grouping) }
+    every example in examples { distances[a] <= run_score(example, at, grouping) }
   }
 
   distances
 }
 
-// A pattern that holds one of an appliance's examples fits it perfectly, so one that holds examples
-// of two appliances is a tie.
+// A pattern that holds a labeled run fits its appliance perfectly, so one that holds those of two
+// appliances is a tie, and a remembered example can at best tie with it.
 fn distances_to_pattern(pattern: Size, grouping: Patterns, appliances: [Examples]) -> List<Size> {
   proved require pattern < grouping.typical.size
     and grouping.covers(grouping.shapes.size)
@@ -250,19 +267,27 @@ fn distances_to_pattern(pattern: Size, grouping: Patterns, appliances: [Examples
   }
 
   appliances.map(examples => {
-    if examples.any(run => grouping.of_run[run] == pattern) { return 0 }
+    if examples.any(example => example is :labeled(run) and grouping.of_run[run] == pattern) {
+      return 0
+    }
+
     distance_to_shape(examples, grouping.typical[pattern], grouping.shapes)
   })
 }
 
 fn distance_to_shape(examples: Examples, shape: Shape, shapes: [Shape]) -> Size {
-  claim every run in examples {
-    run < shapes.size and result <= unlikeness(shape, shapes[run])
+  claim every example in examples {
+    example.is_below(shapes.size) and result <= score(example, shape, shapes)
   }
 
-  claim any run in examples { result == unlikeness(shape, shapes[run]) }
+  claim any example in examples { result == score(example, shape, shapes) }
 
-  examples.map(run => patterns.distance(shape, shapes[run])).min() else panic("there's an example")
+  distances = examples.map(example => match example {
+    :labeled(run) => patterns.distance(shape, shapes[run])
+    :remembered(own) => patterns.distance(shape, own)
+  })
+
+  distances.min() else panic("there's an example")
 }
 
 // A run's claim to be an appliance's. A lower `doubt` is a better claim, and a labeled run has

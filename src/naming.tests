@@ -1,9 +1,18 @@
-import ./sketches { runs_of }
+import ./sketches { run_of, runs_of }
 
 // Each run's appliance, or -1 if it has none.
-fn names(sketches: [(Int, Int, Int)], appliances: [Examples]) -> List<Int> {
+fn names_from(sketches: [(Int, Int, Int)], appliances: [Examples]) -> List<Int> {
   runs = runs_of(sketches)
   name_runs(runs, patterns.group(runs), appliances).appliance_of.map(name => name else -1)
+}
+
+// The same, given the positions of each appliance's labeled runs.
+fn names(sketches: [(Int, Int, Int)], labeled: [List<Size>]) -> List<Int> {
+  names_from(sketches, labeled.map(own => own.map(run => Example.labeled(run))))
+}
+
+fn remembered(minutes: Int, watts: Int) -> Example {
+  :remembered(Shape.of_run(run_of([(0, minutes, watts)])))
 }
 
 test "one example names its whole pattern, and nothing unlike it" {
@@ -41,6 +50,29 @@ test "a run keeps its name if the one that overlaps it has lost its own" {
 
 test "a labeled run doesn't lose its name to an earlier one that's just like it" {
   expect names([(0, 60, 2000), (30, 60, 2000)], [[1]]) == [-1, 0]
+}
+
+test "a remembered example names the patterns that it fits" {
+  runs = [(0, 3, 2000), (9, 3, 900), (20, 4, 2040), (30, 40, 2000)]
+  expect names_from(runs, [[remembered(3, 2000)]]) == [0, -1, 0, -1]
+  expect names_from([(0, 3, 2310)], [[remembered(3, 2000)]]) == [0]
+  expect names_from([(0, 3, 2314)], [[remembered(3, 2000)]]) == [-1]
+}
+
+test "remembered examples tie with each other, and with a label" {
+  expect names_from([(0, 3, 1990)], [[remembered(3, 1800)], [remembered(3, 2200)]]) == [-1]
+  expect names_from([(0, 3, 2000)], [[:labeled(0)], [remembered(3, 2030)]]) == [-1]
+  expect names_from([(0, 3, 2000)], [[:labeled(0)], [remembered(3, 2040)]]) == [0]
+}
+
+test "a remembered example doesn't take a pattern from a label at its edge" {
+  runs = [(0, 3, 2000), (10, 3, 2000), (20, 3, 2000), (30, 3, 2120)]
+  expect names_from(runs, [[:labeled(3)], [remembered(3, 2030)]]) == [-1, -1, -1, -1]
+}
+
+test "a labeled run keeps its name from an earlier one that's just as remembered" {
+  expect names_from([(0, 60, 2000), (30, 60, 2050)], [[:labeled(1), remembered(60, 2000)]])
+    == [-1, 0]
 }
 
 test "a run only loses its name to one that overlaps it" (sketches: List<(u8, u8, u8)>) {
