@@ -8,6 +8,7 @@ import ./labels { Appliance, Label }
 import ./meter { PowerLog, Span, are_in_order }
 import ./naming { Verdict, deserves }
 import ./patterns { Patterns }
+import ./remembered { Remembered }
 import ./runs { Run, are_orderly, overlap, times_switched }
 import ./steps
 import ./units { Period, Second, Watts }
@@ -31,7 +32,13 @@ pub data Diary {
   unmetered_seconds: Int,
 }
 
-pub fn compile(log: PowerLog, known: [Label], period: Period, min_step: Watts) -> Diary {
+pub fn compile(
+  log: PowerLog,
+  labeled: [Label],
+  memory: [Remembered],
+  period: Period,
+  min_step: Watts,
+) -> Diary {
   // The shares add up to what the meter measured, to the nearest watt-hour, and none is negative.
   claim if succeeds {
     result.entries.sum(entry => entry.watt_hours) + result.background + result.unexplained
@@ -86,9 +93,11 @@ pub fn compile(log: PowerLog, known: [Label], period: Period, min_step: Watts) -
     }
   }
 
-  // Its appliances are those of the labels, and its patterns those of its runs.
+  // Its appliances are those of the labels and the remembered examples, and its patterns those of
+  // its runs.
   claim if succeeds {
-    result.appliances == labels.appliances(known, result.runs())
+    result.appliances
+        == remembered.appliances(labels.appliances(labeled, result.runs()), memory.sorted())
       and result.patterns == patterns.group(result.runs())
   }
 
@@ -100,7 +109,7 @@ pub fn compile(log: PowerLog, known: [Label], period: Period, min_step: Watts) -
   // Whatever the scores, no run in a labeled run's pattern has a name other than the label's. So a
   // pattern with examples of two appliances stays unnamed.
   claim if succeeds {
-    every label in known {
+    every label in labeled {
       labels.labeled_run(label.start, result.runs()) is some(example)
         and every at, entry in result.entries {
           if entry.owner is :appliance(named)
@@ -116,7 +125,9 @@ pub fn compile(log: PowerLog, known: [Label], period: Period, min_step: Watts) -
   all_runs = cycles.assemble(all_bursts, Coverage(log.spans))
   proof runs.have_same_bursts(all_runs, all_bursts)
   grouping = patterns.group(all_runs)
-  appliances = labels.appliances(known, all_runs)
+
+  // The examples are sorted so that the order of the file's rows can't choose a name's spelling.
+  appliances = remembered.appliances(labels.appliances(labeled, all_runs), memory.sorted())
   names = naming.name_runs(all_runs, grouping, appliances.map(appliance => appliance.examples))
 
   examples = Set.of(appliances.flat_map(appliance => appliance.examples))
@@ -167,17 +178,19 @@ pub fn compile(log: PowerLog, known: [Label], period: Period, min_step: Watts) -
   }
 }
 
-// The order of the labels decides nothing in the diary.
-pub proof fn order_of_labels_is_ignored(
+// The order of the rows, in either file, decides nothing in the diary.
+pub proof fn order_of_rows_is_ignored(
   log: PowerLog,
   a: [Label],
   b: [Label],
+  memory_a: [Remembered],
+  memory_b: [Remembered],
   period: Period,
   min_step: Watts,
 ) {
-  require labels.say_the_same(a, b)
-  claim if compile(log, a, period, min_step) returns first
-      and compile(log, b, period, min_step) returns second {
+  require labels.say_the_same(a, b), is_permutation(memory_a, memory_b)
+  claim if compile(log, a, memory_a, period, min_step) returns first
+      and compile(log, b, memory_b, period, min_step) returns second {
     first == second
   }
 

@@ -11,7 +11,7 @@ test "a week in a busy home is rebuilt from one label for each appliance" {
   log = home.log(each(false, true))
   uses = home.uses.group_by(use => use.appliance)
   known = uses.map((appliance, all) => Label { line: 0, appliance, start: all[0].start - 20 })
-  diary = compile(log, known, log.period() else panic("it has readings"), 30)
+  diary = compile(log, known, [], log.period() else panic("it has readings"), 30)
 
   var named = 0, right = 0
   for entry in diary.entries {
@@ -39,7 +39,7 @@ fn log_of(readings: [(Int, Int)]) -> PowerLog {
 }
 
 fn whole_diary(log: PowerLog, known: [Label]) -> Diary {
-  compile(log, known, log.period() else panic("it has readings"), 30)
+  compile(log, known, [], log.period() else panic("it has readings"), 30)
 }
 
 test "rounding doesn't favor one of two loads that take turns" {
@@ -63,10 +63,29 @@ test "where the meter shows too little, a named run takes its share before an un
   expect whole_diary(log, [pump]).entries.map(entry => entry.watt_hours) == [2349, 300]
 }
 
+test "labeled appliances take their shares first, and then remembered ones in order of name" {
+  sag = List.filled_by(31, at => (20 + at, 2300 - 10 * at))
+  log = log_of([(0, 0), (10, 2000)] + sag + [(65, 2000), (80, 1700), (90, 0), (100, 0)])
+  (pump_name, is_labeled, shares) =
+    each(("Pump", false, [2442, 207]), ("fan", false, [2349, 300]), ("Pump", true, [2349, 300]))
+  memory = [
+    Remembered { appliance: pump_name, watts: 300, seconds: [3600] },
+    Remembered { appliance: "heater", watts: 1850, seconds: [4800] },
+  ]
+  labeled = [Label { line: 2, appliance: pump_name, start: 20 * minute }].filter(_ => is_labeled)
+  diary = compile(log, labeled, memory, Period { start: 0, end: 100 * minute }, 30)
+  expect diary.entries.map(entry => entry.watt_hours) == shares
+}
+
 test "only the gaps within the period are reported" {
   log = log_of([(0, 50), (30, 50), (130, 50), (160, 50), (300, 50), (310, 50)])
-  expect compile(log, [], Period { start: 100 * minute, end: 150 * minute }, 30).unmetered_seconds
-    == 30 * minute
+  expect compile(
+    log,
+    [],
+    [],
+    Period { start: 100 * minute, end: 150 * minute },
+    30,
+  ).unmetered_seconds == 30 * minute
 }
 
 fn bursts_in_each_run(readings: [(Int, Int)]) -> List<Int> {

@@ -6,6 +6,7 @@ import ./diary
 import ./input { BadInput }
 import ./labels { Label, Miss, NoRun }
 import ./meter { PowerLog }
+import ./remembered { Remembered }
 import ./report
 import ./units { Period, max_watts, minute }
 import ./wall_clock { WallClock, WrittenTime }
@@ -14,6 +15,7 @@ import ./wall_clock { WallClock, WrittenTime }
 data Options {
   log: cli.FileOrDash,      // a CSV file with the columns time and watts, or - for standard input
   labels: cli.File?,        // a CSV file of examples, with the columns appliance and start
+  known: cli.File?,         // a CSV file of remembered examples, headed appliance,watts,seconds
   from: WrittenTime?,       // start the diary here, as in 2027-01-08 or 2027-01-08T21:30
   to: WrittenTime?,         // end the diary here
   last_night: Bool,         // cover only 18:00 to 08:00, ending on the log's last day
@@ -81,14 +83,21 @@ fn run(options: Options) -> Text {
 
   period = chosen_period(options, log)
 
-  var known = List<Label>()
+  var labeled = List<Label>()
   if options.labels is some(file) {
-    known = input.read_labels(io.reader(file.path()), log.clock) catch BadInput(problem) {
+    labeled = input.read_labels(io.reader(file.path()), log.clock) catch BadInput(problem) {
       fail refusal_at(file.text(), problem)
     }
   }
 
-  compiled = diary.compile(log, known, period, options.min_step) catch NoRun(no_run) {
+  var memory = List<Remembered>()
+  if options.known is some(file) {
+    memory = input.read_remembered(io.reader(file.path()).read_all()) catch BadInput(problem) {
+      fail refusal_at(file.text(), problem)
+    }
+  }
+
+  compiled = diary.compile(log, labeled, memory, period, options.min_step) catch NoRun(no_run) {
     file = options.labels else panic("the labels came from this file")
     fail Refusals { all: no_run.misses.map(miss => refusal_of_label(file.text(), miss, log.clock)) }
   }

@@ -743,7 +743,7 @@ test "with any labels and period, each printed total is that of its own rows" (
     log_file.add("{time_at(second)},{watts}\n")
   }
 
-  entries = diary.compile(log, [], Period { start: 0, end: now }, 30).entries
+  entries = diary.compile(log, [], [], Period { start: 0, end: now }, 30).entries
   for (pick, name) in picks {
     labels_file.add("{name},{time_at(entries[Int(pick) % entries.size].run.start())}\n")
   }
@@ -864,5 +864,104 @@ test "a damaged log gets a diary or a refusal" (position: u16, new_byte: u8?) wi
   with_tool(() => {
     outcome = run_command("-", input: log)
     expect outcome.exit_code == if outcome.stdout.is_empty() { 1 } else { 0 }
+  })
+}
+
+// A time in January 2027, given as "04 18:00" or "04 18:00:30".
+fn january(written: Str) -> Int {
+  (WrittenTime.parse_with_time_of_day("2027-01-{written}") else panic("it's a time")).on_clock
+}
+
+// A home that rests at 100 W, with a reading each quarter of an hour and at each change. A load is
+// (start, seconds, watts).
+fn home_log(from: Str, to: Str, loads: [(Str, Int, Int)]) -> Text {
+  var seconds = loads.flat_map(load => [january(load.0), january(load.0) + load.1])
+  for second in january(from)..=january(to) by 15 * minute { seconds.push(second) }
+  seconds.sort()
+  seconds.dedup()
+
+  var log = "time,watts\n"
+  for second in seconds {
+    on = loads.filter(load => 0 <= second - january(load.0) < load.1)
+    log.add("{WrittenTime { on_clock: second, offset: none }},{100 + on.sum(load => load.2)}\n")
+  }
+
+  log
+}
+
+const known_header = "appliance,watts,seconds\n"
+
+fn remembering(examples: Str, log: Str, labels: Str = "") -> CommandResult {
+  write_file("home.csv", "{known_header}{examples}\n")
+  write_file("labels.csv", "appliance,start\n{labels}\n")
+  run_command(
+    "- --known home.csv {if labels.is_empty() { "" } else { "--labels labels.csv" }}",
+    input: log,
+  )
+}
+
+fn morning() -> Text {
+  home_log("04 06:00", "04 09:00", [("04 07:00", 120, 900), ("04 08:00", 180, 2000)])
+}
+
+test "a remembered example names a run, but adds none and marks none" with scenarios {
+  with_tool(() => {
+    expect rows(remembering("kettle,2050,200\noven,2400,3600", morning()))[3..9] == [
+      "07:00-07:02 unnamed 1 2 min 900 W 30 Wh",
+      "08:00-08:03 kettle 3 min 2,000 W 100 Wh",
+      "",
+      "Where the energy went",
+      "kettle 1 run 100 Wh 23%",
+      "unnamed 1 1 run 30 Wh 7%",
+    ]
+    expect remembering(each("", "oven,2400,3600"), morning()) == run_command("-", input: morning())
+  })
+}
+
+test "remembered examples tie with a label, and with each other" with scenarios {
+  examples = "toaster,900,120\nkettle,2000,180\ngrill,900,120"
+  with_tool(() => {
+    expect remembering(examples, morning(), "steamer,2027-01-04 08:00") == CommandResult {
+      stdout: """
+        From Mon 2027-01-04 06:00 to Mon 2027-01-04 09:00
+
+        Mon 2027-01-04
+          07:00-07:02  unnamed 1  2 min    900 W   30 Wh
+          08:00-08:03  unnamed 2  3 min  2,000 W  100 Wh  labeled
+
+        Where the energy went
+          unnamed 2    1 run  100 Wh   23%
+          unnamed 1    1 run   30 Wh    7%
+          background          300 Wh   70%
+          unexplained           0 Wh    0%
+          metered             430 Wh  100%
+
+        Unnamed patterns
+          unnamed 2  about 2,000 W for 3 min  fits steamer and kettle equally well
+          unnamed 1  about 900 W for 2 min    fits grill and toaster equally well
+
+        """,
+    }
+  })
+}
+
+test "a name is spelled as it's labeled, or else the same in any order of the rows" with scenarios {
+  examples = each("pot,900,120\nPot,2000,180", "Pot,2000,180\npot,900,120")
+  with_tool(() => {
+    expect rows(remembering(examples, morning())).has("Pot 2 runs 130 Wh 30%")
+    expect rows(remembering(examples, morning(), "pOT,2027-01-04 08:00"))
+      .has("pOT 2 runs 130 Wh 30%")
+  })
+}
+
+test "a bad file of examples is refused with its line, and a missing one exits with 2"
+    with scenarios {
+  log = home_log("04 06:00", "04 08:00", [("04 07:00", 180, 2800)])
+  with_tool(() => {
+    expect run_command("- --known home.csv", input: log)
+      == CommandResult { exit_code: 2, stderr: "whatran: \"home.csv\": no such file or folder\n" }
+    expect remembering("kettle,2800,180\ndishwasher,2000,900 2400", log) == refused(
+      "home.csv: line 3: the seconds should be an odd count of whole numbers from 1 to 86,400, with spaces between"
+    )
   })
 }

@@ -90,7 +90,7 @@ fn totals_table(owners: [Total], diary: Diary) -> Text {
   unicode.format_table(rows, [:left, :right, :right, :right])
 }
 
-// Whether the totals may have a line of this name that isn't a labeled appliance's.
+// Whether the totals may have a line of this name that isn't an appliance's.
 pub fn is_own_name(name: Str) -> Bool {
   key = unicode.name_key(name)
   if key.strip_prefix("unnamed ") is some(number) { return number.to_u64() is not none }
