@@ -78,6 +78,11 @@ pub fn Coverage.seconds_before(self, time: Second) -> Int {
   stretch.seconds_before + min(time, stretch.end) - stretch.start
 }
 
+// Whether some of the time from `start` to `end` has no readings.
+pub fn Coverage.has_gap(self, start: Second, end: Second) -> Bool {
+  @seconds_before(end) - @seconds_before(start) < end - start
+}
+
 test "the count stops in a gap, and goes on after it" {
   spans = [(10, 20), (20, 25), (100, 110)].map(((start, end)) => Span { start, end, watts: 0 })
   expect [0, 10, 22, 25, 99, 100, 104, 500].map(time => Coverage(spans).seconds_before(time))

@@ -5,6 +5,7 @@ import ./coverage { Coverage }
 import ./cycles
 import ./energy { Ledger, is_fair_share, is_metered }
 import ./labels { Appliance, Label }
+import ./matching
 import ./meter { PowerLog, Span, are_in_order }
 import ./naming { Verdict, deserves }
 import ./patterns { Patterns }
@@ -67,8 +68,11 @@ pub fn compile(
 
   // The diary lists each run that was found, once, in order of time.
   claim if succeeds {
-    result.runs()
-      == cycles.assemble(bursts.pair(steps.find(log.spans, min_step)), Coverage(log.spans))
+    result.runs() == matching.join(
+      cycles.assemble(bursts.pair(steps.find(log.spans, min_step)), Coverage(log.spans)),
+      memory.sorted(),
+      Coverage(log.spans),
+    )
   }
 
   // Each burst is a rise and a later fall of similar size, with no gap in the log between them.
@@ -120,14 +124,16 @@ pub fn compile(
     }
   }
 
+  // Nothing after this sees the order of the file's rows, which could choose a name's spelling.
+  in_order = memory.sorted()
+
   all_steps = steps.find(log.spans, min_step)
   all_bursts = bursts.pair(all_steps)
-  all_runs = cycles.assemble(all_bursts, Coverage(log.spans))
+  coverage = Coverage(log.spans)
+  all_runs = matching.join(cycles.assemble(all_bursts, coverage), in_order, coverage)
   proof runs.have_same_bursts(all_runs, all_bursts)
   grouping = patterns.group(all_runs)
-
-  // The examples are sorted so that the order of the file's rows can't choose a name's spelling.
-  appliances = remembered.appliances(labels.appliances(labeled, all_runs), memory.sorted())
+  appliances = remembered.appliances(labels.appliances(labeled, all_runs), in_order)
   names = naming.name_runs(all_runs, grouping, appliances.map(appliance => appliance.examples))
 
   examples = Set.of(appliances.flat_map(appliance => appliance.examples))
@@ -197,7 +203,11 @@ pub proof fn order_of_rows_is_ignored(
   labels.order_is_ignored(
     a,
     b,
-    cycles.assemble(bursts.pair(steps.find(log.spans, min_step)), Coverage(log.spans)),
+    matching.join(
+      cycles.assemble(bursts.pair(steps.find(log.spans, min_step)), Coverage(log.spans)),
+      memory_a.sorted(),
+      Coverage(log.spans),
+    ),
   )
 }
 

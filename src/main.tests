@@ -965,3 +965,130 @@ test "a bad file of examples is refused with its line, and a missing one exits w
     )
   })
 }
+
+const home_examples = "kettle,2800,180\ndishwasher,2000,900 2400 720"
+
+fn night() -> Text {
+  home_log("11 18:00", "12 08:00", [
+    ("11 20:00", 180, 2800),
+    ("11 23:30", 1080, 2000),
+    ("12 00:30", 540, 2000),
+    ("12 07:00", 120, 900),
+    ("12 07:10", 270, 2800),
+  ])
+}
+
+test "one night's log is named and joined from what's remembered" with scenarios {
+  with_tool(() => {
+    write_file("home.csv", "{known_header}{home_examples}\n")
+    expect run_command("- --known home.csv --last-night", input: night()) == CommandResult {
+      stdout: """
+        From Mon 2027-01-11 18:00 to Tue 2027-01-12 08:00
+
+        Mon 2027-01-11
+          20:00-20:03    kettle           3 min  2,800 W  140 Wh
+          23:30-00:39+1  dishwasher  1 h 09 min  2,000 W  900 Wh  2 bursts
+
+        Tue 2027-01-12
+          07:00-07:02  unnamed 3  2 min    900 W   30 Wh
+          07:10-07:14  kettle     5 min  2,800 W  210 Wh
+
+        Where the energy went
+          dishwasher    1 run    900 Wh   34%
+          kettle       2 runs    350 Wh   13%
+          unnamed 3     1 run     30 Wh    1%
+          background           1,400 Wh   52%
+          unexplained              0 Wh    0%
+          metered              2,680 Wh  100%
+
+        Unnamed patterns
+          unnamed 3  about 900 W for 2 min
+
+        """,
+    }
+  })
+}
+
+test "bursts at every limit are joined, and those a second beyond one aren't" with scenarios {
+  log = home_log("04 11:00", "04 22:00", [
+    ("04 12:00", 450, 2140),
+    ("04 12:20", 180, 2800),
+    ("04 12:41:30", 1440, 2140),
+    ("04 20:00", 900, 2000),
+    ("04 21:01:01", 720, 2000),
+  ])
+  with_tool(() => {
+    expect remembering(home_examples, log) == CommandResult {
+      stdout: """
+        From Mon 2027-01-04 11:00 to Mon 2027-01-04 22:00
+
+        Mon 2027-01-04
+          12:00-13:05  dishwasher  1 h 06 min  2,140 W  1,124 Wh  2 bursts
+          12:20-12:23  kettle           3 min  2,800 W    140 Wh
+          20:00-20:15  unnamed 3       15 min  2,000 W    500 Wh
+          21:01-21:13  unnamed 3       12 min  2,000 W    400 Wh
+
+        Where the energy went
+          dishwasher    1 run  1,124 Wh   34%
+          unnamed 3    2 runs    900 Wh   28%
+          kettle        1 run    140 Wh    4%
+          background           1,100 Wh   34%
+          unexplained              0 Wh    0%
+          metered              3,264 Wh  100%
+
+        Unnamed patterns
+          unnamed 3  about 2,000 W for 14 min
+
+        """,
+    }
+  })
+}
+
+test "a remembered appliance doesn't run twice at once, and isn't joined over a gap"
+    with scenarios {
+  log = home_log("04 17:00", "04 23:00", [
+    ("04 18:00", 3600, 1000),
+    ("04 18:30", 5400, 1060),
+    ("04 21:00", 900, 2000),
+    ("04 21:55", 720, 2000),
+  ]).replace("21:45", "21:50")
+  with_tool(() => {
+    expect remembering("heater,1000,3600\ndishwasher,2000,900 2400 720", log) == CommandResult {
+      stdout: """
+        From Mon 2027-01-04 17:00 to Mon 2027-01-04 23:00
+
+        Mon 2027-01-04
+          18:00-19:00  heater     1 h 00 min  1,000 W  1,000 Wh
+          18:30-20:00  unnamed 2  1 h 30 min  1,060 W  1,590 Wh
+          21:00-21:15  unnamed 3      15 min  2,000 W    500 Wh
+          21:55-22:07  unnamed 3      12 min  2,000 W    400 Wh
+
+        Where the energy went
+          unnamed 2     1 run  1,590 Wh   39%
+          heater        1 run  1,000 Wh   25%
+          unnamed 3    2 runs    900 Wh   22%
+          background             567 Wh   14%
+          unexplained              0 Wh    0%
+          metered              4,057 Wh  100%
+
+        Unnamed patterns
+          unnamed 2  about 1,060 W for 1 h 30 min  fits heater, which was running at the time
+          unnamed 3  about 2,000 W for 14 min
+
+        The log has no readings for 20 min of this time.
+
+        """,
+    }
+  })
+}
+
+test "labels and offers mean the runs after joining" with scenarios {
+  with_tool(() => {
+    expect rows(remembering(home_examples, night(), "dishwasher,2027-01-11 23:30"))
+      .has("23:30-00:39+1 dishwasher 1 h 09 min 2,000 W 900 Wh 2 bursts, labeled")
+    expect remembering(home_examples, night(), "oven,2027-01-12 00:30")
+      == refused("labels.csv: line 2: no run starts within 10 minutes of this label for oven")
+    expect remembering(home_examples, night(), "oven,2027-01-11 23:32").stderr.lines()[1..]
+      == ["  2027-01-11 23:30:00  2,000 W  1 h 09 min"]
+  })
+}
