@@ -2,9 +2,10 @@
 import cli
 import io
 import system
-import ./diary
+import ./diary { Diary }
 import ./input { BadInput }
 import ./labels { Label, Miss, NoRun }
+import ./learning { LongPause }
 import ./meter { PowerLog }
 import ./remembered { Remembered }
 import ./report
@@ -16,13 +17,18 @@ data Options {
   log: cli.FileOrDash,      // a CSV file with the columns time and watts, or - for standard input
   labels: cli.File?,        // a CSV file of examples, with the columns appliance and start
   known: cli.File?,         // a CSV file of remembered examples, headed appliance,watts,seconds
+  learn: Bool,              // add the labeled runs to the file of remembered examples
   from: WrittenTime?,       // start the diary here, as in 2027-01-08 or 2027-01-08T21:30
   to: WrittenTime?,         // end the diary here
   last_night: Bool,         // cover only 18:00 to 08:00, ending on the log's last day
   all: Bool,                // list every run, even of something that runs ten times a day
   min_step: StepSize = 30,  // the smallest change, in watts, that counts as a step
   max_gap: Interval = 15m,  // readings further apart than this have a gap between them
-} where not last_night or (from is none and to is none), "--last-night can't go with --from or --to"
+}
+  where not last_night or (from is none and to is none),
+    "--last-night can't go with --from or --to",
+    not learn or (labels is not none and known is not none),
+    "--learn needs both --labels and --known"
 
 Options is cli.Cli { log as "LOG", from as "--from TIME", to as "--to TIME" }
 
@@ -74,6 +80,10 @@ fn chosen_period(options: Options, log: PowerLog) -> Period {
 }
 
 fn run(options: Options) -> Text {
+  // Only --learn changes a file.
+  claim if not options.learn { io.update never called }
+  claim never uses files except [files.read, io.update]
+
   log = input.read_log(
     io.reader_or_stdin(options.log.path()),
     options.max_gap,
@@ -92,17 +102,55 @@ fn run(options: Options) -> Text {
 
   var memory = List<Remembered>()
   if options.known is some(file) {
-    memory = input.read_remembered(io.reader(file.path()).read_all()) catch BadInput(problem) {
-      fail refusal_at(file.text(), problem)
-    }
+    if options.learn { return learn(file, options, log, labeled, period) }
+    memory = examples_in(file, io.reader(file.path()).read_all())
   }
 
-  compiled = diary.compile(log, labeled, memory, period, options.min_step) catch NoRun(no_run) {
+  report.text(diary_of(options, log, labeled, memory, period), log.clock, options.all)
+}
+
+// Adds the labeled runs to the file, and returns what to print. It's all done within one update, so
+// a refusal saves nothing, and no example is lost to another command that's learning too.
+fn learn(
+  file: cli.File,
+  options: Options,
+  log: PowerLog,
+  labeled: [Label],
+  period: Period,
+) -> Text {
+  var output = ""
+  io.update(file.path(), had => {
+    contents = had else []
+    memory = examples_in(file, contents)
+    compiled = diary_of(options, log, labeled, memory, period)
+    added = learning.new_examples(compiled, memory) catch LongPause(pause) {
+      which = "the run of {pause.appliance} at {log.clock.in_full(pause.start)}"
+      fail Refusal { message: "{file.text()}: can't remember {which}, which pauses for over a day" }
+    }
+
+    count = added.size.with_noun("new example")
+    output = "{report.text(compiled, log.clock, options.all)}\nLearned {count}.\n"
+    learning.extended(contents, memory, added)
+  })
+
+  output
+}
+
+fn examples_in(file: cli.File, contents: [u8]) -> List<Remembered> {
+  input.read_remembered(contents) catch BadInput(problem) { fail refusal_at(file.text(), problem) }
+}
+
+fn diary_of(
+  options: Options,
+  log: PowerLog,
+  labeled: [Label],
+  memory: [Remembered],
+  period: Period,
+) -> Diary {
+  diary.compile(log, labeled, memory, period, options.min_step) catch NoRun(no_run) {
     file = options.labels else panic("the labels came from this file")
     fail Refusals { all: no_run.misses.map(miss => refusal_of_label(file.text(), miss, log.clock)) }
   }
-
-  report.text(compiled, log.clock, options.all)
 }
 
 fn report_error(exit_code: u8, message: Str) -> u8 {

@@ -1,6 +1,6 @@
 // These tests run the real main on a simulated machine.
 import time
-import server/scenarios { CommandResult, run_command, write_file }
+import server/scenarios { CommandResult, read_file, run_command, write_file }
 import ./units { day, hour, minute }
 
 fn with_tool(scene: fn()) { scenarios.run(main, autostart: false, scene) }
@@ -1090,5 +1090,141 @@ test "labels and offers mean the runs after joining" with scenarios {
       == refused("labels.csv: line 2: no run starts within 10 minutes of this label for oven")
     expect remembering(home_examples, night(), "oven,2027-01-11 23:32").stderr.lines()[1..]
       == ["  2027-01-11 23:30:00  2,000 W  1 h 09 min"]
+  })
+}
+
+fn week() -> Text {
+  home_log("04 18:00", "05 22:00", [
+    ("04 19:00", 180, 2800),
+    ("04 21:00", 900, 2000),
+    ("04 21:55", 720, 2000),
+    ("05 20:00", 900, 2000),
+    ("05 20:55", 720, 2000),
+  ])
+}
+
+fn teaching(labels: Str, log: Str, options: Str = "") -> CommandResult {
+  write_file("labels.csv", "appliance,start\n{labels}\n")
+  run_command("- --labels labels.csv --known home.csv --learn {options}", input: log)
+}
+
+test "learning creates the file, and adds the labeled runs in order of their starts"
+    with scenarios {
+  with_tool(() => {
+    expect teaching("dishwasher,2027-01-04 21:00\nkettle,2027-01-04 19:00", week())
+      == CommandResult {
+        stdout: """
+          From Mon 2027-01-04 18:00 to Tue 2027-01-05 22:00
+
+          Mon 2027-01-04
+            19:00-19:03  kettle           3 min  2,800 W  140 Wh  labeled
+            21:00-22:07  dishwasher  1 h 07 min  2,000 W  900 Wh  2 bursts, labeled
+
+          Tue 2027-01-05
+            20:00-21:07  dishwasher  1 h 07 min  2,000 W  900 Wh  2 bursts
+
+          Where the energy went
+            dishwasher   2 runs  1,800 Wh   38%
+            kettle        1 run    140 Wh    3%
+            background           2,800 Wh   59%
+            unexplained              0 Wh    0%
+            metered              4,740 Wh  100%
+
+          Learned 2 new examples.
+
+          """,
+      }
+
+    expect read_file("home.csv") == "{known_header}{home_examples}\n"
+  })
+}
+
+test "learning adds only what the file doesn't have" with scenarios {
+  labels = "kettle,2027-01-11 20:00\ntoaster,2027-01-12 07:00"
+  with_tool(() => {
+    write_file("home.csv", "{known_header}{home_examples}\n")
+    expect teaching(labels, night()) == CommandResult {
+      stdout: """
+        From Mon 2027-01-11 18:00 to Tue 2027-01-12 08:00
+
+        Mon 2027-01-11
+          20:00-20:03    kettle           3 min  2,800 W  140 Wh  labeled
+          23:30-00:39+1  dishwasher  1 h 09 min  2,000 W  900 Wh  2 bursts
+
+        Tue 2027-01-12
+          07:00-07:02  toaster  2 min    900 W   30 Wh  labeled
+          07:10-07:14  kettle   5 min  2,800 W  210 Wh
+
+        Where the energy went
+          dishwasher    1 run    900 Wh   34%
+          kettle       2 runs    350 Wh   13%
+          toaster       1 run     30 Wh    1%
+          background           1,400 Wh   52%
+          unexplained              0 Wh    0%
+          metered              2,680 Wh  100%
+
+        Learned 1 new example.
+
+        """,
+    }
+
+    expect rows(teaching(labels.upper_ascii(), night())).last() == "Learned 0 new examples."
+    expect read_file("home.csv") == "{known_header}{home_examples}\ntoaster,900,120\n"
+  })
+}
+
+test "runs that are tied or outside the period are learned, and equal ones only once"
+    with scenarios {
+  labels: List<Text> = [
+    "Washer,2027-01-05 20:00",
+    "Urn,2027-01-04 19:00",
+    "washer,2027-01-04 21:00",
+    "kettle,2027-01-04 19:00",
+  ]
+  with_tool(() => {
+    learned = teaching(each(labels, labels.reversed()).join("\n"), week(), "--from 2027-01-05")
+    expect read_file("home.csv")
+      == "{known_header}kettle,2800,180\nUrn,2800,180\nwasher,2000,900 2400 720\n"
+    plain = run_command("- --labels labels.csv --from 2027-01-05", input: week())
+    expect learned.stdout == "{plain.stdout}\nLearned 3 new examples.\n"
+  })
+}
+
+test "--learn needs both files" with scenarios {
+  with_tool(() => {
+    write_file("home.csv", "{known_header}{home_examples}\n")
+    outcome =
+      run_command("- --learn {each("--known home.csv", "--labels x", "")}", input: morning())
+    expect outcome.exit_code == 2 and outcome.stdout == ""
+    expect outcome.stderr.contains("--learn needs both --labels and --known")
+  })
+}
+
+test "a refusal prints no diary, and leaves the file as it was" with scenarios {
+  good = "toaster,2027-01-04 07:00"
+  (before, labels, options): (Text?, Text, Text) = each(
+    (none, "{good}\noven,2027-01-04 08:30", ""),
+    (known_header, "{good}\noven,2027-01-04 08:30", ""),
+    (known_header, "{good}\nmetered,2027-01-04 08:00", ""),
+    (none, good, "--from 2027-02-01"),
+    ("{known_header}kettle,0,180\n", good, ""),
+    ("appliance,start\n", good, ""),
+  )
+  with_tool(() => {
+    if before is some(contents) { write_file("home.csv", contents) }
+    outcome = teaching(labels, morning(), options)
+    expect outcome.exit_code == 1 and outcome.stdout == ""
+    expect read_file("home.csv") == before
+  })
+}
+
+test "a run whose pause is too long for a row is refused" with scenarios {
+  log = home_log("04 06:00", "05 09:00", [("04 07:00", 600, 900), ("05 07:10:01", 600, 900)])
+  with_tool(() => {
+    write_file("home.csv", "{known_header}pump,900,600 86400 600\n")
+    expect teaching("pump,2027-01-04 07:00", log) == refused(
+      "home.csv: can't remember the run of pump at 2027-01-04 07:00:00, which pauses for over a day"
+    )
+    expect read_file("home.csv") == "{known_header}pump,900,600 86400 600\n"
   })
 }

@@ -7,7 +7,8 @@ import ./units { Watts, day }
 
 pub type Power = Watts where it >= 1
 
-pub type Length = Int where 1 <= it <= day
+pub const longest_length = day
+pub type Length = Int where 1 <= it <= longest_length
 
 // The seconds of a run's bursts and of the pauses between them, by turns.
 pub type Lengths = List<Length> where it.size % 2 == 1
