@@ -1,6 +1,9 @@
 // These tests run the real main on a simulated machine.
 import time
-import server/scenarios { CommandResult, read_file, run_command, write_file }
+import server/scenarios {
+  CommandResult, check_all_or_nothing, check_concurrent, read_file, run_command, set_disk_fault,
+  write_file,
+}
 import ./units { day, hour, minute }
 
 fn with_tool(scene: fn()) { scenarios.run(main, autostart: false, scene) }
@@ -1226,5 +1229,70 @@ test "a run whose pause is too long for a row is refused" with scenarios {
       "home.csv: can't remember the run of pump at 2027-01-04 07:00:00, which pauses for over a day"
     )
     expect read_file("home.csv") == "{known_header}pump,900,600 86400 600\n"
+  })
+}
+
+// Writes a log and a file of labels for each of its two runs, and maybe a file of examples.
+fn write_lessons(has_examples: Bool) {
+  write_file("log.csv", morning())
+  write_file("toaster.csv", "appliance,start\ntoaster,2027-01-04 07:00\n")
+  write_file("urn.csv", "appliance,start\nurn,2027-01-04 08:00\n")
+  if has_examples { write_file("home.csv", "{known_header}{home_examples}") }
+}
+
+fn lesson(appliance: Str) -> Text { "log.csv --labels {appliance}.csv --known home.csv --learn" }
+
+test "a file that can't be written exits with 2, with no diary, and stays as it was"
+    with scenarios {
+  with_tool(() => {
+    write_lessons(each(false, true))
+    before = read_file("home.csv")
+    set_disk_fault(each(:full, :error))
+    outcome = run_command(lesson("toaster"))
+    expect outcome.exit_code == 2 and outcome.stdout == "" and outcome.stderr.contains("home.csv")
+    expect read_file("home.csv") == before
+  })
+}
+
+test "a crash or a failing disk leaves the old file or the new one" with scenarios {
+  with_tool(() => {
+    write_lessons(each(false, true))
+    check_all_or_nothing(lesson("toaster"))
+  })
+}
+
+test "two commands that learn at once take turns" with scenarios {
+  with_tool(() => {
+    write_lessons(each(false, true))
+    check_concurrent(lesson("toaster"), lesson(each("toaster", "urn")))
+  })
+}
+
+test "what's learned from any log is accepted, and the order of the rows changes no diary" (
+  switches: Beats,
+  picks: List<(u8, Name)>,
+) with scenarios {
+  // The lamp runs once, well before anything else, so there's always a run to label.
+  var log = "time,watts\n{time_at(0)},60\n{time_at(60)},97\n{time_at(120)},60\n"
+  var now = 15 * minute, on = Set<Load>()
+  for (load, beat) in switches {
+    if on.has(load) { _ = on.swap_remove(load) } else { on.add(load) }
+    log.add("{time_at(now)},{60 + on.keys().sum(running => running.watts)}\n")
+    now += 14 + 4 * beat.seconds
+  }
+
+  log.add("{time_at(now)},60\n")
+  with_tool(() => {
+    starts = List
+        .filled_by(8, at => offered_times(labeled_with("pump,{time_at(600 * at + 181)}", log)))
+        .flat_map(times => times)
+      + [time_at(60)]
+    labels = picks.map(((pick, name)) => "{name},{starts[Int(pick) % starts.size]}").join("\n")
+    expect teaching(labels, log).exit_code == 0
+
+    examples = (read_file("home.csv") else panic("it was created")).lines()[1..].map(row => "{row}")
+    forward = remembering(examples.join("\n"), log)
+    expect forward.exit_code == 0
+    expect remembering(examples.reversed().join("\n"), log) == forward
   })
 }
