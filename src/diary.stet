@@ -70,7 +70,7 @@ pub fn compile(
   claim if succeeds {
     result.runs() == matching.join(
       cycles.assemble(bursts.pair(steps.find(log.spans, min_step)), Coverage(log.spans)),
-      memory.sorted(),
+      remembered.in_order(memory),
       Coverage(log.spans),
     )
   }
@@ -100,9 +100,10 @@ pub fn compile(
   // Its appliances are those of the labels and the remembered examples, and its patterns those of
   // its runs.
   claim if succeeds {
-    result.appliances
-        == remembered.appliances(labels.appliances(labeled, result.runs()), memory.sorted())
-      and result.patterns == patterns.group(result.runs())
+    result.appliances == remembered.appliances(
+      labels.appliances(labeled, result.runs()),
+      remembered.in_order(memory),
+    ) and result.patterns == patterns.group(result.runs())
   }
 
   // A run has an appliance's name only if that fits clearly best, so a tie stays unnamed.
@@ -125,7 +126,7 @@ pub fn compile(
   }
 
   // Nothing after this sees the order of the file's rows, which could choose a name's spelling.
-  in_order = memory.sorted()
+  in_order = remembered.in_order(memory)
 
   all_steps = steps.find(log.spans, min_step)
   all_bursts = bursts.pair(all_steps)
@@ -134,6 +135,13 @@ pub fn compile(
   proof runs.have_same_bursts(all_runs, all_bursts)
   grouping = patterns.group(all_runs)
   appliances = remembered.appliances(labels.appliances(labeled, all_runs), in_order)
+  prove every label in labeled {
+    labels.labeled_run(label.start, all_runs) is some(run) and any appliance in appliances {
+      unicode.name_key(appliance.name) == unicode.name_key(label.appliance)
+        and appliance.examples.has(:labeled(run))
+    }
+  }
+
   names = naming.name_runs(all_runs, grouping, appliances.map(appliance => appliance.examples))
 
   examples = Set.of(appliances.flat_map(appliance => appliance.examples))
@@ -171,7 +179,7 @@ pub fn compile(
   paired_steps = all_bursts.count(burst => period.has(burst.start))
     + all_bursts.count(burst => period.has(burst.end))
   metered_seconds = log.spans.sum(span => period.seconds_shared_with(span.period()))
-  Diary {
+  diary = Diary {
     period,
     appliances,
     patterns: grouping,
@@ -182,6 +190,27 @@ pub fn compile(
     unpaired_steps: all_steps.count(step => period.has(step.time)) - paired_steps,
     unmetered_seconds: period.seconds() - metered_seconds,
   }
+
+  prove diary.runs() == all_runs
+  prove every at, entry in diary.entries {
+    entry.run == all_runs[at]
+      and entry.owner
+        == if names.appliance_of[at] is some(name) {
+          Owner.appliance(name)
+        } else {
+          Owner.unnamed(diary.patterns.of_run[at])
+        }
+  }
+
+  prove every at, entry in diary.entries {
+    if entry.owner is :appliance(_) { diary.is_rightly_named(at) }
+  }
+
+  prove every at, entry in diary.entries {
+    if entry.owner is :unnamed(_) { diary.is_rightly_named(at) }
+  }
+
+  diary
 }
 
 // The order of the rows, in either file, decides nothing in the diary.
@@ -200,15 +229,24 @@ pub proof fn order_of_rows_is_ignored(
     first == second
   }
 
+  remembered.order_is_ignored(memory_a, memory_b)
   labels.order_is_ignored(
     a,
     b,
     matching.join(
       cycles.assemble(bursts.pair(steps.find(log.spans, min_step)), Coverage(log.spans)),
-      memory_a.sorted(),
+      remembered.in_order(memory_a),
       Coverage(log.spans),
     ),
   )
+
+  if compile(log, a, memory_a, period, min_step) returns first
+      and compile(log, b, memory_b, period, min_step) returns second {
+    prove first.runs() == second.runs()
+    prove first.patterns == second.patterns
+    prove first.appliances == second.appliances
+    prove first.entries == second.entries
+  }
 }
 
 spec fn Diary.runs(self) -> [Run] { @entries.map(entry => entry.run) }
