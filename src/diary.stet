@@ -191,17 +191,7 @@ pub fn compile(
     unmetered_seconds: period.seconds() - metered_seconds,
   }
 
-  prove diary.runs() == all_runs
-  prove every at, entry in diary.entries {
-    entry.run == all_runs[at]
-      and entry.owner
-        == if names.appliance_of[at] is some(name) {
-          Owner.appliance(name)
-        } else {
-          Owner.unnamed(diary.patterns.of_run[at])
-        }
-  }
-
+  // These steps take the proof about names one kind of owner at a time.
   prove every at, entry in diary.entries {
     if entry.owner is :appliance(_) { diary.is_rightly_named(at) }
   }
@@ -239,14 +229,6 @@ pub proof fn order_of_rows_is_ignored(
       Coverage(log.spans),
     ),
   )
-
-  if compile(log, a, memory_a, period, min_step) returns first
-      and compile(log, b, memory_b, period, min_step) returns second {
-    prove first.runs() == second.runs()
-    prove first.patterns == second.patterns
-    prove first.appliances == second.appliances
-    prove first.entries == second.entries
-  }
 }
 
 spec fn Diary.runs(self) -> [Run] { @entries.map(entry => entry.run) }

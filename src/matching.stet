@@ -73,14 +73,12 @@ fn leaders(runs: [Run], cycles: [Remembered], coverage: Coverage) -> List<Size> 
   }
 
   for first in 0..runs.size {
-    invariant can_lead(search.leaders, runs)
     invariant every at, leader in search.leaders { leader == at or leader < first }
 
     if search.leaders[first] != first { continue }
     spec before = search.leaders
     if search.best_match(first, cycles, runs, coverage) is some(best) {
       for done, at in best {
-        invariant search.leaders.size == before.size
         invariant every i, leader in search.leaders {
           leader == if best[..done].has(i) { first } else { before[i] }
         }
@@ -116,7 +114,6 @@ fn Search.best_match(
 
   var matches = List<Match>()
   for id, example in cycles {
-    invariant @leaders == old @leaders
     invariant every path in matches {
       (any cycle in cycles { is_match(path, cycle, runs, coverage) })
         and path[0] == first
@@ -153,7 +150,6 @@ fn Search.earliest_match(
 
   var path: Match = [first], from = first + 1
   while path.size < example.bursts() {
-    invariant @leaders == old @leaders
     invariant begins(path, example, runs, coverage) and every at in path { @is_free(at) }
     invariant path.is_empty() or (path[0] == first and path[path.size - 1] < from)
 

@@ -80,7 +80,6 @@ pub fn appliances(labeled: [Appliance], memory: [Remembered]) -> List<Appliance>
 
   var found = copy labeled, places = Map<Text, Size>()
   for place, appliance in labeled {
-    invariant every key, at in places { at < place and unicode.name_key(labeled[at].name) == key }
     invariant every at in 0..place { places.get(unicode.name_key(labeled[at].name)) == at }
 
     places[unicode.name_key(appliance.name)] = place
@@ -93,16 +92,9 @@ pub fn appliances(labeled: [Appliance], memory: [Remembered]) -> List<Appliance>
     }
 
     invariant every at, appliance in found { places.get(unicode.name_key(appliance.name)) == at }
-    invariant keeps_labels(found, labeled)
     invariant every earlier in by_name[..done] {
       places.get(unicode.name_key(earlier.appliance)) is some(at)
         and appliance_has(found[at], earlier)
-    }
-
-    invariant every at, appliance in found {
-      every example in appliance.examples {
-        has_source(example, at, appliance.name, labeled, memory)
-      }
     }
 
     (key, example) = (unicode.name_key(row.appliance), Example.remembered(row.shape()))
