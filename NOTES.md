@@ -98,6 +98,8 @@ Learning
 - New rows end as the file's first line does, in LF or CR LF. A file with no header is given one.
 - The diary is made from the examples that the file had before. The file is saved before the diary
   is printed, so it has the new rows even if the output is then lost.
+- Saving replaces the file in one step. If the disk fails only after that, the exit code is 2 though
+  the file has the new rows, and learning again adds nothing.
 - Commands that learn into one file at the same time take turns.
 
 Energy

@@ -1254,6 +1254,17 @@ test "a file that can't be written exits with 2, with no diary, and stays as it 
   })
 }
 
+test "a disk that fails just after the file is replaced exits with 2, and loses nothing"
+    with scenarios {
+  with_tool(() => {
+    write_lessons(true)
+    set_disk_fault(:error_after(1))
+    outcome = run_command(lesson("toaster"))
+    expect outcome.exit_code == 2 and outcome.stdout == ""
+    expect read_file("home.csv") == "{known_header}{home_examples}\ntoaster,900,120\n"
+  })
+}
+
 test "a crash or a failing disk leaves the old file or the new one" with scenarios {
   with_tool(() => {
     write_lessons(each(false, true))

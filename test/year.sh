@@ -30,3 +30,15 @@ Where the energy went
   unexplained                      0 Wh    0%
   metered                  1,467,300 Wh  100%
 END
+
+# The same comes of remembering those two, among 5,000 other examples and one of 500 bursts that the
+# fridge matches as far as its last.
+"$PROGRAM" year.csv --labels labels.csv --known home.csv --learn > out
+awk 'BEGIN {
+  for (row = 1; row <= 5000; row++) printf "other %d,%d,600 1200 600\n", row % 50, 3000 + row
+  printf "fridge,90,"
+  for (burst = 1; burst < 500; burst++) printf "1200 2400 "
+  print 80000
+}' >> home.csv
+"$PROGRAM" year.csv --known home.csv > out
+sed -n '/^Where the energy went/,$p' out | diff totals -
