@@ -2,7 +2,8 @@
 
 `whatran` reads the log of a home's one electricity meter, and prints a diary of which appliances
 ran, what each used and what's left unexplained. It pairs sudden rises with falls of similar size,
-joins repeated bursts into whole cycles, and names them from a few examples that you label.
+joins repeated bursts into whole cycles, and names them from a few examples that you label,
+which it can remember from one log to the next.
 
 Build it with `stet build -o tmp/whatran`, and try it on a made-up home:
 
@@ -74,19 +75,52 @@ whatran: labels.csv: line 2: no run starts at the time of this label for toaster
 
 | Option | What it does |
 |-|-|
+| `--known FILE` | Names and joins runs from the examples that are remembered in FILE |
+| `--learn` | Adds the labeled runs to that file. It needs both `--labels` and `--known` |
 | `--last-night` | Covers only 18:00 to 08:00, ending on the log's last day |
 | `--from TIME`, `--to TIME` | Cover only this time, as in `2027-01-08` or `2027-01-08T21:30` |
 | `--all` | Lists every run, even of something that runs ten times a day |
 | `--min-step N` | Sets the smallest change that counts, 30 W by default |
 | `--max-gap TIME` | Sets how long a reading holds, `15m` by default. Longer gaps aren't counted |
 
-It exits with 1 for a mistake in the log or the labels, or a time that the log doesn't cover, with 2
-for a wrong option or a file that can't be read, and with 3 if the output was lost. A year of
+It exits with 1 for a mistake in a file, or a time that the log doesn't cover, with 2 for a wrong
+option or a file that can't be read or written, and with 3 if the output was lost. A year of
 ten-second readings takes about a second and 130 MB.
 
+## Teach it once, and ask each morning
+A label only works in the log that holds its run. So label a log of several days, and learn from it:
+
+```
+$ tmp/whatran examples/power.csv --labels examples/labels.csv --known home.csv --learn
+...
+Learned 6 new examples.
+```
+
+Then each morning, one night's log is enough, with no labels:
+
+```
+$ tmp/whatran night.csv --known home.csv --last-night
+```
+
+To teach it more, label a run in any log and learn again. That only adds rows to the end of the
+file, and none that it already has. You can also write the file by hand. `seconds` gives the lengths
+of a run's bursts and of the pauses between them, by turns, each from 1 to 86,400.
+
+```
+appliance,watts,seconds
+kettle,2051,150
+dishwasher,2005,980 2410 660
+```
+
+A remembered example names patterns as a label does. It can tie with a label, but never overrules
+one. Single bursts are also joined if they match an example of several, even once: each has to be
+within 7% of its watts and half to twice as long, and each pause within 2 minutes plus 10%, with no
+gap in the log among them. Labels then mean the joined run.
+
 ## What it can't see
-- Give it several days, even to ask about one night. A dishwasher's spells are only joined once it
-  has run twice, and the labeled runs have to be in the same log.
+- Without `--known`, give it several days, even to ask about one night. A dishwasher's spells are
+  only joined once it has run twice, and the labeled runs have to be in the same log.
+- Bursts that happen to match a remembered example are joined, even if two appliances made them.
 - Only time that has readings counts as a rest between two uses of an appliance. So in a log of very
   few hours a day, a real cycle's spells may stay apart. Bursts that are at most 10 minutes apart
   need no rest to be joined, so in such a log a fridge that cycles that fast is one run a day.
@@ -102,7 +136,8 @@ ten-second readings takes about a second and 130 MB.
   load that varies smoothly is unexplained.
 
 ## What's proved, and what's tested
-These are proved of the finished diary, before it's printed, for any log and labels that get one:
+These are proved of the finished diary, before it's printed, for any log, labels and remembered
+examples that get one:
 - **It adds up.** The watt-hours of the listed runs, the background and the unexplained rest add up
   exactly to the metered total, and none is negative. Each appliance's total is the sum of its
   runs. How the rest is split between background and unexplained is only tested.
@@ -118,18 +153,23 @@ These are proved of the finished diary, before it's printed, for any log and lab
   that pairing makes is in exactly one run. That pairing finds the pairs it should is only tested.
 - **One appliance never runs twice at once.** No run is listed twice, two runs with the same
   appliance's name never overlap, and nor do the bursts of one run. Runs of one unnamed pattern may.
-- **A tie stays unnamed.** A run only has a name if that appliance's examples fit its pattern, and
-  fit both the pattern and the run clearly better than any other's. It then does have the name,
-  unless it overlaps a run that has it, and a labeled run only gives way to another labeled one.
-  Otherwise, which of two keeps it is only tested. The scores are proved to follow the formula in
-  src/patterns.stet, but measuring a run's power and length, grouping runs into patterns and whether
-  that formula suits real appliances are only tested.
-- **A label is never contradicted.** Whatever the scores, no run in a labeled run's pattern has
-  another appliance's name. So a pattern with examples of two appliances stays unnamed.
+- **A tie stays unnamed.** A run only has a name if that appliance's examples, labeled or
+  remembered, fit its pattern, and fit both the pattern and the run clearly better than any other's.
+  It then does have the name, unless it overlaps a run that has it, and a labeled run only gives way
+  to another labeled one. Otherwise, which of two keeps it is only tested. The scores are proved to
+  follow the formula in src/patterns.stet, but measuring the power and length of a run or a
+  remembered example, grouping runs into patterns and whether that formula suits real appliances are
+  only tested.
+- **A label is never contradicted.** Whatever the scores, and whatever is remembered, no run in a
+  labeled run's pattern has another appliance's name. So a pattern with labeled runs of two
+  appliances stays unnamed.
+- **A name in both files is one appliance,** spelled as it's labeled, and each remembered example is
+  that of the appliance it names. That the others come in order of name is only tested.
 - **A label's run starts less than a minute from it.** It starts in the label's minute, or if the
   label's seconds aren't 00, it's the nearest. A label with no such run is refused. Choosing by
   energy among several is only tested, and so is reading the label's time by the log's clock.
-- **The order of the labels decides nothing.** Any two orders that get a diary get the same one.
+- **The order of the rows decides nothing,** in the labels or the remembered examples. Any two
+  orders that get a diary get the same one.
 
 These are proved of one stage, and what the later stages do with its answer is only tested:
 - **Every label that has no run is reported,** in order, with just the runs that start within ten
@@ -137,6 +177,15 @@ These are proved of one stage, and what the later stages do with its answer is o
   would stop rather than offer one that didn't. Printing it and reading it back are only tested.
 - **A gap is never a rest.** Two spells of one load are on one occasion just if at most three hours
   of the time between them have readings. Which spells are then joined into a run is only tested.
+- **Bursts that are chosen for a remembered cycle match it,** in number, power, lengths and pauses,
+  with no gap in the log between them. With no remembered examples, this stage changes nothing. That
+  every match is found, and which of several wins, are only tested, against a model that tries all.
+
+Of learning, it's proved that no file is changed without `--learn`, and that the text that's made to
+be saved begins with the old file, byte for byte. That `--known` reads it as the old examples and
+then the new is checked on every call, and the program would stop rather than save a file that it
+didn't. Only tested: which rows are added and what they say, that a refusal or a full disk leaves
+the file as it was, that a crash leaves the old file or the new, and that two commands take turns.
 
 Only tested: reading the files and parsing times and numbers, choosing the period, printing the
 diary with its notes and counts, that no two things are printed under one name, and whether the
@@ -145,10 +194,11 @@ ten-second readings, at least 98% of the named runs are right, and each applianc
 20%. It hasn't been tried on a real meter's log.
 
 It isn't proved that the program always finishes with a diary. Indexes and arithmetic that aren't
-proved safe are checked at run time, and stop it if they fail. Of the rules above, only the one
-about offered times is left to a check at run time.
+proved safe are checked at run time, and stop it if they fail. Of the rules above, only those
+about offered times and reading a learned file back are left to a check at run time.
 
 ## The code
 src/diary.stet takes a log through the stages: steps, bursts, cycles (with recurrence and coverage),
-patterns, labels, naming and energy. src/report.stet prints the result. NOTES.md has the finer
-rules. Most of what's proved is claimed at the top of `compile`, in src/diary.stet.
+matching, patterns, labels, remembered, naming and energy. src/report.stet prints the result, and
+src/learning.stet makes the rows for `--learn`. NOTES.md has the finer rules. Most of what's proved
+is claimed at the top of `compile`, in src/diary.stet.

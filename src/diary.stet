@@ -112,7 +112,7 @@ pub fn compile(
   }
 
   // Whatever the scores, no run in a labeled run's pattern has a name other than the label's. So a
-  // pattern with examples of two appliances stays unnamed.
+  // pattern with labeled runs of two appliances stays unnamed.
   claim if succeeds {
     every label in labeled {
       labels.labeled_run(label.start, result.runs()) is some(example)
