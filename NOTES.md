@@ -17,7 +17,8 @@
 9. A label never names a run that starts a minute or more from the time that was written.
 10. A time that's offered for a label, pasted in as it's printed, means the run it was offered for.
 11. A gap in the log never counts as time that an appliance was seen to rest.
-12. Learning never loses or alters an example, and `--known` accepts every file that `--learn` leaves.
+12. Learning never loses or alters an example, and `--known` accepts every file that `--learn`
+    leaves.
 13. A remembered example never overrules a label.
 14. Without `--learn`, or if anything is refused, the file of remembered examples isn't changed.
 

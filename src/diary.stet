@@ -192,6 +192,17 @@ pub fn compile(
   }
 
   // These steps take the proof about names one kind of owner at a time.
+  prove diary.runs() == all_runs
+  prove every at, entry in diary.entries {
+    entry.run == all_runs[at]
+      and entry.owner
+        == if names.appliance_of[at] is some(name) {
+          Owner.appliance(name)
+        } else {
+          Owner.unnamed(diary.patterns.of_run[at])
+        }
+  }
+
   prove every at, entry in diary.entries {
     if entry.owner is :appliance(_) { diary.is_rightly_named(at) }
   }
