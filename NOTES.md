@@ -1,12 +1,15 @@
 # Notes
 
 ## Open questions
-- A pause that matches a remembered one of nearly a day may itself be over 86,400 seconds, which a
-  row can't hold. Should the file allow it? For now, `--learn` refuses such a run with exit code 1,
-  since writing it, shortening it or skipping it would each break rule 12.
+- Something still on is to use its step's watts until the log ends, but the meter may show less, as
+  when a charger slows down. Rules 2 and 15 win there: at each moment it gets no more than the runs
+  left of the reading. Its line still shows its step's watts. Should the line say that it got less?
+- If the log's last reading stands alone after a gap, the diary ends before that gap. Is anything
+  still on then? For now nothing is, since the log has a gap after every switch-on (rule 16).
 
 ## Rules that must always hold
-1. The watt-hours printed for appliances, background and unexplained add up to the metered total.
+1. The watt-hours printed for appliances, what's still on, background and unexplained add up to the
+   metered total.
 2. No share is negative: the appliances are never blamed for more than the meter measured.
 3. Each step in the power is used at most once.
 4. A switch-on is only paired with a later switch-off of similar size.
@@ -21,6 +24,8 @@
     leaves.
 13. A remembered example never overrules a label.
 14. Without `--learn`, or if anything is refused, the file of remembered examples isn't changed.
+15. What's still on never changes a run's times, name or energy.
+16. Nothing is still on across a gap in the log.
 
 ## Other rules
 The log
@@ -44,7 +49,8 @@ Runs
   for a change. The level that it ends, if that lasted 15 seconds, isn't jitter or half of an edge.
 - A rise and a fall pair up if they're within 15% or 20 W. The closest in size wins, and the latest
   of those within 5 W of it. A burst can't span a gap or last more than a day.
-- A run that's under way when the log starts or ends is unexplained, or background.
+- A run that's under way when the log starts is unexplained, or background. So is one that's under
+  way when it ends, unless it counts as still on.
 - Three or more bursts within about 7% in power, and at most 10 minutes apart, are one run, unless
   they go on for more than 12 hours.
 - Spells of one load that last at least 5 minutes are one run if the same pause, of up to 90
@@ -52,6 +58,17 @@ Runs
 - A cycle joins only repeats of one load, and not loads of other sizes, such as a pump.
 - Occasions are separated by a rest of over 3 hours. Only time that has readings counts toward it,
   and the time on both sides of a gap adds up. A pause within a run is measured by the clock.
+
+Still on
+- A switch-on with no partner is still on if it's at least 300 W, it's at most 24 hours before the
+  log's last reading, no gap follows it, and the later switch-offs with no partner add up to less
+  than half of it. Each switch-on is judged alone, so one switch-off counts against all before it.
+- That's decided from the whole log, whatever the diary's period. It's listed if any of its time is
+  in the period, on the day that it starts, and is never folded into "on and off".
+- The totals have one "still on" line if any is listed. Its step isn't counted as having no partner.
+- It's no run, so it's in no pattern, and is never named, joined, labeled, offered or learned.
+- It takes its energy after all the runs and before the background. Of several, the earliest to
+  start goes first.
 
 Names
 - A label means the run that starts in its minute, and the one with the most energy if several do.
@@ -65,7 +82,8 @@ Names
   time is a second later, and the line says so.
 - Names that differ in case or in direction marks are the same, and are spelled as in the label with
   the earliest time.
-- A label is refused if its name is "background", "unexplained", "metered" or like "unnamed 1".
+- A label is refused if its name is "still on", "background", "unexplained", "metered" or like
+  "unnamed 1".
 - An appliance fits a pattern that's within about 15% of an example's power, or three times its
   length. Two fit equally well if the difference is worth about 1.5% in power, or less.
 - A labeled run in a tied pattern stays unnamed, and the diary says which appliances tied.
@@ -96,6 +114,7 @@ Learning
 - Each label's run is added, even one that's tied or outside the diary's period, under the name as
   the diary spells it. New rows go at the end, in order of the runs' starts and then of name.
 - An example isn't added if the file, or an earlier new row, has the same name, watts and lengths.
+- A run that pauses for over a day is refused with exit code 1, since no row can hold that pause.
 - New rows end as the file's first line does, in LF or CR LF. A file with no header is given one.
 - The diary is made from the examples that the file had before. The file is saved before the diary
   is printed, so it has the new rows even if the output is then lost.
