@@ -1307,3 +1307,13 @@ test "what's learned from any log is accepted, and the order of the rows changes
     expect remembering(examples.reversed().join("\n"), log) == forward
   })
 }
+
+test "no appliance can be called still on, in either file" with scenarios {
+  name = each("Still on", "still on", "STILL ON")
+  message = "the diary uses the name {name} itself, so choose another"
+  with_tool(() => {
+    expect remembering("kettle,2800,180\n{name},7000,28800", morning())
+      == refused("home.csv: line 3: {message}")
+    expect labeled_with("{name},2027-01-08 07:10") == refused("labels.csv: line 2: {message}")
+  })
+}

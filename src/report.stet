@@ -94,7 +94,7 @@ fn totals_table(owners: [Total], diary: Diary) -> Text {
 pub fn is_own_name(name: Str) -> Bool {
   key = unicode.name_key(name)
   if key.strip_prefix("unnamed ") is some(number) { return number.to_u64() is not none }
-  key == "background" or key == "unexplained" or key == "metered"
+  key == "still on" or key == "background" or key == "unexplained" or key == "metered"
 }
 
 // A name as a table shows it, which is without any marks for the direction of its text.
