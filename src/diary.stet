@@ -290,7 +290,7 @@ fn charge(edit entries: List<Entry>, spans: [Span], period: Period) -> Ledger {
 
   // With an owner's runs side by side, the ledger's rounding doesn't pile up in its total.
   turns = List.filled_by(entries.size, at => at).sorted_by(at => entries[at].owner.rank())
-  ledger = energy.account(spans, turns.map(at => entries[at].run), period)
+  ledger = energy.account(spans, turns.map(at => entries[at].run), [], period)
   prove turns.all_distinct(at => at)
   prove is_permutation(turns, range_list(0, entries.size))
   proof permutation_map(turns, range_list(0, entries.size), at => entries[at].run)

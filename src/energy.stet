@@ -1,24 +1,30 @@
 // Shares out the metered energy.
 //
-// Each burst takes its power from what the meter showed, the background takes its level from the
-// rest, and what's left is unexplained. Nothing can take more than is there.
+// Each burst takes its power from what the meter showed, and then so does whatever is still on. The
+// background takes its level from the rest, and what's left is unexplained. Nothing can take more
+// than is there.
 part proofs/energy
 
 import ./bursts { Burst }
 import ./meter { Span, are_in_order, metered_joules }
 import ./runs { Run }
 import ./steps { has_no_gap, is_at_reading }
-import ./units { Period, Watts, day, hour, lowest_for_share, nearest_watt_hours, seconds_within }
+import ./still_on { StillOn }
+import ./units {
+  Period, Second, Watts, day, hour, lowest_for_share, nearest_watt_hours, seconds_within,
+}
 
-// All of these are watt-hours. `runs` has an entry for each run.
+// All of these are watt-hours. `runs` has an entry for each run, and `still_on` for each load.
 pub type Ledger {
   pub readonly runs: List<Int>,
+  pub readonly still_on: List<Int>,
   pub readonly background: Int,
   pub readonly unexplained: Int,
   pub readonly metered: Int,
 }
-  claim @runs.sum() + @background + @unexplained == @metered
+  claim @runs.sum() + @still_on.sum() + @background + @unexplained == @metered
   claim @background >= 0 and @unexplained >= 0 and every share in @runs { share >= 0 }
+  claim every share in @still_on { share >= 0 }
 
 // A run gets what its bursts drew within the period, to within a watt-hour, and never more than the
 // meter showed while they were on. It only gets less where the meter showed less than all of the
@@ -93,7 +99,7 @@ spec fn joules_in(remainders: [Remainder]) -> Int {
 
 // Accounts for the energy within `period`. Rounding is carried from each run to the next, so runs
 // that are next to each other in the list have a total that's right to within a watt-hour.
-pub fn account(spans: [Span], runs: [Run], period: Period) -> Ledger {
+pub fn account(spans: [Span], runs: [Run], still_on: [StillOn], period: Period) -> Ledger {
   proved require are_in_order(spans)
   proved require every run in runs {
     every burst in run.bursts { is_metered(burst, spans) }
@@ -132,10 +138,19 @@ pub fn account(spans: [Span], runs: [Run], period: Period) -> Ledger {
     taken += joules
   }
 
+  // These come after the runs, so that they can't change a run's share or how it's rounded.
+  var still_on_shares = List<Int>()
+  for load in still_on {
+    joules = take_during(edit remainders, spans, load.start, load.end, load.watts)
+    still_on_shares.push(rounded_share(taken, joules))
+    taken += joules
+  }
+
   background = take_background(edit remainders, spans)
   unexplained = remainders.sum(remainder => remainder.watts * remainder.seconds)
   Ledger {
     runs: shares,
+    still_on: still_on_shares,
     background: rounded_share(taken, background),
     unexplained: rounded_share(taken + background, unexplained),
     metered: nearest_watt_hours(taken + background + unexplained),
@@ -175,21 +190,40 @@ fn take_bursts(edit remainders: List<Remainder>, spans: [Span], bursts: [Burst])
       remainders[k].is_less(had, watts_during(bursts[..done], spans[k]))
     }
 
-    spec before = remainders
-    (first, end) = (first_from(spans, burst.start), first_from(spans, burst.end))
-
-    // No span straddles either end of the burst, so these are just the spans that it covers.
-    prove every k, span in spans {
-      watts_of(burst, span) == if first <= k < end { burst.watts } else { 0 }
+    // No span straddles either end of the burst, so it covers just those that start within it.
+    prove every span in spans {
+      watts_of(burst, span) == if burst.start <= span.start < burst.end { burst.watts } else { 0 }
     }
 
-    for at in first..end {
-      invariant every k, had in before {
-        remainders[k].is_less(had, if first <= k < at { burst.watts } else { 0 })
-      }
+    joules += take_during(edit remainders, spans, burst.start, burst.end, burst.watts)
+  }
 
-      joules += take_power(edit remainders, at, burst.watts)
+  joules
+}
+
+// Takes up to `watts` from each span between two readings, and returns the joules that it got.
+fn take_during(
+  edit remainders: List<Remainder>,
+  spans: [Span],
+  start: Second,
+  end: Second,
+  watts: Watts,
+) -> Int {
+  proved require remainders.size == spans.size and are_in_order(spans)
+  claim result >= 0 and result + joules_in(remainders) == joules_in(old remainders)
+  claim remainders.size == (old remainders).size
+  claim every k, had in old remainders {
+    remainders[k].is_less(had, if start <= spans[k].start < end { watts } else { 0 })
+  }
+
+  var joules = 0
+  first = first_from(spans, start)
+  for at in first..first_from(spans, end) {
+    invariant every k, had in old remainders {
+      remainders[k].is_less(had, if first <= k < at { watts } else { 0 })
     }
+
+    joules += take_power(edit remainders, at, watts)
   }
 
   joules
