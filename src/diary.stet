@@ -12,6 +12,7 @@ import ./patterns { Patterns }
 import ./remembered { Remembered }
 import ./runs { Run, are_orderly, overlap, times_switched }
 import ./steps
+import ./still_on { StillOn }
 import ./units { Period, Second, Watts }
 
 // Whose run it is. Each holds a position in the diary's list of appliances or of patterns.
@@ -20,12 +21,15 @@ pub type Owner = appliance(Size) | unnamed(Size)
 // `watt_hours` is what the run used within the diary's period.
 pub data Entry { run: Run, owner: Owner, verdict: Verdict, is_labeled: Bool, watt_hours: Int }
 
+pub data StillOnEntry { load: StillOn, watt_hours: Int }
+
 // `background`, `unexplained` and `metered` are watt-hours.
 pub data Diary {
   period: Period,
   appliances: List<Appliance>,
   patterns: Patterns,
-  entries: List<Entry>,  // every run in the log, in order of time
+  entries: List<Entry>,          // every run in the log, in order of time
+  still_on: List<StillOnEntry>,  // in order of time, even those that start after the period
   background: Int,
   unexplained: Int,
   metered: Int,
@@ -42,18 +46,23 @@ pub fn compile(
 ) -> Diary {
   // The shares add up to what the meter measured, to the nearest watt-hour, and none is negative.
   claim if succeeds {
-    result.entries.sum(entry => entry.watt_hours) + result.background + result.unexplained
+    result.entries.sum(entry => entry.watt_hours)
+          + result.still_on.sum(entry => entry.watt_hours)
+          + result.background
+          + result.unexplained
         == result.metered
       and result.metered == (log.joules_within(period) + 1800) / 3600
       and result.background >= 0
       and result.unexplained >= 0
-      and every entry in result.entries { entry.watt_hours >= 0 }
+      and (every entry in result.entries { entry.watt_hours >= 0 })
+      and every entry in result.still_on { entry.watt_hours >= 0 }
   }
 
-  // They still do without the runs that are left out for being outside the period.
+  // They still do without the entries that are left out for being outside the period.
   claim if succeeds {
     result.period == period
       and result.current_entries().sum(entry => entry.watt_hours)
+          + result.current_still_on().sum(entry => entry.watt_hours)
           + result.background
           + result.unexplained
         == result.metered
@@ -157,7 +166,9 @@ pub fn compile(
     watt_hours: 0,
   })
 
-  ledger = charge(edit entries, log.spans, period)
+  log_end = log.last_reading_time() else panic("a diary is only made of a log that has readings")
+  loads = still_on.find(all_steps, all_bursts, coverage, log_end)
+  ledger = charge(edit entries, loads, log.spans, period)
 
   // This step keeps the proof about labeled patterns short.
   prove every owner, appliance in appliances {
@@ -176,18 +187,23 @@ pub fn compile(
     entry.watt_hours == 0 or period.seconds_shared_with(entry.run.period()) > 0
   }
 
-  paired_steps = all_bursts.count(burst => period.has(burst.start))
+  used_steps = all_bursts.count(burst => period.has(burst.start))
     + all_bursts.count(burst => period.has(burst.end))
+    + loads.count(load => period.has(load.start))
   metered_seconds = log.spans.sum(span => period.seconds_shared_with(span.period()))
   diary = Diary {
     period,
     appliances,
     patterns: grouping,
     entries,
+    still_on: List.filled_by(loads.size, at => StillOnEntry {
+      load: loads[at],
+      watt_hours: ledger.still_on[at],
+    }),
     background: ledger.background,
     unexplained: ledger.unexplained,
     metered: ledger.metered,
-    unpaired_steps: all_steps.count(step => period.has(step.time)) - paired_steps,
+    unpaired_steps: all_steps.count(step => period.has(step.time)) - used_steps,
     unmetered_seconds: period.seconds() - metered_seconds,
   }
 
@@ -268,7 +284,7 @@ spec fn is_double_booked(earlier: Entry, later: Entry) -> Bool {
 }
 
 // Fills in each entry's watt-hours.
-fn charge(edit entries: List<Entry>, spans: [Span], period: Period) -> Ledger {
+fn charge(edit entries: List<Entry>, loads: [StillOn], spans: [Span], period: Period) -> Ledger {
   proved require every entry in entries { entry.watt_hours == 0 }
   proved require are_in_order(spans)
   proved require every entry in entries {
@@ -290,7 +306,7 @@ fn charge(edit entries: List<Entry>, spans: [Span], period: Period) -> Ledger {
 
   // With an owner's runs side by side, the ledger's rounding doesn't pile up in its total.
   turns = List.filled_by(entries.size, at => at).sorted_by(at => entries[at].owner.rank())
-  ledger = energy.account(spans, turns.map(at => entries[at].run), [], period)
+  ledger = energy.account(spans, turns.map(at => entries[at].run), loads, period)
   prove turns.all_distinct(at => at)
   prove is_permutation(turns, range_list(0, entries.size))
   proof permutation_map(turns, range_list(0, entries.size), at => entries[at].run)
@@ -337,6 +353,10 @@ pub fn Diary.name(self, owner: Owner) -> Text {
 // The entries for the runs that fall at least partly within the period.
 pub fn Diary.current_entries(self) -> List<Entry> {
   @entries.filter(entry => @period.seconds_shared_with(entry.run.period()) > 0)
+}
+
+pub fn Diary.current_still_on(self) -> List<StillOnEntry> {
+  @still_on.filter(entry => @period.seconds_shared_with(entry.load.period()) > 0)
 }
 
 pub data Total { owner: Owner, runs: Size, watt_hours: Int }

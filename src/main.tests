@@ -852,7 +852,9 @@ test "each time that's offered, pasted into the label, marks the run that it was
       printed = rows(run_command("- --labels labels.csv --all", input: log))
 
       // Every run before it was offered too, so this is its place among the diary's runs.
-      runs = printed.filter(row => row.contains(" W ") and row.contains(" Wh"))
+      runs = printed.filter(
+        row => row.contains(" W ") and row.contains(" Wh") and not row.contains(" still on ")
+      )
       expect runs.find_where(row => row.ends_with("labeled")) == at
     }
   })
@@ -876,10 +878,11 @@ fn january(written: Str) -> Int {
 }
 
 // A home that rests at 100 W, with a reading each quarter of an hour and at each change. A load is
-// (start, seconds, watts).
+// (start, seconds, watts), and may outlast the log.
 fn home_log(from: Str, to: Str, loads: [(Str, Int, Int)]) -> Text {
   var seconds = loads.flat_map(load => [january(load.0), january(load.0) + load.1])
   for second in january(from)..=january(to) by 15 * minute { seconds.push(second) }
+  seconds.retain(second => second <= january(to))
   seconds.sort()
   seconds.dedup()
 
@@ -1315,5 +1318,185 @@ test "no appliance can be called still on, in either file" with scenarios {
     expect remembering("kettle,2800,180\n{name},7000,28800", morning())
       == refused("home.csv: line 3: {message}")
     expect labeled_with("{name},2027-01-08 07:10") == refused("labels.csv: line 2: {message}")
+  })
+}
+
+// From 23:00, a car charges until after the log's end.
+fn charging(others: [(Str, Int, Int)] = []) -> Text {
+  home_log("04 18:00", "05 07:00", [("04 23:00", day, 7000)] + others)
+}
+
+test "a car that's charging when the log ends is still on" with scenarios {
+  with_tool(() => {
+    expect run_command("- --last-night", input: charging()) == CommandResult {
+      stdout: """
+        From Mon 2027-01-04 18:00 to Tue 2027-01-05 07:00
+
+        Mon 2027-01-04
+          23:00-07:00+1  still on  8 h 00 min  7,000 W  56,000 Wh
+
+        Where the energy went
+          still on       56,000 Wh   98%
+          background      1,300 Wh    2%
+          unexplained         0 Wh    0%
+          metered        57,300 Wh  100%
+
+        """,
+    }
+  })
+}
+
+fn charging_with_kettles() -> Text {
+  charging([
+    ("04 20:00", 180, 2800),
+    ("04 23:30", 180, 2800),
+    ("05 06:00", day, 1500),
+    ("05 06:30", 180, 2800),
+  ])
+}
+
+test "what's still on is listed among the runs, has one total, and takes no name" with scenarios {
+  with_tool(() => {
+    expect remembering("kettle,2800,180\ncar,7000,28800", charging_with_kettles())
+      == CommandResult {
+        stdout: """
+          From Mon 2027-01-04 18:00 to Tue 2027-01-05 07:00
+
+          Mon 2027-01-04
+            20:00-20:03    kettle         3 min  2,800 W     140 Wh
+            23:00-07:00+1  still on  8 h 00 min  7,000 W  56,000 Wh
+            23:30-23:33    kettle         3 min  2,800 W     140 Wh
+
+          Tue 2027-01-05
+            06:00-07:00  still on  1 h 00 min  1,500 W  1,500 Wh
+            06:30-06:33  kettle         3 min  2,800 W    140 Wh
+
+          Where the energy went
+            kettle       3 runs     420 Wh    1%
+            still on             57,500 Wh   97%
+            background            1,300 Wh    2%
+            unexplained               0 Wh    0%
+            metered              59,220 Wh  100%
+
+          """,
+      }
+  })
+}
+
+test "what's still on may be counted in part, or left out" with scenarios {
+  log = charging([("04 20:00", 180, 2800), ("04 23:30", 180, 2800), ("05 06:00", day, 1500)])
+  with_tool(() => {
+    write_file("home.csv", "{known_header}kettle,2800,180\n")
+    expect run_command("- --known home.csv --to 2027-01-05T01:00", input: log) == CommandResult {
+      stdout: """
+        From Mon 2027-01-04 18:00 to Tue 2027-01-05 01:00
+
+        Mon 2027-01-04
+          20:00-20:03    kettle         3 min  2,800 W     140 Wh
+          23:00-07:00+1  still on  8 h 00 min  7,000 W  14,000 Wh  counted in part
+          23:30-23:33    kettle         3 min  2,800 W     140 Wh
+
+        Where the energy went
+          kettle       2 runs     280 Wh    2%
+          still on             14,000 Wh   93%
+          background              700 Wh    5%
+          unexplained               0 Wh    0%
+          metered              14,980 Wh  100%
+
+        """,
+    }
+  })
+}
+
+test "a load isn't still on if it's under 300 W, or half of it has gone off" with scenarios {
+  // The first four loads make the steps +2,000 W, -600 W, -250 W and -150 W.
+  log = home_log("04 17:00", "05 07:00", [
+    ("04 17:00", 8 * hour, 150),
+    ("04 19:00", hour, 600),
+    ("04 19:00", 2 * hour, 250),
+    ("04 19:00", day, 1150),
+    ("04 23:00", day, 7000),
+    ("05 05:00", day, 299),
+    ("05 06:00", day, 300),
+  ])
+  with_tool(() => {
+    expect run_command("-", input: log) == CommandResult {
+      stdout: """
+        From Mon 2027-01-04 17:00 to Tue 2027-01-05 07:00
+
+        Mon 2027-01-04
+          23:00-07:00+1  still on  8 h 00 min  7,000 W  56,000 Wh
+
+        Tue 2027-01-05
+          06:00-07:00  still on  1 h 00 min  300 W  300 Wh
+
+        Where the energy went
+          still on       56,300 Wh   76%
+          background      3,500 Wh    5%
+          unexplained    14,598 Wh   20%
+          metered        74,398 Wh  100%
+
+        5 steps had no partner.
+
+        """,
+    }
+  })
+}
+
+test "a load isn't still on across a gap" with scenarios {
+  log = home_log("04 16:00", "04 20:00", [("04 19:00", day, 2000)])
+    + home_log("04 21:00", "05 01:00", [("04 21:00", day, 2000), ("04 23:00", day, 1000)])
+      .trim_prefix("time,watts\n")
+  with_tool(() => {
+    expect run_command("-", input: log) == CommandResult {
+      stdout: """
+        From Mon 2027-01-04 16:00 to Tue 2027-01-05 01:00
+
+        Mon 2027-01-04
+          23:00-01:00+1  still on  2 h 00 min  1,000 W  2,000 Wh
+
+        Where the energy went
+          still on        2,000 Wh   16%
+          background        800 Wh    6%
+          unexplained    10,000 Wh   78%
+          metered        12,800 Wh  100%
+
+        1 step had no partner.
+        The log has no readings for 1 h 00 min of this time.
+
+        """,
+    }
+  })
+}
+
+test "a load is still on for at most 24 hours" with scenarios {
+  log = home_log("04 00:00", "05 07:00", [("04 06:30", 2 * day, 1200), ("04 07:00", 2 * day, 400)])
+  with_tool(() => {
+    expect run_command("-", input: log) == CommandResult {
+      stdout: """
+        From Mon 2027-01-04 00:00 to Tue 2027-01-05 07:00
+
+        Mon 2027-01-04
+          07:00-07:00+1  still on  24 h 00 min  400 W  9,600 Wh
+
+        Where the energy went
+          still on        9,600 Wh   23%
+          background     11,500 Wh   27%
+          unexplained    21,000 Wh   50%
+          metered        42,100 Wh  100%
+
+        1 step had no partner.
+
+        """,
+    }
+  })
+}
+
+test "what's still on can't be labeled, offered or learned" with scenarios {
+  label = "car,2027-01-04 {each("23:00", "23:05")}"
+  refusal = refused("labels.csv: line 2: no run starts within 10 minutes of this label for car")
+  with_tool(() => {
+    expect labeled_with(label, charging()) == refusal
+    expect teaching(label, charging()) == refusal and read_file("home.csv") is none
   })
 }

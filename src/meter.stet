@@ -111,6 +111,9 @@ pub fn PowerLog.period(self) -> Period? {
   Period { start: (try @spans.first()).start, end: (try @spans.last()).end }
 }
 
+// This is after the last span's end if the last reading stands alone, after a gap.
+pub fn PowerLog.last_reading_time(self) -> Second? { (try @latest).time.second() }
+
 fn parse_watts(text: Str) -> Watts? {
   number = try text.to_float()
   if number < 0.0 { return none }

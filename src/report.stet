@@ -1,16 +1,26 @@
 // Writes a diary out for people to read.
 import unicode
-import ./diary { Diary, Entry, Owner, Total, totals }
+import ./diary { Diary, Entry, Owner, StillOnEntry, Total, totals }
 import ./labels { Offer }
 import ./naming { Verdict }
 import ./patterns { Shape }
-import ./units { Period, day, hour, minute }
+import ./units { Period, Second, day, hour, minute }
 import ./wall_clock { WallClock }
 
 const date_format = "%a %F"
 
 // With this many runs a day, something like a fridge would crowd out the rest.
 const crowd = 10
+
+// Something that's listed under its day.
+type Item = run(Entry) | still_on(StillOnEntry)
+
+fn Item.start(self) -> Second {
+  match self {
+    :run(entry) => entry.run.start()
+    :still_on(entry) => entry.load.start
+  }
+}
 
 // Unless `lists_all`, a crowd of runs takes one line a day.
 pub fn text(diary: Diary, clock: WallClock, lists_all: Bool) -> Text {
@@ -22,8 +32,11 @@ pub fn text(diary: Diary, clock: WallClock, lists_all: Bool) -> Text {
   owners = totals(entries)
   crowds =
     owners.filter(total => is_crowd(total, diary) and not lists_all).map(total => total.owner)
-  if entries.is_empty() { sections.push("No runs were found.\n") }
-  for date, that_day in entries.group_by(entry => clock.format(date_format, entry.run.start())) {
+  var items = entries.map(entry => Item.run(entry))
+  items.append(diary.current_still_on().map(entry => Item.still_on(entry)))
+  items.sort_by(item => item.start())
+  if items.is_empty() { sections.push("No runs were found.\n") }
+  for date, that_day in items.group_by(item => clock.format(date_format, item.start())) {
     sections.push(section(date, day_table(that_day, diary, clock, crowds)))
   }
 
@@ -45,10 +58,17 @@ fn section(title: Str, body: Str) -> Text {
   "{title}\n" + body.lines().map(line => "  {line}\n").join("")
 }
 
-fn day_table(entries: [Entry], diary: Diary, clock: WallClock, crowds: [Owner]) -> Text {
-  listed = entries.filter(entry => not crowds.has(entry.owner))
-  var rows = listed.map(entry => run_row(entry, diary, clock))
-  for total in totals(entries.filter(entry => crowds.has(entry.owner))) {
+fn day_table(items: [Item], diary: Diary, clock: WallClock, crowds: [Owner]) -> Text {
+  var rows = List<List<Text>>(), folded = List<Entry>()
+  for item in items {
+    match item {
+      :run(entry) if crowds.has(entry.owner) => folded.push(entry)
+      :run(entry) => rows.push(run_row(entry, diary, clock))
+      :still_on(entry) => rows.push(still_on_row(entry, diary, clock))
+    }
+  }
+
+  for total in totals(folded) {
     count = total.runs.with_noun("run", "runs")
     rows.push(["on and off", diary.name(total.owner), count, "", watt_hours(total.watt_hours)])
   }
@@ -61,7 +81,7 @@ fn run_row(entry: Entry, diary: Diary, clock: WallClock) -> List<Text> {
   var notes = List<Text>()
   if entry.run.bursts.size > 1 { notes.push("{entry.run.bursts.size} bursts") }
   if entry.is_labeled { notes.push("labeled") }
-  if diary.period.seconds_shared_with(period) < period.seconds() { notes.push("counted in part") }
+  if is_counted_in_part(period, diary) { notes.push("counted in part") }
   [
     times(period, clock),
     diary.name(entry.owner),
@@ -70,6 +90,22 @@ fn run_row(entry: Entry, diary: Diary, clock: WallClock) -> List<Text> {
     watt_hours(entry.watt_hours),
     notes.join(", "),
   ]
+}
+
+fn still_on_row(entry: StillOnEntry, diary: Diary, clock: WallClock) -> List<Text> {
+  period = entry.load.period()
+  [
+    times(period, clock),
+    "still on",
+    duration(period.seconds()),
+    watts(entry.load.watts),
+    watt_hours(entry.watt_hours),
+    if is_counted_in_part(period, diary) { "counted in part" } else { "" },
+  ]
+}
+
+fn is_counted_in_part(period: Period, diary: Diary) -> Bool {
+  diary.period.seconds_shared_with(period) < period.seconds()
 }
 
 // An end on a later day is marked, as in 23:30-01:00+1.
@@ -83,6 +119,11 @@ fn totals_table(owners: [Total], diary: Diary) -> Text {
   var rows = owners.map(total => {
     total_row(diary.name(total.owner), total.runs.with_noun("run", "runs"), total.watt_hours, diary)
   })
+
+  still_on = diary.current_still_on()
+  if not still_on.is_empty() {
+    rows.push(total_row("still on", "", still_on.sum(entry => entry.watt_hours), diary))
+  }
 
   rows.push(total_row("background", "", diary.background, diary))
   rows.push(total_row("unexplained", "", diary.unexplained, diary))
