@@ -136,3 +136,38 @@ test "a fridge's spells stay apart, whichever hours of each day are logged" {
 
   expect bursts_in_each_run(readings).max() == 1
 }
+
+// With these, steps often pair up, and those that don't leave the meter showing too little.
+table Change | watts: Int {
+  car_on     | 7001
+  car_off    | -7001
+  slowing    | -1500
+  kettle_on  | 2003
+  kettle_off | -1803
+  pump_on    | 307
+  pump_off   | -307
+}
+
+type Changes = List<(Change, u8)> where it.size <= 30
+
+test "a gap at the end leaves nothing still on, and every run as it was" (
+  changes: Changes,
+  from: u8,
+) {
+  var readings: List<(Int, Int)> = [(0, 100)], now = 5, level = 100
+  for (change, wait) in changes {
+    level = max(level + change.watts, 0)
+    readings.push((now, level))
+    now += 1 + Int(wait) % 59
+  }
+
+  readings.push((now, level))
+  period = Period { start: Int(from) % now * minute, end: now * minute }
+  memory = [Remembered { appliance: "kettle", watts: 1900, seconds: [1800] }]
+  whole = compile(log_of(readings), [], memory, period, 30)
+  broken = compile(log_of(readings + [(now + 61, level)]), [], memory, period, 30)
+  expect broken.still_on.is_empty()
+  expect whole.entries == broken.entries and whole.patterns == broken.patterns
+  expect whole.unpaired_steps + whole.still_on.count(entry => period.has(entry.load.start))
+    == broken.unpaired_steps
+}

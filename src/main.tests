@@ -1500,3 +1500,65 @@ test "what's still on can't be labeled, offered or learned" with scenarios {
     expect teaching(label, charging()) == refusal and read_file("home.csv") is none
   })
 }
+
+test "nothing is still on if the last reading comes after a gap" with scenarios {
+  log = charging() + "2027-01-05 07:15:01,{each(100, 7100)}\n"
+  with_tool(() => {
+    printed = rows(run_command("-", input: log))
+    expect printed[2] == "No runs were found." and printed.last() == "1 step had no partner."
+    expect not printed.any(row => row.contains("still on"))
+  })
+}
+
+test "what's still on is judged from the whole log, and listed if it's in the period"
+    with scenarios {
+  log = charging([("04 18:00", 3 * hour, 50)])
+  with_tool(() => {
+    expect rows(run_command("- --from 2027-01-05T06:00", input: log))[2..] == [
+      "Mon 2027-01-04",
+      "23:00-07:00+1 still on 8 h 00 min 7,000 W 7,000 Wh counted in part",
+      "",
+      "Where the energy went",
+      "still on 7,000 Wh 99%",
+      "background 100 Wh 1%",
+      "unexplained 0 Wh 0%",
+      "metered 7,100 Wh 100%",
+    ]
+    expect rows(run_command("- --to 2027-01-04T23:00", input: log))[2..] == [
+      "No runs were found.",
+      "",
+      "Where the energy went",
+      "background 500 Wh 77%",
+      "unexplained 150 Wh 23%",
+      "metered 650 Wh 100%",
+      "",
+      "1 step had no partner.",
+    ]
+  })
+}
+
+test "what's still on is never folded, however many there are" with scenarios {
+  // Each hour another 500 W comes on, and a fridge runs.
+  var log = "time,watts\n2027-01-08 09:00,0\n"
+  for at in 0..10 {
+    for (minutes, fridge) in [(10, 0), (20, 90), (40, 0)] {
+      log.add("2027-01-08 {10 + at}:{minutes},{500 * (at + 1) + fridge}\n")
+    }
+  }
+
+  log.add("2027-01-08 20:10,5000\n")
+  with_tool(() => {
+    printed = rows(run_command("- --max-gap 2h", input: log))
+    expect printed[3..13].all(row => row.contains("-20:10 still on "))
+    expect printed[13] == "on and off unnamed 1 10 runs 300 Wh"
+    expect printed.has("still on 27,500 Wh 99%")
+  })
+}
+
+test "a load that slows down is still on, but gets no more than the meter showed" with scenarios {
+  log = home_log("04 18:00", "05 07:00", [("04 23:00", day, 5000), ("04 23:00", 4 * hour, 2000)])
+  with_tool(() => {
+    expect rows(run_command("-", input: log))[3]
+      == "23:00-07:00+1 still on 8 h 00 min 7,000 W 48,400 Wh"
+  })
+}
