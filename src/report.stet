@@ -13,7 +13,7 @@ const date_format = "%a %F"
 const crowd = 10
 
 // Something that's listed under its day.
-type Item = run(Entry) | still_on(StillOnEntry)
+type Item = run(read Entry) | still_on(StillOnEntry)
 
 fn Item.start(self) -> Second {
   match self {
