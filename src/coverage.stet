@@ -23,6 +23,43 @@ pub proof fn never_runs_backward(coverage: Coverage) {
   }
 }
 
+// Some span has each second from `start` up to `end`.
+pub spec fn is_unbroken(spans: [Span], start: Int, end: Int) -> Bool {
+  every time: Int {
+    if start <= time < end { is_read(spans, time) }
+  }
+}
+
+spec fn is_read(spans: [Span], time: Int) -> Bool {
+  any span in spans { span.start <= time < span.end }
+}
+
+// The count only keeps up with the clock where there's no gap.
+pub proof fn full_count_is_unbroken(spans: [Span], start: Int, end: Int) {
+  require are_in_order(spans)
+  claim if seconds_read(spans, end) - seconds_read(spans, start) >= end - start {
+    is_unbroken(spans, start, end)
+  }
+
+  prove every time: Int {
+    if start <= time < end and not is_read(spans, time) {
+      seconds_read(spans, end) - seconds_read(spans, start) < end - start
+    }
+  } by {
+    never_runs_fast(spans, start, time)
+    never_runs_fast(spans, time + 1, end)
+    prove seconds_read(spans, time + 1) == seconds_read(spans, time)
+  }
+}
+
+proof fn never_runs_fast(spans: [Span], start: Int, end: Int) {
+  require are_in_order(spans) and start <= end
+  claim seconds_read(spans, end) - seconds_read(spans, start)
+    <= if spans.last() is some(last) { max(min(end, last.end) - start, 0) } else { 0 }
+
+  if spans.size > 0 { never_runs_fast(spans[..spans.size - 1], start, end) }
+}
+
 // The stretches are in order, and the count at any time follows from the last that has begun.
 spec fn describe(stretches: [Stretch], spans: [Span]) -> Bool {
   (every i in 0..stretches.size {

@@ -1,9 +1,9 @@
 // Takes a log through each stage, from steps to a diary of named runs and their energy.
 import unicode
 import ./bursts { is_sound }
-import ./coverage { Coverage }
+import ./coverage { Coverage, full_count_is_unbroken, is_unbroken }
 import ./cycles
-import ./energy { Ledger, is_fair_share, is_metered }
+import ./energy { Ledger, is_fair_share, is_leftover_share, is_metered }
 import ./labels { Appliance, Label }
 import ./matching
 import ./meter { PowerLog, Span, are_in_order }
@@ -98,6 +98,39 @@ pub fn compile(
     every time: Second { times_switched(result.runs(), time) <= 1 }
   }
 
+  // It has just the loads that were found to be still on, and each gets what's left for it.
+  claim if succeeds {
+    log.last_reading_time() is some(end)
+      and result.loads() == still_on.find(
+        steps.find(log.spans, min_step),
+        bursts.pair(steps.find(log.spans, min_step)),
+        Coverage(log.spans),
+        end,
+      )
+  }
+
+  claim if succeeds {
+    every at, entry in result.still_on {
+      is_leftover_share(
+        entry.watt_hours,
+        entry.load,
+        result.loads()[..at],
+        result.runs(),
+        log.spans,
+        period,
+      )
+    }
+  }
+
+  // Nothing is still on across a gap, or from a step that a run uses.
+  claim if succeeds {
+    every load in result.loads() {
+      load.end == log.last_reading_time()
+        and is_unbroken(log.spans, load.start, load.end)
+        and times_switched(result.runs(), load.start) == 0
+    }
+  }
+
   // One appliance never runs twice at the same time, in two entries or within one.
   claim if succeeds { are_orderly(result.runs()) }
   claim if succeeds {
@@ -168,6 +201,10 @@ pub fn compile(
 
   log_end = log.last_reading_time() else panic("a diary is only made of a log that has readings")
   loads = still_on.find(all_steps, all_bursts, coverage, log_end)
+  prove every load in loads { is_unbroken(log.spans, load.start, load.end) } by {
+    full_count_is_unbroken(log.spans, load.start, load.end)
+  }
+
   ledger = charge(edit entries, loads, log.spans, period)
 
   // This step keeps the proof about labeled patterns short.
@@ -205,6 +242,13 @@ pub fn compile(
     metered: ledger.metered,
     unpaired_steps: all_steps.count(step => period.has(step.time)) - used_steps,
     unmetered_seconds: period.seconds() - metered_seconds,
+  }
+
+  prove diary.loads() == loads
+  prove diary.still_on.map(entry => entry.watt_hours) == ledger.still_on
+  prove diary.still_on.sum(entry => entry.watt_hours) == ledger.still_on.sum()
+  prove every entry in diary.still_on {
+    entry.watt_hours == 0 or period.seconds_shared_with(entry.load.period()) > 0
   }
 
   // These steps take the proof about names one kind of owner at a time.
@@ -260,6 +304,8 @@ pub proof fn order_of_rows_is_ignored(
 
 spec fn Diary.runs(self) -> [Run] { @entries.map(entry => entry.run) }
 
+spec fn Diary.loads(self) -> [StillOn] { @still_on.map(entry => entry.load) }
+
 // A named run deserves its name. An unnamed one is listed under its own pattern, and either
 // deserves no name or overlaps a run that has it. A labeled run only gives way to a labeled one.
 spec fn Diary.is_rightly_named(self, at: Int) -> Bool {
@@ -296,6 +342,11 @@ fn charge(edit entries: List<Entry>, loads: [StillOn], spans: [Span], period: Pe
     is_fair_share(entry.watt_hours, entry.run, all_runs, spans, period)
   }
 
+  claim result.still_on.size == loads.size
+  claim every at, load in loads {
+    is_leftover_share(result.still_on[at], load, loads[..at], all_runs, spans, period)
+  }
+
   claim entries.size == (old entries).size
   claim every at, entry in entries {
     entry == Entry { ..(old entries)[at], watt_hours: entry.watt_hours } and entry.watt_hours >= 0
@@ -314,6 +365,20 @@ fn charge(edit entries: List<Entry>, loads: [StillOn], spans: [Span], period: Pe
   proof energy.fairness_ignores_order(turns.map(at => entries[at].run), all_runs, spans, period)
   prove every turn, at in turns {
     is_fair_share(ledger.runs[turn], all_runs[at], all_runs, spans, period)
+  }
+
+  prove every i, load in loads {
+    is_leftover_share(ledger.still_on[i], load, loads[..i], all_runs, spans, period)
+  } by {
+    energy.leftovers_ignore_order(
+      ledger.still_on[i],
+      load,
+      loads[..i],
+      turns.map(at => entries[at].run),
+      all_runs,
+      spans,
+      period,
+    )
   }
 
   prove every at in 0..entries.size { turns.has(at) }

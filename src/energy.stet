@@ -77,6 +77,41 @@ spec fn watts_of(burst: Burst, span: Span) -> Int {
   if burst.start <= span.start and span.end <= burst.end { burst.watts } else { 0 }
 }
 
+// To within a watt-hour, a load that's still on gets its watts from each span after its start, or
+// if that's less, what the `runs` and the `earlier` loads leave of the span's.
+pub spec fn is_leftover_share(
+  watt_hours: Int,
+  load: StillOn,
+  earlier: [StillOn],
+  runs: [Run],
+  spans: [Span],
+  period: Period,
+) -> Bool {
+  joules = joules_left_for(load, earlier, runs, spans, period)
+  joules - 3600 < 3600 * watt_hours < joules + 3600
+}
+
+spec fn joules_left_for(
+  load: StillOn,
+  earlier: [StillOn],
+  runs: [Run],
+  spans: [Span],
+  period: Period,
+) -> Int {
+  spans.sum(span => {
+    min(watts_still_on(load, span), watts_spare(earlier, runs, span))
+      * seconds_within(period, span.start, span.end)
+  })
+}
+
+spec fn watts_spare(loads: [StillOn], runs: [Run], span: Span) -> Int {
+  max(span.watts - demand(runs, span) - loads.sum(load => watts_still_on(load, span)), 0)
+}
+
+spec fn watts_still_on(load: StillOn, span: Span) -> Int {
+  if load.start <= span.start < load.end { load.watts } else { 0 }
+}
+
 // The burst ends after it starts, and whole spans cover it with no gap.
 pub spec fn is_metered(burst: Burst, spans: [Span]) -> Bool {
   burst.start < burst.end
@@ -107,6 +142,12 @@ pub fn account(spans: [Span], runs: [Run], still_on: [StillOn], period: Period) 
 
   claim result.runs.size == runs.size
   claim every at, run in runs { is_fair_share(result.runs[at], run, runs, spans, period) }
+  claim every at in 0..runs.size { result.runs[at] == exact_share(runs, at, spans, period) }
+  claim result.still_on.size == still_on.size
+  claim every at, load in still_on {
+    is_leftover_share(result.still_on[at], load, still_on[..at], runs, spans, period)
+  }
+
   claim result.metered == (metered_joules(spans, period) + 1800) / 3600
 
   var remainders = spans.map(span => Remainder {
@@ -125,6 +166,8 @@ pub fn account(spans: [Span], runs: [Run], still_on: [StillOn], period: Period) 
     }
 
     invariant every i in 0..at { is_fair_share(shares[i], runs[i], runs, spans, period) }
+    invariant taken == joules_of_first(at, runs, spans, period)
+    invariant every i in 0..at { shares[i] == exact_share(runs, i, spans, period) }
 
     spec before = remainders
     joules = take_bursts(edit remainders, spans, run.bursts)
@@ -140,8 +183,26 @@ pub fn account(spans: [Span], runs: [Run], still_on: [StillOn], period: Period) 
 
   // These come after the runs, so that they can't change a run's share or how it's rounded.
   var still_on_shares = List<Int>()
-  for load in still_on {
+  for at, load in still_on {
+    invariant remainders.size == spans.size and still_on_shares.size == at
+    invariant taken >= 0 and taken + joules_in(remainders) == metered_joules(spans, period)
+    invariant shares.sum() + still_on_shares.sum() == (taken + 1800) / 3600
+      and every share in still_on_shares { share >= 0 }
+    invariant every k, span in spans {
+      remainders[k].watts == watts_spare(still_on[..at], runs, span)
+        and remainders[k].seconds == seconds_within(period, span.start, span.end)
+    }
+
+    invariant every i in 0..at {
+      is_leftover_share(still_on_shares[i], still_on[i], still_on[..i], runs, spans, period)
+    }
+
+    spec before = remainders
     joules = take_during(edit remainders, spans, load.start, load.end, load.watts)
+    prove joules == joules_left_for(load, still_on[..at], runs, spans, period) by {
+      loss_is_left_for(before, remainders, load, still_on[..at], runs, spans, period)
+    }
+
     still_on_shares.push(rounded_share(taken, joules))
     taken += joules
   }
@@ -154,6 +215,23 @@ pub fn account(spans: [Span], runs: [Run], still_on: [StillOn], period: Period) 
     background: rounded_share(taken, background),
     unexplained: rounded_share(taken + background, unexplained),
     metered: nearest_watt_hours(taken + background + unexplained),
+  }
+}
+
+// Whatever is still on, each run has exactly the watt-hours that it would have with nothing.
+pub proof fn runs_keep_their_energy(
+  spans: [Span],
+  runs: [Run],
+  still_on: [StillOn],
+  period: Period,
+) {
+  require are_in_order(spans) and every run in runs {
+    every burst in run.bursts { is_metered(burst, spans) }
+  }
+
+  claim if account(spans, runs, still_on, period) returns ledger
+      and account(spans, runs, [], period) returns plain {
+    ledger.runs == plain.runs
   }
 }
 

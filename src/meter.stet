@@ -112,7 +112,11 @@ pub fn PowerLog.period(self) -> Period? {
 }
 
 // This is after the last span's end if the last reading stands alone, after a gap.
-pub fn PowerLog.last_reading_time(self) -> Second? { (try @latest).time.second() }
+pub fn PowerLog.last_reading_time(self) -> Second? {
+  claim if @readings.last() is some(last) { result == last.time.in_utc() } else { result is none }
+
+  (try @latest).time.second()
+}
 
 fn parse_watts(text: Str) -> Watts? {
   number = try text.to_float()

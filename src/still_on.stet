@@ -1,7 +1,7 @@
 // Finds the loads that were switched on, and still seem to be on when the log ends.
-import ./bursts { Burst }
+import ./bursts { Burst, switches_at }
 import ./coverage { Coverage }
-import ./steps { Step }
+import ./steps { Step, are_in_time_order }
 import ./units { Period, Second, Watts, day }
 
 // A smaller load than this, or one that has been on for longer, is left to the background.
@@ -13,19 +13,80 @@ pub data StillOn { start: Second, end: Second, watts: Watts }
 
 pub fn StillOn.period(self) -> Period { Period { start: @start, end: @end } }
 
+// The step is a rise of at least 300 W, in the last 24 hours, that's in no burst. All of the time
+// after it has readings, and the later falls that are in no burst come to less than half of it.
+pub spec fn is_still_on(
+  on: Step,
+  steps: [Step],
+  bursts: [Burst],
+  coverage: Coverage,
+  end: Int,
+) -> Bool {
+  rise = on.after - on.before
+  rise >= 300
+    and end - on.time <= 24 * 3600
+    and switches_at(bursts, on.time) == 0
+    and coverage.read_before(end) - coverage.read_before(on.time) >= end - on.time
+    and 2 * unpaired_falls(on.time, steps, bursts) < rise
+}
+
+spec fn unpaired_falls(since: Int, steps: [Step], bursts: [Burst]) -> Int {
+  steps.sum(step => {
+    is_counted =
+      step.time > since and step.after < step.before and switches_at(bursts, step.time) == 0
+    if is_counted { step.before - step.after } else { 0 }
+  })
+}
+
 // Returns them in order of start. `end` is the time of the log's last reading.
 pub fn find(steps: [Step], bursts: [Burst], coverage: Coverage, end: Second) -> List<StillOn> {
-  unpaired = unpaired_since(end - longest_time, steps, bursts)
-  switch_ons = unpaired.filter(step => {
-    step.change() >= least_watts
-      and not coverage.has_gap(step.time, end)
-      and 2 * watts_off_after(step.time, unpaired) < step.change()
-  })
+  proved require are_in_time_order(steps)
+  proved require every burst in bursts { burst.start < burst.end }
+  claim every step in steps {
+    if is_still_on(step, steps, bursts, coverage, end) {
+      result.any(load => load.start == step.time)
+    }
+  }
 
-  switch_ons.map(step => StillOn { start: step.time, end, watts: step.change() })
+  claim every load in result {
+    load.end == end and any step in steps {
+      is_still_on(step, steps, bursts, coverage, end)
+        and load.start == step.time
+        and load.watts == step.after - step.before
+    }
+  }
+
+  claim every i in 0..result.size {
+    every j in 0..i { result[j].start < result[i].start }
+  }
+
+  unpaired = unpaired_since(end - longest_time, steps, bursts)
+  prove are_in_time_order(unpaired)
+  var found = List<StillOn>()
+  for at, step in unpaired {
+    invariant every earlier in unpaired[..at] {
+      if is_still_on(earlier, steps, bursts, coverage, end) {
+        found.any(load => load.start == earlier.time)
+      }
+    }
+
+    invariant every load in found { at > 0 and load.start <= unpaired[at - 1].time }
+
+    if step.change() < least_watts or coverage.has_gap(step.time, end) { continue }
+    proof falls_are_recent(step.time, end - longest_time, steps, bursts)
+    if 2 * watts_off_after(step.time, unpaired) < step.change() {
+      prove steps.has(step) and is_still_on(step, steps, bursts, coverage, end)
+      found.push(StillOn { start: step.time, end, watts: step.change() })
+    }
+  }
+
+  found
 }
 
 fn unpaired_since(time: Int, steps: [Step], bursts: [Burst]) -> List<Step> {
+  proved require every burst in bursts { burst.start < burst.end }
+  claim result == steps.filter(step => step.time >= time and switches_at(bursts, step.time) == 0)
+
   recent = bursts.filter(burst => burst.end >= time)
   steps.filter(step => {
     step.time >= time
@@ -35,4 +96,17 @@ fn unpaired_since(time: Int, steps: [Step], bursts: [Burst]) -> List<Step> {
 
 fn watts_off_after(time: Second, steps: [Step]) -> Int {
   steps.sum(step => if step.time > time { max(-step.change(), 0) } else { 0 })
+}
+
+// The steps before `earliest` make no difference to the falls after a later time.
+proof fn falls_are_recent(since: Int, earliest: Int, steps: [Step], bursts: [Burst]) {
+  require earliest <= since
+  claim unpaired_falls(since, steps, bursts)
+    == steps
+      .filter(step => step.time >= earliest and switches_at(bursts, step.time) == 0)
+      .sum(step => if step.time > since { max(step.before - step.after, 0) } else { 0 })
+
+  if steps.size > 0 {
+    falls_are_recent(since, earliest, steps[..steps.size - 1], bursts)
+  }
 }

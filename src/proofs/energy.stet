@@ -8,6 +8,18 @@ spec fn joules_taken(before: [Run], bursts: [Burst], spans: [Span], period: Peri
   })
 }
 
+// A run's watt-hours, which depend on nothing but the runs and the meter.
+spec fn exact_share(runs: [Run], at: Int, spans: [Span], period: Period) -> Int {
+  (joules_of_first(at + 1, runs, spans, period) + 1800) / 3600
+    - (joules_of_first(at, runs, spans, period) + 1800) / 3600
+}
+
+spec fn joules_of_first(count: Int, runs: [Run], spans: [Span], period: Period) -> Int {
+  if not (0 < count <= runs.size) { return 0 }
+  joules_of_first(count - 1, runs, spans, period)
+    + joules_taken(runs[..count - 1], runs[count - 1].bursts, spans, period)
+}
+
 spec fn watts_left(runs: [Run], span: Span) -> Int { max(span.watts - demand(runs, span), 0) }
 
 // Whatever its turn, what a run takes is within the bounds of a fair share.
@@ -75,6 +87,31 @@ proof fn loss_is_taken(
   }
 }
 
+// The same goes for a load that's still on.
+proof fn loss_is_left_for(
+  had: [Remainder],
+  left: [Remainder],
+  load: StillOn,
+  earlier: [StillOn],
+  runs: [Run],
+  spans: [Span],
+  period: Period,
+) {
+  require had.size == spans.size and left.size == spans.size
+  require every k, span in spans {
+    had[k].watts == watts_spare(earlier, runs, span)
+      and had[k].seconds == seconds_within(period, span.start, span.end)
+      and left[k].is_less(had[k], watts_still_on(load, span))
+  }
+
+  claim joules_in(had) - joules_in(left) == joules_left_for(load, earlier, runs, spans, period)
+
+  if spans.size > 0 {
+    last = spans.size - 1
+    loss_is_left_for(had[..last], left[..last], load, earlier, runs, spans[..last], period)
+  }
+}
+
 // A fair share doesn't depend on the order of the runs.
 pub proof fn fairness_ignores_order(a: [Run], b: [Run], spans: [Span], period: Period) {
   require is_permutation(a, b)
@@ -84,4 +121,19 @@ pub proof fn fairness_ignores_order(a: [Run], b: [Run], spans: [Span], period: P
         == is_fair_share(watt_hours, run, b, spans, period)
     }
   }
+}
+
+// Nor does what they leave for a load that's still on.
+pub proof fn leftovers_ignore_order(
+  watt_hours: Int,
+  load: StillOn,
+  earlier: [StillOn],
+  a: [Run],
+  b: [Run],
+  spans: [Span],
+  period: Period,
+) {
+  require is_permutation(a, b)
+  claim is_leftover_share(watt_hours, load, earlier, a, spans, period)
+    == is_leftover_share(watt_hours, load, earlier, b, spans, period)
 }
