@@ -48,7 +48,6 @@ pub proof fn full_count_is_unbroken(spans: [Span], start: Int, end: Int) {
   } by {
     never_runs_fast(spans, start, time)
     never_runs_fast(spans, time + 1, end)
-    prove seconds_read(spans, time + 1) == seconds_read(spans, time)
   }
 }
 

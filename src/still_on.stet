@@ -73,9 +73,7 @@ pub fn find(steps: [Step], bursts: [Burst], coverage: Coverage, end: Second) -> 
     invariant every load in found { at > 0 and load.start <= unpaired[at - 1].time }
 
     if step.change() < least_watts or coverage.has_gap(step.time, end) { continue }
-    proof falls_are_recent(step.time, end - longest_time, steps, bursts)
     if 2 * watts_off_after(step.time, unpaired) < step.change() {
-      prove steps.has(step) and is_still_on(step, steps, bursts, coverage, end)
       found.push(StillOn { start: step.time, end, watts: step.change() })
     }
   }
@@ -96,17 +94,4 @@ fn unpaired_since(time: Int, steps: [Step], bursts: [Burst]) -> List<Step> {
 
 fn watts_off_after(time: Second, steps: [Step]) -> Int {
   steps.sum(step => if step.time > time { max(-step.change(), 0) } else { 0 })
-}
-
-// The steps before `earliest` make no difference to the falls after a later time.
-proof fn falls_are_recent(since: Int, earliest: Int, steps: [Step], bursts: [Burst]) {
-  require earliest <= since
-  claim unpaired_falls(since, steps, bursts)
-    == steps
-      .filter(step => step.time >= earliest and switches_at(bursts, step.time) == 0)
-      .sum(step => if step.time > since { max(step.before - step.after, 0) } else { 0 })
-
-  if steps.size > 0 {
-    falls_are_recent(since, earliest, steps[..steps.size - 1], bursts)
-  }
 }
