@@ -42,3 +42,30 @@ awk 'BEGIN {
 }' >> home.csv
 "$PROGRAM" year.csv --known home.csv > out
 sed -n '/^Where the energy went/,$p' out | diff totals -
+
+# A car that starts charging at 23:00 on the last night is still on, and takes nothing from the rest.
+awk -F, -v OFS=, 'NR > 1 && $1 >= "2026-365 23" { $2 += 7000 } { print }' year.csv > car.csv
+"$PROGRAM" car.csv --labels labels.csv > out
+sed -n '/^Where the energy went/,$p' out > totals
+
+diff - totals <<'END'
+Where the energy went
+  dishwasher     365 runs    328,500 Wh   22%
+  fridge       8,760 runs    262,800 Wh   18%
+  still on                     7,000 Wh    0%
+  background                 876,000 Wh   59%
+  unexplained                      0 Wh    0%
+  metered                  1,474,300 Wh  100%
+END
+
+# This is as many loads as can be still on: one for every 15 seconds of a day that's read each second.
+awk 'BEGIN {
+  print "time,watts"
+  for (second = 0; second < 86400; second++) {
+    printf "2026-01-01 %02d:%02d:%02d,%d\n", second / 3600, second / 60 % 60, second % 60, 300 * int(second / 15)
+  }
+  print "2026-01-02 00:00:00,0"
+}' > stairs.csv
+"$PROGRAM" stairs.csv > out
+[ "$(grep -c '+1  still on ' out)" = 5759 ]
+grep -q '^  still on  *20,732,400 Wh  100%$' out
