@@ -96,6 +96,7 @@ Names
 Remembered examples
 - The header is `appliance,watts,seconds`, in that order and in lower case. Spaces around a cell and
   blank lines are ignored, and an empty file has no examples. Numbers are plain digits.
+- A file from before "still on" was refused as a name has to have any such row renamed by hand.
 - Names follow the labels' rules. One that's in both files is spelled as it's labeled. Of several
   remembered spellings, the first by character code is used, so "Kettle" comes before "kettle".
 - Appliances that are only remembered come after the labeled ones, in order of name whatever its

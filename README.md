@@ -117,7 +117,24 @@ one. Single bursts are also joined if they match an example of several, even onc
 within 7% of its watts and half to twice as long, and each pause within 2 minutes plus 10%, with no
 gap in the log among them. Labels then mean the joined run.
 
+## What's still on when the log ends
+A car that's still charging has no switch-off, so it isn't a run. It gets a line among the runs, and
+the totals have one `still on` line for all such loads:
+
+```
+  23:00-07:00+1  still on  8 h 00 min  7,000 W  56,000 Wh
+```
+
+A switch-on that has no partner is still on if it's at least 300 W, it's at most 24 hours before the
+log's end, the log has no gap after it, and the later switch-offs that have no partner add up to
+less than half of it. It uses its step's watts until the log ends, but never more than the runs
+leave of what the meter showed. It can't be named, labeled or learned, and no appliance can be
+called `still on`.
+
 ## What it can't see
+- A missed switch-off can look like something still on.
+- Something that was already on when the log began is background, or unexplained.
+- If a load that's still on slows down, it takes energy from the background, and may be overcharged.
 - Without `--known`, give it several days, even to ask about one night. A dishwasher's spells are
   only joined once it has run twice, and the labeled runs have to be in the same log.
 - Bursts that happen to match a remembered example are joined, even if two appliances made them.
@@ -138,9 +155,10 @@ gap in the log among them. Labels then mean the joined run.
 ## What's proved, and what's tested
 These are proved of the finished diary, before it's printed, for any log, labels and remembered
 examples that get one:
-- **It adds up.** The watt-hours of the listed runs, the background and the unexplained rest add up
-  exactly to the metered total, and none is negative. Each appliance's total is the sum of its
-  runs. How the rest is split between background and unexplained is only tested.
+- **It adds up.** The watt-hours of the listed runs, what's listed as still on, the background and
+  the unexplained rest add up exactly to the metered total, and none is negative. Each appliance's
+  total is the sum of its runs. How the rest is split between background and unexplained is only
+  tested.
 - **The metered total is the readings' energy** in the diary's period, to the nearest watt-hour,
   where each reading holds until the next unless there's a gap. The stretches of constant power
   that are made from the readings are in order and never overlap. This starts from each row's time
@@ -151,6 +169,12 @@ examples that get one:
 - **Each step is used at most once.** Steps are in order of time. A burst goes from a rise to a fall
   of similar size that's later by at most a day, with no gap in the log between them. Each burst
   that pairing makes is in exactly one run. That pairing finds the pairs it should is only tested.
+- **What's still on follows the rule above.** Each step that meets it is there once, and no other.
+  No run uses its step, and every second from its start to the log's last reading has a reading, so
+  nothing is still on across a gap. To within a watt-hour, it gets its step's watts for its time in
+  the period, or where that's less, what the runs and those still on before it leave of the reading.
+- **What's still on changes no run.** The runs, their patterns and the names that they deserve are
+  worked out without it, and the bounds on a run's energy don't count it.
 - **One appliance never runs twice at once.** No run is listed twice, two runs with the same
   appliance's name never overlap, and nor do the bursts of one run. Runs of one unnamed pattern may.
 - **A tie stays unnamed.** A run only has a name if that appliance's examples, labeled or
@@ -175,6 +199,7 @@ These are proved of one stage, and what the later stages do with its answer is o
 - **Every label that has no run is reported,** in order, with just the runs that start within ten
   minutes of it. That each offered time means its own run is checked on every call, and the program
   would stop rather than offer one that didn't. Printing it and reading it back are only tested.
+- **Each run gets exactly the same watt-hours,** whatever is still on, when the energy is shared out.
 - **A gap is never a rest.** Two spells of one load are on one occasion just if at most three hours
   of the time between them have readings. Which spells are then joined into a run is only tested.
 - **Bursts that are chosen for a remembered cycle match it,** in number, power, lengths and pauses,
@@ -199,6 +224,6 @@ about offered times and reading a learned file back are left to a check at run t
 
 ## The code
 src/diary.stet takes a log through the stages: steps, bursts, cycles (with recurrence and coverage),
-matching, patterns, labels, remembered, naming and energy. src/report.stet prints the result, and
-src/learning.stet makes the rows for `--learn`. NOTES.md has the finer rules. Most of what's proved
-is claimed at the top of `compile`, in src/diary.stet.
+matching, patterns, labels, remembered, naming, still_on and energy. src/report.stet prints the
+result, and src/learning.stet makes the rows for `--learn`. NOTES.md has the finer rules. Most of
+what's proved is claimed at the top of `compile`, in src/diary.stet.
