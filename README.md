@@ -153,74 +153,74 @@ called `still on`.
   load that varies smoothly is unexplained.
 
 ## What's proved, and what's tested
-These are proved of the finished diary, before it's printed, for any log, labels and remembered
-examples that get one:
+The proofs show that the diary keeps its rules, and not that it's what really ran. Whether the steps,
+pairs, cycles, names and background level are the true ones is only tested, and REVIEWS.md has logs
+in which plain runs are missed. On six simulated weeks of noisy ten-second readings, at least 98% of
+the named runs are right, and each appliance's energy is within 20%. Those weeks start with nothing
+running, and no load in them slows down. It hasn't been tried on a real meter's log.
+
+A *step* is a sudden change in power. A *burst* is a switch-on paired with a switch-off, a *run* is
+one burst or a cycle of several, and a *pattern* is a group of runs that look alike.
+
+These are proved of every finished diary, before it's printed:
 - **It adds up.** The watt-hours of the listed runs, what's listed as still on, the background and
   the unexplained rest add up exactly to the metered total, and none is negative. Each appliance's
-  total is the sum of its runs. How the rest is split between background and unexplained is only
-  tested.
-- **The metered total is the readings' energy** in the diary's period, to the nearest watt-hour,
-  where each reading holds until the next unless there's a gap. The stretches of constant power
-  that are made from the readings are in order and never overlap. This starts from each row's time
-  and watts as they were parsed.
+  total is the sum of its runs. The split between background and unexplained is only tested.
+- **The metered total is the readings' energy** in the diary's period, to the nearest watt-hour. Each
+  reading holds until the next, unless there's a gap.
 - **A run's energy is its own.** To within a watt-hour, it's what its bursts drew in the period, and
-  no more than the meter showed while they were on. It's only less where the meter showed less than
-  the runs drew together, and by no more than that. Which of them goes short is only tested.
-- **Each step is used at most once.** Steps are in order of time. A burst goes from a rise to a fall
-  of similar size that's later by at most a day, with no gap in the log between them. Each burst
-  that pairing makes is in exactly one run. That pairing finds the pairs it should is only tested.
-- **What's still on follows the rule above.** Each step that meets it is there once, and no other.
-  No run uses its step, and every second from its start to the log's last reading has a reading, so
-  nothing is still on across a gap. To within a watt-hour, it gets its step's watts for its time in
-  the period, or where that's less, what the runs and those still on before it leave of the reading.
-- **What's still on changes no run.** The runs, their patterns and the names that they deserve are
-  worked out without it, and the bounds on a run's energy don't count it.
+  no more than the meter showed while they were on. Where the meter showed less than all the runs
+  drew together, a run may go short by up to the difference. Which one does is only tested.
+- **Each step is used at most once.** A burst goes from a rise to a fall of similar size, up to a day
+  later, with no gap in the log between them. Each burst is in exactly one run.
+- **What's still on follows the rule above,** given the steps and pairs that were found. So a missed
+  pair can hide something that's still on, or invent it. Nothing is still on across a gap, or from a
+  step that a run uses. To within a watt-hour, it gets its step's watts for its time in the period,
+  but never more than the reading has left after the runs and anything that was still on earlier.
+- **What's still on changes no run.** The runs, their patterns and the names that fit them are worked
+  out without it, and the rule above for a run's energy holds whatever is still on.
 - **One appliance never runs twice at once.** No run is listed twice, two runs with the same
   appliance's name never overlap, and nor do the bursts of one run. Runs of one unnamed pattern may.
-- **A tie stays unnamed.** A run only has a name if that appliance's examples, labeled or
-  remembered, fit its pattern, and fit both the pattern and the run clearly better than any other's.
-  It then does have the name, unless it overlaps a run that has it, and a labeled run only gives way
-  to another labeled one. Otherwise, which of two keeps it is only tested. The scores are proved to
-  follow the formula in src/patterns.stet, but measuring the power and length of a run or a
-  remembered example, grouping runs into patterns and whether that formula suits real appliances are
-  only tested.
-- **A label is never contradicted.** Whatever the scores, and whatever is remembered, no run in a
-  labeled run's pattern has another appliance's name. So a pattern with labeled runs of two
-  appliances stays unnamed.
-- **A name in both files is one appliance,** spelled as it's labeled, and each remembered example is
-  that of the appliance it names. That the others come in order of name is only tested.
+- **A tie stays unnamed.** A run only takes an appliance's name if that appliance's examples fit its
+  pattern, and fit both the pattern and the run clearly better than any other's. The fit is scored by
+  the formula in src/patterns.stet. Measuring the power and lengths that go into it, and grouping runs
+  into patterns, are only tested.
+- **A run that one appliance clearly fits gets its name,** unless it overlaps a run that has it. A
+  labeled run only gives way to another labeled one. Otherwise, which keeps the name is only tested.
+- **A label is never contradicted.** Whatever is remembered, no run in a labeled run's pattern has
+  another appliance's name. So a pattern with labeled runs of two appliances stays unnamed.
+- **A name in both files is one appliance,** and each remembered example counts for the appliance that
+  it names. Which spelling is printed, and the order of the appliances, are only tested.
 - **A label's run starts less than a minute from it.** It starts in the label's minute, or if the
   label's seconds aren't 00, it's the nearest. A label with no such run is refused. Choosing by
   energy among several is only tested, and so is reading the label's time by the log's clock.
 - **The order of the rows decides nothing,** in the labels or the remembered examples. Any two
   orders that get a diary get the same one.
 
-These are proved of one stage, and what the later stages do with its answer is only tested:
+These are proved of one part of the program, and what the rest does with its answer is only tested:
 - **Every label that has no run is reported,** in order, with just the runs that start within ten
-  minutes of it. That each offered time means its own run is checked on every call, and the program
-  would stop rather than offer one that didn't. Printing it and reading it back are only tested.
-- **Each run gets exactly the same watt-hours,** whatever is still on, when the energy is shared out.
-- **A gap is never a rest.** Two spells of one load are on one occasion just if at most three hours
+  minutes of it.
+- **What's still on takes no energy from a run.** When the energy is shared out, each run gets exactly
+  the watt-hours that it would with nothing still on.
+- **A gap is never a rest.** Two spells of one load count as separate uses just if over three hours
   of the time between them have readings. Which spells are then joined into a run is only tested.
 - **Bursts that are chosen for a remembered cycle match it,** in number, power, lengths and pauses,
-  with no gap in the log between them. With no remembered examples, this stage changes nothing. That
-  every match is found, and which of several wins, are only tested, against a model that tries all.
+  with no gap in the log between them. With no remembered examples, none are chosen. That every match
+  is found, and which of several wins, are only tested.
 
-Of learning, it's proved that no file is changed without `--learn`, and that the text that's made to
-be saved begins with the old file, byte for byte. That `--known` reads it as the old examples and
-then the new is checked on every call, and the program would stop rather than save a file that it
-didn't. Only tested: which rows are added and what they say, that a refusal or a full disk leaves
-the file as it was, that a crash leaves the old file or the new, and that two commands take turns.
+Of learning, it's proved that no file is changed without `--learn`, and that the text to be saved
+begins with the old file, byte for byte. Only tested: which rows are added and what they say, that a
+refusal or a full disk leaves the file as it was, that a crash leaves the old file or the new, and
+that two commands take turns.
 
-Only tested: reading the files and parsing times and numbers, choosing the period, printing the
-diary with its notes and counts, that no two things are printed under one name, and whether the
-steps, pairs, cycles, names and background level are the true ones. On six simulated weeks of noisy
-ten-second readings, at least 98% of the named runs are right, and each appliance's energy is within
-20%. It hasn't been tried on a real meter's log.
+Two rules are checked on every call, and the program would stop rather than break them. Each time
+that's offered for a label means the run that it's offered for. And `--known` reads a learned file as
+the old examples and then the new.
 
-It isn't proved that the program always finishes with a diary. Indexes and arithmetic that aren't
-proved safe are checked at run time, and stop it if they fail. Of the rules above, only those
-about offered times and reading a learned file back are left to a check at run time.
+Also only tested: reading the files with their times and numbers, choosing the period, printing the
+diary and the offered times, the diary's notes and counts, and that no two things are printed under
+one name. It isn't proved that the program always finishes with a diary. Indexes and arithmetic that
+aren't proved safe are checked at run time, and stop it if they fail.
 
 ## The code
 src/diary.stet takes a log through the stages: steps, bursts, cycles (with recurrence and coverage),
