@@ -1562,3 +1562,102 @@ test "a load that slows down is still on, but gets no more than the meter showed
       == "23:00-07:00+1 still on 8 h 00 min 7,000 W 48,400 Wh"
   })
 }
+
+test "a heater's run is found although the car slows down while it's on" with scenarios {
+  log = home_log("04 18:00", "05 07:00", [
+    ("04 23:00", day, 5500),
+    ("04 23:00", 3 * hour, 1500),
+    ("05 01:00", 2 * hour, 2000),
+  ])
+  with_tool(() => {
+    expect run_command("-", input: log) == CommandResult {
+      stdout: """
+        From Mon 2027-01-04 18:00 to Tue 2027-01-05 07:00
+
+        Mon 2027-01-04
+          23:00-07:00+1  still on  8 h 00 min  7,000 W  49,000 Wh
+
+        Tue 2027-01-05
+          01:00-03:00  unnamed 1  2 h 00 min  2,000 W  4,000 Wh
+
+        Where the energy went
+          unnamed 1    1 run   4,000 Wh    7%
+          still on            49,000 Wh   91%
+          background               0 Wh    0%
+          unexplained            800 Wh    1%
+          metered             53,800 Wh  100%
+
+        Unnamed patterns
+          unnamed 1  about 2,000 W for 2 h 00 min
+
+        1 step had no partner.
+
+        """,
+    }
+  })
+}
+
+test "a heater's run is found although an oven was on when the log began" with scenarios {
+  log = home_log("04 18:00", "05 07:00", [
+    ("04 18:00", hour, 2500),
+    ("04 18:30", 150 * minute, 2000),
+    ("04 20:00", day, 3600),
+  ])
+  with_tool(() => {
+    expect run_command("- --last-night", input: log) == CommandResult {
+      stdout: """
+        From Mon 2027-01-04 18:00 to Tue 2027-01-05 07:00
+
+        Mon 2027-01-04
+          18:30-21:00    unnamed 1   2 h 30 min  2,000 W   5,000 Wh
+          20:00-07:00+1  still on   11 h 00 min  3,600 W  39,600 Wh
+
+        Where the energy went
+          unnamed 1    1 run   5,000 Wh   10%
+          still on            39,600 Wh   82%
+          background           1,300 Wh    3%
+          unexplained          2,500 Wh    5%
+          metered             48,400 Wh  100%
+
+        Unnamed patterns
+          unnamed 1  about 2,000 W for 2 h 30 min
+
+        1 step had no partner.
+
+        """,
+    }
+  })
+}
+
+test "a switch-on that the meter showed to be over takes no later fall" with scenarios {
+  // Two loads stop together, and later start together.
+  log = home_log("04 18:00", "05 00:00", [
+    ("04 19:00", hour, 2000),
+    ("04 19:30", 30 * minute, 1000),
+    ("04 21:00", hour, 1000),
+    ("04 21:00", 2 * hour, 2000),
+    ("04 21:30", hour, 700),
+  ])
+  with_tool(() => {
+    expect run_command("-", input: log) == CommandResult {
+      stdout: """
+        From Mon 2027-01-04 18:00 to Tue 2027-01-05 00:00
+
+        Mon 2027-01-04
+          21:30-22:30  unnamed 1  1 h 00 min  700 W  700 Wh
+
+        Where the energy went
+          unnamed 1    1 run    700 Wh    8%
+          background            600 Wh    7%
+          unexplained         7,500 Wh   85%
+          metered             8,800 Wh  100%
+
+        Unnamed patterns
+          unnamed 1  about 700 W for 1 h 00 min
+
+        6 steps had no partner.
+
+        """,
+    }
+  })
+}
