@@ -2,7 +2,8 @@
 //
 // The steps are taken in order, with a list of the switch-ons that still wait for a partner, so any
 // number of appliances can overlap, in any order.
-import ./steps { Step, are_in_time_order }
+import ./meter { Span, are_in_order }
+import ./steps { Step, are_in_time_order, has_no_gap }
 import ./units { Second, Watts, day }
 
 // Anything that stays on for longer than this is background.
@@ -32,6 +33,21 @@ pub spec fn is_sound(burst: Burst, steps: [Step]) -> Bool {
     and on.stretch == off.stretch
 }
 
+// A rise of at least 300 W, and a fall of similar size that's up to a day later.
+spec fn are_large_and_alike(on: Step, off: Step) -> Bool {
+  (rise, fall) = (on.after - on.before, off.before - off.after)
+  rise >= 300
+    and 100 * (rise - fall).abs() <= 15 * max(rise, fall)
+    and 0 < off.time - on.time <= 24 * 3600
+}
+
+// The log has no gap between two such steps, and no reading that's under the rise's watts.
+spec fn could_be_one_load(on: Step, off: Step, spans: [Span]) -> Bool {
+  are_large_and_alike(on, off) and has_no_gap(spans, on.time, off.time) and every span in spans {
+    if on.time <= span.start < off.time { span.watts >= on.after - on.before }
+  }
+}
+
 pub spec fn share_no_step(a: Burst, b: Burst) -> Bool {
   a.on != b.on and a.off != b.off and a.on != b.off and a.off != b.on
 }
@@ -39,6 +55,20 @@ pub spec fn share_no_step(a: Burst, b: Burst) -> Bool {
 // How many of the bursts start or end at `time`.
 pub spec fn switches_at(bursts: [Burst], time: Int) -> Int {
   bursts.count(burst => burst.start == time or burst.end == time)
+}
+
+// Whatever else switches meanwhile, a large load's rise and fall are never both left out.
+pub proof fn no_large_load_is_lost(spans: [Span], min_step: Watts) {
+  require are_in_order(spans)
+
+  spec found = steps.find(spans, min_step)
+  claim every on in found {
+    every off in found {
+      if could_be_one_load(on, off, spans) {
+        pair(found).any(burst => burst.start == on.time or burst.end == off.time)
+      }
+    }
+  }
 }
 
 // Returns the bursts in the order in which they end.

@@ -171,3 +171,49 @@ test "a gap at the end leaves nothing still on, and every run as it was" (
   expect whole.unpaired_steps + whole.still_on.count(entry => period.has(entry.load.start))
     == broken.unpaired_steps
 }
+
+// What the rest of the home does. None of it is like the heater in size.
+type Other = car_on | car_slows | car_off | oven_on | oven_off
+type Others = List<Other> where it.size <= 6
+
+test "a heater's run is found whatever other loads do, and whichever were on from the start" (
+  before: Others,
+  during: Others,
+  after: Others,
+  has_oven: Bool,
+) {
+  var car = 0, oven = if has_oven { 2500 } else { 0 }
+  var readings: List<(Int, Int)> = [(0, 100 + oven)]
+  for (heater, others) in [(0, before), (1000, during), (0, after)] {
+    readings.push((30 * readings.size, 100 + heater + car + oven))
+    for other in others {
+      match other {
+        :car_on => if car == 0 { car = 7500 }
+        :car_slows => if car > 0 { car -= 1500 }
+        :car_off => car = 0
+        :oven_on => oven = 2500
+        :oven_off => oven = 0
+      }
+
+      readings.push((30 * readings.size, 100 + heater + car + oven))
+    }
+  }
+
+  readings.push((30 * readings.size, 100 + car + oven))
+  start = 30 * (before.size + 2) * minute
+  heated = Period { start, end: start + 30 * (during.size + 1) * minute }
+  found = whole_diary(log_of(readings), []).entries.filter(entry => entry.run.watts() == 1000)
+  expect found.map(entry => entry.run.period()) == [heated]
+}
+
+test "however a load's end was hidden, it takes no fall after the meter has shown it off" {
+  // A heater stops with a pump, or fades out too slowly to make a step.
+  fade = List.filled_by(200, at => 2090 - 10 * at)
+  ending: List<Int> = each([3100, 100], fade)
+
+  // Then something of its size comes on with another load, or in two halves, and goes off.
+  later: List<Int> = each([3600, 2100, 100], [1100, 2100, 100])
+  levels = [100, 2100] + ending + [100] + later + [100]
+  readings = List.filled_by(levels.size, at => (5 * at, levels[at]))
+  expect whole_diary(log_of(readings), []).entries.is_empty()
+}
