@@ -26,6 +26,9 @@
 14. Without `--learn`, or if anything is refused, the file of remembered examples isn't changed.
 15. What's still on never changes a run's times, name or energy.
 16. Nothing is still on across a gap in the log.
+17. A rise of at least 300 W and a fall of similar size, up to a day later with no gap between them,
+    are never both left without a partner if the readings between them stay at or above the rise's
+    watts.
 
 ## Other rules
 The log
@@ -49,6 +52,12 @@ Runs
   for a change. The level that it ends, if that lasted 15 seconds, isn't jitter or half of an edge.
 - A rise and a fall pair up if they're within 15% or 20 W. The closest in size wins, and the latest
   of those within 5 W of it. A burst can't span a gap or last more than a day.
+- A switch-on stops waiting for its partner at a gap, after a day, or when the level before a later
+  step is more than 15% or 20 W under its watts. It also stops if, after a fall, those that wait need
+  more than the meter shows above its lowest level of that day and the days beside it, by more than
+  that margin, and it's the nearest in size to the shortfall.
+- One of at least 300 W can still take a fall that no waiting switch-on fits (rule 17). That ends at
+  a gap, after a day, or at a reading under its watts, however brief, that isn't part of an edge.
 - A run that's under way when the log starts is unexplained, or background. So is one that's under
   way when it ends, unless it counts as still on.
 - Three or more bursts within about 7% in power, and at most 10 minutes apart, are one run, unless

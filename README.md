@@ -133,6 +133,10 @@ called `still on`.
 
 ## What it can't see
 - A missed switch-off can look like something still on.
+- When one load slows down or stops unseen, another's run may be taken to have ended. It's still found
+  if it's at least 300 W and no reading during it is under its watts, so a smaller one can be lost.
+  And while a larger load keeps the readings up, a switch-on whose end was missed can take an
+  unrelated fall of its size, up to a day later.
 - Something that was already on when the log began is background, or unexplained.
 - If a load that's still on slows down, it takes energy from the background, and may be overcharged.
 - Without `--known`, give it several days, even to ask about one night. A dishwasher's spells are
@@ -198,6 +202,10 @@ These are proved of every finished diary, before it's printed:
   orders that get a diary get the same one.
 
 These are proved of one part of the program, and what the rest does with its answer is only tested:
+- **A large load isn't lost to another.** Of the steps that were found, a rise of at least 300 W and a
+  fall of similar size, up to a day later, are never both left without a partner if the log has no gap
+  between them and no reading under the rise's watts. Which partner each gets is only tested, and so
+  is that a switch-on takes no fall once the meter has shown it to be over.
 - **Every label that has no run is reported,** in order, with just the runs that start within ten
   minutes of it.
 - **What's still on takes no energy from a run.** When the energy is shared out, each run gets exactly

@@ -1,13 +1,18 @@
 // Pairs switch-ons with switch-offs.
 //
 // The steps are taken in order, with a list of the switch-ons that still wait for a partner, so any
-// number of appliances can overlap, in any order.
+// number of appliances can overlap, in any order. Which of them ended unseen is partly a guess, so
+// a large one gets a second chance for as long as the readings leave room for it.
 import ./meter { Span, are_in_order }
 import ./steps { Step, are_in_time_order, has_no_gap }
 import ./units { Second, Watts, day }
 
 // Anything that stays on for longer than this is background.
 const longest_burst = day
+
+// The smallest switch-on that gets a second chance. A home's standby could hide a smaller one's
+// end.
+const large_watts = 300
 
 // Switch-ons that fit within this many watts of each other can't be told apart by size.
 const noise_watts = 5
@@ -48,6 +53,25 @@ spec fn could_be_one_load(on: Step, off: Step, spans: [Span]) -> Bool {
   }
 }
 
+// The steps after the one at `on`, and before `end`, show neither a gap nor such a reading.
+spec fn holds_up(steps: [Step], on: Int, end: Int) -> Bool {
+  every at in on + 1..end {
+    steps[at].stretch == steps[on].stretch
+      and steps[at].lowest >= steps[on].after - steps[on].before
+  }
+}
+
+// Of the steps before `end`, no such rise and fall are both in none of the bursts.
+spec fn leave_no_load_out(bursts: [Burst], steps: [Step], end: Int) -> Bool {
+  every off in 0..end {
+    every on in 0..off {
+      if are_large_and_alike(steps[on], steps[off]) and holds_up(steps, on, off + 1) {
+        any burst in bursts { burst.on == on or burst.off == off }
+      }
+    }
+  }
+}
+
 pub spec fn share_no_step(a: Burst, b: Burst) -> Bool {
   a.on != b.on and a.off != b.off and a.on != b.off and a.off != b.on
 }
@@ -61,11 +85,12 @@ pub spec fn switches_at(bursts: [Burst], time: Int) -> Int {
 pub proof fn no_large_load_is_lost(spans: [Span], min_step: Watts) {
   require are_in_order(spans)
 
-  spec found = steps.find(spans, min_step)
-  claim every on in found {
-    every off in found {
-      if could_be_one_load(on, off, spans) {
-        pair(found).any(burst => burst.start == on.time or burst.end == off.time)
+  claim if steps.find(spans, min_step) returns found and pair(found) returns bursts {
+    every on in found {
+      every off in found {
+        if could_be_one_load(on, off, spans) {
+          any burst in bursts { burst.start == on.time or burst.end == off.time }
+        }
       }
     }
   }
@@ -80,28 +105,40 @@ pub fn pair(steps: [Step]) -> List<Burst> {
   }
 
   claim every time: Second { switches_at(result, time) <= 1 }
+  claim leave_no_load_out(result, steps, steps.size)
 
   lowest = lowest_by_day(steps)
-  var bursts = List<Burst>(), waiting = List<Size>()
+
+  // `waiting` has the switch-ons that seem to be on, and `possible` all the large ones that could
+  // be.
+  var bursts = List<Burst>(), waiting = List<Size>(), possible = List<Size>()
   for at, step in steps {
     invariant every on in waiting { on < at and steps[on].change() > 0 }
-    invariant every i in 0..waiting.size {
-      every j in 0..i { waiting[j] < waiting[i] }
-    }
-
+    invariant every on in possible { on < at and steps[on].change() > 0 }
     invariant every burst in bursts { is_sound(burst, steps) and burst.off < at }
-    invariant every burst in bursts {
-      every on in waiting { burst.on != on }
+    invariant every burst in bursts { not waiting.has(burst.on) and not possible.has(burst.on) }
+
+    invariant leave_no_load_out(bursts, steps, at)
+    invariant every on in 0..at {
+      if steps[on].change() >= 300
+          and steps[at - 1].time - steps[on].time <= 24 * 3600
+          and holds_up(steps, on, at) {
+        possible.has(on) or any burst in bursts { burst.on == on }
+      }
     }
 
-    while waiting.size > 0 and is_too_old(steps[waiting[0]], step) { _ = waiting.remove(0) }
+    waiting.retain(on => not is_too_old(steps[on], step) and not has_faded(steps[on], step))
+    possible.retain(on => not is_too_old(steps[on], step) and steps[on].change() <= step.lowest)
     if step.change() > 0 {
       waiting.push(at)
+      if step.change() >= large_watts { possible.push(at) }
       continue
     }
 
-    if best_partner(steps, waiting, step) is some(place) {
-      on = waiting.remove(place)
+    partner = best_partner(steps, waiting, step) else best_partner(steps, possible, step)
+    if partner is some(on) {
+      waiting.retain(other => other != on)
+      possible.retain(other => other != on)
       watts = (steps[on].change() - step.change()) / 2
       bursts.push(Burst { on, off: at, start: steps[on].time, end: step.time, watts })
     }
@@ -120,6 +157,9 @@ fn is_too_old(on: Step, now: Step) -> Bool {
 // How much a load's power may change while it's on.
 fn tolerance(watts: Int) -> Int { max(20, watts * 15 / 100) }
 
+// Whether the whole home, just before `now`, drew too little for the load to be on.
+fn has_faded(on: Step, now: Step) -> Bool { now.before < on.change() - tolerance(on.change()) }
+
 fn mismatch(on: Step, off: Step) -> Int { (on.change() + off.change()).abs() }
 
 fn can_pair(on: Step, off: Step) -> Bool {
@@ -128,18 +168,18 @@ fn can_pair(on: Step, off: Step) -> Bool {
     and mismatch(on, off) <= tolerance(max(on.change(), -off.change()))
 }
 
-// Returns the place in `waiting` of the switch-on that's closest in size, or of the latest if
-// several are about as close.
-fn best_partner(steps: [Step], waiting: [Size], off: Step) -> Size? {
-  claim if result is some(place) {
-    place < waiting.size and can_pair(steps[waiting[place]], off)
+// Returns the one of these switch-ons that's closest in size, or the latest if several are about as
+// close.
+fn best_partner(steps: [Step], switch_ons: [Size], off: Step) -> Size? {
+  claim if result is some(on) {
+    switch_ons.has(on) and can_pair(steps[on], off)
+  } else {
+    every on in switch_ons { not can_pair(steps[on], off) }
   }
 
-  candidates = waiting.filter(on => can_pair(steps[on], off))
+  candidates = switch_ons.filter(on => can_pair(steps[on], off))
   least = try candidates.map(on => mismatch(steps[on], off)).min()
-  waiting.find_last_where(on => {
-    can_pair(steps[on], off) and mismatch(steps[on], off) <= least + noise_watts
-  })
+  candidates.last_where(on => mismatch(steps[on], off) <= least + noise_watts)
 }
 
 // A switch-off is missed if it coincides with another step. Its switch-on mustn't wait for some

@@ -4,8 +4,9 @@ import ./units { minute }
 fn steps_of(changes: [Int], interval: Int = minute) -> List<Step> {
   var steps = List<Step>(), level = 100
   for at, change in changes {
-    steps.push(Step { time: at * interval, before: level, after: level + change, stretch: 0 })
-    level += change
+    (time, after) = (at * interval, level + change)
+    steps.push(Step { time, before: level, after, lowest: level, stretch: 0 })
+    level = after
   }
 
   steps
@@ -52,6 +53,25 @@ test "a switch-on whose switch-off was hidden doesn't take a later one" {
 
 test "a load that was on before the log began doesn't upset the others" {
   expect pairs([40, -90, -40]) == [(0, 2)]
+}
+
+test "a switch-on that was taken to have ended gets a second chance, if it's at least 300 W" {
+  expect pairs([1000, 300, -200, -200, -300]) == [(1, 4)]
+  expect pairs([1000, 299, -200, -200, -299]).is_empty()
+}
+
+test "it has that chance until a reading is under its watts" {
+  var steps = steps_of([7000, 2000, -1500, 90, -2000])
+  at = each(2, 3, 4)
+  steps[at].lowest = 2000
+  expect pair(steps).map(burst => burst.watts) == [2000]
+  steps[at].lowest = 1999
+  expect pair(steps).is_empty()
+}
+
+test "a switch-on that's still waiting comes before one that has a second chance" {
+  // While the car charges, the kettle stops with the toaster, and is then boiled again.
+  expect pairs([7000, 2000, 900, -2900, 2050, -2000]) == [(4, 5)]
 }
 
 test "no burst spans a gap, or more than a day" {

@@ -15,8 +15,13 @@ const level_time = 30
 // An edge's halfway reading lasts at most this many seconds: a minute, with room to be logged late.
 const longest_halfway = 75
 
-// `stretch` counts the gaps in the log before this step.
-pub data Step { time: Second, before: Watts, after: Watts, stretch: Size }
+pub data Step {
+  time: Second,
+  before: Watts,
+  after: Watts,
+  lowest: Watts,  // the lowest reading since the last step or gap, apart from the edges themselves
+  stretch: Size,  // how many gaps the log has before this step
+}
 
 // This is positive for a switch-on, and negative for a switch-off.
 pub fn Step.change(self) -> Int { @after - @before }
@@ -66,6 +71,17 @@ pub spec fn has_no_gap(spans: [Span], start: Int, end: Int) -> Bool {
   }
 }
 
+// A step's `lowest` is a reading from before it, and since any earlier step.
+pub spec fn have_lows_from(steps: [Step], spans: [Span]) -> Bool {
+  every i in 0..steps.size {
+    any span in spans {
+      span.watts == steps[i].lowest
+        and span.start < steps[i].time
+        and every j in 0..i { steps[j].time <= span.start }
+    }
+  }
+}
+
 // Returns the changes of at least `min_step`, in order of time.
 pub fn find(spans: [Span], min_step: Watts) -> List<Step> {
   proved require are_in_order(spans)
@@ -81,6 +97,15 @@ pub fn find(spans: [Span], min_step: Watts) -> List<Step> {
     }
   }
 
+  // Those of two stretches do have one.
+  claim every a in result {
+    every b in result {
+      if a.time < b.time and has_no_gap(spans, a.time, b.time) { a.stretch == b.stretch }
+    }
+  }
+
+  claim have_lows_from(result, spans)
+
   pace = Pace(spans)
   var steps = List<Step>(), first = 0, stretch = 0
   for end in 1..spans.size + 1 {
@@ -88,6 +113,9 @@ pub fn find(spans: [Span], min_step: Watts) -> List<Step> {
     invariant every step in steps {
       first > 0 and step.time <= spans[first - 1].start and step.stretch < stretch
     }
+
+    invariant have_lows_from(steps, spans)
+    invariant first == 0 or first == spans.size or spans[first - 1].end != spans[first].start
 
     if end < spans.size and spans[end - 1].end == spans[end].start { continue }
     steps.append(find_in_stretch(spans[first..end], min_step, pace, stretch))
@@ -105,11 +133,15 @@ fn find_in_stretch(spans: [Span], min_step: Watts, pace: Pace, stretch: Size) ->
     step.change().abs() >= min_step and is_at_reading(step.time, spans) and step.stretch == stretch
   }
 
+  claim have_lows_from(result, spans)
+
   steady = steady_plateaus(spans, min_step, pace)
-  var steps = List<Step>()
+  var steps = List<Step>(), since = 0
   for at in 1..steady.size {
     invariant are_in_time_order(steps)
-    invariant every step in steps { step.time <= spans[steady[at - 1].first].start }
+    invariant since == 0 or since <= steady[at - 1].first
+    invariant every step in steps { step.time <= spans[since].start }
+    invariant have_lows_from(steps, spans)
 
     (left, right) = (steady[at - 1], steady[at])
     before = final_level(spans[left.first..left.end])
@@ -117,7 +149,9 @@ fn find_in_stretch(spans: [Span], min_step: Watts, pace: Pace, stretch: Size) ->
     if (after - before).abs() < min_step { continue }
 
     time = steepest_change(spans[left.end - 1..right.first + 1], (after - before).sign())
-    steps.push(Step { time, before, after, stretch })
+    lowest = spans[since..left.end].min_by(span => span.watts) else panic("a plateau has a span")
+    steps.push(Step { time, before, after, lowest: lowest.watts, stretch })
+    since = right.first
   }
 
   steps

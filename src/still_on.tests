@@ -7,8 +7,9 @@ import ./units { hour }
 fn left_on(changes: [Int], end: Int = 12 * hour, gap: Int? = none) -> List<(Int, Int)> {
   var steps = List<Step>(), level = 5000
   for at, change in changes {
-    steps.push(Step { time: (at + 1) * hour, before: level, after: level + change, stretch: 0 })
-    level += change
+    (time, after) = ((at + 1) * hour, level + change)
+    steps.push(Step { time, before: level, after, lowest: level, stretch: 0 })
+    level = after
   }
 
   var spans: List<Span> = [Span { start: 0, end: gap else end, watts: 0 }]
