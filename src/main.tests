@@ -1661,3 +1661,39 @@ test "a switch-on that the meter showed to be over takes no later fall" with sce
     }
   })
 }
+
+test "a dishwasher whose middle spell is the longest is one run, and is learned whole"
+    with scenarios {
+  log = home_log("04 18:00", "05 23:00", [
+    ("04 21:00", 360, 2000),
+    ("04 21:21", 1500, 2000),
+    ("04 22:16", 480, 2000),
+    ("05 21:00", 360, 2000),
+    ("05 21:21", 1500, 2000),
+    ("05 22:16", 480, 2000),
+  ])
+  with_tool(() => {
+    expect teaching("dishwasher,2027-01-04 21:00", log) == CommandResult {
+      stdout: """
+        From Mon 2027-01-04 18:00 to Tue 2027-01-05 23:00
+
+        Mon 2027-01-04
+          21:00-22:24  dishwasher  1 h 24 min  2,000 W  1,300 Wh  3 bursts, labeled
+
+        Tue 2027-01-05
+          21:00-22:24  dishwasher  1 h 24 min  2,000 W  1,300 Wh  3 bursts
+
+        Where the energy went
+          dishwasher   2 runs  2,600 Wh   47%
+          background           2,900 Wh   53%
+          unexplained              0 Wh    0%
+          metered              5,500 Wh  100%
+
+        Learned 1 new example.
+
+        """,
+    }
+
+    expect read_file("home.csv") == "{known_header}dishwasher,2000,360 900 1500 1800 480\n"
+  })
+}
