@@ -117,3 +117,65 @@ test "runs come in order, and so do their bursts" (sketches: List<(u8, u8, Bool)
 
   expect found.map(starts => starts[0]).is_sorted() and found.all(starts => starts.is_sorted())
 }
+
+type SpellMinutes = Int where 5 <= it <= 60
+type PauseMinutes = Int where 1 <= it <= 90
+
+// Each spell, and the pause after it. Eight would be endless, as a fridge's are.
+type Program = List<(SpellMinutes, PauseMinutes)> where 2 <= it.size <= 7
+
+fn spells_of(program: [(Int, Int)], start: Int, watts: Int) -> List<(Int, Int, Int)> {
+  var spells = List<(Int, Int, Int)>(), now = start
+  for (minutes, pause) in program {
+    spells.push((now, minutes, watts))
+    now += minutes + pause
+  }
+
+  spells
+}
+
+// Whether the program is one run on each of some days, among the `others`.
+fn is_joined_whole(program: [(Int, Int)], days: Int, others: [(Int, Int, Int)] = []) -> Bool {
+  uses = List.filled_by(days, date => spells_of(program, 1440 * date + 180, 2000))
+  found = assembled(uses.flat_map(spells => spells) + others)
+  found.size == days + others.size and uses.all(spells => found.has(spells.map(spell => spell.0)))
+}
+
+test "a program that recurs is one run, whatever its spells and pauses" (program: Program) {
+  lengths = program.map(((minutes, pause)) => (Int(minutes), Int(pause)))
+  expect is_joined_whole(lengths, each(2, 3, 6))
+}
+
+test "a program is one run wherever its long spells are" {
+  (count, long_ones, days) = (each(2..=7), each(0..128), each(2, 3))
+  if long_ones >= 1 << count { return }
+  pauses = each([15, 30, 45, 12, 70, 22, 0], [40, 11, 25, 11, 60, 18, 0])
+  program =
+    List.filled_by(count, at => (if ((long_ones >> at) & 1) == 1 { 25 } else { 6 }, pauses[at]))
+  expect is_joined_whole(program, days)
+}
+
+test "a program is one run although another load of its size runs near it" {
+  program = [(6, 15), (25, 30), (8, 0)]
+  start = each(0, 70, 400)
+  expect is_joined_whole(program, 3, [(start, 90, 2050)])
+  expect is_joined_whole(program, 2, [(400, 90, 2050), (1840, 90, 2050)])
+}
+
+test "eight spells with no rest among them are endless, even if they recur" {
+  (count, runs_a_day) = each((7, 1), (8, 8))
+  spells = [0, 1440].flat_map(start => spells_of(List.filled(count, (15, 30)), start, 90))
+  expect assembled(spells).size == 2 * runs_a_day
+}
+
+test "a fridge's endless spells stay apart, however their lengths vary" (round: Program) {
+  // With shorter pauses, they'd be a train.
+  lengths = round.map(((minutes, pause)) => (Int(minutes), max(pause, 11)))
+  spells = spells_of(List.filled_by(each(8, 20, 60), at => lengths[at % lengths.size]), 0, 90)
+  expect assembled(spells).size == spells.size
+}
+
+test "a fridge's spells stay apart if those at night are too brief to be a program's" {
+  spells = List.filled_by(96, at => (30 * at, if 12 <= at % 48 < 44 { 6 } else { 4 }, 120))
+  expect assembled(spells).size == 96
+}
