@@ -63,7 +63,12 @@ Runs
 - Three or more bursts within about 7% in power, and at most 10 minutes apart, are one run, unless
   they go on for more than 12 hours.
 - Spells of one load that last at least 5 minutes are one run if the same pause, of up to 90
-  minutes, recurs between them on separate occasions. A fridge's endless spells aren't joined.
+  minutes, recurs between them on separate occasions, whichever of them is the longest.
+- The pause, or a whole chain of them, has to account for half of the runs that look like those
+  spells, or it's taken for chance. Once one pause is seen three times, either spell's will do.
+- A fridge's endless spells aren't joined. A pattern's spells are endless if three quarters of them
+  are neither first nor last in their occasion, and the same goes for all the spells of those
+  occasions. So eight spells to an occasion are endless, and seven aren't.
 - A cycle joins only repeats of one load, and not loads of other sizes, such as a pump.
 - Occasions are separated by a rest of over 3 hours. Only time that has readings counts toward it,
   and the time on both sides of a gap adds up. A pause within a run is measured by the clock.

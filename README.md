@@ -141,6 +141,11 @@ called `still on`.
 - If a load that's still on slows down, it takes energy from the background, and may be overcharged.
 - Without `--known`, give it several days, even to ask about one night. A dishwasher's spells are
   only joined once it has run twice, and the labeled runs have to be in the same log.
+- Eight or more spells of one load, with no rest of three hours among them, are taken for something
+  endless like a fridge, and stay apart. Spells of under 5 minutes don't count, so a fridge that
+  mostly runs that briefly may have its few longer spells joined.
+- A cycle may stay in pieces if its spells vary a lot in length, or another load of its size runs
+  within 90 minutes of it.
 - Bursts that happen to match a remembered example are joined, even if two appliances made them.
 - Only time that has readings counts as a rest between two uses of an appliance. So in a log of very
   few hours a day, a real cycle's spells may stay apart. Bursts that are at most 10 minutes apart

@@ -17,12 +17,17 @@ const shortest_spell = 5 * minute
 const rest = 3 * hour
 
 // Two runs of one load, by their positions, and the seconds between them, with any gaps.
-data Link { first: Size, second: Size, pause: Int }
+// It's direct if no other spell of that load comes between them.
+data Link { first: Size, second: Size, pause: Int, is_direct: Bool }
 
 spec fn go_forward(links: [Link], runs: [Run]) -> Bool {
   every link in links {
     link.first < link.second < runs.size and is_over_before(runs[link.first], runs[link.second])
   }
+}
+
+spec fn are_among(some_links: [Link], links: [Link]) -> Bool {
+  every link in some_links { links.has(link) }
 }
 
 // Returns the leader of each run, for `runs.join`. It joins runs in twos, so a program with more
@@ -33,13 +38,8 @@ pub fn leaders(runs: [Run], coverage: Coverage) -> List<Size> {
   grouping = patterns.group(runs)
   links = links_within_occasions(runs, coverage)
   followed = Set.of(links.map(link => link.first))
-  preceded = Set.of(links.map(link => link.second))
-
-  // A fridge keeps a regular pause too, but it has no first or last spell.
-  members = count_members(grouping, _ => true)
-  flanked = count_members(grouping, at => followed.has(at) and preceded.has(at))
-  is_endless = List.filled_by(members.size, pattern => 4 * flanked[pattern] >= 3 * members[pattern])
-
+  members = count_members(grouping)
+  is_endless = find_endless(links, runs, grouping, followed)
   near = links.filter(link => {
     link.pause <= longest_pause
       and not is_endless[grouping.of_run[link.first]]
@@ -47,7 +47,8 @@ pub fn leaders(runs: [Run], coverage: Coverage) -> List<Size> {
   })
 
   by_patterns = near.group_by(link => (grouping.of_run[link.first], grouping.of_run[link.second]))
-  var proposals = List<List<Link>>()
+  prove go_forward(near, runs)
+  var proposals = pauses_of_repeated_chains(near, runs, grouping, members, followed)
   for (first, second), candidates in by_patterns {
     invariant every proposal in proposals { go_forward(proposal, runs) }
 
@@ -64,9 +65,69 @@ pub fn leaders(runs: [Run], coverage: Coverage) -> List<Size> {
 
   // The best attested pauses choose first, and of those the shortest.
   proposals.sort_by(regular => (-regular.size, regular[0].pause))
-  proposals.push(near.filter(link => completes_known_program(link, runs, programs)))
   prove every proposal in proposals { go_forward(proposal, runs) }
-  leaders_of(without_reuse(proposals.flat_map(proposal => proposal)), runs)
+  attested = without_leaps(proposals.flat_map(proposal => proposal))
+  known = near.filter(link => completes_known_program(link, runs, programs))
+  prove go_forward(attested, runs) and go_forward(known, runs)
+  prove go_forward(attested + known, runs)
+  leaders_of(without_reuse(attested + known), runs)
+}
+
+// A spell that keeps a regular pause with the next mustn't be joined to a later one, since those
+// that it leapt over could never be added to the run.
+fn without_leaps(links: [Link]) -> List<Link> {
+  claim are_among(result, links)
+
+  has_next = Set.of(links.filter(link => link.is_direct).map(link => link.first))
+  links.filter(link => link.is_direct or not has_next.has(link.first))
+}
+
+// If several of a program's spells look alike, no one pause need account for half of them. But the
+// whole chain recurs, pause for pause. Returns the sightings of each pause of such chains.
+fn pauses_of_repeated_chains(
+  links: [Link],
+  runs: [Run],
+  grouping: Patterns,
+  members: [Int],
+  followed: Set<Size>,
+) -> List<List<Link>> {
+  claim every sightings in result { are_among(sightings, links) }
+
+  by_patterns = chains(links).filter(chain => chain.size > 1).group_by(chain => {
+    chain.map(link => grouping.of_run[link.first]) + [grouping.of_run[chain[chain.size - 1].second]]
+  })
+
+  var found = List<List<Link>>()
+  for spells, alike in by_patterns {
+    invariant every sightings in found { are_among(sightings, links) }
+
+    prove every chain in alike { are_among(chain, links) }
+    pauses =
+      List.filled_by(spells.size - 1, at => with_commonest_pause(alike.map(chain => chain[at])))
+    repeats = pauses.map(regular => regular.size).min() else panic("a chain has a pause")
+    is_usual = spells.all(
+      pattern => 2 * repeats * spells.count(other => other == pattern) >= members[pattern]
+    )
+    if is_usual and pauses.all(regular => recurs(regular, runs, followed)) { found.append(pauses) }
+  }
+
+  found
+}
+
+// Strings the direct links together, so that each starts at the spell where the last one ended.
+fn chains(links: [Link]) -> List<List<Link>> {
+  claim every chain in result { are_among(chain, links) }
+
+  var found = List<List<Link>>(), ending_at = Map<Size, Size>()
+  for link in links {
+    if not link.is_direct { continue }
+    at = ending_at.swap_remove(link.first) else found.size
+    if at == found.size { found.push([]) }
+    found[at].push(link)
+    ending_at[link.second] = at
+  }
+
+  found
 }
 
 fn leaders_of(links: [Link], runs: [Run]) -> List<Size> {
@@ -126,7 +187,7 @@ fn links_within_occasions(runs: [Run], coverage: Coverage) -> List<Link> {
       if coverage.seconds_before(later.start()) > rested_at { break }
       pause = later.start() - end
       if pause >= 0 and is_same_load(watts, later.watts()) and is_spell(later) {
-        links.push(Link { first, second, pause })
+        links.push(Link { first, second, pause, is_direct: links.last()?.first != first })
       }
     }
   }
@@ -154,14 +215,52 @@ spec fn has_links(links: [Link], first: Int, end: Int, runs: [Run], coverage: Co
 
 fn is_spell(run: Run) -> Bool { run.period().seconds() >= shortest_spell }
 
-// For each pattern, how many of its runs pass the test, which is given a run's position.
-fn count_members(grouping: Patterns, passes: fn(Size) -> Bool) -> List<Int> {
+// How many runs each pattern has.
+fn count_members(grouping: Patterns) -> List<Int> {
   var counts = List.filled(grouping.typical.size, 0)
-  for at, pattern in grouping.of_run {
-    if passes(at) { counts[pattern] += 1 }
+  for pattern in grouping.of_run { counts[pattern] += 1 }
+  counts
+}
+
+// Some spells, and how many of them are neither the first nor the last of their occasion.
+data Tally { spells: Int = 0, flanked: Int = 0 }
+
+fn Tally.add(edit self, spells: [Size], flanked: Set<Size>) {
+  @spells += spells.size
+  @flanked += spells.count(at => flanked.has(at))
+}
+
+// One occasion is this full from eight spells on.
+fn Tally.is_mostly_flanked(self) -> Bool { 4 * @flanked >= 3 * @spells }
+
+// Whether each pattern is like a fridge's, which keeps a regular pause too, but is seldom first or
+// last. Nor is a program's middle spell, so the rest of its occasions' spells have to agree.
+fn find_endless(links: [Link], runs: [Run], grouping: Patterns, followed: Set<Size>) -> List<Bool> {
+  flanked = Set.of(links.map(link => link.second).filter(at => followed.has(at)))
+  var own = List.filled(grouping.typical.size, Tally {})
+  var with_others = List.filled(grouping.typical.size, Tally {})
+  for occasion in occasions(links, runs) {
+    for pattern, spells in occasion.group_by(at => grouping.of_run[at]) {
+      own[pattern].add(spells, flanked)
+      with_others[pattern].add(occasion, flanked)
+    }
   }
 
-  counts
+  List.filled_by(
+    own.size,
+    at => own[at].is_mostly_flanked() and with_others[at].is_mostly_flanked(),
+  )
+}
+
+// The positions of each occasion's spells.
+fn occasions(links: [Link], runs: [Run]) -> List<List<Size>> {
+  positions: List<Size> = List.filled_by(runs.size, at => at)
+  var first_of = copy positions
+  for link in links {
+    first_of[link.second] = min(first_of[link.second], first_of[link.first])
+  }
+
+  positions.filter(at => is_spell(runs[at])).group_by(at => first_of[at]).values()
 }
 
 // A pause has to account for half of the runs of both patterns. After three sightings one is
@@ -188,7 +287,7 @@ fn completes_known_program(link: Link, runs: [Run], programs: [Shape]) -> Bool {
 
 // Returns the largest set of links that have about the same pause, in order of time.
 fn with_commonest_pause(links: [Link]) -> List<Link> {
-  claim every link in result { links.has(link) }
+  claim are_among(result, links)
 
   by_pause = links.sorted_by(link => link.pause)
   var best = (0, 0)
@@ -203,7 +302,7 @@ fn with_commonest_pause(links: [Link]) -> List<Link> {
 
 // Leaves out each link that shares a run with one that was kept before it.
 fn without_reuse(links: [Link]) -> List<Link> {
-  claim share_no_run(result) and every link in result { links.has(link) }
+  claim share_no_run(result) and are_among(result, links)
 
   var kept = List<Link>(), used = Set<Size>()
   for link in links {
