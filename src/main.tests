@@ -1697,3 +1697,32 @@ test "a dishwasher whose middle spell is the longest is one run, and is learned 
     expect read_file("home.csv") == "{known_header}dishwasher,2000,360 900 1500 1800 480\n"
   })
 }
+
+test "a wobble of 16 W doesn't hide a kettle from a meter that averages" with scenarios {
+  var readings = List.filled_by(121, at => 100 + at % 2 * 16), log = "time,watts\n"
+  for at, watts in [1000, 2100, 2100, 2100, 1500] { readings[60 + at] = watts }
+  for at, watts in readings {
+    log.add("{WrittenTime { on_clock: monday + 6 * hour + at * minute, offset: none }},{watts}\n")
+  }
+
+  with_tool(() => {
+    expect run_command("-", input: log) == CommandResult {
+      stdout: """
+        From Mon 2027-01-04 06:00 to Mon 2027-01-04 08:00
+
+        Mon 2027-01-04
+          07:01-07:05  unnamed 1  4 min  1,984 W  124 Wh
+
+        Where the energy went
+          unnamed 1    1 run  124 Wh   35%
+          background          199 Wh   56%
+          unexplained          31 Wh    9%
+          metered             354 Wh  100%
+
+        Unnamed patterns
+          unnamed 1  about 1,984 W for 4 min
+
+        """,
+    }
+  })
+}
