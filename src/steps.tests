@@ -164,3 +164,74 @@ test "an averaging meter's edges are whole steps, even if its readings are logge
 
   expect find(spans, 30).map(step => step.change()) == expected
 }
+
+type SlowInterval = Int where 15 <= it <= 60
+type WobbleWatts = Int where 0 <= it < 30
+
+// What's added to each reading in turn, over and over.
+type Wobble = List<WobbleWatts> where 1 <= it.size <= 12
+
+fn with_wobble(readings: [Int], wobble: [WobbleWatts]) -> List<Int> {
+  List.filled_by(readings.size, at => readings[at] + wobble[at % wobble.size])
+}
+
+// Whether these are the sizes of the steps, to within the wobble.
+fn are_about(found: [(Int, Int)], sizes: [Int], wobble: [WobbleWatts]) -> Bool {
+  swing = (wobble.max() else 0) - (wobble.min() else 0)
+  found.size == sizes.size
+    and List
+      .filled_by(sizes.size, at => (found[at].1 - sizes[at]).abs())
+      .all(error => error <= swing)
+}
+
+// Any nearer to a level, and a halfway reading could be more of the wobble.
+type Share = Int where 3 <= it <= 97
+type FullReadings = Int where 3 <= it <= 20
+
+test "on a meter that averages, a wobble neither hides a kettle nor changes it by more" (
+  interval: SlowInterval,
+  wobble: Wobble,
+  up: Share,
+  down: Share,
+  full: FullReadings,
+) {
+  rest = List.filled(60, 100)
+  readings = rest + [100 + 20 * up] + List.filled(full, 2100) + [100 + 20 * down] + rest
+  expect are_about(changes(interval, with_wobble(readings, wobble)), [2000, -2000], wobble)
+}
+
+test "nor does it when most edges are a fridge's, whose halfway readings it hides" {
+  (interval, swing) = (each(15, 20, 30, 45, 60), each(16, 29))
+  rest = List.filled(20, 100)
+  fridge = rest + [108] + List.filled(20, 150) + [142] + rest
+  readings = fridge + fridge + [1000, 2100, 2100, 2100, 1500] + fridge + fridge
+  wobble: List<WobbleWatts> = [0, swing]
+  found = changes(interval, with_wobble(readings, wobble)).filter(step => step.1.abs() > 100)
+  expect are_about(found, [2000, -2000], wobble)
+}
+
+test "a wobble is judged by the smallest step, whatever that is" {
+  (interval, min_step) = (each(15, 30, 60), each(10, 100, 400))
+  rest = List.filled_by(60, at => 100 + at % 2 * (min_step - 1))
+  found = find(spans_of(interval, rest + [1000, 2100, 2100, 2100, 1500] + rest), min_step)
+  expect found.map(step => step.change().sign()) == [1, -1]
+  expect found.all(step => (step.change().abs() - 2000).abs() < min_step)
+}
+
+test "on another meter, things that are switched a minute apart stay apart despite a wobble" (
+  wobble: Wobble,
+) {
+  (rest, both, toaster) = (List.filled(60, 100), List.filled(4, 3000), List.filled(4, 1000))
+  found = changes(60, with_wobble(rest + [2100] + both + toaster + rest, wobble))
+  expect are_about(found, [2000, 900, -2000, -900], wobble)
+}
+
+test "a load that fades evenly makes no steps among readings up to 30 seconds apart" {
+  (interval, slope) = (each(15, 30), each(16, 25, 50))
+  fade = List.filled_by(40, at => 2100 - slope * at)
+  readings = List.filled(30, 100) + [1000] + List.filled(30, 2100) + fade
+
+  // In the log's last three minutes, there are too few readings to tell.
+  found = changes(interval, readings).filter(step => step.0 < readings.size * interval - 180)
+  expect found.map(step => step.1) == [2000]
+}
