@@ -154,6 +154,9 @@ called `still on`.
   the line marked "labeled", with `--all` if its appliance is only shown as "on and off".
 - Two things that switch at the same moment make one step, so one or both runs end up unexplained.
   That happens most to small loads that stay on for hours, and far more with one-minute readings.
+- On a meter that averages, a reading partway up an edge is missed if it's as near to a level as the
+  meter's wobble. That can shift a run's power by up to twice the wobble, or hide it if the log has
+  few other edges, or nearly all of them are small.
 - A load that switches at every reading or two looks like noise. Its bursts may be missed, along
   with whatever else switches meanwhile, or be taken for one long burst.
 - A load that switches about as often as the meter reads may be overcharged, since a run may take

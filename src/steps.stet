@@ -48,10 +48,16 @@ fn Pace.new(spans: [Span]) -> Pace {
   Pace { interval_by_day }
 }
 
+fn Pace.interval(self, span: Span) -> Int {
+  @interval_by_day.get(span.start.floor_div(day)) else panic("it's from this log")
+}
+
 // Whether the next reading came so early that a change, and not the meter's clock, set it off.
-fn Pace.is_cut_short(self, span: Span) -> Bool {
-  interval = @interval_by_day.get(span.start.floor_div(day)) else panic("it's from this log")
-  3 * span.seconds() <= 2 * interval
+fn Pace.is_cut_short(self, span: Span) -> Bool { 3 * span.seconds() <= 2 * @interval(span) }
+
+// Whether one reading lasts long enough here to pass for a level, though it may be half of an edge.
+fn Pace.is_slow(self, span: Span) -> Bool {
+  settling_time <= @interval(span) <= longest_halfway and not @is_cut_short(span)
 }
 
 pub spec fn are_in_time_order(steps: [Step]) -> Bool {
@@ -163,7 +169,26 @@ fn steady_plateaus(spans: [Span], min_step: Watts, pace: Pace) -> List<Plateau> 
     every j in 0..i { result[j].end <= result[i].first }
   }
 
-  jumps = find_jumps(spans, min_step, pace)
+  // A wobble would bury a slow meter's halfway readings, if it has any. Otherwise it does no harm.
+  is_slow = spans.any(span => pace.is_slow(span))
+  var plateaus = cut(spans, min_step, pace, ignores_wobble: is_slow)
+  is_averaging = seems_to_average(spans, plateaus, min_step, pace)
+  if is_slow and not is_averaging { plateaus = cut(spans, min_step, pace, ignores_wobble: false) }
+  plateaus.filter(plateau => {
+    seconds = spans[plateau.end - 1].end - spans[plateau.first].start
+    seconds >= settling_time and not (is_averaging and is_halfway(spans, plateau, pace))
+  })
+}
+
+// A wobble is noise that's smaller than `min_step`.
+fn cut(spans: [Span], min_step: Watts, pace: Pace, ignores_wobble: Bool) -> List<Plateau> {
+  require not spans.is_empty()
+  claim every plateau in result { plateau.first < plateau.end <= spans.size }
+  claim every i in 0..result.size {
+    every j in 0..i { result[j].end <= result[i].first }
+  }
+
+  jumps = find_jumps(spans, min_step, pace, ignores_wobble)
   var plateaus = List<Plateau>(), first = 0
   for at, jump in jumps {
     if is_chatter(jumps, at) { continue }
@@ -172,20 +197,35 @@ fn steady_plateaus(spans: [Span], min_step: Watts, pace: Pace) -> List<Plateau> 
   }
 
   plateaus.push(Plateau { first, end: spans.size })
+  plateaus
+}
 
-  // A meter that averages over each interval shows most edges with a reading halfway up. On any
-  // other meter such a reading is rare, and means that two things were switched in turn.
-  is_averaging = 4 * plateaus.count(plateau => is_halfway(spans, plateau, pace)) > plateaus.size
-  plateaus.filter(plateau => {
-    seconds = spans[plateau.end - 1].end - spans[plateau.first].start
-    seconds >= settling_time and not (is_averaging and is_halfway(spans, plateau, pace))
-  })
+// A meter that averages over each interval shows most edges with a reading halfway up. On any
+// other meter such a reading is rare, and means that two things were switched in turn.
+fn seems_to_average(spans: [Span], plateaus: [Plateau], min_step: Watts, pace: Pace) -> Bool {
+  // A wobble can hide that reading in a small edge, so the other edges may also decide alone.
+  clear = plateaus.filter(plateau => not follows_faint_edge(spans, plateau, min_step, pace))
+  are_often_halfway(spans, plateaus, pace) or are_often_halfway(spans, clear, pace)
+}
+
+fn are_often_halfway(spans: [Span], plateaus: [Plateau], pace: Pace) -> Bool {
+  4 * plateaus.count(plateau => is_halfway(spans, plateau, pace)) > plateaus.size
+}
+
+// Whether the edge into this plateau is at most five times the wobble. A spike of one reading has
+// no edge, and shows that the noise is more than a wobble.
+fn follows_faint_edge(spans: [Span], plateau: Plateau, min_step: Watts, pace: Pace) -> Bool {
+  at = plateau.first
+  if at == 0 or not pace.is_slow(spans[at - 1]) { return false }
+  is_spike = plateau.end == at + 1 and not is_halfway(spans, plateau, pace)
+  edge = change_at(spans, at).abs() + other_half(spans, at, min_step)
+  not is_spike and edge <= 5 * largest_lone_change(spans, at, min_step, limit: min_step - 1)
 }
 
 // How the span at position `span` differs from the one before it.
 data Jump { span: Size, time: Second, change: Int }
 
-fn find_jumps(spans: [Span], min_step: Watts, pace: Pace) -> List<Jump> {
+fn find_jumps(spans: [Span], min_step: Watts, pace: Pace, ignores_wobble: Bool) -> List<Jump> {
   claim every jump in result { 0 < jump.span < spans.size }
   claim every i in 0..result.size {
     every j in 0..i { result[j].span < result[i].span }
@@ -193,18 +233,47 @@ fn find_jumps(spans: [Span], min_step: Watts, pace: Pace) -> List<Jump> {
 
   var jumps = List<Jump>()
   for at in 1..spans.size {
-    if not is_jump(spans, at, min_step, pace) { continue }
-    change = spans[at].watts - spans[at - 1].watts
-    jumps.push(Jump { span: at, time: spans[at].start, change })
+    if not is_jump(spans, at, min_step, pace, ignores_wobble) { continue }
+    jumps.push(Jump { span: at, time: spans[at].start, change: change_at(spans, at) })
   }
 
   jumps
 }
 
+fn change_at(spans: [Span], at: Size) -> Int { spans[at].watts - spans[at - 1].watts }
+
 // Half a step is enough, since an edge may be spread over two readings.
-fn is_jump(spans: [Span], at: Size, min_step: Watts, pace: Pace) -> Bool {
-  size = (spans[at].watts - spans[at - 1].watts).abs()
-  2 * size >= min_step and size > 4 * jitter(spans, at, pace)
+fn is_jump(spans: [Span], at: Size, min_step: Watts, pace: Pace, ignores_wobble: Bool) -> Bool {
+  size = change_at(spans, at).abs()
+  if 2 * size < min_step { return false }
+  bar = 4 * jitter(spans, at, pace)
+  if not (ignores_wobble and pace.is_slow(spans[at - 1])) { return size > bar }
+
+  // A change that's no larger than the noise around it is more of that, even beside an edge.
+  noise = largest_lone_change(spans, at, min_step, limit: max(bar, min_step - 1))
+  if size <= noise { return false }
+
+  // If the noise is only a wobble, it's enough that the whole edge stands out.
+  size > bar or (noise < min_step and size + other_half(spans, at, min_step) > bar)
+}
+
+// How far the power moves the same way just before or after `at`, or 0 if that's under half a step.
+fn other_half(spans: [Span], at: Size, min_step: Watts) -> Int {
+  direction = change_at(spans, at).sign()
+  earlier = if at > 1 { direction * change_at(spans, at - 1) } else { 0 }
+  later = if at + 1 < spans.size { direction * change_at(spans, at + 1) } else { 0 }
+  if 2 * max(earlier, later) >= min_step { max(earlier, later) } else { 0 }
+}
+
+// The largest change around here, of up to `limit` watts, that isn't half of an edge.
+fn largest_lone_change(spans: [Span], at: Size, min_step: Watts, limit: Int) -> Int {
+  var largest = 0
+  for near in max(at - 15, 1)..min(at + 16, spans.size) {
+    size = change_at(spans, near).abs()
+    if largest < size <= limit and other_half(spans, near, min_step) == 0 { largest = size }
+  }
+
+  largest
 }
 
 // How much readings usually differ around here. This is 0 where there are too few readings to tell
