@@ -1726,3 +1726,56 @@ test "a wobble of 16 W doesn't hide a kettle from a meter that averages" with sc
     }
   })
 }
+
+// A charge of 7,000 W from 23:00, which loses 350 W at each reading from 00:15 until it's nothing.
+fn fading(resting: Int, to: Str) -> Text {
+  var log = "time,watts\n"
+  for second in january("04 18:00")..=january(to) by 15 * minute {
+    faded = max(second - january("05 00:00"), 0) / (15 * minute) * 350
+    charge = if second < january("04 23:00") { 0 } else { max(7000 - faded, 0) }
+    log.add("{WrittenTime { on_clock: second, offset: none }},{resting + charge}\n")
+  }
+
+  log
+}
+
+test "a charge that faded to nothing isn't still on" with scenarios {
+  with_tool(() => {
+    expect run_command("- --min-step 1000", input: fading(150, "05 07:00")) == CommandResult {
+      stdout: """
+        From Mon 2027-01-04 18:00 to Tue 2027-01-05 07:00
+
+        No runs were found.
+
+        Where the energy went
+          background      1,950 Wh    7%
+          unexplained    25,375 Wh   93%
+          metered        27,325 Wh  100%
+
+        1 step had no partner.
+
+        """,
+    }
+  })
+}
+
+test "a charge that's fading is still on while the last reading is half of its watts"
+    with scenarios {
+  with_tool(() => {
+    expect run_command("- --min-step 1000", input: fading(350, "05 02:45")) == CommandResult {
+      stdout: """
+        From Mon 2027-01-04 18:00 to Tue 2027-01-05 02:45
+
+        Mon 2027-01-04
+          23:00-02:45+1  still on  3 h 45 min  7,000 W  22,313 Wh
+
+        Where the energy went
+          still on       22,313 Wh   91%
+          background          0 Wh    0%
+          unexplained     2,187 Wh    9%
+          metered        24,500 Wh  100%
+
+        """,
+    }
+  })
+}
