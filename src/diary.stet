@@ -131,6 +131,11 @@ pub fn compile(
     }
   }
 
+  // Nor is anything still on when the last reading is under half of its watts.
+  claim if succeeds {
+    every load in result.loads() { log.ends_with_half_of(load.watts) }
+  }
+
   // One appliance never runs twice at the same time, in two entries or within one.
   claim if succeeds { are_orderly(result.runs()) }
   claim if succeeds {

@@ -217,3 +217,9 @@ test "however a load's end was hidden, it takes no fall after the meter has show
   readings = List.filled_by(levels.size, at => (5 * at, levels[at]))
   expect whole_diary(log_of(readings), []).entries.is_empty()
 }
+
+test "each load is still on just if the last reading, by itself, is half of its watts" (last: u16) {
+  log = log_of([(0, 100), (10, 7101), (20, 9101), (30, 9401), (40, Int(last) % 4000)])
+  expect whole_diary(log, []).still_on.map(entry => Int(entry.load.watts))
+    == [7001, 2000, 300].filter(watts => 2 * (Int(last) % 4000) >= watts)
+}

@@ -59,6 +59,10 @@ pub spec fn PowerLog.joules_within(self, period: Period) -> Int {
   joules_read(@readings, @max_gap, period)
 }
 
+pub spec fn PowerLog.ends_with_half_of(self, watts: Int) -> Bool {
+  @readings.last() is some(last) and 2 * last.watts >= watts
+}
+
 // Readings that are more than `max_gap` apart have a gap between them.
 pub fn PowerLog.new(max_gap: Duration) -> PowerLog {
   claim result.readings.is_empty() and result.max_gap == max_gap
