@@ -1,11 +1,8 @@
 # Notes
 
 ## Open questions
-- Something still on is to use its step's watts until the log ends, but the meter may show less, as
-  when a charger slows down. Rules 2 and 15 win there: at each moment it gets no more than the runs
-  left of the reading. Its line still shows its step's watts. Should the line say that it got less?
-- If the log's last reading stands alone after a gap, the diary ends before that gap. Is anything
-  still on then? For now nothing is, since the log has a gap after every switch-on (rule 16).
+- Eight or more spells to an occasion are taken to be endless, as a fridge's are, even if the load
+  then rests and they recur exactly. Should a program that long be one run?
 
 ## Rules that must always hold
 1. The watt-hours printed for appliances, what's still on, background and unexplained add up to the
@@ -29,6 +26,7 @@
 17. A rise of at least 300 W and a fall of similar size, up to a day later with no gap between them,
     are never both left without a partner if the readings between them stay at or above the rise's
     watts.
+18. Nothing is still on when the last reading is under half of its watts.
 
 ## Other rules
 The log
@@ -78,14 +76,17 @@ Runs
 
 Still on
 - A switch-on with no partner is still on if it's at least 300 W, it's at most 24 hours before the
-  log's last reading, no gap follows it, and the later switch-offs with no partner add up to less
-  than half of it. Each switch-on is judged alone, so one switch-off counts against all before it.
+  log's last reading, no gap follows it, the later switch-offs with no partner add up to less than
+  half of it, and the last reading is at least half of it. One that fails is a step with no partner.
+- Each switch-on is judged alone, so one switch-off counts against all before it, and the whole of
+  the last reading counts for each.
+- Nothing is still on if the last reading stands alone after a gap.
 - That's decided from the whole log, whatever the diary's period. It's listed if any of its time is
   in the period, on the day that it starts, and is never folded into "on and off".
 - The totals have one "still on" line if any is listed. Its step isn't counted as having no partner.
 - It's no run, so it's in no pattern, and is never named, joined, labeled, offered or learned.
 - It takes its energy after all the runs and before the background. Of several, the earliest to
-  start goes first.
+  start goes first. Its line shows its step's watts, with no remark if it gets less.
 
 Names
 - A label means the run that starts in its minute, and the one with the most energy if several do.

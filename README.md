@@ -126,13 +126,14 @@ the totals have one `still on` line for all such loads:
 ```
 
 A switch-on that has no partner is still on if it's at least 300 W, it's at most 24 hours before the
-log's end, the log has no gap after it, and the later switch-offs that have no partner add up to
-less than half of it. It uses its step's watts until the log ends, but never more than the runs
-leave of what the meter showed. It can't be named, labeled or learned, and no appliance can be
-called `still on`.
+log's end, the log has no gap after it, the later switch-offs that have no partner add up to less
+than half of it, and the log's last reading is at least half of it. It uses its step's watts until
+the log ends, but never more than the runs leave of what the meter showed. It can't be named, labeled
+or learned, and no appliance can be called `still on`.
 
 ## What it can't see
-- A missed switch-off can look like something still on.
+- A missed switch-off can look like something still on. So can a load that faded out, if another large
+  load at the log's end hides that it finished.
 - When one load slows down or stops unseen, another's run may be taken to have ended. It's still found
   if it's at least 300 W and no reading during it is under its watts, so a smaller one can be lost.
   And while a larger load keeps the readings up, a switch-on whose end was missed can take an
@@ -186,9 +187,10 @@ These are proved of every finished diary, before it's printed:
 - **Each step is used at most once.** A burst goes from a rise to a fall of similar size, up to a day
   later, with no gap in the log between them. Each burst is in exactly one run.
 - **What's still on follows the rule above,** given the steps and pairs that were found. So a missed
-  pair can hide something that's still on, or invent it. Nothing is still on across a gap, or from a
-  step that a run uses. To within a watt-hour, it gets its step's watts for its time in the period,
-  but never more than the reading has left after the runs and anything that was still on earlier.
+  pair can hide something that's still on, or invent it. Nothing is still on across a gap, from a step
+  that a run uses, or when the last reading is under half of its watts. To within a watt-hour, it gets
+  its step's watts for its time in the period, but never more than the reading has left after the runs
+  and anything that was still on earlier.
 - **What's still on changes no run.** The runs, their patterns and the names that fit them are worked
   out without it, and the rule above for a run's energy holds whatever is still on.
 - **One appliance never runs twice at once.** No run is listed twice, two runs with the same

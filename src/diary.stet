@@ -101,11 +101,13 @@ pub fn compile(
   // It has just the loads that were found to be still on, and each gets what's left for it.
   claim if succeeds {
     log.last_reading_time() is some(end)
+      and log.last_watts() is some(last_watts)
       and result.loads() == still_on.find(
         steps.find(log.spans, min_step),
         bursts.pair(steps.find(log.spans, min_step)),
         Coverage(log.spans),
         end,
+        last_watts,
       )
   }
 
@@ -204,8 +206,9 @@ pub fn compile(
     watt_hours: 0,
   })
 
-  log_end = log.last_reading_time() else panic("a diary is only made of a log that has readings")
-  loads = still_on.find(all_steps, all_bursts, coverage, log_end)
+  (some(log_end), some(final_watts)) = (log.last_reading_time(), log.last_watts())
+    else panic("a diary is only made of a log that has readings")
+  loads = still_on.find(all_steps, all_bursts, coverage, log_end, final_watts)
   prove every load in loads { is_unbroken(log.spans, load.start, load.end) } by {
     full_count_is_unbroken(log.spans, load.start, load.end)
   }

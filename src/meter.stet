@@ -122,6 +122,13 @@ pub fn PowerLog.last_reading_time(self) -> Second? {
   (try @latest).time.second()
 }
 
+// No span has these, since the last reading only ends the log.
+pub fn PowerLog.last_watts(self) -> Watts? {
+  claim if @readings.last() is some(last) { result == last.watts } else { result is none }
+
+  (try @latest).watts
+}
+
 fn parse_watts(text: Str) -> Watts? {
   number = try text.to_float()
   if number < 0.0 { return none }

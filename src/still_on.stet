@@ -15,12 +15,14 @@ pub fn StillOn.period(self) -> Period { Period { start: @start, end: @end } }
 
 // The step is a rise of at least 300 W, in the last 24 hours, that's in no burst. All of the time
 // after it has readings, and the later falls that are in no burst come to less than half of it.
+// The log's last reading is at least half of it.
 pub spec fn is_still_on(
   on: Step,
   steps: [Step],
   bursts: [Burst],
   coverage: Coverage,
   end: Int,
+  last_watts: Int,
 ) -> Bool {
   rise = on.after - on.before
   rise >= 300
@@ -28,6 +30,7 @@ pub spec fn is_still_on(
     and switches_at(bursts, on.time) == 0
     and coverage.read_before(end) - coverage.read_before(on.time) >= end - on.time
     and 2 * unpaired_falls(on.time, steps, bursts) < rise
+    and 2 * last_watts >= rise
 }
 
 spec fn unpaired_falls(since: Int, steps: [Step], bursts: [Burst]) -> Int {
@@ -38,19 +41,25 @@ spec fn unpaired_falls(since: Int, steps: [Step], bursts: [Burst]) -> Int {
   })
 }
 
-// Returns them in order of start. `end` is the time of the log's last reading.
-pub fn find(steps: [Step], bursts: [Burst], coverage: Coverage, end: Second) -> List<StillOn> {
+// Returns them in order of start. `end` and `last_watts` are the log's last reading.
+pub fn find(
+  steps: [Step],
+  bursts: [Burst],
+  coverage: Coverage,
+  end: Second,
+  last_watts: Watts,
+) -> List<StillOn> {
   proved require are_in_time_order(steps)
   proved require every burst in bursts { burst.start < burst.end }
   claim every step in steps {
-    if is_still_on(step, steps, bursts, coverage, end) {
+    if is_still_on(step, steps, bursts, coverage, end, last_watts) {
       result.any(load => load.start == step.time)
     }
   }
 
   claim every load in result {
     load.end == end and any step in steps {
-      is_still_on(step, steps, bursts, coverage, end)
+      is_still_on(step, steps, bursts, coverage, end, last_watts)
         and load.start == step.time
         and load.watts == step.after - step.before
     }
@@ -65,7 +74,7 @@ pub fn find(steps: [Step], bursts: [Burst], coverage: Coverage, end: Second) -> 
   var found = List<StillOn>()
   for at, step in unpaired {
     invariant every earlier in unpaired[..at] {
-      if is_still_on(earlier, steps, bursts, coverage, end) {
+      if is_still_on(earlier, steps, bursts, coverage, end, last_watts) {
         found.any(load => load.start == earlier.time)
       }
     }
@@ -73,7 +82,7 @@ pub fn find(steps: [Step], bursts: [Burst], coverage: Coverage, end: Second) -> 
     invariant every load in found { at > 0 and load.start <= unpaired[at - 1].time }
 
     if step.change() < least_watts or coverage.has_gap(step.time, end) { continue }
-    if 2 * watts_off_after(step.time, unpaired) < step.change() {
+    if 2 * watts_off_after(step.time, unpaired) < step.change() <= 2 * last_watts {
       found.push(StillOn { start: step.time, end, watts: step.change() })
     }
   }

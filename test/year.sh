@@ -64,8 +64,13 @@ awk 'BEGIN {
   for (second = 0; second < 86400; second++) {
     printf "2026-01-01 %02d:%02d:%02d,%d\n", second / 3600, second / 60 % 60, second % 60, 300 * int(second / 15)
   }
-  print "2026-01-02 00:00:00,0"
+  print "2026-01-02 00:00:00,1727700"
 }' > stairs.csv
 "$PROGRAM" stairs.csv > out
 [ "$(grep -c '+1  still on ' out)" = 5759 ]
 grep -q '^  still on  *20,732,400 Wh  100%$' out
+
+# None of them is, if the last reading shows that everything has gone off.
+sed '$s/,.*/,0/' stairs.csv | "$PROGRAM" - > out
+[ "$(grep -c 'still on' out)" = 0 ]
+grep -q '^5,*759 steps had no partner' out
