@@ -1779,3 +1779,46 @@ test "a charge that's fading is still on while the last reading is half of its w
     }
   })
 }
+
+// The clocks go forward in the night, while the log is silent.
+const silent_night = """
+  time,watts
+  2027-03-27 22:00:00+01:00,100
+  2027-03-27 22:10:00+01:00,100
+  2027-03-28 08:10:00+02:00,100
+  2027-03-28 08:20:00+02:00,2100
+  2027-03-28 08:30:00+02:00,100
+  2027-03-28 08:45:00+02:00,100
+  2027-03-28 09:00:00+02:00,100
+  2027-03-28 09:15:00+02:00,100
+  """
+
+test "08:00 is by the morning's clock, if the clocks changed during a gap" with scenarios {
+  with_tool(() => {
+    expect run_command("- --from 2027-03-28T08:00", input: silent_night) == CommandResult {
+      stdout: """
+        From Sun 2027-03-28 08:00 to Sun 2027-03-28 09:15
+
+        Sun 2027-03-28
+          08:20-08:30  unnamed 1  10 min  2,000 W  333 Wh
+
+        Where the energy went
+          unnamed 1    1 run  333 Wh   75%
+          background          109 Wh   25%
+          unexplained           0 Wh    0%
+          metered             442 Wh  100%
+
+        Unnamed patterns
+          unnamed 1  about 2,000 W for 10 min
+
+        The log has no readings for 10 min of this time.
+
+        """,
+    }
+
+    for option in ["--to 2027-03-28T08:00", "--last-night"] {
+      expect rows(run_command("- {option}", input: silent_night))[..3]
+        == ["From Sat 2027-03-27 22:00 to Sun 2027-03-28 08:00", "", "No runs were found."]
+    }
+  })
+}
