@@ -1822,3 +1822,26 @@ test "08:00 is by the morning's clock, if the clocks changed during a gap" with 
     }
   })
 }
+
+test "in any gap, an option's time is by the nearer reading's clock, and is shown as it was given"
+    with scenarios {
+  // The home draws 60 W, which is 1 Wh a minute. The clock is changed between two readings.
+  (change, silence) = (each(ClockChange.all), each(4, 10) * hour)
+  (before, after) = (change.before else 0, change.after else 0)
+  log = "time,watts\n" + [-hour, 0, silence, silence + hour].map(at => "{change.write(at)},60\n").join("")
+  with_tool(() => {
+    for on_clock in before + 5 * minute..silence + after by 25 * minute {
+      is_later = silence + after - on_clock < on_clock - before
+      minutes = (on_clock - (if is_later { after } else { before }) + hour) / minute
+      written = WrittenTime { on_clock, offset: none }.text()
+      shown = "{written[..10]} {written[11..16]}"
+
+      first_part = rows(run_command("- --max-gap 10h --to {written}", input: log))
+      expect first_part[0].ends_with(shown) and first_part.last() == "metered {minutes} Wh 100%"
+
+      rest = rows(run_command("- --max-gap 10h --from {written}", input: log))
+      expect rest[0].contains("{shown} to ")
+      expect rest.last() == "metered {silence / minute + 120 - minutes} Wh 100%"
+    }
+  })
+}

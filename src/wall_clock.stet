@@ -150,3 +150,18 @@ test "times are shown and meant with the offset that the log had then" {
   expect clock.night_before(4 * hour) == Period { start: -8 * hour, end: 7 * hour }
   expect WallClock().second_meant_by(WrittenTime { on_clock: 9000, offset: 7200 }) == 9000
 }
+
+test "an option and a label with the same time mean the same second" (
+  readings: List<(u8, Bool)>,
+  minutes: u16,
+) {
+  var clock = WallClock(), now = 0
+  for (wait, is_summer) in readings {
+    now += Int(wait) * 60
+    offset = if is_summer { 2 * hour } else { hour }
+    clock.observe(WrittenTime { on_clock: now + offset, offset })
+  }
+
+  time = WrittenTime { on_clock: Int(minutes) * 60 % (now + 3 * hour), offset: none }
+  expect clock.second_meant_by(time) == clock.locate(time).0
+}
