@@ -3,6 +3,9 @@
 ## Open questions
 - Eight or more spells to an occasion are taken to be endless, as a fridge's are, even if the load
   then rests and they recur exactly. Should a program that long be one run?
+- An option in an hour that the clocks skip takes the nearer reading's offset, and is shown as given.
+  Between readings at 01:50+01:00 and 03:00+02:00, `--from` 02:40 is headed 02:40, and starts at
+  01:40+01:00. Should it be refused, as such a label is?
 
 ## Rules that must always hold
 1. The watt-hours printed for appliances, what's still on, background and unexplained add up to the
@@ -38,8 +41,10 @@ The log
 - Times can't go backward, and either all have offsets or none does. They're shown as the log wrote
   them. A label or an option with no offset means the log's clock, and the later of a repeated hour.
   Its offset is ignored if the log has none.
-- Where the offset changes between two readings, a label between them takes the nearer one's. A
-  label with no offset never means a run across such a change, so one in a skipped hour is refused.
+- Where the offset changes between two readings, a label or an option with no offset takes the nearer
+  one's, or the earlier's if they're as near. So do the ends of `--last-night`. The heading shows that
+  clock's time. An option that's written with some other offset is shown by the earlier reading's.
+- A label with no offset never means a run across such a change, so one in a skipped hour is refused.
 - A date alone means the midnight at its start, even for `--to`. In a label, it's refused.
 
 Runs

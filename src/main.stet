@@ -9,8 +9,8 @@ import ./learning { LongPause }
 import ./meter { PowerLog }
 import ./remembered { Remembered }
 import ./report
-import ./units { Period, max_watts, minute }
-import ./wall_clock { WallClock, WrittenTime }
+import ./units { max_watts, minute }
+import ./wall_clock { WallClock, WrittenPeriod, WrittenTime }
 
 // Works out which appliances ran, and what they used, from a home's power log.
 data Options {
@@ -60,23 +60,28 @@ fn refusal_of_label(file_name: Str, miss: Miss, clock: WallClock) -> Refusal {
 }
 
 // The part of the log that the diary covers. Runs and patterns are still found in all of it.
-fn chosen_period(options: Options, log: PowerLog) -> Period {
+fn chosen_period(options: Options, log: PowerLog) -> WrittenPeriod {
   // There's never a diary of a time in which nothing was metered.
   claim if succeeds {
-    any span in log.spans { result.seconds_shared_with(span.period()) > 0 }
+    any span in log.spans { result.period().seconds_shared_with(span.period()) > 0 }
   }
 
   whole = log.period()
     else fail Refusal { message: "the log needs two readings within --max-gap of each other" }
 
-  var wanted = if options.last_night { log.clock.night_before(whole.end - 1) } else { copy whole }
-  if options.from is some(time) { wanted.start = log.clock.second_meant_by(time) }
-  if options.to is some(time) { wanted.end = log.clock.second_meant_by(time) }
-  if not log.spans.any(span => wanted.seconds_shared_with(span.period()) > 0) {
+  all = WrittenPeriod { start: log.clock.written(whole.start), end: log.clock.written(whole.end) }
+  var wanted = if options.last_night { log.clock.night_before(whole.end) } else { copy all }
+  if options.from is some(time) { wanted.start = log.clock.meant_by(time) }
+  if options.to is some(time) { wanted.end = log.clock.meant_by(time) }
+  if wanted.start.second() <= whole.start { wanted.start = all.start }
+  if wanted.end.second() >= whole.end { wanted.end = all.end }
+
+  period = wanted.period()
+  if not log.spans.any(span => period.seconds_shared_with(span.period()) > 0) {
     fail Refusal { message: "none of the log is in the time that was asked for" }
   }
 
-  Period { start: max(wanted.start, whole.start), end: min(wanted.end, whole.end) }
+  wanted
 }
 
 fn run(options: Options) -> Text {
@@ -91,7 +96,7 @@ fn run(options: Options) -> Text {
     fail refusal_at(options.log.text(), problem)
   }
 
-  period = chosen_period(options, log)
+  covered = chosen_period(options, log)
 
   var labeled = List<Label>()
   if options.labels is some(file) {
@@ -102,11 +107,11 @@ fn run(options: Options) -> Text {
 
   var memory = List<Remembered>()
   if options.known is some(file) {
-    if options.learn { return learn(file, options, log, labeled, period) }
+    if options.learn { return learn(file, options, log, labeled, covered) }
     memory = examples_in(file, io.reader(file.path()).read_all())
   }
 
-  report.text(diary_of(options, log, labeled, memory, period), log.clock, options.all)
+  report.text(diary_of(options, log, labeled, memory, covered), covered, log.clock, options.all)
 }
 
 // Adds the labeled runs to the file, and returns what to print. It's all done within one update, so
@@ -116,20 +121,20 @@ fn learn(
   options: Options,
   log: PowerLog,
   labeled: [Label],
-  period: Period,
+  covered: WrittenPeriod,
 ) -> Text {
   var output = ""
   io.update(file.path(), had => {
     contents = had else []
     memory = examples_in(file, contents)
-    compiled = diary_of(options, log, labeled, memory, period)
+    compiled = diary_of(options, log, labeled, memory, covered)
     added = learning.new_examples(compiled, memory) catch LongPause(pause) {
       which = "the run of {pause.appliance} at {log.clock.in_full(pause.start)}"
       fail Refusal { message: "{file.text()}: can't remember {which}, which pauses for over a day" }
     }
 
     count = added.size.with_noun("new example")
-    output = "{report.text(compiled, log.clock, options.all)}\nLearned {count}.\n"
+    output = "{report.text(compiled, covered, log.clock, options.all)}\nLearned {count}.\n"
     learning.extended(contents, memory, added)
   })
 
@@ -145,9 +150,9 @@ fn diary_of(
   log: PowerLog,
   labeled: [Label],
   memory: [Remembered],
-  period: Period,
+  covered: WrittenPeriod,
 ) -> Diary {
-  diary.compile(log, labeled, memory, period, options.min_step) catch NoRun(no_run) {
+  diary.compile(log, labeled, memory, covered.period(), options.min_step) catch NoRun(no_run) {
     file = options.labels else panic("the labels came from this file")
     fail Refusals { all: no_run.misses.map(miss => refusal_of_label(file.text(), miss, log.clock)) }
   }

@@ -4,7 +4,7 @@ import server/scenarios {
   CommandResult, check_all_or_nothing, check_concurrent, read_file, run_command, set_disk_fault,
   write_file,
 }
-import ./units { day, hour, minute }
+import ./units { Period, day, hour, minute }
 
 fn with_tool(scene: fn()) { scenarios.run(main, autostart: false, scene) }
 
@@ -1828,7 +1828,8 @@ test "in any gap, an option's time is by the nearer reading's clock, and is show
   // The home draws 60 W, which is 1 Wh a minute. The clock is changed between two readings.
   (change, silence) = (each(ClockChange.all), each(4, 10) * hour)
   (before, after) = (change.before else 0, change.after else 0)
-  log = "time,watts\n" + [-hour, 0, silence, silence + hour].map(at => "{change.write(at)},60\n").join("")
+  log = "time,watts\n"
+    + [-hour, 0, silence, silence + hour].map(at => "{change.write(at)},60\n").join("")
   with_tool(() => {
     for on_clock in before + 5 * minute..silence + after by 25 * minute {
       is_later = silence + after - on_clock < on_clock - before
@@ -1843,5 +1844,20 @@ test "in any gap, an option's time is by the nearer reading's clock, and is show
       expect rest[0].contains("{shown} to ")
       expect rest.last() == "metered {silence / minute + 120 - minutes} Wh 100%"
     }
+  })
+}
+
+test "an option that spells out the nearer reading's offset is shown the same" with scenarios {
+  with_tool(() => {
+    expect run_command("- --from 2027-03-28T08:00+02:00", input: silent_night)
+      == run_command("- --from 2027-03-28T08:00", input: silent_night)
+  })
+}
+
+test "the log's last day is by the last reading's own clock" with scenarios {
+  log = "time,watts\n2027-10-30 12:00+02:00,100\n2027-10-31 23:30+01:00,100\n"
+  with_tool(() => {
+    expect rows(run_command("- --last-night --max-gap 48h", input: log))[0]
+      == "From Sat 2027-10-30 18:00 to Sun 2027-10-31 08:00"
   })
 }

@@ -5,7 +5,7 @@ import ./labels { Offer }
 import ./naming { Verdict }
 import ./patterns { Shape }
 import ./units { Period, Second, day, hour, minute }
-import ./wall_clock { WallClock }
+import ./wall_clock { WallClock, WrittenPeriod }
 
 const date_format = "%a %F"
 
@@ -22,11 +22,12 @@ fn Item.start(self) -> Second {
   }
 }
 
-// Unless `lists_all`, a crowd of runs takes one line a day.
-pub fn text(diary: Diary, clock: WallClock, lists_all: Bool) -> Text {
-  (start, end) = (diary.period.start, diary.period.end)
+// `covered` is the diary's period. Unless `lists_all`, a crowd of runs takes one line a day.
+pub fn text(diary: Diary, covered: WrittenPeriod, clock: WallClock, lists_all: Bool) -> Text {
   format = "{date_format} %R"
-  var sections: List<Text> = ["From {clock.format(format, start)} to {clock.format(format, end)}\n"]
+  var sections: List<Text> = [
+    "From {covered.start.format(format)} to {covered.end.format(format)}\n",
+  ]
 
   entries = diary.current_entries()
   owners = totals(entries)

@@ -40,6 +40,19 @@ pub spec fn WrittenTime.in_utc(self) -> Int {
   if @offset is some(ahead) { @on_clock - ahead } else { @on_clock }
 }
 
+// `pattern` is as for strftime.
+pub fn WrittenTime.format(self, pattern: Str) -> Text {
+  zone.format(pattern, Moment.from_seconds(@on_clock))
+}
+
+// A period that keeps the clock's reading at each end. Where the clock was changed between two
+// readings, one second can be meant by two times, so the seconds alone don't say what to show.
+pub data WrittenPeriod { start: WrittenTime, end: WrittenTime }
+
+pub fn WrittenPeriod.period(self) -> Period {
+  Period { start: @start.second(), end: @end.second() }
+}
+
 // From `since` on, the clock is `offset` seconds ahead of UTC. It was last seen so at `last_seen`.
 data Setting { since: Second, last_seen: Second, offset: Int }
 
@@ -67,44 +80,49 @@ fn WallClock.offset_at(self, time: Second) -> Int? {
   @settings[max(later - 1, 0)].offset
 }
 
-// The second that a person means by `time`. With no offset, it's a reading of this clock, and the
-// later one if the clock showed it twice. An offset means nothing beside a log that has none.
-pub fn WallClock.second_meant_by(self, time: WrittenTime) -> Second {
-  first = @settings.first() else return time.on_clock
-  current = @settings.last_where(setting => setting.since + setting.offset <= time.on_clock)
-  time.on_clock - (time.offset else (current?.offset else first.offset))
+// The setting under which the clock showed `on_clock`, and the later one if it showed that twice.
+fn WallClock.setting_for(self, on_clock: Second) -> Setting? {
+  at = @settings.find_last_where(setting => setting.since + setting.offset <= on_clock) else 0
+  setting = try @settings.get(at)
+
+  // The clock was changed somewhere between two readings, so a time there goes with the nearer.
+  next = @settings.get(at + 1) else return setting
+  after_last = on_clock - (setting.last_seen + setting.offset)
+  before_next = next.since + next.offset - on_clock
+  if before_next < after_last { next } else { setting }
+}
+
+// `time` as the log would have written it.
+pub fn WallClock.written(self, time: Second) -> WrittenTime {
+  WrittenTime { on_clock: @reading(time), offset: @offset_at(time) }
+}
+
+// What a person means by `time`, as a reading of this clock. It's one already unless it has some
+// other offset, and an offset means nothing beside a log that has none.
+pub fn WallClock.meant_by(self, time: WrittenTime) -> WrittenTime {
+  offset = @setting_for(time.on_clock)?.offset
+  is_own = time.offset is none or offset is none or time.offset == offset
+  if is_own { WrittenTime { on_clock: time.on_clock, offset } } else { @written(time.second()) }
 }
 
 // The second that a label means by `time`. If its offset had to come from this clock, it also
 // returns the period in which the log has that offset, since the clock read otherwise outside it.
 pub fn WallClock.locate(self, time: WrittenTime) -> (Second, Period?) {
-  if time.offset is not none or @settings.is_empty() { return (@second_meant_by(time), none) }
-  at = @settings.find_last_where(setting => setting.since + setting.offset <= time.on_clock) else 0
-  var setting = @settings[at]
-
-  // The clock was changed somewhere between two readings, so a time there goes with the nearer.
-  if @settings.get(at + 1) is some(next) {
-    after_last = time.on_clock - (setting.last_seen + setting.offset)
-    before_next = next.since + next.offset - time.on_clock
-    if before_next < after_last { setting = next }
-  }
-
-  (time.on_clock - setting.offset, Period { start: setting.since, end: setting.last_seen + 1 })
+  setting = if time.offset is none { @setting_for(time.on_clock) } else { none }
+  same_offset = setting.map(found => Period { start: found.since, end: found.last_seen + 1 })
+  (@meant_by(time).second(), same_offset)
 }
 
-// From 18:00 on the day before `time` to 08:00 on its own day.
-pub fn WallClock.night_before(self, time: Second) -> Period {
-  midnight = @reading(time).floor_div(day) * day
-  Period {
-    start: @second_meant_by(WrittenTime { on_clock: midnight - 6 * hour, offset: none }),
-    end: @second_meant_by(WrittenTime { on_clock: midnight + 8 * hour, offset: none }),
+// From 18:00 to 08:00, ending on the last day of a log that ends at `end`.
+pub fn WallClock.night_before(self, end: Second) -> WrittenPeriod {
+  midnight = (@reading(end) - 1).floor_div(day) * day
+  WrittenPeriod {
+    start: @meant_by(WrittenTime { on_clock: midnight - 6 * hour, offset: none }),
+    end: @meant_by(WrittenTime { on_clock: midnight + 8 * hour, offset: none }),
   }
 }
 
-// `pattern` is as for strftime.
-pub fn WallClock.format(self, pattern: Str, time: Second) -> Text {
-  zone.format(pattern, Moment.from_seconds(@reading(time)))
-}
+pub fn WallClock.format(self, pattern: Str, time: Second) -> Text { @written(time).format(pattern) }
 
 // Writes `time` so that it's read back as the same second, even in an hour that the clock repeats.
 pub fn WallClock.in_full(self, time: Second) -> Text {
@@ -143,12 +161,12 @@ test "times are shown and meant with the offset that the log had then" {
   }
 
   expect [0, 3540, 3600].map(time => clock.format("%R", time)) == ["02:00", "02:59", "02:00"]
-  expect clock.second_meant_by(WrittenTime { on_clock: 6000, offset: none }) == -1200
-  expect clock.second_meant_by(WrittenTime { on_clock: 7200, offset: none }) == 3600
-  expect clock.second_meant_by(WrittenTime { on_clock: 9000, offset: none }) == 5400
-  expect clock.second_meant_by(WrittenTime { on_clock: 9000, offset: 7200 }) == 1800
-  expect clock.night_before(4 * hour) == Period { start: -8 * hour, end: 7 * hour }
-  expect WallClock().second_meant_by(WrittenTime { on_clock: 9000, offset: 7200 }) == 9000
+  expect clock.meant_by(WrittenTime { on_clock: 6000, offset: none }).second() == -1200
+  expect clock.meant_by(WrittenTime { on_clock: 7200, offset: none }).second() == 3600
+  expect clock.meant_by(WrittenTime { on_clock: 9000, offset: none }).second() == 5400
+  expect clock.meant_by(WrittenTime { on_clock: 9000, offset: 7200 }).second() == 1800
+  expect clock.night_before(4 * hour).period() == Period { start: -8 * hour, end: 7 * hour }
+  expect WallClock().meant_by(WrittenTime { on_clock: 9000, offset: 7200 }).second() == 9000
 }
 
 test "an option and a label with the same time mean the same second" (
@@ -163,5 +181,5 @@ test "an option and a label with the same time mean the same second" (
   }
 
   time = WrittenTime { on_clock: Int(minutes) * 60 % (now + 3 * hour), offset: none }
-  expect clock.second_meant_by(time) == clock.locate(time).0
+  expect clock.meant_by(time).second() == clock.locate(time).0
 }
