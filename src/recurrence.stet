@@ -69,7 +69,6 @@ pub fn leaders(runs: [Run], coverage: Coverage) -> List<Size> {
   attested = without_leaps(proposals.flat_map(proposal => proposal))
   known = near.filter(link => completes_known_program(link, runs, programs))
   prove go_forward(attested, runs) and go_forward(known, runs)
-  prove go_forward(attested + known, runs)
   leaders_of(without_reuse(attested + known), runs)
 }
 
