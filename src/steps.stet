@@ -180,7 +180,6 @@ fn steady_plateaus(spans: [Span], min_step: Watts, pace: Pace) -> List<Plateau> 
   })
 }
 
-// A wobble is noise that's smaller than `min_step`.
 fn cut(spans: [Span], min_step: Watts, pace: Pace, ignores_wobble: Bool) -> List<Plateau> {
   require not spans.is_empty()
   claim every plateau in result { plateau.first < plateau.end <= spans.size }
@@ -219,7 +218,7 @@ fn follows_faint_edge(spans: [Span], plateau: Plateau, min_step: Watts, pace: Pa
   if at == 0 or not pace.is_slow(spans[at - 1]) { return false }
   is_spike = plateau.end == at + 1 and not is_halfway(spans, plateau, pace)
   edge = change_at(spans, at).abs() + other_half(spans, at, min_step)
-  not is_spike and edge <= 5 * largest_lone_change(spans, at, min_step, limit: min_step - 1)
+  not is_spike and edge <= 5 * wobble(spans, at, min_step)
 }
 
 // How the span at position `span` differs from the one before it.
@@ -246,15 +245,17 @@ fn change_at(spans: [Span], at: Size) -> Int { spans[at].watts - spans[at - 1].w
 fn is_jump(spans: [Span], at: Size, min_step: Watts, pace: Pace, ignores_wobble: Bool) -> Bool {
   size = change_at(spans, at).abs()
   if 2 * size < min_step { return false }
+  allows_for_wobble = ignores_wobble and pace.is_slow(spans[at - 1])
+
+  // A change that's no larger than the wobble around it is more of that, even beside an edge.
+  if allows_for_wobble and size < min_step and size <= wobble(spans, at, min_step) { return false }
   bar = 4 * jitter(spans, at, pace)
-  if not (ignores_wobble and pace.is_slow(spans[at - 1])) { return size > bar }
+  if size > bar { return true }
 
-  // A change that's no larger than the noise around it is more of that, even beside an edge.
-  noise = largest_lone_change(spans, at, min_step, limit: max(bar, min_step - 1))
-  if size <= noise { return false }
-
-  // If the noise is only a wobble, it's enough that the whole edge stands out.
-  size > bar or (noise < min_step and size + other_half(spans, at, min_step) > bar)
+  // If the jitter is only a wobble, it's enough that the whole edge stands out.
+  allows_for_wobble
+    and size + other_half(spans, at, min_step) > bar
+    and largest_lone_change(spans, at, min_step, limit: bar) < min_step
 }
 
 // How far the power moves the same way just before or after `at`, or 0 if that's under half a step.
@@ -263,6 +264,11 @@ fn other_half(spans: [Span], at: Size, min_step: Watts) -> Int {
   earlier = if at > 1 { direction * change_at(spans, at - 1) } else { 0 }
   later = if at + 1 < spans.size { direction * change_at(spans, at + 1) } else { 0 }
   if 2 * max(earlier, later) >= min_step { max(earlier, later) } else { 0 }
+}
+
+// How far readings swing around here, by less than a step.
+fn wobble(spans: [Span], at: Size, min_step: Watts) -> Int {
+  largest_lone_change(spans, at, min_step, limit: min_step - 1)
 }
 
 // The largest change around here, of up to `limit` watts, that isn't half of an edge.
