@@ -74,3 +74,15 @@ grep -q '^  still on  *20,732,400 Wh  100%$' out
 sed '$s/,.*/,0/' stairs.csv | "$PROGRAM" - > out
 [ "$(grep -c 'still on' out)" = 0 ]
 grep -q '^5,*759 steps had no partner' out
+
+# A year of 15-second averages that wobble by 29 W, with a kettle each morning.
+awk 'BEGIN {
+  print "time,watts"
+  for (day = 1; day <= 365; day++) {
+    for (at = 0; at < 5760; at++) {
+      kettle = at == 1680 ? 900 : at == 1696 ? 1100 : at > 1680 && at < 1696 ? 2000 : 0
+      printf "2026-%03d %02d:%02d:%02d,%d\n", day, at / 240, at / 4 % 60, at % 4 * 15, 100 + at % 2 * 29 + kettle
+    }
+  }
+}' | "$PROGRAM" - > out
+[ "$(grep -c '^  07:00-07:04  unnamed 1  4 min  2,000 W ' out)" = 365 ]
