@@ -51,9 +51,10 @@ Runs
 - A level has to last 15 seconds to count, so a motor's starting surge is unexplained.
 - If over a quarter of the levels are single readings between their neighbors, of up to 75 seconds,
   the meter is taken to average, and those readings are part of an edge.
-- Where readings are 15 to 75 seconds apart, a wobble under `--min-step` makes no level in that count,
-  nor at all if the meter averages. A change beside an edge is wobble too, unless it's larger than
-  any within 15 readings. It's enough if the count passes without the edges of up to five times it.
+- Where readings are 15 to 75 seconds apart, the wobble is the largest change within 15 readings
+  that's under `--min-step` and isn't half of an edge. A change that's no larger makes no level in
+  that count, nor at all if the meter averages. The meter is also taken to average if the count passes
+  without the edges that are at most five times the wobble.
 - A reading that comes within two thirds of that day's usual interval is taken to have been logged
   for a change. The level that it ends, if that lasted 15 seconds, isn't jitter or half of an edge.
 - A rise and a fall pair up if they're within 15% or 20 W. The closest in size wins, and the latest

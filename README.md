@@ -134,10 +134,10 @@ or learned, and no appliance can be called `still on`.
 ## What it can't see
 - A missed switch-off can look like something still on. So can a load that faded out, if another large
   load at the log's end hides that it finished.
-- When one load slows down or stops unseen, another's run may be taken to have ended. It's still found
-  if it's at least 300 W and no reading during it is under its watts, so a smaller one can be lost.
-  And while a larger load keeps the readings up, a switch-on whose end was missed can take an
-  unrelated fall of its size, up to a day later.
+- When one load slows down or stops unseen, another's run may be taken to have ended. It only gets a
+  second chance if it's at least 300 W and no reading during it is under its watts, so a smaller one
+  can be lost. And while other loads keep the readings up, a switch-on whose end was missed can take
+  an unrelated fall of its size, up to a day later.
 - Something that was already on when the log began is background, or unexplained.
 - If a load that's still on slows down, it takes energy from the background, and may be overcharged.
 - Without `--known`, give it several days, even to ask about one night. A dishwasher's spells are

@@ -185,3 +185,7 @@ rows, `kettle,2051,150` and `dishwasher,2005,980 2410 660`.
 - **Three boils, 6 minutes apart, are one unnamed run,** though each fits the remembered kettle.
 - **One bad row refuses the whole log.** That includes a last line that's cut short, as while the meter
   is still writing it, and a reading of -0.2 W. So does a Latin-1 `°C` in a column that's ignored.
+
+## Fixed since
+The first review's bugs 1 and 2, and the second's 1, 3, 5, 6 and 7. Of the cases for the owner, a load
+is no longer still on if the last reading shows it off, or after it has faded out.

@@ -10,8 +10,7 @@ import ./units { Second, Watts, day }
 // Anything that stays on for longer than this is background.
 const longest_burst = day
 
-// The smallest switch-on that gets a second chance. A home's standby could hide a smaller one's
-// end.
+// The smallest switch-on that gets a second chance. Standby power could hide a smaller one's end.
 const large_watts = 300
 
 // Switch-ons that fit within this many watts of each other can't be told apart by size.
