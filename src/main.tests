@@ -8,6 +8,28 @@ import ./units { Period, day, hour, minute }
 
 fn with_tool(scene: fn()) { scenarios.run(main, autostart: false, scene) }
 
+const known_header = "appliance,watts,seconds\n"
+
+// These options learn into home.csv, whatever it has, and even if it's missing.
+const to_learn = "--known home.csv --learn"
+
+// Runs the command with this log on its standard input. Any rows of `labels` or `known` are written
+// under their header, to labels.csv or home.csv, and that file is passed with its option.
+fn whatran(log: Str, options: Str = "", labels: Str? = none, known: Str? = none) -> CommandResult {
+  var command = "- {options}"
+  if labels is some(lines) {
+    write_file("labels.csv", "appliance,start\n{lines}\n")
+    command.add(" --labels labels.csv")
+  }
+
+  if known is some(lines) {
+    write_file("home.csv", "{known_header}{lines}\n")
+    command.add(" --known home.csv")
+  }
+
+  run_command(command, input: log)
+}
+
 fn refused(message: Str) -> CommandResult {
   CommandResult { exit_code: 1, stderr: "whatran: {message}\n" }
 }
@@ -35,34 +57,34 @@ const evening = """
 
 test "the diary lists the runs by day, and then where the energy went" with scenarios {
   with_tool(() => {
-    write_file("labels.csv", "appliance,start\nkettle,2027-01-08 23:55\nfridge,2027-01-08 23:40\n")
-    expect run_command("- --labels labels.csv", input: evening) == CommandResult {
-      stdout: """
-        From Fri 2027-01-08 23:30 to Sat 2027-01-09 02:00
+    expect whatran(evening, labels: "kettle,2027-01-08 23:55\nfridge,2027-01-08 23:40")
+      == CommandResult {
+        stdout: """
+          From Fri 2027-01-08 23:30 to Sat 2027-01-09 02:00
 
-        Fri 2027-01-08
-          23:40-23:56  fridge  16 min     90 W   24 Wh  labeled
-          23:55-23:58  kettle   3 min  2,000 W  100 Wh  labeled
+          Fri 2027-01-08
+            23:40-23:56  fridge  16 min     90 W   24 Wh  labeled
+            23:55-23:58  kettle   3 min  2,000 W  100 Wh  labeled
 
-        Sat 2027-01-09
-          00:10-00:10  unnamed 3  30 s  1,200 W  10 Wh
+          Sat 2027-01-09
+            00:10-00:10  unnamed 3  30 s  1,200 W  10 Wh
 
-        Where the energy went
-          kettle       1 run  100 Wh   28%
-          fridge       1 run   24 Wh    7%
-          unnamed 3    1 run   10 Wh    3%
-          background          117 Wh   33%
-          unexplained         100 Wh   28%
-          metered             351 Wh  100%
+          Where the energy went
+            kettle       1 run  100 Wh   28%
+            fridge       1 run   24 Wh    7%
+            unnamed 3    1 run   10 Wh    3%
+            background          117 Wh   33%
+            unexplained         100 Wh   28%
+            metered             351 Wh  100%
 
-        Unnamed patterns
-          unnamed 3  about 1,200 W for 30 s
+          Unnamed patterns
+            unnamed 3  about 1,200 W for 30 s
 
-        1 step had no partner.
-        The log has no readings for 1 h 20 min of this time.
+          1 step had no partner.
+          The log has no readings for 1 h 20 min of this time.
 
-        """,
-    }
+          """,
+      }
   })
 }
 
@@ -81,16 +103,14 @@ const kettles = """
 
 test "the diary says why a pattern that fits has no name" with scenarios {
   with_tool(() => {
-    write_file("one.csv", "appliance,start\nkettle,2027-01-08 07:10\n")
-    overlap = rows(run_command("- --labels one.csv", input: kettles))
+    overlap = rows(whatran(kettles, labels: "kettle,2027-01-08 07:10"))
     expect overlap.has("07:25-07:28 kettle 3 min 2,000 W 100 Wh")
     expect overlap.has("07:27-07:30 unnamed 1 3 min 2,050 W 103 Wh")
     expect overlap.has(
       "unnamed 1 about 2,017 W for 3 min fits kettle, which was running at the time"
     )
 
-    write_file("two.csv", "appliance,start\nkettle,2027-01-08 07:10\niron,2027-01-08 07:25\n")
-    tie = rows(run_command("- --labels two.csv", input: kettles))
+    tie = rows(whatran(kettles, labels: "kettle,2027-01-08 07:10\niron,2027-01-08 07:25"))
     expect tie.has("unnamed 1 3 runs 303 Wh 100%")
     expect tie.has("unnamed 1 about 2,017 W for 3 min fits kettle and iron equally well")
   })
@@ -107,9 +127,9 @@ test "the diary doesn't call it a tie when a run is clearly more like another ap
 
   log.add("{time_at(7 * 3600)},0\n")
   with_tool(() => {
-    write_file("labels.csv", "appliance,start\nkettle,1970-01-01 00:10\niron,1970-01-01 05:10\n")
-    expect rows(run_command("- --labels labels.csv --max-gap 1h", input: log)).last()
-      == "unnamed 1 about 2,005 W for 3 min fits kettle, but has a run that's more like iron"
+    expect rows(
+      whatran(log, "--max-gap 1h", labels: "kettle,1970-01-01 00:10\niron,1970-01-01 05:10")
+    ).last() == "unnamed 1 about 2,005 W for 3 min fits kettle, but has a run that's more like iron"
   })
 }
 
@@ -123,8 +143,8 @@ test "the order of the labels doesn't decide who gets energy that two runs want"
 
   (heater, pump) = ("heater,2027-01-08 07:10", "pump,2027-01-08 07:20")
   with_tool(() => {
-    write_file("labels.csv", "appliance,start\n" + each("{heater}\n{pump}\n", "{pump}\n{heater}\n"))
-    expect rows(run_command("- --labels labels.csv", input: log))[3..5] == [
+    labels = each("{heater}\n{pump}", "{pump}\n{heater}")
+    expect rows(whatran(log, labels: labels))[3..5] == [
       "07:10-08:30 heater 1 h 20 min 1,850 W 2,442 Wh labeled",
       "07:20-08:20 pump 1 h 00 min 300 W 207 Wh labeled",
     ]
@@ -138,9 +158,7 @@ test "a bad label is refused, with its line" with scenarios {
     ("oven,2027-01-08 18:00", "no run starts within 10 minutes of this label for oven"),
   )
   with_tool(() => {
-    write_file("labels.csv", "appliance,start\n{row}\n")
-    expect run_command("- --labels labels.csv", input: kettles)
-      == refused("labels.csv: line 2: {message}")
+    expect whatran(kettles, labels: row) == refused("labels.csv: line 2: {message}")
   })
 }
 
@@ -156,11 +174,6 @@ const small_hours = """
   2027-01-08 07:13,0
   2027-01-08 07:20,0
   """
-
-fn labeled_with(labels: Str, log: Str = small_hours) -> CommandResult {
-  write_file("labels.csv", "appliance,start\n{labels}\n")
-  run_command("- --labels labels.csv", input: log)
-}
 
 // A kettle starts at 07:10:20, and a toaster at 07:15:30.
 const breakfast = """
@@ -208,7 +221,7 @@ fn offered_times(outcome: CommandResult) -> List<Text> {
 
 test "a label that's a little off doesn't name a larger run nearby" with scenarios {
   with_tool(() => {
-    outcome = labeled_with("toaster,2027-01-04 {each("07:16", "07:16:30")}", breakfast)
+    outcome = whatran(breakfast, labels: "toaster,2027-01-04 {each("07:16", "07:16:30")}")
     expect outcome.exit_code == 1 and outcome.stdout == ""
     expect offered_times(outcome) == ["2027-01-04 07:10:20", "2027-01-04 07:15:30"]
   })
@@ -217,7 +230,7 @@ test "a label that's a little off doesn't name a larger run nearby" with scenari
 test "a label whose run was missed doesn't name the only run that's near" with scenarios {
   log = daily_log(1, Period { start: 0, end: 7 * hour }, with_fridge)
   with_tool(() => {
-    outcome = labeled_with("oven,2027-01-04 01:02", log)
+    outcome = whatran(log, labels: "oven,2027-01-04 01:02")
     expect outcome.exit_code == 1 and outcome.stdout == ""
     expect offered_times(outcome) == ["2027-01-04 00:55:00"]
   })
@@ -226,7 +239,7 @@ test "a label whose run was missed doesn't name the only run that's near" with s
 test "every label that has no run is reported, in the order of the lines" with scenarios {
   labels = "oven,2027-01-04 07:45\ntoaster,2027-01-04 07:15\nkettle,2027-01-04 07:09"
   with_tool(() => {
-    expect labeled_with(labels, breakfast) == CommandResult {
+    expect whatran(breakfast, labels: labels) == CommandResult {
       exit_code: 1,
       stderr: """
         whatran: labels.csv: line 2: no run starts within 10 minutes of this label for oven
@@ -237,7 +250,7 @@ test "every label that has no run is reported, in the order of the lines" with s
         """,
     }
 
-    expect labeled_with("{labels}\niron,noon", breakfast)
+    expect whatran(breakfast, labels: "{labels}\niron,noon")
       == refused("labels.csv: line 5: the time should look like 2027-01-08 21:30:00")
   })
 }
@@ -254,13 +267,13 @@ test "a run that starts on the minute, before a larger one, is offered a second 
     2027-01-08 07:30:00,0
     """
   with_tool(() => {
-    expect labeled_with("fridge,2027-01-08 07:12", log).stderr.lines()[1..] == [
+    expect whatran(log, labels: "fridge,2027-01-08 07:12").stderr.lines()[1..] == [
       "  2027-01-08 07:10:01     90 W  15 min  starts at 07:10:00, but that would mean a larger run",
       "  2027-01-08 07:10:15  2,000 W   3 min",
     ]
-    expect rows(labeled_with("fridge,2027-01-08 07:10:01", log))
+    expect rows(whatran(log, labels: "fridge,2027-01-08 07:10:01"))
       .has("07:10-07:25 fridge 15 min 90 W 23 Wh labeled")
-    expect rows(labeled_with("kettle,2027-01-08 07:10:00", log))
+    expect rows(whatran(log, labels: "kettle,2027-01-08 07:10:00"))
       .has("07:10-07:13 kettle 3 min 2,000 W 100 Wh labeled")
   })
 }
@@ -278,9 +291,9 @@ test "an offer has the log's offset, which tells apart the two passes of a repea
     2027-10-31 02:10:00+01:00,0
     """
   with_tool(() => {
-    expect offered_times(labeled_with("kettle,2027-10-31 02:01", log))
+    expect offered_times(whatran(log, labels: "kettle,2027-10-31 02:01"))
       == ["2027-10-31 02:55:00+02:00", "2027-10-31 02:04:00+01:00"]
-    expect rows(labeled_with("kettle,2027-10-31 02:55:00+02:00", log))
+    expect rows(whatran(log, labels: "kettle,2027-10-31 02:55:00+02:00"))
       .has("02:55-02:58 kettle 3 min 2,000 W 100 Wh labeled")
   })
 }
@@ -300,8 +313,7 @@ const spring_morning = """
 test "a label just before the first reading of summer time doesn't name a run an hour later"
     with scenarios {
   with_tool(() => {
-    write_file("labels.csv", "appliance,start\ntoaster,2027-03-28 06:30\n")
-    expect rows(run_command("- --labels labels.csv --max-gap 6h", input: spring_morning))[3]
+    expect rows(whatran(spring_morning, "--max-gap 6h", labels: "toaster,2027-03-28 06:30"))[3]
       == "06:30-06:32 toaster 2 min 900 W 30 Wh labeled"
   })
 }
@@ -316,14 +328,14 @@ test "a label in the hour that the clocks skip doesn't name a run an hour later"
     2027-03-28 03:20+02:00,0
     """
   with_tool(() => {
-    expect labeled_with("kettle,2027-03-28 02:10", log).exit_code == 1
+    expect whatran(log, labels: "kettle,2027-03-28 02:10").exit_code == 1
   })
 }
 
 test "a label in a run's minute, or with seconds and less than a minute off, names it"
     with scenarios {
   with_tool(() => {
-    expect labeled_with("toaster,2027-01-04 {each("07:15", "07:16:29")}", breakfast)
+    expect whatran(breakfast, labels: "toaster,2027-01-04 {each("07:15", "07:16:29")}")
       == CommandResult {
         stdout: """
           From Mon 2027-01-04 07:00 to Mon 2027-01-04 08:00
@@ -349,7 +361,7 @@ test "a label in a run's minute, or with seconds and less than a minute off, nam
 
 test "a label with just a date isn't taken to mean midnight" with scenarios {
   with_tool(() => {
-    expect labeled_with("kettle,2027-01-08")
+    expect whatran(small_hours, labels: "kettle,2027-01-08")
       == refused("labels.csv: line 2: the time should look like 2027-01-08 21:30:00")
   })
 }
@@ -366,9 +378,9 @@ test "however its date is written, a label is accepted just if it has a time of 
   )
   log = small_hours.replace("00:02,", "00:00:30,").replace("00:17,", "00:15:30,")
   with_tool(() => {
-    expect labeled_with("fridge,{date}", log).exit_code == 1
+    expect whatran(log, labels: "fridge,{date}").exit_code == 1
     for midnight in midnights {
-      expect rows(labeled_with("fridge,{date}{midnight}", log))[3]
+      expect rows(whatran(log, labels: "fridge,{date}{midnight}"))[3]
         == "00:00-00:15 fridge 15 min 90 W 23 Wh labeled"
     }
   })
@@ -376,7 +388,7 @@ test "however its date is written, a label is accepted just if it has a time of 
 
 test "a label can't take the name of an unnamed pattern" with scenarios {
   with_tool(() => {
-    expect labeled_with("unnamed 1,2027-01-08 07:10")
+    expect whatran(small_hours, labels: "unnamed 1,2027-01-08 07:10")
       == refused("labels.csv: line 2: the diary uses the name unnamed 1 itself, so choose another")
   })
 }
@@ -384,14 +396,16 @@ test "a label can't take the name of an unnamed pattern" with scenarios {
 test "a name that only contains one of the diary's own is accepted" with scenarios {
   name = each("background heater", "unnamed", "unnamed pump")
   with_tool(() => {
-    expect rows(labeled_with("{name},2027-01-08 07:10")).has("{name} 1 run 100 Wh 81%")
+    expect rows(whatran(small_hours, labels: "{name},2027-01-08 07:10"))
+      .has("{name} 1 run 100 Wh 81%")
   })
 }
 
 test "a mark that isn't printed doesn't make a second appliance" with scenarios {
   with_tool(() => {
-    expect rows(labeled_with("pump,2027-01-08 00:02\npump\u{200E},2027-01-08 07:10"))
-      .has("pump 2 runs 123 Wh 100%")
+    expect rows(
+      whatran(small_hours, labels: "pump,2027-01-08 00:02\npump\u{200E},2027-01-08 07:10")
+    ).has("pump 2 runs 123 Wh 100%")
   })
 }
 
@@ -407,9 +421,9 @@ test "no label makes two lines of the totals look alike, or leaves one blank" wi
   others = if has_fridge { "fridge,2027-01-08 00:02\n" } else { "" }
   with_tool(() => {
     // The names come from the diary itself, so any line that's added to it is tried too.
-    for taken in names_in_totals(labeled_with(others)) + [""] {
+    for taken in names_in_totals(whatran(small_hours, labels: others)) + [""] {
       for name in [taken, taken.upper_ascii()] {
-        outcome = labeled_with("{others}{name}{mark},2027-01-08 07:10")
+        outcome = whatran(small_hours, labels: "{others}{name}{mark},2027-01-08 07:10")
         if outcome.exit_code == 1 and taken != "fridge" { continue }
         names = names_in_totals(outcome)
         expect Set.of(names.map(shown => shown.lower_ascii())).size == names.size
@@ -421,7 +435,7 @@ test "no label makes two lines of the totals look alike, or leaves one blank" wi
 
 test "--from and --to count just the energy between them" with scenarios {
   with_tool(() => {
-    expect rows(run_command("- --from 2027-01-08T23:57 --to 2027-01-09", input: evening)) == [
+    expect rows(whatran(evening, "--from 2027-01-08T23:57 --to 2027-01-09")) == [
       "From Fri 2027-01-08 23:57 to Sat 2027-01-09 00:00",
       "",
       "Fri 2027-01-08",
@@ -436,18 +450,16 @@ test "--from and --to count just the energy between them" with scenarios {
       "Unnamed patterns",
       "unnamed 2 about 2,000 W for 3 min",
     ]
-    expect run_command(
-      each("- --from 2027-02-01", "- --from 2027-01-09 --to 2027-01-08"),
-      input: evening,
-    ) == refused("none of the log is in the time that was asked for")
+    expect whatran(evening, each("--from 2027-02-01", "--from 2027-01-09 --to 2027-01-08"))
+      == refused("none of the log is in the time that was asked for")
   })
 }
 
 test "a time that's wholly in a gap is refused, like one outside the log" with scenarios {
   with_tool(() => {
-    expect run_command("- --from 2027-01-09T00:30 --to 2027-01-09T01:50", input: evening)
+    expect whatran(evening, "--from 2027-01-09T00:30 --to 2027-01-09T01:50")
       == refused("none of the log is in the time that was asked for")
-    expect rows(run_command("- --from 2027-01-09T00:30 --to 2027-01-09T01:53", input: evening))
+    expect rows(whatran(evening, "--from 2027-01-09T00:30 --to 2027-01-09T01:53"))
       .has("metered 20 Wh 100%")
   })
 }
@@ -460,22 +472,21 @@ test "--last-night ends on the log's last day, by the log's clock" with scenario
   )
   log = "time,watts\n2027-01-07 12:00-08:00,100\n{last}-08:00,100\n"
   with_tool(() => {
-    expect rows(run_command("- --last-night --max-gap 100h", input: log))[..3]
+    expect rows(whatran(log, "--last-night --max-gap 100h"))[..3]
       == [heading, "", "No runs were found."]
   })
 }
 
 test "the diary starts no earlier than the log" with scenarios {
   with_tool(() => {
-    expect run_command("- --from 2027-01-01", input: evening) == run_command("-", input: evening)
+    expect whatran(evening, "--from 2027-01-01") == whatran(evening)
   })
 }
 
 test "a label with no offset means the log's clock" with scenarios {
   log = kettles.replace(",", "-08:00,").replace("time-08:00", "time")
   with_tool(() => {
-    write_file("labels.csv", "appliance,start\nkettle,2027-01-08 {each("07:10", "15:10Z")}\n")
-    expect rows(run_command("- --labels labels.csv", input: log))[3]
+    expect rows(whatran(log, labels: "kettle,2027-01-08 {each("07:10", "15:10Z")}"))[3]
       == "07:10-07:13 kettle 3 min 2,000 W 100 Wh labeled"
   })
 }
@@ -492,8 +503,7 @@ test "a label that has seconds means the run that starts then, and not a larger 
     2027-01-08 07:30:00,0
     """
   with_tool(() => {
-    write_file("labels.csv", "appliance,start\nfridge,2027-01-08 07:10:{each(20, 25)}\n")
-    expect rows(run_command("- --labels labels.csv", input: log))[3]
+    expect rows(whatran(log, labels: "fridge,2027-01-08 07:10:{each(20, 25)}"))[3]
       == "07:10-07:25 fridge 15 min 90 W 23 Wh labeled"
   })
 }
@@ -506,7 +516,7 @@ test "a cycle of two bursts is described as one, and may end after midnight" wit
 
   log.add("2027-01-09 01:00,0\n")
   with_tool(() => {
-    printed = rows(run_command("- --max-gap 24h", input: log))
+    printed = rows(whatran(log, "--max-gap 24h"))
     expect printed[3] == "23:15-00:25+1 unnamed 1 1 h 10 min 2,000 W 1,000 Wh 2 bursts"
     expect printed.has("unnamed 1 about 2,000 W in 2 bursts over 1 h 10 min")
   })
@@ -519,7 +529,7 @@ test "in a log of a few hours a day, a fridge's spells stay separate runs" with 
   ]
   each_day = spells.map(times => "  {times}  unnamed 1  15 min  100 W  25 Wh\n").join("")
   with_tool(() => {
-    expect run_command("- --all", input: log) == CommandResult {
+    expect whatran(log, "--all") == CommandResult {
       stdout: """
         From Mon 2027-01-04 00:00 to Wed 2027-01-06 04:30
 
@@ -551,7 +561,7 @@ test "in a log of whole evenings, a dishwasher is one run each evening" with sce
   })
 
   with_tool(() => {
-    expect labeled_with("dishwasher,2027-01-04 19:00", log) == CommandResult {
+    expect whatran(log, labels: "dishwasher,2027-01-04 19:00") == CommandResult {
       stdout: """
         From Mon 2027-01-04 17:00 to Wed 2027-01-06 23:00
 
@@ -579,9 +589,8 @@ test "in a log of whole evenings, a dishwasher is one run each evening" with sce
 
 test "a log with no energy has no percentages" with scenarios {
   with_tool(() => {
-    expect rows(
-      run_command("-", input: "time,watts\n2027-01-08 21:00,0\n2027-01-08 21:10,0\n")
-    )[5..] == ["background 0 Wh", "unexplained 0 Wh", "metered 0 Wh"]
+    expect rows(whatran("time,watts\n2027-01-08 21:00,0\n2027-01-08 21:10,0\n"))[5..]
+      == ["background 0 Wh", "unexplained 0 Wh", "metered 0 Wh"]
   })
 }
 
@@ -593,24 +602,23 @@ test "ten runs a day take one line for each date, unless --all is given" with sc
 
   log.add("2027-01-08 20:00,0\n")
   with_tool(() => {
-    expect rows(run_command("- --max-gap 1h", input: log))[3..5]
-      == ["on and off unnamed 1 10 runs 300 Wh", ""]
+    expect rows(whatran(log, "--max-gap 1h"))[3..5] == ["on and off unnamed 1 10 runs 300 Wh", ""]
     overnight = log.replace("08 19:", "09 00:").replace("08 20:", "09 01:")
-    expect rows(run_command("- --max-gap 6h", input: overnight))[3..7] == [
+    expect rows(whatran(overnight, "--max-gap 6h"))[3..7] == [
       "on and off unnamed 1 9 runs 270 Wh",
       "",
       "Sat 2027-01-09",
       "on and off unnamed 1 1 run 30 Wh",
     ]
-    listed = rows(run_command("- --max-gap 1h --all", input: log))
+    listed = rows(whatran(log, "--max-gap 1h --all"))
     expect listed.count(row => row.ends_with("unnamed 1 20 min 90 W 30 Wh")) == 10
   })
 }
 
 test "--min-step leaves out small loads, and --max-gap bridges a gap" with scenarios {
   with_tool(() => {
-    expect rows(run_command("- --min-step 100", input: evening)).has("unexplained 124 Wh 35%")
-    expect rows(run_command("- --max-gap 2h", input: evening)).has("metered 884 Wh 100%")
+    expect rows(whatran(evening, "--min-step 100")).has("unexplained 124 Wh 35%")
+    expect rows(whatran(evening, "--max-gap 2h")).has("metered 884 Wh 100%")
   })
 }
 
@@ -622,8 +630,7 @@ test "with a reading for each change, a hob's half-minute bursts are all found" 
 
   log.add("{time_at(1800)},100\n")
   with_tool(() => {
-    expect rows(run_command("-", input: log))[3]
-      == "00:10-00:19 unnamed 1 10 min 1,500 W 125 Wh 10 bursts"
+    expect rows(whatran(log))[3] == "00:10-00:19 unnamed 1 10 min 1,500 W 125 Wh 10 bursts"
   })
 }
 
@@ -638,7 +645,7 @@ test "with a reading for each change, loads that start 40 seconds apart stay apa
     2027-01-08 07:20:00,100
     """
   with_tool(() => {
-    expect rows(run_command("-", input: log))[3..5]
+    expect rows(whatran(log))[3..5]
       == ["07:10-07:14 unnamed 1 4 min 2,000 W 133 Wh", "07:10-07:13 unnamed 2 3 min 900 W 40 Wh"]
   })
 }
@@ -648,21 +655,20 @@ test "columns are found by name, in a file or on standard input" with scenarios 
   with_tool(() => {
     write_file("log.csv", log)
     expect rows(run_command("log.csv")).has("metered 100 Wh 100%")
-    expect run_command("-", input: log) == run_command("log.csv")
+    expect whatran(log) == run_command("log.csv")
   })
 }
 
 test "a bad log is refused, with its line" with scenarios {
   with_tool(() => {
-    expect run_command("-", input: each("when,watts\n", "time,time,watts\n", "time,watts,watts\n"))
+    expect whatran(each("when,watts\n", "time,time,watts\n", "time,watts,watts\n"))
       == refused("-: line 1: the header should name the columns time and watts, once each")
-    expect run_command("-", input: "time,watts\n\n2027-01-08 21:00,-5\n")
+    expect whatran("time,watts\n\n2027-01-08 21:00,-5\n")
       == refused("-: line 3: the watts should be a number from 0 to 10,000,000")
-    expect run_command("-", input: "time,watts\n2027-01-08 21:00,1,500\n")
+    expect whatran("time,watts\n2027-01-08 21:00,1,500\n")
       == refused("-: line 2: a row has a different number of cells than the header")
-    expect run_command("-", input: "time,watts\n\"2027\n")
-      == refused("-: line 2: a quote isn't closed")
-    expect run_command("-", input: each("", "time,watts\n2027-01-08 21:00,5\n"))
+    expect whatran("time,watts\n\"2027\n") == refused("-: line 2: a quote isn't closed")
+    expect whatran(each("", "time,watts\n2027-01-08 21:00,5\n"))
       == refused("the log needs two readings within --max-gap of each other")
   })
 }
@@ -713,7 +719,7 @@ test "what's printed adds up to the meter, for any log" (switches: List<(Load, W
 
   log.add("{time.format(Moment.from_seconds(now))},0\n")
   with_tool(() => {
-    printed = rows(run_command(each("-", "- --all"), input: log))
+    printed = rows(whatran(log, each("", "--all")))
     middle = printed.find_where(row => row == "Where the energy went") else panic("no totals")
     runs = printed[..middle].filter_map(row => amount_in(row))
     totals = printed[middle..].filter_map(row => amount_in(row))
@@ -740,16 +746,16 @@ test "with any labels and period, each printed total is that of its own rows" (
   }
 
   readings.push((now, 0))
-  var log = PowerLog(1h), log_file = "time,watts\n", labels_file = "appliance,start\n"
+  var log = PowerLog(1h), log_file = "time,watts\n"
   for (second, watts) in readings {
     log.add(time_at(second), "{watts}")
     log_file.add("{time_at(second)},{watts}\n")
   }
 
   entries = diary.compile(log, [], [], Period { start: 0, end: now }, 30).entries
-  for (pick, name) in picks {
-    labels_file.add("{name},{time_at(entries[Int(pick) % entries.size].run.start())}\n")
-  }
+  labels = picks.map(((pick, name)) => {
+    "{name},{time_at(entries[Int(pick) % entries.size].run.start())}"
+  })
 
   start = 30 * Int(from) % now
   end = start + 1 + 60 * Int(minutes)
@@ -760,9 +766,8 @@ test "with any labels and period, each printed total is that of its own rows" (
     .sum()
 
   with_tool(() => {
-    write_file("labels.csv", labels_file)
-    options = "--labels labels.csv --max-gap 1h --from {time_at(start)} --to {time_at(end)}"
-    printed = rows(run_command("- {options} {each("", "--all")}", input: log_file))
+    options = "--max-gap 1h --from {time_at(start)} --to {time_at(end)}"
+    printed = rows(whatran(log_file, "{options} {each("", "--all")}", labels: labels.join("\n")))
     middle = printed.find_where(row => row == "Where the energy went") else panic("no totals")
     totals = printed[middle..].filter(row => amount_in(row) is not none)
     amounts = totals.filter_map(row => amount_in(row))
@@ -802,12 +807,11 @@ test "however the clocks change, a label marks a run just if the diary shows one
 
   log.add("{change.write(3 * hour)},0\n")
   with_tool(() => {
-    command = "- --all --max-gap 2h"
-    shown = rows(run_command(command, input: log))
+    options = "--all --max-gap 2h"
+    shown = rows(whatran(log, options))
     for second in -20 * minute..3 * hour by 10 * minute {
       written = WrittenTime { on_clock: second + (change.before else 0), offset: none }.text()
-      write_file("labels.csv", "appliance,start\npump,{written}\n")
-      marked = rows(run_command("{command} --labels labels.csv", input: log))
+      marked = rows(whatran(log, options, labels: "pump,{written}"))
         .filter(row => row.ends_with("labeled"))
       start = "{written[11..16]}-"
       expect marked.all(row => row.starts_with(start))
@@ -846,10 +850,9 @@ test "each time that's offered, pasted into the label, marks the run that it was
 
   log.add("{change.write(now + minute)},60\n")
   with_tool(() => {
-    refusal = labeled_with("pump,{change.write(3 * minute)}", log)
+    refusal = whatran(log, labels: "pump,{change.write(3 * minute)}")
     for at, pasted in offered_times(refusal) {
-      write_file("labels.csv", "appliance,start\npump,{pasted}\n")
-      printed = rows(run_command("- --labels labels.csv --all", input: log))
+      printed = rows(whatran(log, "--all", labels: "pump,{pasted}"))
 
       // Every run before it was offered too, so this is its place among the diary's runs.
       runs = printed.filter(
@@ -895,24 +898,13 @@ fn home_log(from: Str, to: Str, loads: [(Str, Int, Int)]) -> Text {
   log
 }
 
-const known_header = "appliance,watts,seconds\n"
-
-fn remembering(examples: Str, log: Str, labels: Str = "") -> CommandResult {
-  write_file("home.csv", "{known_header}{examples}\n")
-  write_file("labels.csv", "appliance,start\n{labels}\n")
-  run_command(
-    "- --known home.csv {if labels.is_empty() { "" } else { "--labels labels.csv" }}",
-    input: log,
-  )
-}
-
 fn morning() -> Text {
   home_log("04 06:00", "04 09:00", [("04 07:00", 120, 900), ("04 08:00", 180, 2000)])
 }
 
 test "a remembered example names a run, but adds none and marks none" with scenarios {
   with_tool(() => {
-    expect rows(remembering("kettle,2050,200\noven,2400,3600", morning()))[3..9] == [
+    expect rows(whatran(morning(), known: "kettle,2050,200\noven,2400,3600"))[3..9] == [
       "07:00-07:02 unnamed 1 2 min 900 W 30 Wh",
       "08:00-08:03 kettle 3 min 2,000 W 100 Wh",
       "",
@@ -920,42 +912,43 @@ test "a remembered example names a run, but adds none and marks none" with scena
       "kettle 1 run 100 Wh 23%",
       "unnamed 1 1 run 30 Wh 7%",
     ]
-    expect remembering(each("", "oven,2400,3600"), morning()) == run_command("-", input: morning())
+    expect whatran(morning(), known: each("", "oven,2400,3600")) == whatran(morning())
   })
 }
 
 test "remembered examples tie with a label, and with each other" with scenarios {
   examples = "toaster,900,120\nkettle,2000,180\ngrill,900,120"
   with_tool(() => {
-    expect remembering(examples, morning(), "steamer,2027-01-04 08:00") == CommandResult {
-      stdout: """
-        From Mon 2027-01-04 06:00 to Mon 2027-01-04 09:00
+    expect whatran(morning(), labels: "steamer,2027-01-04 08:00", known: examples)
+      == CommandResult {
+        stdout: """
+          From Mon 2027-01-04 06:00 to Mon 2027-01-04 09:00
 
-        Mon 2027-01-04
-          07:00-07:02  unnamed 1  2 min    900 W   30 Wh
-          08:00-08:03  unnamed 2  3 min  2,000 W  100 Wh  labeled
+          Mon 2027-01-04
+            07:00-07:02  unnamed 1  2 min    900 W   30 Wh
+            08:00-08:03  unnamed 2  3 min  2,000 W  100 Wh  labeled
 
-        Where the energy went
-          unnamed 2    1 run  100 Wh   23%
-          unnamed 1    1 run   30 Wh    7%
-          background          300 Wh   70%
-          unexplained           0 Wh    0%
-          metered             430 Wh  100%
+          Where the energy went
+            unnamed 2    1 run  100 Wh   23%
+            unnamed 1    1 run   30 Wh    7%
+            background          300 Wh   70%
+            unexplained           0 Wh    0%
+            metered             430 Wh  100%
 
-        Unnamed patterns
-          unnamed 2  about 2,000 W for 3 min  fits steamer and kettle equally well
-          unnamed 1  about 900 W for 2 min    fits grill and toaster equally well
+          Unnamed patterns
+            unnamed 2  about 2,000 W for 3 min  fits steamer and kettle equally well
+            unnamed 1  about 900 W for 2 min    fits grill and toaster equally well
 
-        """,
-    }
+          """,
+      }
   })
 }
 
 test "a name is spelled as it's labeled, or else the same in any order of the rows" with scenarios {
   examples = each("pot,900,120\nPot,2000,180", "Pot,2000,180\npot,900,120")
   with_tool(() => {
-    expect rows(remembering(examples, morning())).has("Pot 2 runs 130 Wh 30%")
-    expect rows(remembering(examples, morning(), "pOT,2027-01-04 08:00"))
+    expect rows(whatran(morning(), known: examples)).has("Pot 2 runs 130 Wh 30%")
+    expect rows(whatran(morning(), labels: "pOT,2027-01-04 08:00", known: examples))
       .has("pOT 2 runs 130 Wh 30%")
   })
 }
@@ -964,9 +957,9 @@ test "a bad file of examples is refused with its line, and a missing one exits w
     with scenarios {
   log = home_log("04 06:00", "04 08:00", [("04 07:00", 180, 2800)])
   with_tool(() => {
-    expect run_command("- --known home.csv", input: log)
+    expect whatran(log, "--known home.csv")
       == CommandResult { exit_code: 2, stderr: "whatran: \"home.csv\": no such file or folder\n" }
-    expect remembering("kettle,2800,180\ndishwasher,2000,900 2400", log) == refused(
+    expect whatran(log, known: "kettle,2800,180\ndishwasher,2000,900 2400") == refused(
       "home.csv: line 3: the seconds should be an odd count of whole numbers from 1 to 86,400, with spaces between"
     )
   })
@@ -986,8 +979,7 @@ fn night() -> Text {
 
 test "one night's log is named and joined from what's remembered" with scenarios {
   with_tool(() => {
-    write_file("home.csv", "{known_header}{home_examples}\n")
-    expect run_command("- --known home.csv --last-night", input: night()) == CommandResult {
+    expect whatran(night(), "--last-night", known: home_examples) == CommandResult {
       stdout: """
         From Mon 2027-01-11 18:00 to Tue 2027-01-12 08:00
 
@@ -1024,7 +1016,7 @@ test "bursts at every limit are joined, and those a second beyond one aren't" wi
     ("04 21:01:01", 720, 2000),
   ])
   with_tool(() => {
-    expect remembering(home_examples, log) == CommandResult {
+    expect whatran(log, known: home_examples) == CommandResult {
       stdout: """
         From Mon 2027-01-04 11:00 to Mon 2027-01-04 22:00
 
@@ -1059,7 +1051,7 @@ test "a remembered appliance doesn't run twice at once, and isn't joined over a 
     ("04 21:55", 720, 2000),
   ]).replace("21:45", "21:50")
   with_tool(() => {
-    expect remembering("heater,1000,3600\ndishwasher,2000,900 2400 720", log) == CommandResult {
+    expect whatran(log, known: "heater,1000,3600\ndishwasher,2000,900 2400 720") == CommandResult {
       stdout: """
         From Mon 2027-01-04 17:00 to Mon 2027-01-04 23:00
 
@@ -1090,11 +1082,12 @@ test "a remembered appliance doesn't run twice at once, and isn't joined over a 
 
 test "labels and offers mean the runs after joining" with scenarios {
   with_tool(() => {
-    expect rows(remembering(home_examples, night(), "dishwasher,2027-01-11 23:30"))
+    expect rows(whatran(night(), labels: "dishwasher,2027-01-11 23:30", known: home_examples))
       .has("23:30-00:39+1 dishwasher 1 h 09 min 2,000 W 900 Wh 2 bursts, labeled")
-    expect remembering(home_examples, night(), "oven,2027-01-12 00:30")
+    expect whatran(night(), labels: "oven,2027-01-12 00:30", known: home_examples)
       == refused("labels.csv: line 2: no run starts within 10 minutes of this label for oven")
-    expect remembering(home_examples, night(), "oven,2027-01-11 23:32").stderr.lines()[1..]
+    expect whatran(night(), labels: "oven,2027-01-11 23:32", known: home_examples).stderr
+        .lines()[1..]
       == ["  2027-01-11 23:30:00  2,000 W  1 h 09 min"]
   })
 }
@@ -1109,15 +1102,10 @@ fn week() -> Text {
   ])
 }
 
-fn teaching(labels: Str, log: Str, options: Str = "") -> CommandResult {
-  write_file("labels.csv", "appliance,start\n{labels}\n")
-  run_command("- --labels labels.csv --known home.csv --learn {options}", input: log)
-}
-
 test "learning creates the file, and adds the labeled runs in order of their starts"
     with scenarios {
   with_tool(() => {
-    expect teaching("dishwasher,2027-01-04 21:00\nkettle,2027-01-04 19:00", week())
+    expect whatran(week(), to_learn, labels: "dishwasher,2027-01-04 21:00\nkettle,2027-01-04 19:00")
       == CommandResult {
         stdout: """
           From Mon 2027-01-04 18:00 to Tue 2027-01-05 22:00
@@ -1148,8 +1136,7 @@ test "learning creates the file, and adds the labeled runs in order of their sta
 test "learning adds only what the file doesn't have" with scenarios {
   labels = "kettle,2027-01-11 20:00\ntoaster,2027-01-12 07:00"
   with_tool(() => {
-    write_file("home.csv", "{known_header}{home_examples}\n")
-    expect teaching(labels, night()) == CommandResult {
+    expect whatran(night(), "--learn", labels: labels, known: home_examples) == CommandResult {
       stdout: """
         From Mon 2027-01-11 18:00 to Tue 2027-01-12 08:00
 
@@ -1174,7 +1161,8 @@ test "learning adds only what the file doesn't have" with scenarios {
         """,
     }
 
-    expect rows(teaching(labels.upper_ascii(), night())).last() == "Learned 0 new examples."
+    expect rows(whatran(night(), to_learn, labels: labels.upper_ascii())).last()
+      == "Learned 0 new examples."
     expect read_file("home.csv") == "{known_header}{home_examples}\ntoaster,900,120\n"
   })
 }
@@ -1188,10 +1176,14 @@ test "runs that are tied or outside the period are learned, and equal ones only 
     "kettle,2027-01-04 19:00",
   ]
   with_tool(() => {
-    learned = teaching(each(labels, labels.reversed()).join("\n"), week(), "--from 2027-01-05")
+    learned = whatran(
+      week(),
+      "{to_learn} --from 2027-01-05",
+      labels: each(labels, labels.reversed()).join("\n"),
+    )
     expect read_file("home.csv")
       == "{known_header}kettle,2800,180\nUrn,2800,180\nwasher,2000,900 2400 720\n"
-    plain = run_command("- --labels labels.csv --from 2027-01-05", input: week())
+    plain = whatran(week(), "--labels labels.csv --from 2027-01-05")
     expect learned.stdout == "{plain.stdout}\nLearned 3 new examples.\n"
   })
 }
@@ -1199,8 +1191,7 @@ test "runs that are tied or outside the period are learned, and equal ones only 
 test "--learn needs both files" with scenarios {
   with_tool(() => {
     write_file("home.csv", "{known_header}{home_examples}\n")
-    outcome =
-      run_command("- --learn {each("--known home.csv", "--labels x", "")}", input: morning())
+    outcome = whatran(morning(), "--learn {each("--known home.csv", "--labels x", "")}")
     expect outcome.exit_code == 2 and outcome.stdout == ""
     expect outcome.stderr.contains("--learn needs both --labels and --known")
   })
@@ -1218,7 +1209,7 @@ test "a refusal prints no diary, and leaves the file as it was" with scenarios {
   )
   with_tool(() => {
     if before is some(contents) { write_file("home.csv", contents) }
-    outcome = teaching(labels, morning(), options)
+    outcome = whatran(morning(), "{to_learn} {options}", labels: labels)
     expect outcome.exit_code == 1 and outcome.stdout == ""
     expect read_file("home.csv") == before
   })
@@ -1227,10 +1218,10 @@ test "a refusal prints no diary, and leaves the file as it was" with scenarios {
 test "a run whose pause is too long for a row is refused" with scenarios {
   log = home_log("04 06:00", "05 09:00", [("04 07:00", 600, 900), ("05 07:10:01", 600, 900)])
   with_tool(() => {
-    write_file("home.csv", "{known_header}pump,900,600 86400 600\n")
-    expect teaching("pump,2027-01-04 07:00", log) == refused(
-      "home.csv: can't remember the run of pump at 2027-01-04 07:00:00, which pauses for over a day"
-    )
+    expect whatran(log, "--learn", labels: "pump,2027-01-04 07:00", known: "pump,900,600 86400 600")
+      == refused(
+        "home.csv: can't remember the run of pump at 2027-01-04 07:00:00, which pauses for over a day"
+      )
     expect read_file("home.csv") == "{known_header}pump,900,600 86400 600\n"
   })
 }
@@ -1298,16 +1289,16 @@ test "what's learned from any log is accepted, and the order of the rows changes
   log.add("{time_at(now)},60\n")
   with_tool(() => {
     starts = List
-        .filled_by(8, at => offered_times(labeled_with("pump,{time_at(600 * at + 181)}", log)))
+        .filled_by(8, at => offered_times(whatran(log, labels: "pump,{time_at(600 * at + 181)}")))
         .flat_map(times => times)
       + [time_at(60)]
     labels = picks.map(((pick, name)) => "{name},{starts[Int(pick) % starts.size]}").join("\n")
-    expect teaching(labels, log).exit_code == 0
+    expect whatran(log, to_learn, labels: labels).exit_code == 0
 
     examples = (read_file("home.csv") else panic("it was created")).lines()[1..].map(row => "{row}")
-    forward = remembering(examples.join("\n"), log)
+    forward = whatran(log, known: examples.join("\n"))
     expect forward.exit_code == 0
-    expect remembering(examples.reversed().join("\n"), log) == forward
+    expect whatran(log, known: examples.reversed().join("\n")) == forward
   })
 }
 
@@ -1315,9 +1306,10 @@ test "no appliance can be called still on, in either file" with scenarios {
   name = each("Still on", "still on", "STILL ON")
   message = "the diary uses the name {name} itself, so choose another"
   with_tool(() => {
-    expect remembering("kettle,2800,180\n{name},7000,28800", morning())
+    expect whatran(morning(), known: "kettle,2800,180\n{name},7000,28800")
       == refused("home.csv: line 3: {message}")
-    expect labeled_with("{name},2027-01-08 07:10") == refused("labels.csv: line 2: {message}")
+    expect whatran(small_hours, labels: "{name},2027-01-08 07:10")
+      == refused("labels.csv: line 2: {message}")
   })
 }
 
@@ -1328,7 +1320,7 @@ fn charging(others: [(Str, Int, Int)] = []) -> Text {
 
 test "a car that's charging when the log ends is still on" with scenarios {
   with_tool(() => {
-    expect run_command("- --last-night", input: charging()) == CommandResult {
+    expect whatran(charging(), "--last-night") == CommandResult {
       stdout: """
         From Mon 2027-01-04 18:00 to Tue 2027-01-05 07:00
 
@@ -1357,7 +1349,7 @@ fn charging_with_kettles() -> Text {
 
 test "what's still on is listed among the runs, has one total, and takes no name" with scenarios {
   with_tool(() => {
-    expect remembering("kettle,2800,180\ncar,7000,28800", charging_with_kettles())
+    expect whatran(charging_with_kettles(), known: "kettle,2800,180\ncar,7000,28800")
       == CommandResult {
         stdout: """
           From Mon 2027-01-04 18:00 to Tue 2027-01-05 07:00
@@ -1386,8 +1378,7 @@ test "what's still on is listed among the runs, has one total, and takes no name
 test "what's still on may be counted in part, or left out" with scenarios {
   log = charging([("04 20:00", 180, 2800), ("04 23:30", 180, 2800), ("05 06:00", day, 1500)])
   with_tool(() => {
-    write_file("home.csv", "{known_header}kettle,2800,180\n")
-    expect run_command("- --known home.csv --to 2027-01-05T01:00", input: log) == CommandResult {
+    expect whatran(log, "--to 2027-01-05T01:00", known: "kettle,2800,180") == CommandResult {
       stdout: """
         From Mon 2027-01-04 18:00 to Tue 2027-01-05 01:00
 
@@ -1420,7 +1411,7 @@ test "a load isn't still on if it's under 300 W, or half of it has gone off" wit
     ("05 06:00", day, 300),
   ])
   with_tool(() => {
-    expect run_command("-", input: log) == CommandResult {
+    expect whatran(log) == CommandResult {
       stdout: """
         From Mon 2027-01-04 17:00 to Tue 2027-01-05 07:00
 
@@ -1448,7 +1439,7 @@ test "a load isn't still on across a gap" with scenarios {
     + home_log("04 21:00", "05 01:00", [("04 21:00", day, 2000), ("04 23:00", day, 1000)])
       .trim_prefix("time,watts\n")
   with_tool(() => {
-    expect run_command("-", input: log) == CommandResult {
+    expect whatran(log) == CommandResult {
       stdout: """
         From Mon 2027-01-04 16:00 to Tue 2027-01-05 01:00
 
@@ -1472,7 +1463,7 @@ test "a load isn't still on across a gap" with scenarios {
 test "a load is still on for at most 24 hours" with scenarios {
   log = home_log("04 00:00", "05 07:00", [("04 06:30", 2 * day, 1200), ("04 07:00", 2 * day, 400)])
   with_tool(() => {
-    expect run_command("-", input: log) == CommandResult {
+    expect whatran(log) == CommandResult {
       stdout: """
         From Mon 2027-01-04 00:00 to Tue 2027-01-05 07:00
 
@@ -1496,15 +1487,15 @@ test "what's still on can't be labeled, offered or learned" with scenarios {
   label = "car,2027-01-04 {each("23:00", "23:05")}"
   refusal = refused("labels.csv: line 2: no run starts within 10 minutes of this label for car")
   with_tool(() => {
-    expect labeled_with(label, charging()) == refusal
-    expect teaching(label, charging()) == refusal and read_file("home.csv") is none
+    expect whatran(charging(), labels: label) == refusal
+    expect whatran(charging(), to_learn, labels: label) == refusal and read_file("home.csv") is none
   })
 }
 
 test "nothing is still on if the last reading comes after a gap" with scenarios {
   log = charging() + "2027-01-05 07:15:01,{each(100, 7100)}\n"
   with_tool(() => {
-    printed = rows(run_command("-", input: log))
+    printed = rows(whatran(log))
     expect printed[2] == "No runs were found." and printed.last() == "1 step had no partner."
     expect not printed.any(row => row.contains("still on"))
   })
@@ -1514,7 +1505,7 @@ test "what's still on is judged from the whole log, and listed if it's in the pe
     with scenarios {
   log = charging([("04 18:00", 3 * hour, 50)])
   with_tool(() => {
-    expect rows(run_command("- --from 2027-01-05T06:00", input: log))[2..] == [
+    expect rows(whatran(log, "--from 2027-01-05T06:00"))[2..] == [
       "Mon 2027-01-04",
       "23:00-07:00+1 still on 8 h 00 min 7,000 W 7,000 Wh counted in part",
       "",
@@ -1524,7 +1515,7 @@ test "what's still on is judged from the whole log, and listed if it's in the pe
       "unexplained 0 Wh 0%",
       "metered 7,100 Wh 100%",
     ]
-    expect rows(run_command("- --to 2027-01-04T23:00", input: log))[2..] == [
+    expect rows(whatran(log, "--to 2027-01-04T23:00"))[2..] == [
       "No runs were found.",
       "",
       "Where the energy went",
@@ -1548,7 +1539,7 @@ test "what's still on is never folded, however many there are" with scenarios {
 
   log.add("2027-01-08 20:10,5000\n")
   with_tool(() => {
-    printed = rows(run_command("- --max-gap 2h", input: log))
+    printed = rows(whatran(log, "--max-gap 2h"))
     expect printed[3..13].all(row => row.contains("-20:10 still on "))
     expect printed[13] == "on and off unnamed 1 10 runs 300 Wh"
     expect printed.has("still on 27,500 Wh 99%")
@@ -1558,8 +1549,7 @@ test "what's still on is never folded, however many there are" with scenarios {
 test "a load that slows down is still on, but gets no more than the meter showed" with scenarios {
   log = home_log("04 18:00", "05 07:00", [("04 23:00", day, 5000), ("04 23:00", 4 * hour, 2000)])
   with_tool(() => {
-    expect rows(run_command("-", input: log))[3]
-      == "23:00-07:00+1 still on 8 h 00 min 7,000 W 48,400 Wh"
+    expect rows(whatran(log))[3] == "23:00-07:00+1 still on 8 h 00 min 7,000 W 48,400 Wh"
   })
 }
 
@@ -1570,7 +1560,7 @@ test "a heater's run is found although the car slows down while it's on" with sc
     ("05 01:00", 2 * hour, 2000),
   ])
   with_tool(() => {
-    expect run_command("-", input: log) == CommandResult {
+    expect whatran(log) == CommandResult {
       stdout: """
         From Mon 2027-01-04 18:00 to Tue 2027-01-05 07:00
 
@@ -1604,7 +1594,7 @@ test "a heater's run is found although an oven was on when the log began" with s
     ("04 20:00", day, 3600),
   ])
   with_tool(() => {
-    expect run_command("- --last-night", input: log) == CommandResult {
+    expect whatran(log, "--last-night") == CommandResult {
       stdout: """
         From Mon 2027-01-04 18:00 to Tue 2027-01-05 07:00
 
@@ -1639,7 +1629,7 @@ test "a switch-on that the meter showed to be over takes no later fall" with sce
     ("04 21:30", hour, 700),
   ])
   with_tool(() => {
-    expect run_command("-", input: log) == CommandResult {
+    expect whatran(log) == CommandResult {
       stdout: """
         From Mon 2027-01-04 18:00 to Tue 2027-01-05 00:00
 
@@ -1673,7 +1663,7 @@ test "a dishwasher whose middle spell is the longest is one run, and is learned 
     ("05 22:16", 480, 2000),
   ])
   with_tool(() => {
-    expect teaching("dishwasher,2027-01-04 21:00", log) == CommandResult {
+    expect whatran(log, to_learn, labels: "dishwasher,2027-01-04 21:00") == CommandResult {
       stdout: """
         From Mon 2027-01-04 18:00 to Tue 2027-01-05 23:00
 
@@ -1706,7 +1696,7 @@ test "a wobble of 16 W doesn't hide a kettle from a meter that averages" with sc
   }
 
   with_tool(() => {
-    expect run_command("-", input: log) == CommandResult {
+    expect whatran(log) == CommandResult {
       stdout: """
         From Mon 2027-01-04 06:00 to Mon 2027-01-04 08:00
 
@@ -1741,7 +1731,7 @@ fn fading(resting: Int, to: Str) -> Text {
 
 test "a charge that faded to nothing isn't still on" with scenarios {
   with_tool(() => {
-    expect run_command("- --min-step 1000", input: fading(150, "05 07:00")) == CommandResult {
+    expect whatran(fading(150, "05 07:00"), "--min-step 1000") == CommandResult {
       stdout: """
         From Mon 2027-01-04 18:00 to Tue 2027-01-05 07:00
 
@@ -1762,7 +1752,7 @@ test "a charge that faded to nothing isn't still on" with scenarios {
 test "a charge that's fading is still on while the last reading is half of its watts"
     with scenarios {
   with_tool(() => {
-    expect run_command("- --min-step 1000", input: fading(350, "05 02:45")) == CommandResult {
+    expect whatran(fading(350, "05 02:45"), "--min-step 1000") == CommandResult {
       stdout: """
         From Mon 2027-01-04 18:00 to Tue 2027-01-05 02:45
 
@@ -1795,7 +1785,7 @@ const silent_night = """
 
 test "08:00 is by the morning's clock, if the clocks changed during a gap" with scenarios {
   with_tool(() => {
-    expect run_command("- --from 2027-03-28T08:00", input: silent_night) == CommandResult {
+    expect whatran(silent_night, "--from 2027-03-28T08:00") == CommandResult {
       stdout: """
         From Sun 2027-03-28 08:00 to Sun 2027-03-28 09:15
 
@@ -1817,7 +1807,7 @@ test "08:00 is by the morning's clock, if the clocks changed during a gap" with 
     }
 
     for option in ["--to 2027-03-28T08:00", "--last-night"] {
-      expect rows(run_command("- {option}", input: silent_night))[..3]
+      expect rows(whatran(silent_night, option))[..3]
         == ["From Sat 2027-03-27 22:00 to Sun 2027-03-28 08:00", "", "No runs were found."]
     }
   })
@@ -1837,10 +1827,10 @@ test "in any gap, an option's time is by the nearer reading's clock, and is show
       written = WrittenTime { on_clock, offset: none }.text()
       shown = "{written[..10]} {written[11..16]}"
 
-      first_part = rows(run_command("- --max-gap 10h --to {written}", input: log))
+      first_part = rows(whatran(log, "--max-gap 10h --to {written}"))
       expect first_part[0].ends_with(shown) and first_part.last() == "metered {minutes} Wh 100%"
 
-      rest = rows(run_command("- --max-gap 10h --from {written}", input: log))
+      rest = rows(whatran(log, "--max-gap 10h --from {written}"))
       expect rest[0].contains("{shown} to ")
       expect rest.last() == "metered {silence / minute + 120 - minutes} Wh 100%"
     }
@@ -1849,15 +1839,15 @@ test "in any gap, an option's time is by the nearer reading's clock, and is show
 
 test "an option that spells out the nearer reading's offset is shown the same" with scenarios {
   with_tool(() => {
-    expect run_command("- --from 2027-03-28T08:00+02:00", input: silent_night)
-      == run_command("- --from 2027-03-28T08:00", input: silent_night)
+    expect whatran(silent_night, "--from 2027-03-28T08:00+02:00")
+      == whatran(silent_night, "--from 2027-03-28T08:00")
   })
 }
 
 test "the log's last day is by the last reading's own clock" with scenarios {
   log = "time,watts\n2027-10-30 12:00+02:00,100\n2027-10-31 23:30+01:00,100\n"
   with_tool(() => {
-    expect rows(run_command("- --last-night --max-gap 48h", input: log))[0]
+    expect rows(whatran(log, "--last-night --max-gap 48h"))[0]
       == "From Sat 2027-10-30 18:00 to Sun 2027-10-31 08:00"
   })
 }
