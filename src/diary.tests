@@ -1,5 +1,5 @@
-import time
 import ./house { House, standby_watts }
+import ./logs { by_minute, power_log, sagging }
 import ./units { minute }
 
 fn is_within(percent: Int, found: Int, truth: Int) -> Bool {
@@ -29,14 +29,7 @@ test "a week in a busy home is rebuilt from one label for each appliance" {
 }
 
 // Readings as (minute, watts).
-fn log_of(readings: [(Int, Int)]) -> PowerLog {
-  var log = PowerLog(1h)
-  for (at, watts) in readings {
-    log.add(time.format(Moment.from_seconds(at * minute)), "{watts}")
-  }
-
-  log
-}
+fn log_of(readings: [(Int, Int)]) -> PowerLog { power_log(by_minute(readings)) }
 
 fn whole_diary(log: PowerLog, known: [Label]) -> Diary {
   compile(log, known, [], log.period() else panic("it has readings"), 30)
@@ -55,17 +48,14 @@ test "rounding doesn't favor one of two loads that take turns" {
 }
 
 test "where the meter shows too little, a named run takes its share before an unnamed one" {
-  // The power sags by 300 W while a heater and a pump are both on.
-  sag = List.filled_by(31, at => (20 + at, 2300 - 10 * at))
-  log = log_of([(0, 0), (10, 2000)] + sag + [(65, 2000), (80, 1700), (90, 0), (100, 0)])
+  log = power_log(sagging())
   pump = Label { line: 2, appliance: "pump", start: 20 * minute }
   expect whole_diary(log, []).entries.map(entry => entry.watt_hours) == [2442, 207]
   expect whole_diary(log, [pump]).entries.map(entry => entry.watt_hours) == [2349, 300]
 }
 
 test "labeled appliances take their shares first, and then remembered ones in order of name" {
-  sag = List.filled_by(31, at => (20 + at, 2300 - 10 * at))
-  log = log_of([(0, 0), (10, 2000)] + sag + [(65, 2000), (80, 1700), (90, 0), (100, 0)])
+  log = power_log(sagging())
   (pump_name, is_labeled, shares) =
     each(("Pump", false, [2442, 207]), ("fan", false, [2349, 300]), ("Pump", true, [2349, 300]))
   memory = [

@@ -1,8 +1,11 @@
 // These tests run the real main on a simulated machine.
-import time
 import server/scenarios {
   CommandResult, check_all_or_nothing, check_concurrent, read_file, run_command, set_disk_fault,
   write_file,
+}
+import ./logs {
+  ClockChange, Reading, Use, by_minute, each_day, home, home_log, january, local_time, log_text,
+  power_log, sagging, sampled, utc_time,
 }
 import ./units { Period, day, hour, minute }
 
@@ -120,12 +123,12 @@ test "the diary doesn't call it a tie when a run is clearly more like another ap
     with scenarios {
   // The last run is grouped with the kettle's, but it's 7% from that example and 2% from the
   // iron's.
-  var log = "time,watts\n{time_at(0)},0\n"
+  var readings: List<Reading> = [(0, 0)]
   for at, watts in [1940, 2240, 2000, 2240, 2000, 2120, 2080] {
-    log.add("{time_at(3600 * at + 600)},{watts}\n{time_at(3600 * at + 780)},0\n")
+    readings.extend(by_minute([(10, watts), (13, 0)], at * hour))
   }
 
-  log.add("{time_at(7 * 3600)},0\n")
+  log = log_text(readings + [(7 * hour, 0)], utc_time)
   with_tool(() => {
     expect rows(
       whatran(log, "--max-gap 1h", labels: "kettle,1970-01-01 00:10\niron,1970-01-01 05:10")
@@ -134,13 +137,7 @@ test "the diary doesn't call it a tie when a run is clearly more like another ap
 }
 
 test "the order of the labels doesn't decide who gets energy that two runs want" with scenarios {
-  // The power sags by 300 W while both are on, so the meter shows less than their steps add up to.
-  var log = "time,watts\n2027-01-08 07:00,0\n2027-01-08 07:10,2000\n"
-  for at in 0..=30 { log.add("2027-01-08 07:{20 + at},{2300 - 10 * at}\n") }
-  for reading in ["08:05,2000", "08:20,1700", "08:30,0", "08:40,0"] {
-    log.add("2027-01-08 {reading}\n")
-  }
-
+  log = log_text(sagging(january("08 07:00")))
   (heater, pump) = ("heater,2027-01-08 07:10", "pump,2027-01-08 07:20")
   with_tool(() => {
     labels = each("{heater}\n{pump}", "{pump}\n{heater}")
@@ -191,23 +188,6 @@ const breakfast = """
   2027-01-04 08:00:00,120
   """
 
-// Midnight at the start of Monday 2027-01-04.
-const monday = 20_822 * day
-
-// A log of the same `hours` on each of some days, with a reading every five minutes. `watts_at` is
-// given the time of day.
-fn daily_log(days: Int, hours: Period, watts_at: fn(Int) -> Int) -> Text {
-  var log = "time,watts\n"
-  for date in 0..days {
-    for second in hours.start..=hours.end by 5 * minute {
-      written = WrittenTime { on_clock: monday + date * day + second, offset: none }
-      log.add("{written},{watts_at(second)}\n")
-    }
-  }
-
-  log
-}
-
 // From 00:10 until 06:00, a fridge runs for 15 minutes in every 45.
 fn with_fridge(second: Int) -> Int {
   is_on = second < 6 * hour and 10 * minute <= second % (45 * minute) < 25 * minute
@@ -228,7 +208,7 @@ test "a label that's a little off doesn't name a larger run nearby" with scenari
 }
 
 test "a label whose run was missed doesn't name the only run that's near" with scenarios {
-  log = daily_log(1, Period { start: 0, end: 7 * hour }, with_fridge)
+  log = log_text(each_day(1, sampled(0, 7 * hour, 5 * minute, with_fridge)))
   with_tool(() => {
     outcome = whatran(log, labels: "oven,2027-01-04 01:02")
     expect outcome.exit_code == 1 and outcome.stdout == ""
@@ -509,12 +489,10 @@ test "a label that has seconds means the run that starts then, and not a larger 
 }
 
 test "a cycle of two bursts is described as one, and may end after midnight" with scenarios {
-  var log = "time,watts\n2027-01-07 23:00,0\n"
-  for (night, morning) in [("2027-01-07", "2027-01-08"), ("2027-01-08", "2027-01-09")] {
-    log.add("{night} 23:15,2000\n{night} 23:30,0\n{morning} 00:10,2000\n{morning} 00:25,0\n")
-  }
-
-  log.add("2027-01-09 01:00,0\n")
+  cycles = [january("07 23:15"), january("08 23:15")].flat_map(
+    start => by_minute([(0, 2000), (15, 0), (55, 2000), (70, 0)], start)
+  )
+  log = log_text([(january("07 23:00"), 0)] + cycles + [(january("09 01:00"), 0)])
   with_tool(() => {
     printed = rows(whatran(log, "--max-gap 24h"))
     expect printed[3] == "23:15-00:25+1 unnamed 1 1 h 10 min 2,000 W 1,000 Wh 2 bursts"
@@ -523,22 +501,22 @@ test "a cycle of two bursts is described as one, and may end after midnight" wit
 }
 
 test "in a log of a few hours a day, a fridge's spells stay separate runs" with scenarios {
-  log = daily_log(3, Period { start: 0, end: 4 * hour + 30 * minute }, with_fridge)
+  log = log_text(each_day(3, sampled(0, 4 * hour + 30 * minute, 5 * minute, with_fridge)))
   spells = [
     "00:10-00:25", "00:55-01:10", "01:40-01:55", "02:25-02:40", "03:10-03:25", "03:55-04:10",
   ]
-  each_day = spells.map(times => "  {times}  unnamed 1  15 min  100 W  25 Wh\n").join("")
+  listed = spells.map(times => "  {times}  unnamed 1  15 min  100 W  25 Wh\n").join("")
   with_tool(() => {
     expect whatran(log, "--all") == CommandResult {
       stdout: """
         From Mon 2027-01-04 00:00 to Wed 2027-01-06 04:30
 
         Mon 2027-01-04
-        {each_day}
+        {listed}
         Tue 2027-01-05
-        {each_day}
+        {listed}
         Wed 2027-01-06
-        {each_day}
+        {listed}
         Where the energy went
           unnamed 1    18 runs    450 Wh   29%
           background            1,080 Wh   71%
@@ -556,10 +534,11 @@ test "in a log of a few hours a day, a fridge's spells stay separate runs" with 
 }
 
 test "in a log of whole evenings, a dishwasher is one run each evening" with scenarios {
-  log = daily_log(3, Period { start: 17 * hour, end: 23 * hour }, second => {
+  one_evening = sampled(17 * hour, 23 * hour, 5 * minute, second => {
     if (second - 19 * hour).floor_div(minute) is 0..=14 | 55..=69 { 2100 } else { 100 }
   })
 
+  log = log_text(each_day(3, one_evening))
   with_tool(() => {
     expect whatran(log, labels: "dishwasher,2027-01-04 19:00") == CommandResult {
       stdout: """
@@ -594,16 +573,18 @@ test "a log with no energy has no percentages" with scenarios {
   })
 }
 
-test "ten runs a day take one line for each date, unless --all is given" with scenarios {
-  var log = "time,watts\n"
-  for at in 10..20 {
-    log.add("2027-01-08 {at}:00,0\n2027-01-08 {at}:20,90\n2027-01-08 {at}:40,0\n")
-  }
+// A fridge runs once in each of these hours, which count from the start of 2027-01-08.
+fn fridge_log(hours: [Int]) -> Text {
+  starts = hours.map(at => january("08 00:00") + at * hour)
+  readings = starts.flat_map(start => by_minute([(0, 0), (20, 90), (40, 0)], start))
+  log_text(readings + [(starts[starts.size - 1] + hour, 0)])
+}
 
-  log.add("2027-01-08 20:00,0\n")
+test "ten runs a day take one line for each date, unless --all is given" with scenarios {
+  log = fridge_log([10, 11, 12, 13, 14, 15, 16, 17, 18, 19])
+  overnight = fridge_log([10, 11, 12, 13, 14, 15, 16, 17, 18, 24])
   with_tool(() => {
     expect rows(whatran(log, "--max-gap 1h"))[3..5] == ["on and off unnamed 1 10 runs 300 Wh", ""]
-    overnight = log.replace("08 19:", "09 00:").replace("08 20:", "09 01:")
     expect rows(whatran(overnight, "--max-gap 6h"))[3..7] == [
       "on and off unnamed 1 9 runs 270 Wh",
       "",
@@ -623,12 +604,8 @@ test "--min-step leaves out small loads, and --max-gap bridges a gap" with scena
 }
 
 test "with a reading for each change, a hob's half-minute bursts are all found" with scenarios {
-  var log = "time,watts\n{time_at(0)},100\n"
-  for at in 0..10 {
-    log.add("{time_at(600 + 60 * at)},1600\n{time_at(630 + 60 * at)},100\n")
-  }
-
-  log.add("{time_at(1800)},100\n")
+  hob = sampled(600, 1170, 30, second => if second % minute == 0 { 1600 } else { 100 })
+  log = log_text([(0, 100)] + hob + [(1800, 100)], utc_time)
   with_tool(() => {
     expect rows(whatran(log))[3] == "00:10-00:19 unnamed 1 10 min 1,500 W 125 Wh 10 bursts"
   })
@@ -707,17 +684,17 @@ fn amount_in(row: Str) -> Int? {
 
 test "what's printed adds up to the meter, for any log" (switches: List<(Load, Wait, u8)>)
     with scenarios {
-  var log = "time,watts\n{time.format(Moment.epoch())},60\n", now = 60, joules = 3600
+  var log = "time,watts\n{utc_time(0)},60\n", now = 60, joules = 3600
   var on = Set<Load>()
   for (load, wait, noise) in switches {
     if on.has(load) { _ = on.swap_remove(load) } else { on.add(load) }
     watts = on.keys().sum(running => running.watts) + noise / 4
-    log.add("{time.format(Moment.from_seconds(now))},{watts}\n")
+    log.add("{utc_time(now)},{watts}\n")
     now += wait.seconds
     if wait is not :gap { joules += watts * wait.seconds }
   }
 
-  log.add("{time.format(Moment.from_seconds(now))},0\n")
+  log.add("{utc_time(now)},0\n")
   with_tool(() => {
     printed = rows(whatran(log, each("", "--all")))
     middle = printed.find_where(row => row == "Where the energy went") else panic("no totals")
@@ -746,15 +723,9 @@ test "with any labels and period, each printed total is that of its own rows" (
   }
 
   readings.push((now, 0))
-  var log = PowerLog(1h), log_file = "time,watts\n"
-  for (second, watts) in readings {
-    log.add(time_at(second), "{watts}")
-    log_file.add("{time_at(second)},{watts}\n")
-  }
-
-  entries = diary.compile(log, [], [], Period { start: 0, end: now }, 30).entries
+  entries = diary.compile(power_log(readings), [], [], Period { start: 0, end: now }, 30).entries
   labels = picks.map(((pick, name)) => {
-    "{name},{time_at(entries[Int(pick) % entries.size].run.start())}"
+    "{name},{utc_time(entries[Int(pick) % entries.size].run.start())}"
   })
 
   start = 30 * Int(from) % now
@@ -766,8 +737,14 @@ test "with any labels and period, each printed total is that of its own rows" (
     .sum()
 
   with_tool(() => {
-    options = "--max-gap 1h --from {time_at(start)} --to {time_at(end)}"
-    printed = rows(whatran(log_file, "{options} {each("", "--all")}", labels: labels.join("\n")))
+    options = "--max-gap 1h --from {utc_time(start)} --to {utc_time(end)}"
+    printed = rows(
+      whatran(
+        log_text(readings, utc_time),
+        "{options} {each("", "--all")}",
+        labels: labels.join("\n"),
+      )
+    )
     middle = printed.find_where(row => row == "Where the energy went") else panic("no totals")
     totals = printed[middle..].filter(row => amount_in(row) is not none)
     amounts = totals.filter_map(row => amount_in(row))
@@ -781,36 +758,23 @@ test "with any labels and period, each printed total is that of its own rows" (
   })
 }
 
-// The seconds that a clock is ahead of UTC, before and after it's changed.
-table ClockChange | before: Int? | after: Int? {
-  no_offsets      | none         | none
-  back            | 7200         | 3600
-  forward         | -12600       | -9000
-}
-
-// The clock is changed at 00:05 in UTC.
-fn ClockChange.write(self, second: Int) -> Text {
-  offset = if second < 5 * minute { @before } else { @after }
-  WrittenTime { on_clock: second + (offset else 0), offset }.text()
-}
-
 test "however the clocks change, a label marks a run just if the diary shows one in its minute"
     with scenarios {
   // A run starts every ten minutes, apart from a silence in which the clock is changed.
   (change, silence) = (each(ClockChange.all), each(0, 30, 90) * minute)
-  var log = "time,watts\n{change.write(-80 * minute)},0\n"
+  var readings: List<Reading> = [(-80 * minute, 0)]
   for start in -70 * minute + 20..3 * hour by 10 * minute {
     if 5 * minute <= start < 5 * minute + silence { continue }
     watts = 1000 + start.floor_mod(20 * minute)  // Two loads take turns, so they make no cycle.
-    log.add("{change.write(start)},{watts}\n{change.write(start + 30)},0\n")
+    readings.extend([(start, watts), (start + 30, 0)])
   }
 
-  log.add("{change.write(3 * hour)},0\n")
+  log = log_text(readings + [(3 * hour, 0)], second => change.write(second))
   with_tool(() => {
     options = "--all --max-gap 2h"
     shown = rows(whatran(log, options))
     for second in -20 * minute..3 * hour by 10 * minute {
-      written = WrittenTime { on_clock: second + (change.before else 0), offset: none }.text()
+      written = local_time(second + (change.before else 0))
       marked = rows(whatran(log, options, labels: "pump,{written}"))
         .filter(row => row.ends_with("labeled"))
       start = "{written[11..16]}-"
@@ -863,8 +827,6 @@ test "each time that's offered, pasted into the label, marks the run that it was
   })
 }
 
-fn time_at(second: Int) -> Text { time.format(Moment.from_seconds(second)) }
-
 test "a damaged log gets a diary or a refusal" (position: u16, new_byte: u8?) with scenarios {
   var log = copy evening.bytes
   at = Int(position) % log.size
@@ -873,29 +835,6 @@ test "a damaged log gets a diary or a refusal" (position: u16, new_byte: u8?) wi
     outcome = run_command("-", input: log)
     expect outcome.exit_code == if outcome.stdout.is_empty() { 1 } else { 0 }
   })
-}
-
-// A time in January 2027, given as "04 18:00" or "04 18:00:30".
-fn january(written: Str) -> Int {
-  (WrittenTime.parse_with_time_of_day("2027-01-{written}") else panic("it's a time")).on_clock
-}
-
-// A home that rests at 100 W, with a reading each quarter of an hour and at each change. A load is
-// (start, seconds, watts), and may outlast the log.
-fn home_log(from: Str, to: Str, loads: [(Str, Int, Int)]) -> Text {
-  var seconds = loads.flat_map(load => [january(load.0), january(load.0) + load.1])
-  for second in january(from)..=january(to) by 15 * minute { seconds.push(second) }
-  seconds.retain(second => second <= january(to))
-  seconds.sort()
-  seconds.dedup()
-
-  var log = "time,watts\n"
-  for second in seconds {
-    on = loads.filter(load => 0 <= second - january(load.0) < load.1)
-    log.add("{WrittenTime { on_clock: second, offset: none }},{100 + on.sum(load => load.2)}\n")
-  }
-
-  log
 }
 
 fn morning() -> Text {
@@ -1278,20 +1217,20 @@ test "what's learned from any log is accepted, and the order of the rows changes
   picks: List<(u8, Name)>,
 ) with scenarios {
   // The lamp runs once, well before anything else, so there's always a run to label.
-  var log = "time,watts\n{time_at(0)},60\n{time_at(60)},97\n{time_at(120)},60\n"
+  var log = "time,watts\n{utc_time(0)},60\n{utc_time(60)},97\n{utc_time(120)},60\n"
   var now = 15 * minute, on = Set<Load>()
   for (load, beat) in switches {
     if on.has(load) { _ = on.swap_remove(load) } else { on.add(load) }
-    log.add("{time_at(now)},{60 + on.keys().sum(running => running.watts)}\n")
+    log.add("{utc_time(now)},{60 + on.keys().sum(running => running.watts)}\n")
     now += 14 + 4 * beat.seconds
   }
 
-  log.add("{time_at(now)},60\n")
+  log.add("{utc_time(now)},60\n")
   with_tool(() => {
     starts = List
-        .filled_by(8, at => offered_times(whatran(log, labels: "pump,{time_at(600 * at + 181)}")))
+        .filled_by(8, at => offered_times(whatran(log, labels: "pump,{utc_time(600 * at + 181)}")))
         .flat_map(times => times)
-      + [time_at(60)]
+      + [utc_time(60)]
     labels = picks.map(((pick, name)) => "{name},{starts[Int(pick) % starts.size]}").join("\n")
     expect whatran(log, to_learn, labels: labels).exit_code == 0
 
@@ -1314,7 +1253,7 @@ test "no appliance can be called still on, in either file" with scenarios {
 }
 
 // From 23:00, a car charges until after the log's end.
-fn charging(others: [(Str, Int, Int)] = []) -> Text {
+fn charging(others: [Use] = []) -> Text {
   home_log("04 18:00", "05 07:00", [("04 23:00", day, 7000)] + others)
 }
 
@@ -1435,9 +1374,9 @@ test "a load isn't still on if it's under 300 W, or half of it has gone off" wit
 }
 
 test "a load isn't still on across a gap" with scenarios {
-  log = home_log("04 16:00", "04 20:00", [("04 19:00", day, 2000)])
-    + home_log("04 21:00", "05 01:00", [("04 21:00", day, 2000), ("04 23:00", day, 1000)])
-      .trim_prefix("time,watts\n")
+  before = home("04 16:00", "04 20:00", [("04 19:00", day, 2000)])
+  after = home("04 21:00", "05 01:00", [("04 21:00", day, 2000), ("04 23:00", day, 1000)])
+  log = log_text(before + after)
   with_tool(() => {
     expect whatran(log) == CommandResult {
       stdout: """
@@ -1530,14 +1469,13 @@ test "what's still on is judged from the whole log, and listed if it's in the pe
 
 test "what's still on is never folded, however many there are" with scenarios {
   // Each hour another 500 W comes on, and a fridge runs.
-  var log = "time,watts\n2027-01-08 09:00,0\n"
+  var readings: List<Reading> = [(january("08 09:00"), 0)]
   for at in 0..10 {
-    for (minutes, fridge) in [(10, 0), (20, 90), (40, 0)] {
-      log.add("2027-01-08 {10 + at}:{minutes},{500 * (at + 1) + fridge}\n")
-    }
+    (start, level) = (january("08 10:00") + at * hour, 500 * (at + 1))
+    readings.extend(by_minute([(10, level), (20, level + 90), (40, level)], start))
   }
 
-  log.add("2027-01-08 20:10,5000\n")
+  log = log_text(readings + [(january("08 20:10"), 5000)])
   with_tool(() => {
     printed = rows(whatran(log, "--max-gap 2h"))
     expect printed[3..13].all(row => row.contains("-20:10 still on "))
@@ -1689,12 +1627,9 @@ test "a dishwasher whose middle spell is the longest is one run, and is learned 
 }
 
 test "a wobble of 16 W doesn't hide a kettle from a meter that averages" with scenarios {
-  var readings = List.filled_by(121, at => 100 + at % 2 * 16), log = "time,watts\n"
-  for at, watts in [1000, 2100, 2100, 2100, 1500] { readings[60 + at] = watts }
-  for at, watts in readings {
-    log.add("{WrittenTime { on_clock: monday + 6 * hour + at * minute, offset: none }},{watts}\n")
-  }
-
+  var readings = List.filled_by(121, at => (at, 100 + at % 2 * 16))
+  for at, watts in [1000, 2100, 2100, 2100, 1500] { readings[60 + at].1 = watts }
+  log = log_text(by_minute(readings, january("04 06:00")))
   with_tool(() => {
     expect whatran(log) == CommandResult {
       stdout: """
@@ -1718,20 +1653,17 @@ test "a wobble of 16 W doesn't hide a kettle from a meter that averages" with sc
 }
 
 // A charge of 7,000 W from 23:00, which loses 350 W at each reading from 00:15 until it's nothing.
-fn fading(resting: Int, to: Str) -> Text {
-  var log = "time,watts\n"
-  for second in january("04 18:00")..=january(to) by 15 * minute {
+fn fading_charge(resting: Int, to: Str) -> List<Reading> {
+  sampled(january("04 18:00"), january(to), 15 * minute, second => {
     faded = max(second - january("05 00:00"), 0) / (15 * minute) * 350
-    charge = if second < january("04 23:00") { 0 } else { max(7000 - faded, 0) }
-    log.add("{WrittenTime { on_clock: second, offset: none }},{resting + charge}\n")
-  }
-
-  log
+    resting + if second < january("04 23:00") { 0 } else { max(7000 - faded, 0) }
+  })
 }
 
 test "a charge that faded to nothing isn't still on" with scenarios {
+  log = log_text(fading_charge(150, "05 07:00"))
   with_tool(() => {
-    expect whatran(fading(150, "05 07:00"), "--min-step 1000") == CommandResult {
+    expect whatran(log, "--min-step 1000") == CommandResult {
       stdout: """
         From Mon 2027-01-04 18:00 to Tue 2027-01-05 07:00
 
@@ -1751,8 +1683,9 @@ test "a charge that faded to nothing isn't still on" with scenarios {
 
 test "a charge that's fading is still on while the last reading is half of its watts"
     with scenarios {
+  log = log_text(fading_charge(350, "05 02:45"))
   with_tool(() => {
-    expect whatran(fading(350, "05 02:45"), "--min-step 1000") == CommandResult {
+    expect whatran(log, "--min-step 1000") == CommandResult {
       stdout: """
         From Mon 2027-01-04 18:00 to Tue 2027-01-05 02:45
 
@@ -1818,13 +1751,13 @@ test "in any gap, an option's time is by the nearer reading's clock, and is show
   // The home draws 60 W, which is 1 Wh a minute. The clock is changed between two readings.
   (change, silence) = (each(ClockChange.all), each(4, 10) * hour)
   (before, after) = (change.before else 0, change.after else 0)
-  log = "time,watts\n"
-    + [-hour, 0, silence, silence + hour].map(at => "{change.write(at)},60\n").join("")
+  readings = [-hour, 0, silence, silence + hour].map(second => (second, 60))
+  log = log_text(readings, second => change.write(second))
   with_tool(() => {
     for on_clock in before + 5 * minute..silence + after by 25 * minute {
       is_later = silence + after - on_clock < on_clock - before
       minutes = (on_clock - (if is_later { after } else { before }) + hour) / minute
-      written = WrittenTime { on_clock, offset: none }.text()
+      written = local_time(on_clock)
       shown = "{written[..10]} {written[11..16]}"
 
       first_part = rows(whatran(log, "--max-gap 10h --to {written}"))
