@@ -83,3 +83,21 @@ pub fn sagging(start: Int = 0) -> List<Reading> {
   sag = List.filled_by(31, at => (20 + at, 2300 - 10 * at))
   by_minute([(0, 0), (10, 2000)] + sag + [(65, 2000), (80, 1700), (90, 0), (100, 0)], start)
 }
+
+// Switches loads on and off, and logs a reading at each change. A load is known by its watts.
+pub data Switchboard {
+  readings: List<Reading>,
+  now: Int,
+  resting: Int,  // the watts with no load on
+  on: Set<Int> = Set(),
+}
+
+// Switches the load on if it's off, or off if it's on, and then waits for some seconds.
+pub fn Switchboard.toggle(edit self, watts: Int, seconds: Int, noise: Int = 0) {
+  if @on.has(watts) { _ = @on.swap_remove(watts) } else { @on.add(watts) }
+  @readings.push((@now, @resting + @on.keys().sum() + noise))
+  @now += seconds
+}
+
+// Its readings, and a last one of these watts.
+pub fn Switchboard.ending_at(self, watts: Int) -> List<Reading> { @readings + [(@now, watts)] }

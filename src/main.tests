@@ -4,8 +4,8 @@ import server/scenarios {
   write_file,
 }
 import ./logs {
-  ClockChange, Reading, Use, by_minute, each_day, home, home_log, january, local_time, log_text,
-  power_log, sagging, sampled, utc_time,
+  ClockChange, Reading, Switchboard, Use, by_minute, each_day, home, home_log, january, local_time,
+  log_text, power_log, sagging, sampled, utc_time,
 }
 import ./units { Period, day, hour, minute }
 
@@ -676,6 +676,9 @@ table Wait | seconds: Int {
   gap      | 901
 }
 
+// Nothing can hide this run of the lamp, so a log that starts with it always has a run to label.
+const lamp_run: List<Reading> = [(0, 60), (60, 97), (120, 60)]
+
 // The watt-hours in a printed row.
 fn amount_in(row: Str) -> Int? {
   (before, some(_)) = row.cut_text(" Wh") else return none
@@ -684,17 +687,14 @@ fn amount_in(row: Str) -> Int? {
 
 test "what's printed adds up to the meter, for any log" (switches: List<(Load, Wait, u8)>)
     with scenarios {
-  var log = "time,watts\n{utc_time(0)},60\n", now = 60, joules = 3600
-  var on = Set<Load>()
+  var board = Switchboard { readings: [(0, 60)], now: 60, resting: 0 }, joules = 3600
   for (load, wait, noise) in switches {
-    if on.has(load) { _ = on.swap_remove(load) } else { on.add(load) }
-    watts = on.keys().sum(running => running.watts) + noise / 4
-    log.add("{utc_time(now)},{watts}\n")
-    now += wait.seconds
+    board.toggle(load.watts, wait.seconds, noise / 4)
+    (_, watts) = board.readings[board.readings.size - 1]
     if wait is not :gap { joules += watts * wait.seconds }
   }
 
-  log.add("{utc_time(now)},0\n")
+  log = log_text(board.ending_at(0), utc_time)
   with_tool(() => {
     printed = rows(whatran(log, each("", "--all")))
     middle = printed.find_where(row => row == "Where the energy went") else panic("no totals")
@@ -714,15 +714,10 @@ test "with any labels and period, each printed total is that of its own rows" (
   from: u8,
   minutes: u8,
 ) with scenarios {
-  // The lamp runs once, well before anything else, so there's always a run to label.
-  var readings: List<(Int, Int)> = [(0, 60), (60, 97), (120, 60)], now = 600, on = Set<Load>()
-  for (load, wait) in switches {
-    if on.has(load) { _ = on.swap_remove(load) } else { on.add(load) }
-    readings.push((now, 60 + on.keys().sum(running => running.watts)))
-    now += wait.seconds
-  }
+  var board = Switchboard { readings: lamp_run, now: 600, resting: 60 }
+  for (load, wait) in switches { board.toggle(load.watts, wait.seconds) }
 
-  readings.push((now, 0))
+  (readings, now) = (board.ending_at(0), board.now)
   entries = diary.compile(power_log(readings), [], [], Period { start: 0, end: now }, 30).entries
   labels = picks.map(((pick, name)) => {
     "{name},{utc_time(entries[Int(pick) % entries.size].run.start())}"
@@ -798,21 +793,14 @@ test "each time that's offered, pasted into the label, marks the run that it was
   switches: Beats,
   change: ClockChange,
 ) with scenarios {
-  var log = "time,watts\n{change.write(0)},60\n", now = 4 * minute, on = Set<Load>()
-  for (load, beat) in switches {
-    if on.has(load) { _ = on.swap_remove(load) } else { on.add(load) }
-    log.add("{change.write(now)},{60 + on.keys().sum(running => running.watts)}\n")
-    now += beat.seconds
-  }
+  var board = Switchboard { readings: [(0, 60)], now: 4 * minute, resting: 60 }
+  for (load, beat) in switches { board.toggle(load.watts, beat.seconds) }
 
   // Whatever is still on is switched off, a load at a time.
-  for load in on.keys() {
-    _ = on.swap_remove(load)
-    now += minute
-    log.add("{change.write(now)},{60 + on.keys().sum(running => running.watts)}\n")
-  }
+  board.now += minute
+  for watts in board.on.keys() { board.toggle(watts, minute) }
 
-  log.add("{change.write(now + minute)},60\n")
+  log = log_text(board.ending_at(60), second => change.write(second))
   with_tool(() => {
     refusal = whatran(log, labels: "pump,{change.write(3 * minute)}")
     for at, pasted in offered_times(refusal) {
@@ -1216,16 +1204,10 @@ test "what's learned from any log is accepted, and the order of the rows changes
   switches: Beats,
   picks: List<(u8, Name)>,
 ) with scenarios {
-  // The lamp runs once, well before anything else, so there's always a run to label.
-  var log = "time,watts\n{utc_time(0)},60\n{utc_time(60)},97\n{utc_time(120)},60\n"
-  var now = 15 * minute, on = Set<Load>()
-  for (load, beat) in switches {
-    if on.has(load) { _ = on.swap_remove(load) } else { on.add(load) }
-    log.add("{utc_time(now)},{60 + on.keys().sum(running => running.watts)}\n")
-    now += 14 + 4 * beat.seconds
-  }
+  var board = Switchboard { readings: lamp_run, now: 15 * minute, resting: 60 }
+  for (load, beat) in switches { board.toggle(load.watts, 14 + 4 * beat.seconds) }
 
-  log.add("{utc_time(now)},60\n")
+  log = log_text(board.ending_at(60), utc_time)
   with_tool(() => {
     starts = List
         .filled_by(8, at => offered_times(whatran(log, labels: "pump,{utc_time(600 * at + 181)}")))

@@ -1,3 +1,5 @@
+import ./logs { Switchboard }
+
 fn spans_of(interval: Int, readings: [Int], start: Int = 0) -> List<Span> {
   List.filled_by(readings.size, at => Span {
     start: start + at * interval,
@@ -121,19 +123,18 @@ table Load | watts: Int {
 type Hold = Int where 20 <= it <= 120
 
 test "with a reading for each change, each change is a step" (switches: List<(Load, Hold)>) {
-  var spans = spans_of(600, [100], start: -600)
-  var expected = List<(Int, Int)>(), on = Set<Load>(), now = 0, watts = 100
-  for (load, seconds) in switches {
-    change = if on.has(load) { -load.watts } else { load.watts }
-    if on.has(load) { _ = on.swap_remove(load) } else { on.add(load) }
-    watts += change
-    spans.push(Span { start: now, end: now + seconds, watts })
-    expected.push((now, change))
-    now += seconds
+  var board = Switchboard { readings: [(-600, 100)], now: 0, resting: 100 }
+  for (load, seconds) in switches { board.toggle(load.watts, seconds) }
+
+  var spans = List<Span>(), expected = List<(Int, Int)>()
+  for at, (start, watts) in board.readings {
+    spans.push(Span { start, end: board.readings.get(at + 1)?.0 else board.now, watts })
+    if at > 0 { expected.push((start, watts - board.readings[at - 1].1)) }
   }
 
   // The home is quiet for most of the time, and the meter then logs every ten minutes.
-  spans.append(spans_of(600, List.filled(switches.size, watts), start: now))
+  quiet = List.filled(switches.size, Int(spans[spans.size - 1].watts))
+  spans.append(spans_of(600, quiet, start: board.now))
   expect find(spans, 30).map(step => (Int(step.time), step.change())) == expected
 }
 
