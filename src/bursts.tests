@@ -1,16 +1,4 @@
-import ./units { minute }
-
-// Steps of these sizes, `interval` apart, in a house that starts at 100 W.
-fn steps_of(changes: [Int], interval: Int = minute) -> List<Step> {
-  var steps = List<Step>(), level = 100
-  for at, change in changes {
-    (time, after) = (at * interval, level + change)
-    steps.push(Step { time, before: level, after, lowest: level, stretch: 0 })
-    level = after
-  }
-
-  steps
-}
+import ./sketches { steps_of }
 
 fn pairs(changes: [Int]) -> List<(Int, Int)> {
   pair(steps_of(changes)).map(burst => (Int(burst.on), Int(burst.off)))

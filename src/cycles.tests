@@ -1,10 +1,10 @@
 import ./meter { Span }
-import ./sketches { bursts_of }
+import ./sketches { Sketch, bursts_of, in_minutes }
 
-// The starting minutes of each run's bursts. The log covers each (first minute, last minute).
-fn assembled(sketches: [(Int, Int, Int)], logged: [(Int, Int)] = [(0, 10_000)]) -> List<List<Int>> {
+// The starts of each run's bursts, all in minutes. The log covers each (first minute, last minute).
+fn assembled(sketches: [Sketch], logged: [(Int, Int)] = [(0, 10_000)]) -> List<List<Int>> {
   spans = logged.map(((start, end)) => Span { start: start * minute, end: end * minute, watts: 0 })
-  assemble(bursts_of(sketches), Coverage(spans))
+  assemble(bursts_of(in_minutes(sketches)), Coverage(spans))
     .map(run => run.bursts.map(burst => burst.start / minute))
 }
 
@@ -65,7 +65,7 @@ test "spells stay apart if their pause varies, their power differs or they're br
 }
 
 // Two spells of 2 kW on each of two days.
-fn twice_a_day(minutes: Int, pause: Int) -> List<(Int, Int, Int)> {
+fn twice_a_day(minutes: Int, pause: Int) -> List<Sketch> {
   [0, 1440].flat_map(at => [(at, minutes, 2000), (at + minutes + pause, minutes, 2000)])
 }
 
@@ -124,8 +124,8 @@ type PauseMinutes = Int where 1 <= it <= 90
 // Each spell, and the pause after it. Eight would be endless, as a fridge's are.
 type Program = List<(SpellMinutes, PauseMinutes)> where 2 <= it.size <= 7
 
-fn spells_of(program: [(Int, Int)], start: Int, watts: Int) -> List<(Int, Int, Int)> {
-  var spells = List<(Int, Int, Int)>(), now = start
+fn spells_of(program: [(Int, Int)], start: Int, watts: Int) -> List<Sketch> {
+  var spells = List<Sketch>(), now = start
   for (minutes, pause) in program {
     spells.push((now, minutes, watts))
     now += minutes + pause
@@ -135,7 +135,7 @@ fn spells_of(program: [(Int, Int)], start: Int, watts: Int) -> List<(Int, Int, I
 }
 
 // Whether the program is one run on each of some days, among the `others`.
-fn is_joined_whole(program: [(Int, Int)], days: Int, others: [(Int, Int, Int)] = []) -> Bool {
+fn is_joined_whole(program: [(Int, Int)], days: Int, others: [Sketch] = []) -> Bool {
   uses = List.filled_by(days, date => spells_of(program, 1440 * date + 180, 2000))
   found = assembled(uses.flat_map(spells => spells) + others)
   found.size == days + others.size and uses.all(spells => found.has(spells.map(spell => spell.0)))

@@ -1,33 +1,25 @@
-import ./bursts { Burst }
-import ./sketches { runs_of }
-
-// A run of three minutes for each (first second, watts).
-fn runs_at(sketches: [(Int, Int)]) -> List<Run> {
-  sketches.map(((start, watts)) => {
-    Run { bursts: [Burst { on: 0, off: 1, start, end: start + 3 * minute, watts }] }
-  })
-}
+import ./sketches { in_minutes, runs_of }
 
 test "a label means the run in its minute, and no other nearby" {
-  runs = runs_of([(100, 15, 90), (105, 3, 2000), (200, 3, 2000)])
+  runs = runs_of(in_minutes([(100, 15, 90), (105, 3, 2000), (200, 3, 2000)]))
   expect [89, 90, 99, 100, 101, 105, 115, 116].map(at => labeled_run(at * minute, runs) else -1)
     == [-1, -1, -1, 0, -1, 1, -1, -1]
 }
 
 test "a label's minute ends before the next, and largest means in energy" {
-  expect labeled_run(0, runs_at([(-1, 2000), (59, 900), (60, 2000)])) == 1
-  expect labeled_run(0, runs_at([(0, 900), (59, 2000)])) == 1
-  expect labeled_run(0, runs_of([(0, 3, 2000), (0, 60, 200)])) == 1
+  expect labeled_run(0, runs_of([(-1, 180, 2000), (59, 180, 900), (60, 180, 2000)])) == 1
+  expect labeled_run(0, runs_of([(0, 180, 900), (59, 180, 2000)])) == 1
+  expect labeled_run(0, runs_of(in_minutes([(0, 3, 2000), (0, 60, 200)]))) == 1
 }
 
 test "a label that has seconds means the nearest run, if that's less than a minute away" {
-  runs = runs_of([(10, 15, 90), (11, 3, 900), (15, 3, 2000)])
+  runs = runs_of(in_minutes([(10, 15, 90), (11, 3, 900), (15, 3, 2000)]))
   expect [539, 541, 629, 631, 719, 721].map(time => labeled_run(time, runs) else -1)
     == [-1, 0, 0, 1, 1, -1]
 }
 
 test "names that differ only in case are one appliance" {
-  runs = runs_of([(0, 3, 2000), (60, 15, 90), (120, 3, 2000)])
+  runs = runs_of(in_minutes([(0, 3, 2000), (60, 15, 90), (120, 3, 2000)]))
   labels = [
     Label { line: 2, appliance: "Kettle", start: 0 },
     Label { line: 3, appliance: "fridge", start: 60 * minute },
@@ -44,7 +36,8 @@ test "names that differ only in case are one appliance" {
 }
 
 test "the runs that start within ten minutes either way are offered, in order of time" {
-  runs = runs_at([(-601, 90), (-586, 2000), (100, 90), (599, 900), (614, 90)])
+  runs =
+    runs_of([(-601, 180, 90), (-586, 180, 2000), (100, 180, 90), (599, 180, 900), (614, 180, 90)])
   expect offers_near(-1, runs).map(offer => offer.time) == [-601, -586, 100, 599]
   expect offers_near(13, runs).map(offer => offer.time) == [-586, 100, 599]
 }

@@ -1,5 +1,5 @@
 import ./report
-import ./sketches { run_of }
+import ./sketches { in_minutes, run_of }
 
 const header = "appliance,watts,seconds"
 
@@ -22,12 +22,11 @@ test "with nothing to add, a file stays as it is, and an empty one gets a header
 }
 
 test "an example has its run's mean power, and its bursts and pauses by turns" {
-  expect example_of("oven", run_of([(10, 15, 2021), (60, 10, 1980), (1510, 1440, 2000)]))
+  longest = run_of(in_minutes([(10, 15, 2021), (60, 10, 1980), (1510, 1440, 2000)]))
+  expect example_of("oven", longest)
     == Remembered { appliance: "oven", watts: 2000, seconds: [900, 2100, 600, 86_400, 86_400] }
-  expect example_of("oven", run_of([(10, 15, 2000), (1466, 10, 2000)])) fails LongPause {
-    appliance: "oven",
-    start: 600,
-  }
+  too_long = run_of(in_minutes([(10, 15, 2000), (1466, 10, 2000)]))
+  expect example_of("oven", too_long) fails LongPause { appliance: "oven", start: 600 }
 }
 
 // Whatever CSV or a name treats specially.

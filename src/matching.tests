@@ -1,16 +1,6 @@
 import random
 import ./meter { Span }
-
-// A burst, as (first second, seconds, watts).
-type Sketch = (Int, Int, Int)
-
-fn run_at(sketches: [Sketch]) -> Run {
-  Run {
-    bursts: sketches.map(((start, seconds, watts)) => {
-      Burst { on: 0, off: 1, start, end: start + seconds, watts }
-    }),
-  }
-}
+import ./sketches { Sketch, run_of, runs_of }
 
 fn example(seconds: List<Length>, watts: Int = 2000) -> Remembered {
   Remembered { appliance: "dishwasher", watts, seconds }
@@ -26,7 +16,7 @@ fn coverage_with(gap: Int) -> Coverage {
 
 // The starts of each run's bursts, after joining.
 fn joined(sketches: [Sketch], memory: [Remembered], gap: Int = -5) -> List<List<Int>> {
-  join(sketches.map(sketch => run_at([sketch])), memory, coverage_with(gap))
+  join(runs_of(sketches), memory, coverage_with(gap))
     .map(run => run.bursts.map(burst => Int(burst.start)))
 }
 
@@ -64,7 +54,7 @@ test "bursts that overlap aren't joined, though the pause is within two minutes"
 }
 
 test "a run that already has several bursts is left alone" {
-  apart = [run_at([(0, 900, 2000)]), run_at([(3300, 700, 2000), (4010, 20, 2000)])]
+  apart = [run_of([(0, 900, 2000)]), run_of([(3300, 700, 2000), (4010, 20, 2000)])]
   expect join(apart, [example([900, 2400, 720])], coverage_with(-5)) == apart
 }
 
@@ -90,7 +80,7 @@ test "a long example that fails only at its last burst doesn't try every way" {
   expect joined(sketches, [example(seconds)]).size == 300
 }
 
-// The rest is a slow model, written from the ticket's words. It lists every match there is.
+// The rest is a slow model, which shares no code with the search. It lists every match there is.
 fn model_fits(chosen: [Sketch], wanted: Remembered, gap: Int) -> Bool {
   if 2 * chosen.size - 1 != wanted.seconds.size { return false }
   for at, (start, seconds, watts) in chosen {

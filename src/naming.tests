@@ -1,18 +1,18 @@
-import ./sketches { run_of, runs_of }
+import ./sketches { Sketch, in_minutes, run_of, runs_of }
 
-// Each run's appliance, or -1 if it has none.
-fn names_from(sketches: [(Int, Int, Int)], appliances: [Examples]) -> List<Int> {
-  runs = runs_of(sketches)
+// Each run's appliance, or -1 if it has none. The sketches are in minutes.
+fn names_from(sketches: [Sketch], appliances: [Examples]) -> List<Int> {
+  runs = runs_of(in_minutes(sketches))
   name_runs(runs, patterns.group(runs), appliances).appliance_of.map(name => name else -1)
 }
 
 // The same, given the positions of each appliance's labeled runs.
-fn names(sketches: [(Int, Int, Int)], labeled: [List<Size>]) -> List<Int> {
+fn names(sketches: [Sketch], labeled: [List<Size>]) -> List<Int> {
   names_from(sketches, labeled.map(own => own.map(run => Example.labeled(run))))
 }
 
 fn remembered(minutes: Int, watts: Int) -> Example {
-  :remembered(Shape.of_run(run_of([(0, minutes, watts)])))
+  :remembered(Shape.of_run(run_of(in_minutes([(0, minutes, watts)]))))
 }
 
 test "one example names its whole pattern, and nothing unlike it" {

@@ -1,8 +1,8 @@
-import ./sketches { run_of }
+import ./sketches { in_minutes, run_of }
 
 test "an example has the shape of a run with its watts and lengths" {
   dishwasher = Remembered { appliance: "dishwasher", watts: 2000, seconds: [900, 2400, 720] }
-  expect dishwasher.shape() == Shape.of_run(run_of([(0, 15, 2000), (55, 12, 2000)]))
+  expect dishwasher.shape() == Shape.of_run(run_of(in_minutes([(0, 15, 2000), (55, 12, 2000)])))
 }
 
 test "appliances that are only remembered come last, in order of name whatever its case" {

@@ -1,12 +1,5 @@
 import ./logs { Switchboard }
-
-fn spans_of(interval: Int, readings: [Int], start: Int = 0) -> List<Span> {
-  List.filled_by(readings.size, at => Span {
-    start: start + at * interval,
-    end: start + (at + 1) * interval,
-    watts: readings[at],
-  })
-}
+import ./sketches { spans_of }
 
 // The time and size of each step in readings that are `interval` seconds apart.
 fn changes(interval: Int, readings: [Int]) -> List<(Int, Int)> {
@@ -201,7 +194,7 @@ test "on a meter that averages, a wobble neither hides a kettle nor changes it b
   expect are_about(changes(interval, with_wobble(readings, wobble)), [2000, -2000], wobble)
 }
 
-test "nor does it when most edges are a fridge's, whose halfway readings it hides" {
+test "a wobble doesn't hide a kettle, even if it hides a fridge's many halfway readings" {
   (interval, swing) = (each(15, 20, 30, 45, 60), each(16, 29))
   rest = List.filled(20, 100)
   fridge = rest + [108] + List.filled(20, 150) + [142] + rest

@@ -1,21 +1,16 @@
 import ./bursts { pair }
 import ./meter { Span }
+import ./sketches { steps_of }
 import ./units { hour }
 
 // What's still on, as (hour, watts), after changes that are an hour apart from hour 1. The log ends
 // at `end`, and has no reading for the second at `gap`.
 fn left_on(changes: [Int], end: Int = 12 * hour, gap: Int? = none) -> List<(Int, Int)> {
-  var steps = List<Step>(), level = 5000
-  for at, change in changes {
-    (time, after) = ((at + 1) * hour, level + change)
-    steps.push(Step { time, before: level, after, lowest: level, stretch: 0 })
-    level = after
-  }
-
+  steps = steps_of(changes, interval: hour, start: hour, first_level: 5000)
   var spans: List<Span> = [Span { start: 0, end: gap else end, watts: 0 }]
   if gap is some(time) and time + 1 < end { spans.push(Span { start: time + 1, end, watts: 0 }) }
 
-  found = find(steps, pair(steps), Coverage(spans), end, level)
+  found = find(steps, pair(steps), Coverage(spans), end, 5000 + changes.sum())
   expect found.all(load => load.end == end)
   found.map(load => (load.start / hour, Int(load.watts)))
 }
