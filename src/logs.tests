@@ -40,6 +40,8 @@ pub fn january(written: Str) -> Int {
   (WrittenTime.parse_with_time_of_day("2027-01-{written}") else panic("it's a time")).on_clock
 }
 
+fn in_january(second: Int) -> Text { local_time(second).trim_prefix("2027-01-") }
+
 // Readings at a steady interval, including any at `to`. `watts_at` is given each one's second.
 pub fn sampled(from: Int, to: Int, interval: Int, watts_at: fn(Int) -> Int) -> List<Reading> {
   List.filled_by((to - from) / interval + 1, at => {
@@ -60,7 +62,13 @@ pub fn each_day(days: Int, readings: [Reading]) -> List<Reading> {
 }
 
 // A load that's switched on once, as (start in January, seconds, watts). It may outlast the log.
-pub type Use = (Str, Int, Int)
+pub type Use = (Text, Int, Int)
+
+// The first use, and then the same again every `interval` seconds, for `count` in all.
+pub fn repeated(first: Use, count: Int, interval: Int) -> List<Use> {
+  (start, length, watts) = first
+  List.filled_by(count, at => (in_january(january(start) + at * interval), length, watts))
+}
 
 // A home that rests at 100 W, with a reading each quarter of an hour and at each change.
 pub fn home(from: Str, to: Str, uses: [Use]) -> List<Reading> {

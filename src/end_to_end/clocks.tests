@@ -1,7 +1,7 @@
 // Labels and options beside a log whose times have offsets, or whose clock is changed.
 import server/scenarios { CommandResult }
 import ../logs { ClockChange, Reading, local_time, log_text }
-import ../main { offered_times, rows, whatran, with_tool }
+import ../main { offered_times, refused, rows, whatran, with_tool }
 import ../units { hour, minute }
 import ./samples { kettles }
 
@@ -15,6 +15,18 @@ const spring_morning = """
   2027-03-28 07:30:10+02:00,2000
   2027-03-28 07:33:10+02:00,0
   2027-03-28 07:40:00+02:00,0
+  """
+
+// The clocks go back. A kettle starts at the first 02:10, and a toaster at the second.
+const autumn_night = """
+  time,watts
+  2027-10-31 02:00+02:00,120
+  2027-10-31 02:10+02:00,2120
+  2027-10-31 02:13+02:00,120
+  2027-10-31 02:50+02:00,120
+  2027-10-31 02:10+01:00,1020
+  2027-10-31 02:12+01:00,120
+  2027-10-31 03:00+01:00,120
   """
 
 // The clocks go forward in the night, while the log is silent.
@@ -35,6 +47,41 @@ test "a label with no offset means the log's clock" with scenarios {
   with_tool(() => {
     expect rows(whatran(log, labels: "kettle,2027-01-08 {each("07:10", "15:10Z")}"))[3]
       == "07:10-07:13 kettle 3 min 2,000 W 100 Wh labeled"
+  })
+}
+
+test "a label in an hour that the clocks repeat means the later one" with scenarios {
+  label = "toaster,2027-10-31 02:10"
+  with_tool(() => {
+    expect whatran(autumn_night, "--max-gap 1h", labels: label) == CommandResult {
+      stdout: """
+        From Sun 2027-10-31 02:00 to Sun 2027-10-31 03:00
+
+        Sun 2027-10-31
+          02:10-02:13  unnamed 1  3 min  2,000 W  100 Wh
+          02:10-02:12  toaster    2 min    900 W   30 Wh  labeled
+
+        Where the energy went
+          unnamed 1    1 run  100 Wh   27%
+          toaster      1 run   30 Wh    8%
+          background          240 Wh   65%
+          unexplained           0 Wh    0%
+          metered             370 Wh  100%
+
+        Unnamed patterns
+          unnamed 1  about 2,000 W for 3 min
+
+        """,
+    }
+  })
+}
+
+test "a log with no offsets is refused when the clocks go back" with scenarios {
+  log = autumn_night.replace("+02:00", "").replace("+01:00", "")
+  with_tool(() => {
+    expect whatran(log, "--max-gap 1h") == refused(
+      "-: line 6: the time goes backward (if the clocks changed, write offsets such as +01:00)"
+    )
   })
 }
 

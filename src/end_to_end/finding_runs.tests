@@ -1,6 +1,6 @@
 // Finding bursts in a log, and joining them into runs.
 import server/scenarios { CommandResult, read_file }
-import ../logs { by_minute, each_day, home_log, january, log_text, sampled, utc_time }
+import ../logs { by_minute, each_day, home_log, january, log_text, repeated, sampled, utc_time }
 import ../main { known_header, rows, to_learn, whatran, with_tool }
 import ../units { day, hour, minute }
 import ./samples { evening, with_fridge }
@@ -56,6 +56,40 @@ test "a wobble of 16 W doesn't hide a kettle from a meter that averages" with sc
 
         Unnamed patterns
           unnamed 1  about 1,984 W for 4 min
+
+        """,
+    }
+  })
+}
+
+test "despite a wobble, a meter that doesn't average keeps apart loads that start a minute apart"
+    with scenarios {
+  readings = List.filled_by(121, at => {
+    kettle = if 60 <= at < 64 { 2000 } else { 0 }
+    toaster = if 61 <= at < 68 { 900 } else { 0 }
+    (at, 100 + at % 2 * 16 + kettle + toaster)
+  })
+
+  log = log_text(by_minute(readings, january("04 06:00")))
+  with_tool(() => {
+    expect whatran(log) == CommandResult {
+      stdout: """
+        From Mon 2027-01-04 06:00 to Mon 2027-01-04 08:00
+
+        Mon 2027-01-04
+          07:00-07:04  unnamed 1  4 min  2,000 W  133 Wh
+          07:01-07:08  unnamed 2  7 min    916 W  107 Wh
+
+        Where the energy went
+          unnamed 1    1 run  133 Wh   29%
+          unnamed 2    1 run  107 Wh   24%
+          background          199 Wh   44%
+          unexplained          15 Wh    3%
+          metered             454 Wh  100%
+
+        Unnamed patterns
+          unnamed 1  about 2,000 W for 4 min
+          unnamed 2  about 916 W for 7 min
 
         """,
     }
@@ -128,6 +162,33 @@ test "a heater's run is found although an oven was on when the log began" with s
   })
 }
 
+test "a switch-on of 300 W has a second chance, and one of 299 W doesn't" with scenarios {
+  levels = [100, 1100, 1400, 1200, 1000, 700, 100, 1100, 1399, 1199, 999, 700, 100, 100]
+  log = log_text(List.filled_by(levels.size, at => (january("04 18:00") + at * hour, levels[at])))
+  with_tool(() => {
+    expect whatran(log, "--max-gap 1h") == CommandResult {
+      stdout: """
+        From Mon 2027-01-04 18:00 to Tue 2027-01-05 07:00
+
+        Mon 2027-01-04
+          20:00-23:00  unnamed 1  3 h 00 min  300 W  900 Wh
+
+        Where the energy went
+          unnamed 1    1 run     900 Wh    8%
+          background           1,300 Wh   12%
+          unexplained          8,897 Wh   80%
+          metered             11,097 Wh  100%
+
+        Unnamed patterns
+          unnamed 1  about 300 W for 3 h 00 min
+
+        10 steps had no partner.
+
+        """,
+    }
+  })
+}
+
 test "a switch-on that the meter showed to be over takes no later fall" with scenarios {
   // Two loads stop together, and later start together.
   log = home_log("04 18:00", "05 00:00", [
@@ -155,6 +216,43 @@ test "a switch-on that the meter showed to be over takes no later fall" with sce
           unnamed 1  about 700 W for 1 h 00 min
 
         6 steps had no partner.
+
+        """,
+    }
+  })
+}
+
+test "an oven's bursts are one run, without a kettle among them or a burst after a long pause"
+    with scenarios {
+  log = home_log("04 17:00", "04 20:00", [
+    ("04 18:00", 720, 2400),
+    ("04 18:16", 120, 2400),
+    ("04 18:20", 180, 2000),
+    ("04 18:22", 120, 2400),
+    ("04 18:34", 120, 2400),
+    ("04 18:47", 120, 2400),
+  ])
+  with_tool(() => {
+    expect whatran(log, labels: "oven,2027-01-04 18:00") == CommandResult {
+      stdout: """
+        From Mon 2027-01-04 17:00 to Mon 2027-01-04 20:00
+
+        Mon 2027-01-04
+          18:00-18:36  oven       36 min  2,400 W  720 Wh  4 bursts, labeled
+          18:20-18:23  unnamed 2   3 min  2,000 W  100 Wh
+          18:47-18:49  unnamed 3   2 min  2,400 W   80 Wh
+
+        Where the energy went
+          oven         1 run    720 Wh   60%
+          unnamed 2    1 run    100 Wh    8%
+          unnamed 3    1 run     80 Wh    7%
+          background            300 Wh   25%
+          unexplained             0 Wh    0%
+          metered             1,200 Wh  100%
+
+        Unnamed patterns
+          unnamed 2  about 2,000 W for 3 min
+          unnamed 3  about 2,400 W for 2 min
 
         """,
     }
@@ -260,5 +358,52 @@ test "a dishwasher whose middle spell is the longest is one run, and is learned 
     }
 
     expect read_file("home.csv") == "{known_header}dishwasher,2000,360 900 1500 1800 480\n"
+  })
+}
+
+test "seven spells that recur are one run, and eight are endless" with scenarios {
+  sevens = ["04 09:00", "05 09:00"].flat_map(start => repeated((start, 900, 2000), 7, 45 * minute))
+  eights = ["04 15:00", "05 15:00"].flat_map(start => repeated((start, 900, 600), 8, 45 * minute))
+  log = home_log("04 08:00", "05 22:00", sevens + eights)
+  with_tool(() => {
+    expect whatran(log, "--all") == CommandResult {
+      stdout: """
+        From Mon 2027-01-04 08:00 to Tue 2027-01-05 22:00
+
+        Mon 2027-01-04
+          09:00-13:45  unnamed 1  4 h 45 min  2,000 W  3,500 Wh  7 bursts
+          15:00-15:15  unnamed 2      15 min    600 W    150 Wh
+          15:45-16:00  unnamed 2      15 min    600 W    150 Wh
+          16:30-16:45  unnamed 2      15 min    600 W    150 Wh
+          17:15-17:30  unnamed 2      15 min    600 W    150 Wh
+          18:00-18:15  unnamed 2      15 min    600 W    150 Wh
+          18:45-19:00  unnamed 2      15 min    600 W    150 Wh
+          19:30-19:45  unnamed 2      15 min    600 W    150 Wh
+          20:15-20:30  unnamed 2      15 min    600 W    150 Wh
+
+        Tue 2027-01-05
+          09:00-13:45  unnamed 1  4 h 45 min  2,000 W  3,500 Wh  7 bursts
+          15:00-15:15  unnamed 2      15 min    600 W    150 Wh
+          15:45-16:00  unnamed 2      15 min    600 W    150 Wh
+          16:30-16:45  unnamed 2      15 min    600 W    150 Wh
+          17:15-17:30  unnamed 2      15 min    600 W    150 Wh
+          18:00-18:15  unnamed 2      15 min    600 W    150 Wh
+          18:45-19:00  unnamed 2      15 min    600 W    150 Wh
+          19:30-19:45  unnamed 2      15 min    600 W    150 Wh
+          20:15-20:30  unnamed 2      15 min    600 W    150 Wh
+
+        Where the energy went
+          unnamed 1     2 runs   7,000 Wh   53%
+          unnamed 2    16 runs   2,400 Wh   18%
+          background             3,800 Wh   29%
+          unexplained                0 Wh    0%
+          metered               13,200 Wh  100%
+
+        Unnamed patterns
+          unnamed 1  about 2,000 W in 7 bursts over 4 h 45 min
+          unnamed 2  about 600 W for 15 min
+
+        """,
+    }
   })
 }

@@ -1,9 +1,11 @@
 // How the diary is laid out, and that what's printed adds up.
 import server/scenarios { CommandResult }
 import ../diary
-import ../logs { Switchboard, by_minute, january, log_text, power_log, sagging, utc_time }
+import ../logs {
+  Switchboard, by_minute, home_log, january, log_text, power_log, repeated, sagging, utc_time,
+}
 import ../main { rows, whatran, with_tool }
-import ../units { Period, hour }
+import ../units { Period, hour, minute }
 import ./samples { Load, Name, evening, lamp_run }
 
 // A fridge runs once in each of these hours, which count from the start of 2027-01-08.
@@ -92,6 +94,31 @@ test "ten runs a day take one line for each date, unless --all is given" with sc
     ]
     listed = rows(whatran(log, "--max-gap 1h --all"))
     expect listed.count(row => row.ends_with("unnamed 1 20 min 90 W 30 Wh")) == 10
+  })
+}
+
+test "a fridge's ten runs take one line, below the kettle's" with scenarios {
+  fridge = repeated(("04 00:30", 20 * minute, 90), 10, 2 * hour)
+  log = home_log("04 00:00", "05 00:00", fridge + [("04 07:00", 180, 2000)])
+  labels = "fridge,2027-01-04 00:30\nkettle,2027-01-04 07:00"
+  with_tool(() => {
+    expect whatran(log, labels: labels) == CommandResult {
+      stdout: """
+        From Mon 2027-01-04 00:00 to Tue 2027-01-05 00:00
+
+        Mon 2027-01-04
+          07:00-07:03  kettle    3 min  2,000 W  100 Wh  labeled
+          on and off   fridge  10 runs           300 Wh
+
+        Where the energy went
+          fridge       10 runs    300 Wh   11%
+          kettle         1 run    100 Wh    4%
+          background            2,400 Wh   86%
+          unexplained               0 Wh    0%
+          metered               2,800 Wh  100%
+
+        """,
+    }
   })
 }
 

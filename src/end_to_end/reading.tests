@@ -1,5 +1,6 @@
 // Reading the log, and refusing a bad one.
-import server/scenarios { run_command, write_file }
+import server/scenarios { CommandResult, run_command, write_file }
+import ../logs { january, local_time, sampled }
 import ../main { refused, rows, whatran, with_tool }
 import ./samples { evening }
 
@@ -9,6 +10,39 @@ test "columns are found by name, in a file or on standard input" with scenarios 
     write_file("log.csv", log)
     expect rows(run_command("log.csv")).has("metered 100 Wh 100%")
     expect whatran(log) == run_command("log.csv")
+  })
+}
+
+test "fractions of watts and seconds are accepted, and a starting surge is unexplained"
+    with scenarios {
+  start = january("04 07:00")
+  readings = sampled(start, january("04 07:30"), 10, second => match second - start {
+    300 => 819
+    310..=1490 => 189
+    else => 99
+  })
+
+  lines = readings.map(((second, watts)) => "230,{watts}.6,{local_time(second)}.5\r\n")
+  log = "Volts,Watts,Time\r\n" + lines.join("")
+  with_tool(() => {
+    expect whatran(log) == CommandResult {
+      stdout: """
+        From Mon 2027-01-04 07:00 to Mon 2027-01-04 07:30
+
+        Mon 2027-01-04
+          07:05-07:25  unnamed 1  20 min  90 W  30 Wh
+
+        Where the energy went
+          unnamed 1    1 run  30 Wh   37%
+          background          50 Wh   61%
+          unexplained          2 Wh    2%
+          metered             82 Wh  100%
+
+        Unnamed patterns
+          unnamed 1  about 90 W for 20 min
+
+        """,
+    }
   })
 }
 
