@@ -1,5 +1,6 @@
 import ./logs { Switchboard }
 import ./sketches { spans_of }
+import ./units { day }
 
 // The time and size of each step in readings that are `interval` seconds apart.
 fn changes(interval: Int, readings: [Int]) -> List<(Int, Int)> {

@@ -40,6 +40,11 @@ pub fn lowest_for_share(seconds_at: Map<Int, Int>, parts: Int) -> Int? {
   none
 }
 
+pub fn median(take values: List<Int>) -> Int {
+  values.sort()
+  values[values.size / 2]
+}
+
 // Energy is counted exactly, in joules (watt-seconds), and only rounded to be printed.
 pub fn nearest_watt_hours(joules: Int) -> Int { (joules + hour / 2).floor_div(hour) }
 
