@@ -1,8 +1,8 @@
 // Finds the sudden changes in a power log.
 //
-// The log is cut into plateaus wherever one reading jumps from the last. Those that are too brief
-// to be a state of the house, such as a motor's starting surge, are passed over, and a step is the
-// difference between the plateaus that remain. So slow drift is never a step.
+// plateaus.stet cuts the log wherever one reading jumps from the last, and passes over what's too
+// brief to be a state of the house, such as a motor's starting surge. A step is the difference
+// between two of the plateaus that remain. So slow drift is never a step.
 import ./meter { Span, are_in_order }
 import ./pace { Pace }
 import ./plateaus { steady_plateaus }
