@@ -2,29 +2,13 @@
 //
 // They are too far apart to be joined for being close. What gives them away is that one load comes
 // back after the same pause, on one occasion after another.
-import ./coverage { Coverage, never_runs_backward }
-import ./patterns { Patterns, Shape, is_same_load }
-import ./runs { Run, are_orderly, can_lead, is_over_before }
-import ./units { hour, minute }
+import ./coverage { Coverage }
+import ./occasions { Link, Occasions, go_forward }
+import ./patterns { Patterns, Shape }
+import ./runs { Run, can_lead }
+import ./units { minute }
 
 const longest_pause = 90 * minute
-
-// Anything briefer is more likely someone's habit with a kettle than part of a program.
-const shortest_spell = 5 * minute
-
-// A load that's seen to stay off for longer than this has finished one occasion. Nobody knows what
-// ran in a gap, so only time that has readings counts.
-const rest = 3 * hour
-
-// Two runs of one load, by their positions, and the seconds between them, with any gaps.
-// It's direct if no other spell of that load comes between them.
-data Link { first: Size, second: Size, pause: Int, is_direct: Bool }
-
-spec fn go_forward(links: [Link], runs: [Run]) -> Bool {
-  every link in links {
-    link.first < link.second < runs.size and is_over_before(runs[link.first], runs[link.second])
-  }
-}
 
 spec fn are_among(some_links: [Link], links: [Link]) -> Bool {
   every link in some_links { links.has(link) }
@@ -36,11 +20,10 @@ pub fn leaders(runs: [Run], coverage: Coverage) -> List<Size> {
   claim can_lead(result, runs)
 
   grouping = patterns.group(runs)
-  links = links_within_occasions(runs, coverage)
-  followed = Set.of(links.map(link => link.first))
+  occasions = Occasions(runs, coverage)
   members = count_members(grouping)
-  is_endless = find_endless(links, runs, grouping, followed)
-  near = links.filter(link => {
+  is_endless = occasions.find_endless(runs, grouping)
+  near = occasions.links.filter(link => {
     link.pause <= longest_pause
       and not is_endless[grouping.of_run[link.first]]
       and not is_endless[grouping.of_run[link.second]]
@@ -48,14 +31,14 @@ pub fn leaders(runs: [Run], coverage: Coverage) -> List<Size> {
 
   by_patterns = near.group_by(link => (grouping.of_run[link.first], grouping.of_run[link.second]))
   prove go_forward(near, runs)
-  var proposals = pauses_of_repeated_chains(near, runs, grouping, members, followed)
+  var proposals = pauses_of_repeated_chains(near, runs, grouping, members, occasions)
   for (first, second), candidates in by_patterns {
     invariant every proposal in proposals { go_forward(proposal, runs) }
 
     regular = with_commonest_pause(candidates)
     linked = if first == second { 2 * regular.size } else { regular.size }
     is_usual = is_more_than_chance(regular.size, linked, members[first], members[second])
-    if is_usual and recurs(regular, runs, followed) { proposals.push(regular) }
+    if is_usual and occasions.has_rest_among(regular, runs) { proposals.push(regular) }
   }
 
   var programs = List<Shape>()
@@ -88,7 +71,7 @@ fn pauses_of_repeated_chains(
   runs: [Run],
   grouping: Patterns,
   members: [Int],
-  followed: Set<Size>,
+  occasions: Occasions,
 ) -> List<List<Link>> {
   claim every sightings in result { are_among(sightings, links) }
 
@@ -107,7 +90,9 @@ fn pauses_of_repeated_chains(
     is_usual = spells.all(
       pattern => 2 * repeats * spells.count(other => other == pattern) >= members[pattern]
     )
-    if is_usual and pauses.all(regular => recurs(regular, runs, followed)) { found.append(pauses) }
+    if is_usual and pauses.all(regular => occasions.has_rest_among(regular, runs)) {
+      found.append(pauses)
+    }
   }
 
   found
@@ -157,109 +142,11 @@ spec fn share_no_run(links: [Link]) -> Bool {
   }
 }
 
-fn links_within_occasions(runs: [Run], coverage: Coverage) -> List<Link> {
-  claim go_forward(result, runs)
-
-  // Just the spells of one occasion are linked, so a gap never passes for a rest.
-  claim every link in result {
-    share_occasion(runs[link.first], runs[link.second], coverage)
-  }
-
-  claim if are_orderly(runs) {
-    every first in 0..runs.size { has_links(result, first, runs.size, runs, coverage) }
-  }
-
-  proof never_runs_backward(coverage)
-  var links = List<Link>()
-  for first, earlier in runs {
-    if not is_spell(earlier) { continue }
-    (end, watts) = (earlier.end(), earlier.watts())
-    rested_at = coverage.seconds_before(end) + rest
-    for second in first + 1..runs.size {
-      invariant if are_orderly(runs) {
-        every done in 0..first { has_links(links, done, runs.size, runs, coverage) }
-      }
-
-      invariant has_links(links, first, second, runs, coverage)
-
-      later = runs[second]
-      if coverage.seconds_before(later.start()) > rested_at { break }
-      pause = later.start() - end
-      if pause >= 0 and is_same_load(watts, later.watts()) and is_spell(later) {
-        links.push(Link { first, second, pause, is_direct: links.last()?.first != first })
-      }
-    }
-  }
-
-  links
-}
-
-// They're spells of one load, and at most three hours of the time between them have readings.
-spec fn share_occasion(earlier: Run, later: Run, coverage: Coverage) -> Bool {
-  is_spell(earlier)
-    and is_spell(later)
-    and is_same_load(earlier.watts(), later.watts())
-    and earlier.end() <= later.start()
-    and coverage.read_before(later.start()) - coverage.read_before(earlier.end()) <= 3 * 3600
-}
-
-// The run at `first` is linked to each later one of its occasion, before the position `end`.
-spec fn has_links(links: [Link], first: Int, end: Int, runs: [Run], coverage: Coverage) -> Bool {
-  every second in first + 1..end {
-    if share_occasion(runs[first], runs[second], coverage) {
-      any link in links { link.first == first and link.second == second }
-    }
-  }
-}
-
-fn is_spell(run: Run) -> Bool { run.period().seconds() >= shortest_spell }
-
 // How many runs each pattern has.
 fn count_members(grouping: Patterns) -> List<Int> {
   var counts = List.filled(grouping.typical.size, 0)
   for pattern in grouping.of_run { counts[pattern] += 1 }
   counts
-}
-
-// Some spells, and how many of them are neither the first nor the last of their occasion.
-data Tally { spells: Int = 0, flanked: Int = 0 }
-
-fn Tally.add(edit self, spells: [Size], flanked: Set<Size>) {
-  @spells += spells.size
-  @flanked += spells.count(at => flanked.has(at))
-}
-
-// One occasion is this full from eight spells on.
-fn Tally.is_mostly_flanked(self) -> Bool { 4 * @flanked >= 3 * @spells }
-
-// Whether each pattern is like a fridge's, which keeps a regular pause too, but is seldom first or
-// last. Nor is a program's middle spell, so the rest of its occasions' spells have to agree.
-fn find_endless(links: [Link], runs: [Run], grouping: Patterns, followed: Set<Size>) -> List<Bool> {
-  flanked = Set.of(links.map(link => link.second).filter(at => followed.has(at)))
-  var own = List.filled(grouping.typical.size, Tally {})
-  var with_others = List.filled(grouping.typical.size, Tally {})
-  for occasion in occasions(links, runs) {
-    for pattern, spells in occasion.group_by(at => grouping.of_run[at]) {
-      own[pattern].add(spells, flanked)
-      with_others[pattern].add(occasion, flanked)
-    }
-  }
-
-  List.filled_by(
-    own.size,
-    at => own[at].is_mostly_flanked() and with_others[at].is_mostly_flanked(),
-  )
-}
-
-// The positions of each occasion's spells.
-fn occasions(links: [Link], runs: [Run]) -> List<List<Size>> {
-  positions: List<Size> = List.filled_by(runs.size, at => at)
-  var first_of = copy positions
-  for link in links {
-    first_of[link.second] = min(first_of[link.second], first_of[link.first])
-  }
-
-  positions.filter(at => is_spell(runs[at])).group_by(at => first_of[at]).values()
 }
 
 // A pause has to account for half of the runs of both patterns. After three sightings one is
@@ -313,15 +200,4 @@ fn without_reuse(links: [Link]) -> List<Link> {
   }
 
   kept
-}
-
-// Whether the load takes a rest between the first of these links and the last.
-fn recurs(links: [Link], runs: [Run], followed: Set<Size>) -> Bool {
-  watts = runs[links[0].first].watts()
-  for at in links[0].second..links[links.size - 1].first {
-    is_last_spell = is_spell(runs[at]) and not followed.has(at)
-    if is_last_spell and is_same_load(watts, runs[at].watts()) { return true }
-  }
-
-  false
 }
