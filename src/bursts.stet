@@ -56,7 +56,7 @@ spec fn could_be_one_load(on: Step, off: Step, spans: [Span]) -> Bool {
 spec fn holds_up(steps: [Step], on: Int, end: Int) -> Bool {
   every at in on + 1..end {
     steps[at].stretch == steps[on].stretch
-      and steps[at].lowest >= steps[on].after - steps[on].before
+      and steps[at].lowest_reading >= steps[on].after - steps[on].before
   }
 }
 
@@ -106,47 +106,84 @@ pub fn pair(steps: [Step]) -> List<Burst> {
   claim every time: Second { switches_at(result, time) <= 1 }
   claim leave_no_load_out(result, steps, steps.size)
 
-  lowest = lowest_by_day(steps)
-
-  // `waiting` has the switch-ons that seem to be on, and `possible` all the large ones that could
-  // be.
-  var bursts = List<Burst>(), waiting = List<Size>(), possible = List<Size>()
+  floors = floor_by_day(steps)
+  var bursts = List<Burst>(), open = OpenSwitchOns {}
   for at, step in steps {
-    invariant every on in waiting { on < at and steps[on].change() > 0 }
-    invariant every on in possible { on < at and steps[on].change() > 0 }
+    invariant every on in open.waiting { on < at and steps[on].change() > 0 }
+    invariant every on in open.second_chances { on < at and steps[on].change() > 0 }
     invariant every burst in bursts { is_sound(burst, steps) and burst.off < at }
-    invariant every burst in bursts { not waiting.has(burst.on) and not possible.has(burst.on) }
+    invariant every burst in bursts {
+      not open.waiting.has(burst.on) and not open.second_chances.has(burst.on)
+    }
 
     invariant leave_no_load_out(bursts, steps, at)
     invariant every on in 0..at {
       if steps[on].change() >= 300
           and steps[at - 1].time - steps[on].time <= 24 * 3600
           and holds_up(steps, on, at) {
-        possible.has(on) or any burst in bursts { burst.on == on }
+        open.second_chances.has(on) or any burst in bursts { burst.on == on }
       }
     }
 
-    waiting.retain(on => not is_too_old(steps[on], step) and not has_faded(steps[on], step))
-    possible.retain(on => not is_too_old(steps[on], step) and steps[on].change() <= step.lowest)
+    open.drop_ruled_out(steps, step)
     if step.change() > 0 {
-      waiting.push(at)
-      if step.change() >= large_watts { possible.push(at) }
+      open.add(at, step)
       continue
     }
 
-    partner = best_partner(steps, waiting, step) else best_partner(steps, possible, step)
-    if partner is some(on) {
-      waiting.retain(other => other != on)
-      possible.retain(other => other != on)
+    if open.take_partner(steps, step) is some(on) {
       watts = (steps[on].change() - step.change()) / 2
       bursts.push(Burst { on, off: at, start: steps[on].time, end: step.time, watts })
     }
 
-    headroom = step.after - lowest_near(lowest, step)
-    while ended_unseen(steps, waiting, headroom) is some(place) { _ = waiting.remove(place) }
+    open.drop_ended_unseen(steps, headroom: step.after - floor_near(floors, step))
   }
 
   bursts
+}
+
+// The positions of the switch-ons that a fall may still take. Each one is `waiting` while it seems
+// to be on. A large one is also among the `second_chances`, until the readings show that it's off.
+//
+// - It leaves both when a fall takes it, at a gap, or after a day.
+// - It stops waiting when its load has faded, or is guessed to have ended unseen.
+// - It loses its second chance when a reading dips under its watts.
+data OpenSwitchOns { waiting: List<Size> = [], second_chances: List<Size> = [] }
+
+fn OpenSwitchOns.add(edit self, at: Size, on: Step) {
+  @waiting.push(at)
+  if on.change() >= large_watts { @second_chances.push(at) }
+}
+
+// A second chance only counts if no waiting switch-on fits the fall.
+fn OpenSwitchOns.take_partner(edit self, steps: [Step], off: Step) -> Size? {
+  partner = best_partner(steps, @waiting, off) else best_partner(steps, @second_chances, off)
+  if partner is some(on) {
+    @waiting.retain(other => other != on)
+    @second_chances.retain(other => other != on)
+  }
+
+  partner
+}
+
+// Drops those that what was logged before `now` rules out.
+fn OpenSwitchOns.drop_ruled_out(edit self, steps: [Step], now: Step) {
+  @waiting.retain(on => not is_too_old(steps[on], now) and not has_faded(steps[on], now))
+  @second_chances.retain(on => not is_too_old(steps[on], now) and not has_dipped(steps[on], now))
+}
+
+// A switch-off is missed if it coincides with another step. Its switch-on mustn't wait for some
+// later run's, so while the waiting loads need more than the `headroom` that the meter shows above
+// its floor, this drops the one that best explains the difference.
+fn OpenSwitchOns.drop_ended_unseen(edit self, steps: [Step], headroom: Int) {
+  claim every on in @waiting { (old @waiting).has(on) }
+
+  loop {
+    excess = @waiting.sum(on => steps[on].change()) - headroom
+    if excess <= @waiting.sum(on => tolerance(steps[on].change())) { return }
+    place = @waiting.find_min_by(on => (steps[on].change() - excess).abs()) else return
+    _ = @waiting.remove(place)
+  }
 }
 
 fn is_too_old(on: Step, now: Step) -> Bool {
@@ -158,6 +195,9 @@ fn tolerance(watts: Int) -> Int { max(20, watts * 15 / 100) }
 
 // Whether the whole home, just before `now`, drew too little for the load to be on.
 fn has_faded(on: Step, now: Step) -> Bool { now.before < on.change() - tolerance(on.change()) }
+
+// Whether some reading since the step before `now`, however brief, was under the load's watts.
+fn has_dipped(on: Step, now: Step) -> Bool { now.lowest_reading < on.change() }
 
 fn mismatch(on: Step, off: Step) -> Int { (on.change() + off.change()).abs() }
 
@@ -181,28 +221,20 @@ fn best_partner(steps: [Step], switch_ons: [Size], off: Step) -> Size? {
   candidates.last_where(on => mismatch(steps[on], off) <= least + noise_watts)
 }
 
-// A switch-off is missed if it coincides with another step. Its switch-on mustn't wait for some
-// later run's, so when the waiting loads need more than the `headroom` that the meter shows above
-// its floor, this returns the place of the one that best explains the difference.
-fn ended_unseen(steps: [Step], waiting: [Size], headroom: Int) -> Size? {
-  excess = waiting.sum(on => steps[on].change()) - headroom
-  if excess <= waiting.sum(on => tolerance(steps[on].change())) { return none }
-  waiting.find_min_by(on => (steps[on].change() - excess).abs())
-}
-
-fn lowest_by_day(steps: [Step]) -> Map<Int, Int> {
-  var lowest = Map<Int, Int>()
+// The meter's floor is its lowest level, which is taken to be the home with nothing switched on.
+fn floor_by_day(steps: [Step]) -> Map<Int, Int> {
+  var floors = Map<Int, Int>()
   for step in steps {
-    edit level = lowest.get_or_insert(step.time.floor_div(day), step.after)
-    level = min(level, min(step.before, step.after))
+    edit floor = floors.get_or_insert(step.time.floor_div(day), step.after)
+    floor = min(floor, min(step.before, step.after))
   }
 
-  lowest
+  floors
 }
 
-// The meter's floor: its lowest level on this step's day and the days beside it.
-fn lowest_near(lowest: Map<Int, Int>, step: Step) -> Int {
+// The floor of this step's day and the days beside it.
+fn floor_near(floors: Map<Int, Int>, step: Step) -> Int {
   today = step.time.floor_div(day)
-  [today - 1, today, today + 1].filter_map(date => lowest.get(date)).min()
-    else panic("every step's day has a level")
+  [today - 1, today, today + 1].filter_map(date => floors.get(date)).min()
+    else panic("every step's day has a floor")
 }

@@ -51,9 +51,9 @@ test "a switch-on that was taken to have ended gets a second chance, if it's at 
 test "it has that chance until a reading is under its watts" {
   var steps = steps_of([7000, 2000, -1500, 90, -2000])
   at = each(2, 3, 4)
-  steps[at].lowest = 2000
+  steps[at].lowest_reading = 2000
   expect pair(steps).map(burst => burst.watts) == [2000]
-  steps[at].lowest = 1999
+  steps[at].lowest_reading = 1999
   expect pair(steps).is_empty()
 }
 

@@ -24,7 +24,7 @@ pub fn steps_of(
   var steps = List<Step>(), level = first_level
   for at, change in changes {
     (time, after) = (start + at * interval, level + change)
-    steps.push(Step { time, before: level, after, lowest: level, stretch: 0 })
+    steps.push(Step { time, before: level, after, lowest_reading: level, stretch: 0 })
     level = after
   }
 

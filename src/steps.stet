@@ -15,7 +15,8 @@ pub data Step {
   time: Second,
   before: Watts,
   after: Watts,
-  lowest: Watts,  // the lowest reading since the last step or gap, apart from the edges themselves
+  // the lowest reading since the last step or gap, apart from the edges themselves
+  lowest_reading: Watts,
   stretch: Size,  // how many gaps the log has before this step
 }
 
@@ -39,11 +40,11 @@ pub spec fn has_no_gap(spans: [Span], start: Int, end: Int) -> Bool {
   }
 }
 
-// A step's `lowest` is a reading from before it, and since any earlier step.
+// A step's lowest reading is from before it, and since any earlier step.
 pub spec fn have_lows_from(steps: [Step], spans: [Span]) -> Bool {
   every i in 0..steps.size {
     any span in spans {
-      span.watts == steps[i].lowest
+      span.watts == steps[i].lowest_reading
         and span.start < steps[i].time
         and every j in 0..i { steps[j].time <= span.start }
     }
@@ -118,7 +119,7 @@ fn find_in_stretch(spans: [Span], min_step: Watts, pace: Pace, stretch: Size) ->
 
     time = steepest_change(spans[left.end - 1..right.first + 1], (after - before).sign())
     lowest = spans[since..left.end].min_by(span => span.watts) else panic("a plateau has a span")
-    steps.push(Step { time, before, after, lowest: lowest.watts, stretch })
+    steps.push(Step { time, before, after, lowest_reading: lowest.watts, stretch })
     since = right.first
   }
 

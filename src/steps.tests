@@ -71,13 +71,14 @@ test "a soft start is one step" {
 
 test "a change during a gap isn't a step" {
   spans = spans_of(60, [100, 100]) + spans_of(60, [900, 900, 100], start: 5000)
-  expect find(spans, 30) == [Step { time: 5120, before: 900, after: 100, lowest: 900, stretch: 1 }]
+  expect find(spans, 30)
+    == [Step { time: 5120, before: 900, after: 100, lowest_reading: 900, stretch: 1 }]
 }
 
 test "a step has the lowest reading since the last, however brief, but not its own edges'" {
   (off, on, dip) = (List.filled(6, 100), List.filled(6, 2100), each(2100, 700))
   readings = off + [1500] + on + [dip] + on + [1500] + off
-  expect find(spans_of(10, readings), 30).map(step => step.lowest) == [100, dip]
+  expect find(spans_of(10, readings), 30).map(step => step.lowest_reading) == [100, dip]
 }
 
 test "steps come in order, and each is large enough" (interval: u8, readings: List<u16>) {
