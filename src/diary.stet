@@ -100,14 +100,12 @@ pub fn compile(
 
   // It has just the loads that were found to be still on, and each gets what's left for it.
   claim if succeeds {
-    log.last_reading_time() is some(end)
-      and log.last_watts() is some(last_watts)
+    log.last_reading() is some(last)
       and result.loads() == still_on.find(
         steps.find(log.spans, min_step),
         bursts.pair(steps.find(log.spans, min_step)),
         Coverage(log.spans),
-        end,
-        last_watts,
+        last,
       )
   }
 
@@ -127,7 +125,7 @@ pub fn compile(
   // Nothing is still on across a gap, or from a step that a run uses.
   claim if succeeds {
     every load in result.loads() {
-      load.end == log.last_reading_time()
+      load.end == log.last_reading()?.time
         and is_unbroken(log.spans, load.start, load.end)
         and times_switched(result.runs(), load.start) == 0
     }
@@ -206,9 +204,8 @@ pub fn compile(
     watt_hours: 0,
   })
 
-  (some(log_end), some(final_watts)) = (log.last_reading_time(), log.last_watts())
-    else panic("a diary is only made of a log that has readings")
-  loads = still_on.find(all_steps, all_bursts, coverage, log_end, final_watts)
+  last = log.last_reading() else panic("a diary is only made of a log that has readings")
+  loads = still_on.find(all_steps, all_bursts, coverage, last)
   prove every load in loads { is_unbroken(log.spans, load.start, load.end) } by {
     full_count_is_unbroken(log.spans, load.start, load.end)
   }

@@ -115,18 +115,19 @@ pub fn PowerLog.period(self) -> Period? {
   Period { start: (try @spans.first()).start, end: (try @spans.last()).end }
 }
 
-// This is after the last span's end if the last reading stands alone, after a gap.
-pub fn PowerLog.last_reading_time(self) -> Second? {
-  claim if @readings.last() is some(last) { result == last.time.in_utc() } else { result is none }
+// No span has these watts, since the last reading only ends the log. Its time is after the last
+// span's end if it stands alone, after a gap.
+pub data LastReading { time: Second, watts: Watts }
 
-  (try @latest).time.second()
-}
+pub fn PowerLog.last_reading(self) -> LastReading? {
+  claim if @readings.last() is some(added) {
+    result is some(last) and last.time == added.time.in_utc() and last.watts == added.watts
+  } else {
+    result is none
+  }
 
-// No span has these, since the last reading only ends the log.
-pub fn PowerLog.last_watts(self) -> Watts? {
-  claim if @readings.last() is some(last) { result == last.watts } else { result is none }
-
-  (try @latest).watts
+  latest = try @latest
+  LastReading { time: latest.time.second(), watts: latest.watts }
 }
 
 fn parse_watts(text: Str) -> Watts? {

@@ -1,6 +1,7 @@
 // Finds the loads that were switched on, and still seem to be on when the log ends.
 import ./bursts { Burst, switches_at }
 import ./coverage { Coverage }
+import ./meter { LastReading }
 import ./steps { Step, are_in_time_order }
 import ./units { Period, Second, Watts, day }
 
@@ -21,16 +22,15 @@ pub spec fn is_still_on(
   steps: [Step],
   bursts: [Burst],
   coverage: Coverage,
-  end: Int,
-  last_watts: Int,
+  last: LastReading,
 ) -> Bool {
   rise = on.after - on.before
   rise >= 300
-    and end - on.time <= 24 * 3600
+    and last.time - on.time <= 24 * 3600
     and switches_at(bursts, on.time) == 0
-    and coverage.read_before(end) - coverage.read_before(on.time) >= end - on.time
+    and coverage.read_before(last.time) - coverage.read_before(on.time) >= last.time - on.time
     and 2 * unpaired_falls(on.time, steps, bursts) < rise
-    and 2 * last_watts >= rise
+    and 2 * last.watts >= rise
 }
 
 spec fn unpaired_falls(since: Int, steps: [Step], bursts: [Burst]) -> Int {
@@ -41,25 +41,24 @@ spec fn unpaired_falls(since: Int, steps: [Step], bursts: [Burst]) -> Int {
   })
 }
 
-// Returns them in order of start. `end` and `last_watts` are the log's last reading.
+// Returns them in order of start.
 pub fn find(
   steps: [Step],
   bursts: [Burst],
   coverage: Coverage,
-  end: Second,
-  last_watts: Watts,
+  last: LastReading,
 ) -> List<StillOn> {
   proved require are_in_time_order(steps)
   proved require every burst in bursts { burst.start < burst.end }
   claim every step in steps {
-    if is_still_on(step, steps, bursts, coverage, end, last_watts) {
+    if is_still_on(step, steps, bursts, coverage, last) {
       result.any(load => load.start == step.time)
     }
   }
 
   claim every load in result {
-    load.end == end and any step in steps {
-      is_still_on(step, steps, bursts, coverage, end, last_watts)
+    load.end == last.time and any step in steps {
+      is_still_on(step, steps, bursts, coverage, last)
         and load.start == step.time
         and load.watts == step.after - step.before
     }
@@ -69,21 +68,21 @@ pub fn find(
     every j in 0..i { result[j].start < result[i].start }
   }
 
-  unpaired = unpaired_since(end - longest_time, steps, bursts)
+  unpaired = unpaired_since(last.time - longest_time, steps, bursts)
   prove are_in_time_order(unpaired)
   var found = List<StillOn>()
   for at, step in unpaired {
     invariant every earlier in unpaired[..at] {
-      if is_still_on(earlier, steps, bursts, coverage, end, last_watts) {
+      if is_still_on(earlier, steps, bursts, coverage, last) {
         found.any(load => load.start == earlier.time)
       }
     }
 
     invariant every load in found { at > 0 and load.start <= unpaired[at - 1].time }
 
-    if step.change() < least_watts or coverage.has_gap(step.time, end) { continue }
-    if 2 * watts_off_after(step.time, unpaired) < step.change() <= 2 * last_watts {
-      found.push(StillOn { start: step.time, end, watts: step.change() })
+    if step.change() < least_watts or coverage.has_gap(step.time, last.time) { continue }
+    if 2 * watts_off_after(step.time, unpaired) < step.change() <= 2 * last.watts {
+      found.push(StillOn { start: step.time, end: last.time, watts: step.change() })
     }
   }
 

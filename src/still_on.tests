@@ -10,7 +10,8 @@ fn left_on(changes: [Int], end: Int = 12 * hour, gap: Int? = none) -> List<(Int,
   var spans: List<Span> = [Span { start: 0, end: gap else end, watts: 0 }]
   if gap is some(time) and time + 1 < end { spans.push(Span { start: time + 1, end, watts: 0 }) }
 
-  found = find(steps, pair(steps), Coverage(spans), end, 5000 + changes.sum())
+  last = LastReading { time: end, watts: 5000 + changes.sum() }
+  found = find(steps, pair(steps), Coverage(spans), last)
   expect found.all(load => load.end == end)
   found.map(load => (load.start / hour, Int(load.watts)))
 }
