@@ -183,19 +183,13 @@ pub fn name_runs(runs: [Run], grouping: Patterns, appliances: [Examples]) -> Nam
 
 // `distances` has each appliance's distance from one pattern.
 fn decide(distances: [Size]) -> Verdict {
-  // A name goes to an appliance that fits, and fits clearly better than every other.
+  // A name goes to an appliance that fits, and fits clearly better than every other. So it never
+  // goes to one if another fits just as well.
   claim if result is :named(chosen) { chosen < distances.size and wins(distances, chosen) }
 
   // A name isn't withheld from such an appliance.
   claim every appliance in 0..distances.size {
     if wins(distances, appliance) { result is :named(chosen) and chosen == appliance }
-  }
-
-  // Nothing is named after an appliance if another fits it just as well.
-  claim every a in 0..distances.size {
-    every b in 0..distances.size {
-      if a != b and distances[a] == distances[b] { not (result is :named(chosen) and chosen == a) }
-    }
   }
 
   best = distances.find_min_by(distance => distance) else return :unknown
