@@ -14,6 +14,7 @@ import ./runs { Run, are_orderly, overlap, times_switched }
 import ./steps
 import ./still_on { StillOn }
 import ./units { Period, Second, Watts }
+import ./wall_clock { WrittenPeriod }
 
 // Whose run it is. Each holds a position in the diary's list of appliances or of patterns.
 pub type Owner = appliance(Size) | unnamed(Size)
@@ -25,7 +26,7 @@ pub data StillOnEntry { load: StillOn, watt_hours: Int }
 
 // `background`, `unexplained` and `metered` are watt-hours.
 pub data Diary {
-  period: Period,
+  written_period: WrittenPeriod,
   appliances: List<Appliance>,
   patterns: Patterns,
   entries: List<Entry>,          // every run in the log, in order of time
@@ -41,9 +42,11 @@ pub fn compile(
   log: PowerLog,
   labeled: [Label],
   memory: [Remembered],
-  period: Period,
+  written_period: WrittenPeriod,
   min_step: Watts,
 ) -> Diary {
+  spec asked = written_period.period()
+
   // The shares add up to what the meter measured, to the nearest watt-hour, and none is negative.
   claim if succeeds {
     result.entries.sum(entry => entry.watt_hours)
@@ -51,7 +54,7 @@ pub fn compile(
           + result.background
           + result.unexplained
         == result.metered
-      and result.metered == (log.joules_within(period) + 1800) / 3600
+      and result.metered == (log.joules_within(asked) + 1800) / 3600
       and result.background >= 0
       and result.unexplained >= 0
       and (every entry in result.entries { entry.watt_hours >= 0 })
@@ -60,7 +63,7 @@ pub fn compile(
 
   // They still do without the entries that are left out for being outside the period.
   claim if succeeds {
-    result.period == period
+    result.written_period == written_period
       and result.current_entries().sum(entry => entry.watt_hours)
           + result.current_still_on().sum(entry => entry.watt_hours)
           + result.background
@@ -71,7 +74,7 @@ pub fn compile(
   // Each run's share is its own.
   claim if succeeds {
     every entry in result.entries {
-      is_fair_share(entry.watt_hours, entry.run, result.runs(), log.spans, period)
+      is_fair_share(entry.watt_hours, entry.run, result.runs(), log.spans, asked)
     }
   }
 
@@ -117,7 +120,7 @@ pub fn compile(
         result.loads()[..at],
         result.runs(),
         log.spans,
-        period,
+        asked,
       )
     }
   }
@@ -171,6 +174,8 @@ pub fn compile(
         }
     }
   }
+
+  period = written_period.period()
 
   // Nothing after this sees the order of the file's rows, which could choose a name's spelling.
   in_order = remembered.in_order(memory)
@@ -234,7 +239,7 @@ pub fn compile(
     + loads.count(load => period.has(load.start))
   metered_seconds = log.spans.sum(span => period.seconds_shared_with(span.period()))
   diary = Diary {
-    period,
+    written_period,
     appliances,
     patterns: grouping,
     entries,
@@ -286,12 +291,12 @@ pub proof fn order_of_rows_is_ignored(
   b: [Label],
   memory_a: [Remembered],
   memory_b: [Remembered],
-  period: Period,
+  written_period: WrittenPeriod,
   min_step: Watts,
 ) {
   require labels.say_the_same(a, b), is_permutation(memory_a, memory_b)
-  claim if compile(log, a, memory_a, period, min_step) returns first
-      and compile(log, b, memory_b, period, min_step) returns second {
+  claim if compile(log, a, memory_a, written_period, min_step) returns first
+      and compile(log, b, memory_b, written_period, min_step) returns second {
     first == second
   }
 
@@ -413,6 +418,8 @@ fn Owner.rank(self) -> (Int, Int) {
   }
 }
 
+pub fn Diary.period(self) -> Period { @written_period.period() }
+
 pub fn Diary.name(self, owner: Owner) -> Text {
   match owner {
     :appliance(at) => @appliances[at].name
@@ -422,11 +429,13 @@ pub fn Diary.name(self, owner: Owner) -> Text {
 
 // The entries for the runs that fall at least partly within the period.
 pub fn Diary.current_entries(self) -> List<Entry> {
-  @entries.filter(entry => @period.seconds_shared_with(entry.run.period()) > 0)
+  period = @period()
+  @entries.filter(entry => period.seconds_shared_with(entry.run.period()) > 0)
 }
 
 pub fn Diary.current_still_on(self) -> List<StillOnEntry> {
-  @still_on.filter(entry => @period.seconds_shared_with(entry.load.period()) > 0)
+  period = @period()
+  @still_on.filter(entry => period.seconds_shared_with(entry.load.period()) > 0)
 }
 
 pub data Total { owner: Owner, runs: Size, watt_hours: Int }

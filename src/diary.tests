@@ -2,6 +2,17 @@ import ./house { House, standby_watts }
 import ./logs { by_minute, power_log, sagging }
 import ./units { minute }
 
+// Readings as (minute, watts).
+fn log_of(readings: [(Int, Int)]) -> PowerLog { power_log(by_minute(readings)) }
+
+fn diary_of(log: PowerLog, labeled: [Label], memory: [Remembered], period: Period) -> Diary {
+  compile(log, labeled, memory, log.clock.written_period(period), 30)
+}
+
+pub fn whole_diary(log: PowerLog, labeled: [Label]) -> Diary {
+  diary_of(log, labeled, [], log.period() else panic("it has readings"))
+}
+
 fn is_within(percent: Int, found: Int, truth: Int) -> Bool {
   100 * (found - truth).abs() <= percent * truth
 }
@@ -10,8 +21,8 @@ test "a week in a busy home is rebuilt from one label for each appliance" {
   var home = House(each(1, 2, 3), 7)
   log = home.log(each(false, true))
   uses = home.uses.group_by(use => use.appliance)
-  known = uses.map((appliance, all) => Label { line: 0, appliance, start: all[0].start - 20 })
-  diary = compile(log, known, [], log.period() else panic("it has readings"), 30)
+  labeled = uses.map((appliance, all) => Label { line: 0, appliance, start: all[0].start - 20 })
+  diary = whole_diary(log, labeled)
 
   var named = 0, right = 0
   for entry in diary.entries {
@@ -26,13 +37,6 @@ test "a week in a busy home is rebuilt from one label for each appliance" {
     owned = diary.entries.filter(entry => diary.name(entry.owner) == appliance)
     expect is_within(20, 3600 * owned.sum(entry => entry.watt_hours), all.sum(use => use.joules))
   }
-}
-
-// Readings as (minute, watts).
-fn log_of(readings: [(Int, Int)]) -> PowerLog { power_log(by_minute(readings)) }
-
-fn whole_diary(log: PowerLog, known: [Label]) -> Diary {
-  compile(log, known, [], log.period() else panic("it has readings"), 30)
 }
 
 test "rounding doesn't favor one of two loads that take turns" {
@@ -63,19 +67,14 @@ test "labeled appliances take their shares first, and then remembered ones in or
     Remembered { appliance: "heater", watts: 1850, seconds: [4800] },
   ]
   labeled = [Label { line: 2, appliance: pump_name, start: 20 * minute }].filter(_ => is_labeled)
-  diary = compile(log, labeled, memory, Period { start: 0, end: 100 * minute }, 30)
+  diary = diary_of(log, labeled, memory, Period { start: 0, end: 100 * minute })
   expect diary.entries.map(entry => entry.watt_hours) == shares
 }
 
 test "only the gaps within the period are reported" {
   log = log_of([(0, 50), (30, 50), (130, 50), (160, 50), (300, 50), (310, 50)])
-  expect compile(
-    log,
-    [],
-    [],
-    Period { start: 100 * minute, end: 150 * minute },
-    30,
-  ).unmetered_seconds == 30 * minute
+  period = Period { start: 100 * minute, end: 150 * minute }
+  expect diary_of(log, [], [], period).unmetered_seconds == 30 * minute
 }
 
 fn bursts_in_each_run(readings: [(Int, Int)]) -> List<Int> {
@@ -154,8 +153,8 @@ test "a gap at the end leaves nothing still on, and every run as it was" (
   readings.push((now, level))
   period = Period { start: Int(from) % now * minute, end: now * minute }
   memory = [Remembered { appliance: "kettle", watts: 1900, seconds: [1800] }]
-  whole = compile(log_of(readings), [], memory, period, 30)
-  broken = compile(log_of(readings + [(now + 61, level)]), [], memory, period, 30)
+  whole = diary_of(log_of(readings), [], memory, period)
+  broken = diary_of(log_of(readings + [(now + 61, level)]), [], memory, period)
   expect broken.still_on.is_empty()
   expect whole.entries == broken.entries and whole.patterns == broken.patterns
   expect whole.unpaired_steps + whole.still_on.count(entry => period.has(entry.load.start))

@@ -69,7 +69,7 @@ fn chosen_period(options: Options, log: PowerLog) -> WrittenPeriod {
   whole = log.period()
     else fail Refusal { message: "the log needs two readings within --max-gap of each other" }
 
-  all = WrittenPeriod { start: log.clock.written(whole.start), end: log.clock.written(whole.end) }
+  all = log.clock.written_period(whole)
   var wanted = if options.last_night { log.clock.night_before(whole.end) } else { copy all }
   if options.from is some(time) { wanted.start = log.clock.meant_by(time) }
   if options.to is some(time) { wanted.end = log.clock.meant_by(time) }
@@ -96,7 +96,7 @@ fn run(options: Options) -> Text {
     fail refusal_at(options.log.text(), problem)
   }
 
-  covered = chosen_period(options, log)
+  period = chosen_period(options, log)
 
   var labeled = List<Label>()
   if options.labels is some(file) {
@@ -107,11 +107,11 @@ fn run(options: Options) -> Text {
 
   var memory = List<Remembered>()
   if options.known is some(file) {
-    if options.learn { return learn(file, options, log, labeled, covered) }
+    if options.learn { return learn(file, options, log, labeled, period) }
     memory = examples_in(file, io.reader(file.path()).read_all())
   }
 
-  report.text(diary_of(options, log, labeled, memory, covered), covered, log.clock, options.all)
+  report.text(diary_of(options, log, labeled, memory, period), log.clock, options.all)
 }
 
 // Adds the labeled runs to the file, and returns what to print. It's all done within one update, so
@@ -121,20 +121,20 @@ fn learn(
   options: Options,
   log: PowerLog,
   labeled: [Label],
-  covered: WrittenPeriod,
+  period: WrittenPeriod,
 ) -> Text {
   var output = ""
   io.update(file.path(), had => {
     contents = had else []
     memory = examples_in(file, contents)
-    compiled = diary_of(options, log, labeled, memory, covered)
+    compiled = diary_of(options, log, labeled, memory, period)
     added = learning.new_examples(compiled, memory) catch LongPause(pause) {
       which = "the run of {pause.appliance} at {log.clock.in_full(pause.start)}"
       fail Refusal { message: "{file.text()}: can't remember {which}, which pauses for over a day" }
     }
 
     count = added.size.with_noun("new example")
-    output = "{report.text(compiled, covered, log.clock, options.all)}\nLearned {count}.\n"
+    output = "{report.text(compiled, log.clock, options.all)}\nLearned {count}.\n"
     learning.extended(contents, memory, added)
   })
 
@@ -150,9 +150,9 @@ fn diary_of(
   log: PowerLog,
   labeled: [Label],
   memory: [Remembered],
-  covered: WrittenPeriod,
+  period: WrittenPeriod,
 ) -> Diary {
-  diary.compile(log, labeled, memory, covered.period(), options.min_step) catch NoRun(no_run) {
+  diary.compile(log, labeled, memory, period, options.min_step) catch NoRun(no_run) {
     file = options.labels else panic("the labels came from this file")
     fail Refusals { all: no_run.misses.map(miss => refusal_of_label(file.text(), miss, log.clock)) }
   }

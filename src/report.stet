@@ -5,7 +5,7 @@ import ./labels { Offer }
 import ./naming { Verdict }
 import ./patterns { Shape }
 import ./units { Period, Second, day, hour, minute }
-import ./wall_clock { WallClock, WrittenPeriod }
+import ./wall_clock { WallClock }
 
 const date_format = "%a %F"
 
@@ -22,13 +22,9 @@ fn Item.start(self) -> Second {
   }
 }
 
-// `covered` is the diary's period. Unless `lists_all`, a crowd of runs takes one line a day.
-pub fn text(diary: Diary, covered: WrittenPeriod, clock: WallClock, lists_all: Bool) -> Text {
-  format = "{date_format} %R"
-  var sections: List<Text> = [
-    "From {covered.start.format(format)} to {covered.end.format(format)}\n",
-  ]
-
+// Unless `lists_all`, a crowd of runs takes one line a day.
+pub fn text(diary: Diary, clock: WallClock, lists_all: Bool) -> Text {
+  var sections: List<Text> = [heading(diary)]
   entries = diary.current_entries()
   owners = totals(entries)
   crowds =
@@ -50,8 +46,13 @@ pub fn text(diary: Diary, covered: WrittenPeriod, clock: WallClock, lists_all: B
   sections.join("\n")
 }
 
+fn heading(diary: Diary) -> Text {
+  (period, format) = (diary.written_period, "{date_format} %R")
+  "From {period.start.format(format)} to {period.end.format(format)}\n"
+}
+
 fn is_crowd(total: Total, diary: Diary) -> Bool {
-  metered_seconds = diary.period.seconds() - diary.unmetered_seconds
+  metered_seconds = diary.period().seconds() - diary.unmetered_seconds
   total.runs * day >= crowd * max(metered_seconds, day)
 }
 
@@ -106,7 +107,7 @@ fn still_on_row(entry: StillOnEntry, diary: Diary, clock: WallClock) -> List<Tex
 }
 
 fn is_counted_in_part(period: Period, diary: Diary) -> Bool {
-  diary.period.seconds_shared_with(period) < period.seconds()
+  diary.period().seconds_shared_with(period) < period.seconds()
 }
 
 // An end on a later day is marked, as in 23:30-01:00+1.

@@ -93,8 +93,12 @@ fn WallClock.setting_for(self, on_clock: Second) -> Setting? {
 }
 
 // `time` as the log would have written it.
-pub fn WallClock.written(self, time: Second) -> WrittenTime {
+fn WallClock.written(self, time: Second) -> WrittenTime {
   WrittenTime { on_clock: @reading(time), offset: @offset_at(time) }
+}
+
+pub fn WallClock.written_period(self, period: Period) -> WrittenPeriod {
+  WrittenPeriod { start: @written(period.start), end: @written(period.end) }
 }
 
 // What a person means by `time`, as a reading of this clock. It's one already unless it has some

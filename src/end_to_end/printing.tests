@@ -1,11 +1,11 @@
 // How the diary is laid out, and that what's printed adds up.
 import server/scenarios { CommandResult }
-import ../diary
+import ../diary { whole_diary }
 import ../logs {
   Switchboard, by_minute, home_log, january, log_text, power_log, repeated, sagging, utc_time,
 }
 import ../main { rows, whatran, with_tool }
-import ../units { Period, hour, minute }
+import ../units { hour, minute }
 import ./samples { Load, Name, evening, lamp_run }
 
 // A fridge runs once in each of these hours, which count from the start of 2027-01-08.
@@ -153,7 +153,7 @@ test "with any labels and period, each printed total is that of its own rows" (
   for (load, wait) in switches { board.toggle(load.watts, wait.seconds) }
 
   (readings, now) = (board.ending_at(0), board.now)
-  entries = diary.compile(power_log(readings), [], [], Period { start: 0, end: now }, 30).entries
+  entries = whole_diary(power_log(readings), []).entries
   labels = picks.map(((pick, name)) => {
     "{name},{utc_time(entries[Int(pick) % entries.size].run.start())}"
   })
