@@ -9,6 +9,7 @@ import ./matching
 import ./meter { PowerLog, Span, are_in_order }
 import ./naming { Verdict, deserves }
 import ./patterns { Patterns }
+import ./printed_names
 import ./remembered { Remembered }
 import ./runs { Run, are_orderly, overlap, times_switched }
 import ./steps
@@ -423,7 +424,7 @@ pub fn Diary.period(self) -> Period { @written_period.period() }
 pub fn Diary.name(self, owner: Owner) -> Text {
   match owner {
     :appliance(at) => @appliances[at].name
-    :unnamed(at) => "unnamed {at + 1}"
+    :unnamed(at) => printed_names.unnamed(at)
   }
 }
 

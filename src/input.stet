@@ -3,8 +3,8 @@ import csv
 import io
 import ./labels { Label }
 import ./meter { BadReading, PowerLog }
+import ./printed_names { as_printed, is_own_name }
 import ./remembered { Length, Lengths, Power, Remembered }
-import ./report
 import ./wall_clock { WallClock, WrittenTime }
 
 pub const remembered_columns: List<Text> = ["appliance", "watts", "seconds"]
@@ -79,9 +79,9 @@ fn parse_lengths(cell: Str) -> Lengths? {
 }
 
 fn appliance_name(line: Int, cell: Str) -> Text {
-  name = report.as_printed(cell)
+  name = as_printed(cell)
   if name.is_empty() { fail BadInput { line, message: "the appliance has no name" } }
-  if report.is_own_name(name) {
+  if is_own_name(name) {
     fail BadInput { line, message: "the diary uses the name {name} itself, so choose another" }
   }
 

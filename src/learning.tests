@@ -1,4 +1,4 @@
-import ./report
+import ./printed_names { as_printed, is_own_name }
 import ./sketches { in_minutes, run_of }
 
 const header = "appliance,watts,seconds"
@@ -49,9 +49,9 @@ test "any name that a label may have is read back as it was learned" (
   pieces: List<Piece>,
   other: Text,
 ) {
-  names = [text_of(pieces), other].map(cell => report.as_printed(cell))
+  names = [text_of(pieces), other].map(cell => as_printed(cell))
   added = names
-    .filter(name => not name.is_empty() and not report.is_own_name(name))
+    .filter(name => not name.is_empty() and not is_own_name(name))
     .map(appliance => Remembered { appliance, watts: 1, seconds: [1, 86_400, 1] })
   expect input.read_remembered(extended("", [], added)) == added
 }

@@ -4,6 +4,7 @@ import ./diary { Diary, Entry, Owner, StillOnEntry, Total, totals }
 import ./labels { Offer }
 import ./naming { Verdict }
 import ./patterns { Shape }
+import ./printed_names { OwnLine }
 import ./units { Period, Second, day, hour, minute }
 import ./wall_clock { WallClock }
 
@@ -98,7 +99,7 @@ fn still_on_row(entry: StillOnEntry, diary: Diary, clock: WallClock) -> List<Tex
   period = entry.load.period()
   [
     times(period, clock),
-    "still on",
+    OwnLine.still_on.title,
     duration(period.seconds()),
     watts(entry.load.watts),
     watt_hours(entry.watt_hours),
@@ -122,26 +123,27 @@ fn totals_table(owners: [Total], diary: Diary) -> Text {
     total_row(diary.name(total.owner), total.runs.with_noun("run", "runs"), total.watt_hours, diary)
   })
 
-  still_on = diary.current_still_on()
-  if not still_on.is_empty() {
-    rows.push(total_row("still on", "", still_on.sum(entry => entry.watt_hours), diary))
+  for line in OwnLine.all {
+    if amount_of(line, diary) is some(amount) {
+      rows.push(total_row(line.title, "", amount, diary))
+    }
   }
 
-  rows.push(total_row("background", "", diary.background, diary))
-  rows.push(total_row("unexplained", "", diary.unexplained, diary))
-  rows.push(total_row("metered", "", diary.metered, diary))
   unicode.format_table(rows, [:left, :right, :right, :right])
 }
 
-// Whether the totals may have a line of this name that isn't an appliance's.
-pub fn is_own_name(name: Str) -> Bool {
-  key = unicode.name_key(name)
-  if key.strip_prefix("unnamed ") is some(number) { return number.to_u64() is not none }
-  key == "still on" or key == "background" or key == "unexplained" or key == "metered"
+// The watt-hours for one of the diary's own lines, or none if it's left out.
+fn amount_of(line: OwnLine, diary: Diary) -> Int? {
+  match line {
+    :still_on => {
+      listed = diary.current_still_on()
+      if listed.is_empty() { none } else { listed.sum(entry => entry.watt_hours) }
+    }
+    :background => diary.background
+    :unexplained => diary.unexplained
+    :metered => diary.metered
+  }
 }
-
-// A name as a table shows it, which is without any marks for the direction of its text.
-pub fn as_printed(name: Str) -> Text { unicode.trim(unicode.format_table([[name]], [])) }
 
 fn total_row(name: Str, count: Str, amount: Int, diary: Diary) -> List<Text> {
   share = amount.mul_div(100, diary.metered, :half_up).map(percent => "{percent}%")
