@@ -66,8 +66,7 @@ fn day_table(items: [Item], diary: Diary, clock: WallClock, crowds: [Owner]) -> 
   for item in items {
     match item {
       :run(entry) if crowds.has(entry.owner) => folded.push(entry)
-      :run(entry) => rows.push(run_row(entry, diary, clock))
-      :still_on(entry) => rows.push(still_on_row(entry, diary, clock))
+      else => rows.push(item.listing(diary).row(diary.period(), clock))
     }
   }
 
@@ -79,36 +78,46 @@ fn day_table(items: [Item], diary: Diary, clock: WallClock, crowds: [Owner]) -> 
   unicode.format_table(rows, [:left, :left, :right, :right, :right])
 }
 
-fn run_row(entry: Entry, diary: Diary, clock: WallClock) -> List<Text> {
-  period = entry.run.period()
+// What the line for one item says.
+data Listing { name: Text, period: Period, watts: Int, watt_hours: Int, notes: List<Text> = [] }
+
+fn Item.listing(self, diary: Diary) -> Listing {
+  match self {
+    :run(entry) => Listing {
+      name: diary.name(entry.owner),
+      period: entry.run.period(),
+      watts: entry.run.watts(),
+      watt_hours: entry.watt_hours,
+      notes: notes_on(entry),
+    }
+    :still_on(entry) => Listing {
+      name: OwnLine.still_on.title,
+      period: entry.load.period(),
+      watts: entry.load.watts,
+      watt_hours: entry.watt_hours,
+    }
+  }
+}
+
+fn notes_on(entry: Entry) -> List<Text> {
   var notes = List<Text>()
   if entry.run.bursts.size > 1 { notes.push("{entry.run.bursts.size} bursts") }
   if entry.is_labeled { notes.push("labeled") }
-  if is_counted_in_part(period, diary) { notes.push("counted in part") }
+  notes
+}
+
+// Only the energy within the `counted` period is in its watt-hours.
+fn Listing.row(take self, counted: Period, clock: WallClock) -> List<Text> {
+  var notes = take @notes
+  if counted.seconds_shared_with(@period) < @period.seconds() { notes.push("counted in part") }
   [
-    times(period, clock),
-    diary.name(entry.owner),
-    duration(period.seconds()),
-    watts(entry.run.watts()),
-    watt_hours(entry.watt_hours),
+    times(@period, clock),
+    take @name,
+    duration(@period.seconds()),
+    watts(@watts),
+    watt_hours(@watt_hours),
     notes.join(", "),
   ]
-}
-
-fn still_on_row(entry: StillOnEntry, diary: Diary, clock: WallClock) -> List<Text> {
-  period = entry.load.period()
-  [
-    times(period, clock),
-    OwnLine.still_on.title,
-    duration(period.seconds()),
-    watts(entry.load.watts),
-    watt_hours(entry.watt_hours),
-    if is_counted_in_part(period, diary) { "counted in part" } else { "" },
-  ]
-}
-
-fn is_counted_in_part(period: Period, diary: Diary) -> Bool {
-  diary.period().seconds_shared_with(period) < period.seconds()
 }
 
 // An end on a later day is marked, as in 23:30-01:00+1.
