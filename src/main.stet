@@ -35,17 +35,19 @@ Options is cli.Cli { log as "LOG", from as "--from TIME", to as "--to TIME" }
 type StepSize = Int where 1 <= it <= max_watts
 type Interval = Duration where it >= 1s, "should be at least 1s"
 
-// Why there's no diary, in words for the user. Any lines of `details` go below the message.
-data Refusal { message: Text, details: Text = "" }
+// Why there's no diary. Only labels can give several reasons, which are then reported together.
+data Refusal { reasons: List<Reason> }
 
-// Several reasons, which are reported together.
-data Refusals { all: List<Refusal> }
+// This is in words for the user. Any lines of `details` go below the message.
+data Reason { message: Text, details: Text = "" }
 
-fn refusal_at(file_name: Str, problem: BadInput) -> Refusal {
-  Refusal { message: "{file_name}: line {problem.line}: {problem.message}" }
+fn Refusal.new(message: Str) -> Refusal { Refusal { reasons: [Reason { message }] } }
+
+fn at_line(file_name: Str, problem: BadInput) -> Text {
+  "{file_name}: line {problem.line}: {problem.message}"
 }
 
-fn refusal_of_label(file_name: Str, miss: Miss, clock: WallClock) -> Refusal {
+fn reason_for_miss(file_name: Str, miss: Miss, clock: WallClock) -> Reason {
   (name, nearby) = (miss.label.appliance, "within {labels.reach / minute} minutes")
   message = if miss.offers.is_empty() {
     "no run starts {nearby} of this label for {name}"
@@ -53,8 +55,8 @@ fn refusal_of_label(file_name: Str, miss: Miss, clock: WallClock) -> Refusal {
     "no run starts at the time of this label for {name}. Runs that start {nearby}:"
   }
 
-  Refusal {
-    ..refusal_at(file_name, BadInput { line: miss.label.line, message }),
+  Reason {
+    message: at_line(file_name, BadInput { line: miss.label.line, message }),
     details: report.offers_table(miss.offers, clock),
   }
 }
@@ -66,8 +68,8 @@ fn chosen_period(options: Options, log: PowerLog) -> WrittenPeriod {
     any span in log.spans { result.period().seconds_shared_with(span.period()) > 0 }
   }
 
-  whole = log.period()
-    else fail Refusal { message: "the log needs two readings within --max-gap of each other" }
+  whole =
+    log.period() else fail Refusal("the log needs two readings within --max-gap of each other")
 
   all = log.clock.written_period(whole)
   var wanted = if options.last_night { log.clock.night_before(whole.end) } else { copy all }
@@ -78,7 +80,7 @@ fn chosen_period(options: Options, log: PowerLog) -> WrittenPeriod {
 
   period = wanted.period()
   if not log.spans.any(span => period.seconds_shared_with(span.period()) > 0) {
-    fail Refusal { message: "none of the log is in the time that was asked for" }
+    fail Refusal("none of the log is in the time that was asked for")
   }
 
   wanted
@@ -93,7 +95,7 @@ fn run(options: Options) -> Text {
     io.reader_or_stdin(options.log.path()),
     options.max_gap,
   ) catch BadInput(problem) {
-    fail refusal_at(options.log.text(), problem)
+    fail Refusal(at_line(options.log.text(), problem))
   }
 
   period = chosen_period(options, log)
@@ -101,7 +103,7 @@ fn run(options: Options) -> Text {
   var labeled = List<Label>()
   if options.labels is some(file) {
     labeled = input.read_labels(io.reader(file.path()), log.clock) catch BadInput(problem) {
-      fail refusal_at(file.text(), problem)
+      fail Refusal(at_line(file.text(), problem))
     }
   }
 
@@ -130,7 +132,7 @@ fn learn(
     compiled = diary_of(options, log, labeled, memory, period)
     added = learning.new_examples(compiled, memory) catch LongPause(pause) {
       which = "the run of {pause.appliance} at {log.clock.in_full(pause.start)}"
-      fail Refusal { message: "{file.text()}: can't remember {which}, which pauses for over a day" }
+      fail Refusal("{file.text()}: can't remember {which}, which pauses for over a day")
     }
 
     count = added.size.with_noun("new example")
@@ -142,7 +144,9 @@ fn learn(
 }
 
 fn examples_in(file: cli.File, contents: [u8]) -> List<Remembered> {
-  input.read_remembered(contents) catch BadInput(problem) { fail refusal_at(file.text(), problem) }
+  input.read_remembered(contents) catch BadInput(problem) {
+    fail Refusal(at_line(file.text(), problem))
+  }
 }
 
 fn diary_of(
@@ -154,7 +158,8 @@ fn diary_of(
 ) -> Diary {
   diary.compile(log, labeled, memory, period, options.min_step) catch NoRun(no_run) {
     file = options.labels else panic("the labels came from this file")
-    fail Refusals { all: no_run.misses.map(miss => refusal_of_label(file.text(), miss, log.clock)) }
+    reasons = no_run.misses.map(miss => reason_for_miss(file.text(), miss, log.clock))
+    fail Refusal { reasons }
   }
 }
 
@@ -162,10 +167,10 @@ fn report_error(exit_code: u8, message: Str) -> u8 {
   io.report(exit_code, "whatran: {system.unquoted_line(message)}")
 }
 
-fn report_refusals(refusals: [Refusal]) -> u8 {
-  for refusal in refusals {
-    _ = report_error(1, refusal.message)
-    for line in refusal.details.lines() { io.print_error("  {line}") }
+fn report_refusal(refusal: Refusal) -> u8 {
+  for reason in refusal.reasons {
+    _ = report_error(1, reason.message)
+    for line in reason.details.lines() { io.print_error("  {line}") }
   }
 
   1
@@ -175,8 +180,7 @@ fn main() -> u8 {
   options = cli.read<Options>("whatran") catch e { return cli.report(e) }
   output = run(options) catch e {
     return match e {
-      Refusal(refusal) => report_refusals([refusal])
-      Refusals(refusals) => report_refusals(refusals.all)
+      Refusal(refusal) => report_refusal(refusal)
       io.Error(reason) => report_error(2, "{reason}")
     }
   }
