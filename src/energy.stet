@@ -264,6 +264,7 @@ fn take_bursts(edit remainders: List<Remainder>, spans: [Span], bursts: [Burst])
 
   var joules = 0
   for done, burst in bursts {
+    // Each span has lost the watts of the bursts so far that cover it.
     invariant every k, had in old remainders {
       remainders[k].is_less(had, watts_during(bursts[..done], spans[k]))
     }

@@ -123,12 +123,14 @@ fn from_sightings(seen: [(Second, Text)], runs: [Run]) -> List<Appliance> {
       places.get(unicode.name_key(appliance.name)) == place
     }
 
+    // Each sighting so far is an example of the appliance that it names.
     invariant every (time, spelling) in seen[..done] {
       places.get(unicode.name_key(spelling)) is some(place)
         and labeled_run(time, runs) is some(run)
         and found[place].examples.has(:labeled(run))
     }
 
+    // There are no other examples.
     invariant every appliance in found {
       every example in appliance.examples {
         any (time, spelling) in seen {

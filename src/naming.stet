@@ -156,6 +156,7 @@ pub fn name_runs(runs: [Run], grouping: Patterns, appliances: [Examples]) -> Nam
       }
     }
 
+    // Each verdict so far names just the appliance that deserves the run.
     invariant every i in 0..at {
       every appliance: Size {
         (verdicts[i] == :named(appliance)) == deserves(appliance, i, grouping, appliances)
@@ -241,13 +242,7 @@ fn distances_to_run(at: Size, grouping: Patterns, appliances: [Examples]) -> Lis
     leads(result, appliance) == is_best_for_run(appliance, at, grouping, appliances)
   }
 
-  distances =
-    appliances.map(examples => distance_to_shape(examples, grouping.shapes[at], grouping.shapes))
-  prove every a, examples in appliances {
-    every example in examples { distances[a] <= run_score(example, at, grouping) }
-  }
-
-  distances
+  appliances.map(examples => distance_to_shape(examples, grouping.shapes[at], grouping.shapes))
 }
 
 // A pattern that holds a labeled run fits its appliance perfectly, so one that holds those of two

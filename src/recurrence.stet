@@ -72,8 +72,6 @@ fn Survey.repeated_pauses(self, links: [Link]) -> List<Sightings> {
   by_patterns = links.group_by(link => (@pattern_of(link.first), @pattern_of(link.second)))
   var found = List<Sightings>()
   for (first, second), alike in by_patterns {
-    invariant every sightings in found { are_among(sightings, links) }
-
     commonest = with_commonest_pause(alike)
     is_usual = @is_more_than_chance([first, second], commonest.size)
     if is_usual and @recurs(commonest) { found.push(commonest) }

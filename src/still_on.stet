@@ -69,7 +69,6 @@ pub fn find(
   }
 
   unpaired = unpaired_since(last.time - longest_time, steps, bursts)
-  prove are_in_time_order(unpaired)
   var found = List<StillOn>()
   for at, step in unpaired {
     invariant every earlier in unpaired[..at] {
