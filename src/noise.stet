@@ -71,6 +71,7 @@ fn within_reach(at: Size, count: Size) -> (Size, Size) {
 fn jitter_limit(spans: [Span], at: Size, pace: Pace) -> Int {
   (first, end) = within_reach(at, spans.size)
   var differences = List<Int>()
+  differences.reserve(end - first)
   for near in max(first, 1)..end {
     if (spans[near].start - spans[at].start).abs() > jitter_time { continue }
     is_still = held_still(spans[near - 1], pace) or held_still(spans[near], pace)

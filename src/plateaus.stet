@@ -59,14 +59,16 @@ fn cut_slow_averages(spans: [Span], min_step: Watts, pace: Pace) -> List<Plateau
   claim if result is some(plateaus) { lie_in_order(plateaus, spans.size) }
 
   plateaus = cut(spans, at => is_jump_amid_wobble(spans, at, min_step, pace))
+  if not seems_to_average(spans, plateaus, min_step, pace) { return none }
+  plateaus.filter(plateau => not is_halfway(spans, plateau, pace))
+}
+
+fn seems_to_average(spans: [Span], plateaus: [Plateau], min_step: Watts, pace: Pace) -> Bool {
+  if are_often_halfway(spans, plateaus, pace) { return true }
 
   // Faint edges could outvote the others, so those others may also decide alone.
   clear = plateaus.filter(plateau => not follows_faint_edge(spans, plateau, min_step, pace))
-  if not (are_often_halfway(spans, plateaus, pace) or are_often_halfway(spans, clear, pace)) {
-    return none
-  }
-
-  plateaus.filter(plateau => not is_halfway(spans, plateau, pace))
+  are_often_halfway(spans, clear, pace)
 }
 
 // Starts a new plateau at each span that the power `jumps_into`, unless that's only chatter.
