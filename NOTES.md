@@ -20,11 +20,11 @@ README.md explains the words that are used here, and gives the rules that a user
 12. A remembered example never overrules a label.
 13. The file of remembered examples is only changed by `--learn`, and not if anything is refused.
     Learning never loses or alters an example, and `--known` accepts every file that it leaves.
-14. A switch-on with no partner is still on just if it's at least 300 W, it's at most 24 hours before
-    the log's last reading, the later switch-offs with no partner add up to less than half of it, the
-    last reading is at least half of it, and no gap follows it, even just before that reading. Each
-    is judged alone and from the whole log, so one switch-off counts against all before it, and the
-    whole of the last reading counts for each.
+14. A switch-on with no partner is still on just if it's at least 300 W, it's at most 24 hours
+    before the log's last reading, the later switch-offs with no partner add up to less than half of
+    it, the last reading is at least half of it, and no gap follows it, even just before that
+    reading. Each is judged alone and from the whole log, so one switch-off counts against all
+    before it, and the whole of the last reading counts for each.
 15. What's still on is no run and is in no pattern. It never changes a run's times, name or energy.
 
 ## Other rules
@@ -39,11 +39,12 @@ Reading the log
 Times in labels and options
 - One with no offset means the log's clock, and the later of a repeated hour. Its offset is ignored
   if the log has none.
-- Where the log's offset changes between two readings, one with no offset takes the nearer reading's,
-  or the earlier's if they're as near. So do the ends of `--last-night`, and an option in an hour that
-  the clocks skip. The heading shows the time as it was given, but an option that's written with some
-  other offset is shown by the earlier reading's.
-- A label with no offset never means a run across such a change, so one in a skipped hour is refused.
+- Where the log's offset changes between two readings, one with no offset takes the nearer
+  reading's, or the earlier's if they're as near. So do the ends of `--last-night`, and an option in
+  an hour that the clocks skip. The heading shows the time as it was given, but an option that's
+  written with some other offset is shown by the earlier reading's.
+- A label with no offset never means a run across such a change, so one in a skipped hour is
+  refused.
 - A date alone means the midnight at its start, even for `--to`. In a label, it's refused.
 
 Steps
@@ -52,20 +53,20 @@ Steps
   the meter is taken to average, and those readings are part of an edge.
 - Where readings are 15 to 75 seconds apart, the wobble is the largest change within 15 readings
   that's under `--min-step` and isn't half of an edge. A change that's no larger makes no level in
-  that count, nor at all if the meter averages. The meter is also taken to average if the count passes
-  without the edges that are at most five times the wobble.
+  that count, nor at all if the meter averages. The meter is also taken to average if the count
+  passes without the edges that are at most five times the wobble.
 - A reading that comes within two thirds of that day's usual interval is taken to have been logged
   for a change. The level that it ends, if that lasted 15 seconds, isn't jitter or half of an edge.
 
 Bursts
 - Of the switch-ons that wait for a partner, a fall takes the closest in size, and the latest of
   those within 5 W of it.
-- A switch-on stops waiting at a gap, after a day, or when the level before a later step is more than
-  15% or 20 W under its watts. It also stops if, after a fall, those that wait need more than the
-  meter shows above its lowest level of that day and the days beside it, by more than that margin, and
-  it's the nearest in size to the shortfall.
-- One of at least 300 W has a second chance, at a fall that no waiting switch-on fits. That ends at a
-  gap, after a day, or at a reading under its watts, however brief, that isn't part of an edge.
+- A switch-on stops waiting at a gap, after a day, or when the level before a later step is more
+  than 15% or 20 W under its watts. It also stops if, after a fall, those that wait need more than
+  the meter shows above its lowest level of that day and the days beside it, by more than that
+  margin, and it's the nearest in size to the shortfall.
+- One of at least 300 W has a second chance, at a fall that no waiting switch-on fits. That ends at
+  a gap, after a day, or at a reading under its watts, however brief, that isn't part of an edge.
 
 Cycles
 - Three or more bursts within about 7% in power, and at most 10 minutes apart, are one run, unless
@@ -93,16 +94,16 @@ Labels
   time is a second later, and the line says so.
 
 Names
-- Names that differ in case or in direction marks are the same, in either file. They're spelled as in
-  the label with the earliest time. If there's no label, the first remembered spelling by character
-  code is used, so "Kettle" comes before "kettle".
+- Names that differ in case or in direction marks are the same, in either file. They're spelled as
+  in the label with the earliest time. If there's no label, the first remembered spelling by
+  character code is used, so "Kettle" comes before "kettle".
 - A name is refused, in either file, if it's "still on", "background", "unexplained", "metered" or
   like "unnamed 1".
 - An appliance fits a pattern that's within about 15% of an example's power, or three times its
   length. Two fit equally well if the difference is worth about 1.5% in power, or less.
-- A label fits its own run's pattern perfectly, while a remembered example is no run, and fits by its
-  power and lengths. So they tie if the remembered one fits about perfectly too. Even a run that an
-  example joined may be tied, or take another example's name.
+- A label fits its own run's pattern perfectly, while a remembered example is no run, and fits by
+  its power and lengths. So they tie if the remembered one fits about perfectly too. Even a run that
+  an example joined may be tied, or take another example's name.
 - A labeled run in a tied pattern stays unnamed, and the diary says which appliances tied.
 - A run stays unnamed if its pattern fits one appliance and the run itself is more like another.
 - Overlapping runs that fit one appliance take its name in turn, unless it's already running: first
@@ -114,8 +115,8 @@ Names
 The file of remembered examples
 - The header is `appliance,watts,seconds`, in that order and in lower case. An empty file has no
   examples. Numbers are plain digits.
-- Empty lines are ignored, and so are spaces around a cell that has no quotes. A line of just a space
-  is refused, as are spaces around a quoted cell.
+- Empty lines are ignored, and so are spaces around a cell that has no quotes. A line of just a
+  space is refused, as are spaces around a quoted cell.
 - Learning adds each label's run, even one that's tied or outside the diary's period, under the name
   as the diary spells it. New rows are in order of the runs' starts and then of name.
 - An example isn't added if the file, or an earlier new row, has the same name, watts and lengths.
@@ -138,8 +139,8 @@ Energy
 - Rounding is carried from run to run, so two equal runs may differ by 1 Wh.
 
 The printed diary
-- A run, or a load that's still on, is listed if any of its time is in the period, on the day that it
-  starts. Only its energy within the period is counted.
+- A run, or a load that's still on, is listed if any of its time is in the period, on the day that
+  it starts. Only its energy within the period is counted.
 - What's still on is never folded into "on and off". Its line shows its step's watts, with no remark
   if it gets less, and that step isn't counted as having no partner.
 - The totals only have a "still on" line if such a load is listed.

@@ -30,8 +30,7 @@ diff "$examples/last-night.txt" out
 expect_exit 0 "$PROGRAM" "$examples/power.csv" --labels "$examples/labels.csv" --known home.csv --learn
 expect_text out 'Learned 6 new examples.'
 expect_text home.csv 'dishwasher,2005,980 2410 660'
-awk -F, 'NR == 1 || $1 >= "2027-01-08 18"' "$examples/power.csv" > night.csv
-expect_exit 0 "$PROGRAM" night.csv --known home.csv --last-night
+expect_exit 0 "$PROGRAM" "$examples/night.csv" --known home.csv --last-night
 expect_text out '22:39-23:45  dishwasher  1 h 06 min  2,004 W    874 Wh  2 bursts'
 
 expect_exit 2 "$PROGRAM" "$examples/power.csv" --labels "$examples/labels.csv" --known no/home.csv --learn
