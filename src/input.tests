@@ -56,6 +56,12 @@ test "a remembered name follows the labels' rules" {
     == "the diary uses the name Unnamed 2 itself, so choose another"
 }
 
+test "a line of just a space is refused, and so are spaces around a quoted cell" {
+  expect complaint(" ") == "a row has a different number of cells than the header"
+  expect complaint(" \"iron\",900,60") == "an unquoted cell contains a quote"
+  expect complaint("\"iron\" ,900,60") == "there's text after a cell's closing quote"
+}
+
 test "a row that isn't three cells of CSV is refused" {
   expect complaint(each("iron,900", "iron,900,60,"))
     == "a row has a different number of cells than the header"
